@@ -1,0 +1,85 @@
+// A rectangle of cells. A line of cells is a grid that's one high.
+import ./states { State, States }
+
+// The limit lets any width times any height fit in an Int.
+pub type Side = Int where 1 <= it < 1 << 31
+
+// The cells go row by row from the top left, so (x, y) is at `y * width + x`.
+pub type Grid {
+  pub readonly states: States,
+  pub readonly width: Side,
+  pub readonly height: Side,
+  pub readonly cells: List<State>,
+}
+  claim @cells.size == @width * @height
+  claim every cell in @cells { cell < @states.count() }
+
+pub Grid is Equal
+
+pub Grid is Shown {
+  fn text(self) -> Text { @states.draw(@cells, @width, "\n") }
+}
+
+// Rows, like x and y, count from 0.
+pub type GridError =
+  | bad_size(width: Int, height: Int)
+  | uneven_row(y: Int)
+  | wrong_cell_count(expected: Int, found: Int)
+  | unknown_symbol(Char)
+  | unknown_state(State)
+  | outside(x: Int, y: Int)
+
+pub GridError is Shown {
+  fn text(self) -> Text {
+    match self {
+      :bad_size(width, height) => "a grid can't be {width} by {height} cells"
+      :uneven_row(y) => "row {y} isn't as long as row 0"
+      :wrong_cell_count(expected, found) => "the grid needs {expected} cells, but has {found}"
+      :unknown_symbol(symbol) => "no state has the symbol '{symbol}'"
+      :unknown_state(state) => "there's no state {state}"
+      :outside(x, y) => "({x}, {y}) is outside the grid"
+    }
+  }
+}
+
+// Makes a grid from its cells, row by row.
+pub fn Grid.new(states: States, width: Int, height: Int, take cells: List<State>) -> Grid
+    fails GridError {
+  columns = Side.of(width) else fail :bad_size(width, height)
+  rows = Side.of(height) else fail :bad_size(width, height)
+  if cells.size != columns * rows { fail :wrong_cell_count(columns * rows, cells.size) }
+  if cells.first_where(cell => cell >= states.count()) is some(cell) { fail :unknown_state(cell) }
+  Grid { states, width: columns, height: rows, cells }
+}
+
+// Makes a grid with every cell in state 0.
+pub fn Grid.blank(states: States, width: Side, height: Side) -> Grid {
+  Grid { states, width, height, cells: List.filled(width * height, u8(0)) }
+}
+
+// Reads a grid that has a line for each row and a symbol for each cell.
+pub fn Grid.parse(states: States, text: Str) -> Grid fails GridError {
+  rows = text.lines()
+  width = if rows.is_empty() { 0 } else { rows[0].char_count() }
+  var cells = List<State>()
+  for y, row in rows {
+    if row.char_count() != width { fail :uneven_row(y) }
+    for symbol in row.chars {
+      cells.push(states.find(symbol) else fail :unknown_symbol(symbol))
+    }
+  }
+
+  Grid.new(states, width, rows.size, cells)
+}
+
+pub fn Grid.get(self, x: Int, y: Int) -> State? { @cells[try @index_of(x, y)] }
+
+pub fn Grid.set(edit self, x: Int, y: Int, state: State) fails GridError {
+  at = @index_of(x, y) else fail :outside(x, y)
+  if state >= @states.count() { fail :unknown_state(state) }
+  @cells[at] = state
+}
+
+fn Grid.index_of(self, x: Int, y: Int) -> Int? {
+  if 0 <= x < @width and 0 <= y < @height { y * @width + x } else { none }
+}

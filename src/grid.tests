@@ -1,0 +1,29 @@
+test "a grid is read and written a line to a row" {
+  grid = Grid.parse(States.new(".é"), "é..\r\n.éé\n")
+  expect grid.width == 3 and grid.height == 2 and grid.cells == [1, 0, 0, 0, 1, 1]
+  expect "{grid}" == "é..\n.éé"
+}
+
+test "text that isn't a rectangle of known symbols is refused" {
+  states = States.new(".#")
+  expect Grid.parse(states, "") fails :bad_size(0, 0)
+  expect Grid.parse(states, "..\n.\n...") fails :uneven_row(1)
+  expect Grid.parse(states, ".x") fails :unknown_symbol('x')
+}
+
+test "cells that don't fit the size or the states are refused" {
+  states = States.new(".#")
+  expect Grid.new(states, -1, -1, [0]) fails :bad_size(-1, -1)
+  expect Grid.new(states, 1 << 40, 1 << 40, []) fails :bad_size(_, _)
+  expect Grid.new(states, 2, 2, [0, 1, 0]) fails :wrong_cell_count(4, 3)
+  expect Grid.new(states, 2, 1, [0, 2]) fails :unknown_state(2)
+}
+
+test "a cell is set and read by its column and row" {
+  var grid = Grid.blank(States.new(".#"), 3, 2)
+  grid.set(2, 0, 1)
+  expect grid.set(3, 0, 1) fails :outside(3, 0)
+  expect grid.set(0, 0, 2) fails :unknown_state(2)
+  expect "{grid}" == "..#\n..."
+  expect grid.get(2, 0) == 1 and grid.get(-1, 1) is none and grid.get(0, 2) is none
+}

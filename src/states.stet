@@ -1,0 +1,80 @@
+// The finite set of states that a cell can be in.
+
+// A state is its position in a set of States, counting from 0.
+pub type State = u8
+
+// A cell is stored in one byte.
+const max_states = 256
+
+pub type StateCount = Int where 1 <= it <= max_states
+
+// Each state has a symbol, by which blocks and grids are written as text.
+pub type States { symbols: List<Char> } where 1 <= symbols.size <= max_states
+
+pub States is Equal
+
+pub type StatesError = bad_count(Int) | repeated(Char) | reserved(Char)
+
+pub StatesError is Shown {
+  fn text(self) -> Text {
+    match self {
+      :bad_count(count) => "there must be 1 to {max_states} states, not {count}"
+      :repeated(symbol) => "two states have the symbol '{symbol}'"
+      :reserved(_) => "a slash or a line break separates rows, so it can't be a state's symbol"
+    }
+  }
+}
+
+// Makes a state for each character. With ".#", state 0 is '.' and state 1 is '#'.
+pub fn States.new(symbols: Str) -> States fails StatesError {
+  chars = symbols.char_list()
+  if not (1 <= chars.size <= max_states) { fail :bad_count(chars.size) }
+  for at, symbol in chars {
+    if symbol is '/' | '\n' | '\r' { fail :reserved(symbol) }
+    if chars[..at].has(symbol) { fail :repeated(symbol) }
+  }
+
+  States { symbols: chars }
+}
+
+// Makes states for callers who work with numbers, such as gray levels. Their symbols are 0 to 9,
+// a to z, and then the letters from U+0100 on.
+pub fn States.numbered(count: StateCount) -> States {
+  States { symbols: List.filled_by(count, numbered_symbol) }
+}
+
+fn numbered_symbol(state: Int) -> Char {
+  code = if state < 10 {
+    0x30 + state
+  } else if state < 36 {
+    0x61 + state - 10
+  } else {
+    0x100 + state - 36
+  }
+
+  Char.of(u32(code)) else panic("every code point below the surrogates is a character")
+}
+
+pub fn States.count(self) -> StateCount { @symbols.size }
+
+pub fn States.symbol(self, state: State) -> Char {
+  require state < @count()
+
+  @symbols[state]
+}
+
+// Returns the state that has this symbol.
+pub fn States.find(self, symbol: Char) -> State? { u8(try @symbols.find(symbol)) }
+
+// Writes cells as rows of `width` symbols, with a separator between the rows.
+internal fn States.draw(self, cells: [State], width: Int, separator: Str) -> Text {
+  require width >= 1
+
+  var text = ""
+  for at, cell in cells {
+    if at > 0 and at % width == 0 { text.add(separator) }
+    text.push_char(@symbol(cell))
+  }
+
+  text
+}
