@@ -1,0 +1,106 @@
+// Numbers the blocks of some size, so that a table can be a list. A block's cells are the digits of
+// its number, with the first cell as the highest digit.
+import ./states { State, StateCount }
+
+// A table stores each block's number in a u32.
+pub type BlockCount = Int where 1 <= it <= 1 << 32
+
+// A table of this many blocks takes 128 MB.
+pub const default_max_blocks = 1 << 24
+
+pub type Numbering {
+  pub readonly state_count: StateCount,
+  pub readonly cell_count: Size,
+  pub readonly block_count: BlockCount,
+}
+  claim @block_count == @state_count.power(@cell_count)
+
+// Returns none if there would be more than `max_blocks` different blocks.
+pub fn Numbering.new(
+  state_count: StateCount,
+  cell_count: Size,
+  max_blocks: BlockCount,
+) -> Numbering? {
+  claim if result is some(made) {
+    made.state_count == state_count and made.cell_count == cell_count
+  }
+
+  var block_count: BlockCount = 1
+  for done in 0..cell_count {
+    invariant block_count == state_count.power(done)
+
+    if block_count * state_count > max_blocks { return none }
+    block_count *= state_count
+  }
+
+  Numbering { state_count, cell_count, block_count }
+}
+
+pub fn Numbering.number(self, block: [State]) -> u32 {
+  proved require @is_block(block)
+  claim result == number_of(block, @state_count)
+
+  proof number_is_undone(block, @state_count)
+  var number = 0
+  for at, cell in block {
+    invariant number == number_of(block[..at], @state_count)
+
+    number = number * @state_count + cell
+  }
+
+  u32(number)
+}
+
+pub fn Numbering.block(self, number: u32) -> List<State> {
+  claim result == block_of(number, @state_count, @cell_count)
+
+  var block = List.filled(@cell_count, u8(0)), rest = number
+  for at in reverse 0..@cell_count {
+    invariant block.size == @cell_count
+    invariant block_of(rest, @state_count, at) + block[at..]
+      == block_of(number, @state_count, @cell_count)
+
+    block[at] = u8(rest % u32(@state_count))
+    rest /= u32(@state_count)
+  }
+
+  block
+}
+
+pub spec fn Numbering.is_block(self, block: [State]) -> Bool {
+  block.size == @cell_count and every cell in block { cell < @state_count }
+}
+
+pub spec fn number_of(block: [State], base: StateCount) -> Int {
+  claim result >= 0
+
+  last = block.last() else return 0
+  number_of(block[..block.size - 1], base) * base + last
+}
+
+pub spec fn block_of(number: Int, base: StateCount, size: Int) -> [State] {
+  decreases size
+  claim result.size == max(size, 0)
+  claim every cell in result { cell < base }
+
+  if size <= 0 { return [] }
+  block_of(number.floor_div(base), base, size - 1) + [u8(number.floor_mod(base))]
+}
+
+// Blocks and numbers match one to one.
+
+pub proof fn number_is_undone(block: [State], base: StateCount) {
+  require every cell in block { cell < base }
+  claim number_of(block, base) < base.power(block.size)
+  claim block_of(number_of(block, base), base, block.size) == block
+
+  if block.size > 0 { number_is_undone(block[..block.size - 1], base) }
+}
+
+pub proof fn block_is_undone(number: Int, base: StateCount, size: Int) {
+  require size >= 0, 0 <= number < base.power(size)
+  decreases size
+  claim number_of(block_of(number, base, size), base) == number
+
+  if size > 0 { block_is_undone(number / base, base, size - 1) }
+}
