@@ -2,7 +2,9 @@
 
 pub module
 
+import ./src/block_rule
 import ./src/grid
+import ./src/numbering
 import ./src/states
 
 pub type State = states.State
@@ -13,3 +15,10 @@ pub type StatesError = states.StatesError
 pub type Side = grid.Side
 pub type Grid = grid.Grid
 pub type GridError = grid.GridError
+
+pub type Shape = block_rule.Shape
+pub type Entry = block_rule.Entry
+pub type Unlisted = block_rule.Unlisted
+pub type BlockCount = numbering.BlockCount
+pub type BlockRule = block_rule.BlockRule
+pub type RuleError = block_rule.RuleError

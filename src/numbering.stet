@@ -38,7 +38,7 @@ pub fn Numbering.new(
 
 pub fn Numbering.number(self, block: [State]) -> u32 {
   proved require @is_block(block)
-  claim result == number_of(block, @state_count)
+  claim result == number_of(block, @state_count) and result < @block_count
 
   proof number_is_undone(block, @state_count)
   var number = 0
@@ -49,6 +49,14 @@ pub fn Numbering.number(self, block: [State]) -> u32 {
   }
 
   u32(number)
+}
+
+// Returns none if these cells aren't a block.
+pub fn Numbering.checked_number(self, cells: [State]) -> u32? {
+  claim if result is some(number) { number < @block_count }
+
+  if cells.size != @cell_count or cells.any(cell => cell >= @state_count) { return none }
+  @number(cells)
 }
 
 pub fn Numbering.block(self, number: u32) -> List<State> {

@@ -1,0 +1,162 @@
+// A reversible table that replaces each small block of cells with another.
+import ./completion
+import ./grid { Side }
+import ./numbering { BlockCount, Numbering, default_max_blocks }
+import ./permutation { Permutation }
+import ./states { State, States }
+
+// The size of a block. On a line of cells, its height is 1.
+pub data Shape { width: Side, height: Side }
+
+// A block and its result. Each is written row by row, with a slash between rows, as in "#./..".
+pub type Entry = (Text, Text)
+
+// What to do about the blocks that the entries give no result.
+pub type Unlisted = refuse | keep
+
+pub type BlockRule {
+  pub readonly states: States,
+  pub readonly shape: Shape,
+  internal readonly permutation: Permutation,
+}
+  claim @permutation.numbering.state_count == @states.count()
+  claim @permutation.numbering.cell_count == @shape.width * @shape.height
+
+pub BlockRule is Equal
+
+// Blocks are written as they are in an Entry. Entries are numbered from 0.
+pub type RuleError =
+  | loses_information(first: Text, second: Text, result: Text)
+  | contradiction(block: Text, results: (Text, Text), entries: (Int, Int))
+  | incomplete(block: Text)
+  | bad_block(Text)
+  | bad_result(block: Text, cells: List<State>)
+  | too_many_blocks(max_blocks: Int)
+
+pub RuleError is Shown {
+  fn text(self) -> Text {
+    match self {
+      :loses_information(first, second, shared_result) =>
+        "the table loses information: {first} and {second} both become {shared_result}"
+      :contradiction(block, results, entries) => "{block} would become {results.0} by entry {entries.0}, but {results.1} by entry {entries.1}"
+      :incomplete(block) => "the table doesn't say what {block} becomes"
+      :bad_block(block) => "\"{block}\" isn't a block of the rule's shape and states"
+      :bad_result(block, cells) => "{block} would become {cells.map(cell => Int(cell))}, which doesn't fit the rule's shape and states"
+      :too_many_blocks(max_blocks) =>
+        "the table would have more than max_blocks ({max_blocks}) entries"
+    }
+  }
+}
+
+// Builds a rule from a table, and refuses one that can't be inverted.
+pub fn BlockRule.new(
+  states: States,
+  shape: Shape,
+  entries: [Entry],
+  unlisted: Unlisted = :refuse,
+  max_blocks: BlockCount = default_max_blocks,
+) -> BlockRule fails RuleError {
+  notation = Notation.new(states, shape, max_blocks)
+  given = entries.map(((block, becomes)) => (notation.read(block), notation.read(becomes)))
+  listed = completion.complete(notation.numbering.block_count, given) catch conflict {
+    results = (notation.write(conflict.results.0), notation.write(conflict.results.1))
+    fail :contradiction(notation.write(conflict.block), results, conflict.entries)
+  }
+
+  if unlisted is :refuse and listed.find_where(found => found is none) is some(missing) {
+    fail :incomplete(notation.write(u32(missing)))
+  }
+
+  notation.rule(List.filled_by(listed.size, number => listed[number] else u32(number)))
+}
+
+// Builds a rule by calling `replace_block` once for each block. Cells go row by row.
+pub fn BlockRule.from_function(
+  states: States,
+  shape: Shape,
+  replace_block: fn([State]) -> List<State>,
+  max_blocks: BlockCount = default_max_blocks,
+) -> BlockRule fails RuleError {
+  notation = Notation.new(states, shape, max_blocks)
+  var results = List<u32>()
+  for number in 0..notation.numbering.block_count {
+    invariant results.size == number
+    invariant every done in results { done < notation.numbering.block_count }
+
+    cells = replace_block(notation.numbering.block(u32(number)))
+    results.push(
+      notation.numbering.checked_number(cells)
+        else fail :bad_result(notation.write(u32(number)), cells)
+    )
+  }
+
+  notation.rule(results)
+}
+
+// The rule that turns each result back into its block.
+pub fn BlockRule.inverse(self) -> BlockRule {
+  BlockRule { states: @states, shape: @shape, permutation: @permutation.inverse() }
+}
+
+// Returns what a block becomes. Both are written as they are in an Entry.
+pub fn BlockRule.result_of(self, block: Str) -> Text fails RuleError {
+  notation = @notation()
+  notation.write(@permutation.results[notation.read(block)])
+}
+
+// The whole table, in the order of the states.
+pub fn BlockRule.entries(self) -> List<Entry> {
+  notation = @notation()
+  results = @permutation.results
+  List.filled_by(
+    results.size,
+    number => (notation.write(u32(number)), notation.write(results[number])),
+  )
+}
+
+fn BlockRule.notation(self) -> Notation {
+  Notation { states: @states, shape: @shape, numbering: @permutation.numbering }
+}
+
+// Converts between a block's text and its number.
+type Notation { states: States, shape: Shape, numbering: Numbering }
+  claim @numbering.state_count == @states.count()
+  claim @numbering.cell_count == @shape.width * @shape.height
+
+fn Notation.new(states: States, shape: Shape, max_blocks: BlockCount) -> Notation fails RuleError {
+  cell_count = Size.of(shape.width * shape.height) else fail :too_many_blocks(max_blocks)
+  numbering =
+    Numbering.new(states.count(), cell_count, max_blocks) else fail :too_many_blocks(max_blocks)
+  Notation { states, shape, numbering }
+}
+
+fn Notation.read(self, block: Str) -> u32 fails RuleError {
+  claim if succeeds { result < @numbering.block_count }
+
+  var cells = List<State>()
+  for row in block.split('/') {
+    if row.char_count() != @shape.width { fail :bad_block(block) }
+    for symbol in row.chars { cells.push(@states.find(symbol) else fail :bad_block(block)) }
+  }
+
+  @numbering.checked_number(cells) else fail :bad_block(block)
+}
+
+fn Notation.write(self, number: u32) -> Text {
+  @states.draw(@numbering.block(number), @shape.width, "/")
+}
+
+fn Notation.rule(self, results: [u32]) -> BlockRule fails RuleError {
+  proved require results.size == @numbering.block_count
+  proved require every number in results { number < results.size }
+
+  permutation = Permutation.new(@numbering, results) catch collision {
+    fail :loses_information(
+      @write(collision.first),
+      @write(collision.second),
+      @write(collision.result),
+    )
+  }
+
+  BlockRule { states: @states, shape: @shape, permutation }
+}

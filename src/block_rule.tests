@@ -1,0 +1,93 @@
+import random
+
+const pair = Shape { width: 2, height: 1 }
+const square = Shape { width: 2, height: 2 }
+
+fn binary() -> States { States.new(".#") }
+
+test "a table is kept as it was written, and its inverse is derived" {
+  entries: List<Entry> = [("..", ".#"), (".#", "#."), ("#.", ".."), ("##", "##")]
+  rule = BlockRule.new(binary(), pair, entries)
+  expect rule.entries() == entries
+  expect rule.inverse().entries() == [("..", "#."), (".#", ".."), ("#.", ".#"), ("##", "##")]
+  expect rule.inverse().inverse() == rule
+}
+
+test "a table that loses information is refused with two blocks that have the same result" {
+  falling: List<Entry> = [("#./..", "../#.")]
+  expect BlockRule.new(binary(), square, falling, unlisted: :keep) fails :loses_information(
+    "../#.",
+    "#./..",
+    "../#.",
+  )
+  expect "{RuleError.loses_information("a", "b", "c")}"
+    == "the table loses information: a and b both become c"
+}
+
+test "a shuffled table is accepted, and refused once any result is repeated" (seed: u32) {
+  var rng = random.new(seed)
+  states = States.new("abc")
+  blocks = BlockRule.new(states, square, [], unlisted: :keep).entries().map(entry => entry.0)
+  var results = copy blocks
+  rng.shuffle(edit results)
+  var entries = List.filled_by(81, at => (blocks[at], results[at]))
+  inverse = BlockRule.new(states, square, entries).inverse()
+  expect entries.all(entry => inverse.result_of(entry.1) == entry.0)
+
+  second = rng.between(1, 80)
+  first = rng.below(second)
+  entries[second].1 = results[first]
+  _ = BlockRule.new(states, square, entries) catch error {
+    expect error == :loses_information(blocks[first], blocks[second], results[first])
+    return
+  }
+
+  panic("a table that loses information was accepted")
+}
+
+test "a block with no entry is refused, unless it's to be kept" {
+  entries: List<Entry> = [(".#", "#."), ("#.", ".#")]
+  expect BlockRule.new(binary(), pair, entries) fails :incomplete("..")
+  expect BlockRule.new(binary(), pair, entries, unlisted: :keep).result_of("##") == "##"
+}
+
+test "an entry may be repeated, but not contradicted" {
+  expect BlockRule.new(binary(), pair, [("..", ".."), ("..", "..")], unlisted: :keep)
+      .result_of("..")
+    == ".."
+  expect BlockRule.new(binary(), pair, [
+    ("##", "##"),
+    ("..", ".."),
+    ("..", ".#"),
+  ]) fails :contradiction("..", ("..", ".#"), (1, 2))
+}
+
+test "a block of another shape or with other symbols is refused" {
+  block = each("", "....", "../..\n", "../../", "../../..", ".../.", "..", "x./..")
+  expect BlockRule.new(binary(), square, [(block, "../..")]) fails :bad_block(_)
+  expect BlockRule.new(binary(), square, [("../..", block)]) fails :bad_block(_)
+}
+
+test "a function can stand for the table, and is checked like one" {
+  rule = BlockRule.from_function(States.new("abcd"), square, cells => [
+    cells[2],
+    cells[0],
+    cells[3],
+    cells[1],
+  ])
+  expect rule.result_of("ab/cd") == "ca/db"
+  expect BlockRule.from_function(binary(), pair, cells => cells.sorted()) fails :loses_information(
+    ".#",
+    "#.",
+    ".#",
+  )
+  expect BlockRule.from_function(binary(), pair, _ => [0]) fails :bad_result("..", [0])
+  expect BlockRule.from_function(binary(), pair, _ => [0, 2]) fails :bad_result("..", [0, 2])
+}
+
+test "a table that's too large is refused before it's built" {
+  expect BlockRule.new(binary(), Shape { width: 5, height: 5 }, []) fails :too_many_blocks(
+    16_777_216
+  )
+  expect BlockRule.new(binary(), square, [], max_blocks: 15) fails :too_many_blocks(15)
+}
