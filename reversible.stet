@@ -6,6 +6,7 @@ import ./src/block_rule
 import ./src/grid
 import ./src/numbering
 import ./src/states
+import ./src/symmetry
 
 pub type State = states.State
 pub type StateCount = states.StateCount
@@ -18,6 +19,8 @@ pub type GridError = grid.GridError
 
 pub type Shape = block_rule.Shape
 pub type Entry = block_rule.Entry
+pub type Motion = symmetry.Motion
+pub type Symmetry = symmetry.Symmetry
 pub type Unlisted = block_rule.Unlisted
 pub type BlockCount = numbering.BlockCount
 pub type BlockRule = block_rule.BlockRule

@@ -4,6 +4,7 @@ import ./grid { Side }
 import ./numbering { BlockCount, Numbering, default_max_blocks }
 import ./permutation { Permutation }
 import ./states { State, States }
+import ./symmetry { Motion, Symmetry, is_map_of_blocks }
 
 // The size of a block. On a line of cells, its height is 1.
 pub data Shape { width: Side, height: Side }
@@ -11,7 +12,7 @@ pub data Shape { width: Side, height: Side }
 // A block and its result. Each is written row by row, with a slash between rows, as in "#./..".
 pub type Entry = (Text, Text)
 
-// What to do about the blocks that the entries give no result.
+// What to do about the blocks that have no result, even after the symmetries are applied.
 pub type Unlisted = refuse | keep
 
 pub type BlockRule {
@@ -31,6 +32,8 @@ pub type RuleError =
   | incomplete(block: Text)
   | bad_block(Text)
   | bad_result(block: Text, cells: List<State>)
+  | not_square(Motion)
+  | bad_relabel(Text)
   | too_many_blocks(max_blocks: Int)
 
 pub RuleError is Shown {
@@ -42,23 +45,28 @@ pub RuleError is Shown {
       :incomplete(block) => "the table doesn't say what {block} becomes"
       :bad_block(block) => "\"{block}\" isn't a block of the rule's shape and states"
       :bad_result(block, cells) => "{block} would become {cells.map(cell => Int(cell))}, which doesn't fit the rule's shape and states"
+      :not_square(motion) => "{motion.name} needs a square block"
+      :bad_relabel(symbols) => "\"{symbols}\" doesn't list each state once"
       :too_many_blocks(max_blocks) =>
         "the table would have more than max_blocks ({max_blocks}) entries"
     }
   }
 }
 
-// Builds a rule from a table, and refuses one that can't be inverted.
+// Completes a table under the symmetries and all their combinations, and refuses it if it then
+// can't be inverted.
 pub fn BlockRule.new(
   states: States,
   shape: Shape,
   entries: [Entry],
+  symmetries: [Symmetry] = [],
   unlisted: Unlisted = :refuse,
   max_blocks: BlockCount = default_max_blocks,
 ) -> BlockRule fails RuleError {
   notation = Notation.new(states, shape, max_blocks)
   given = entries.map(((block, becomes)) => (notation.read(block), notation.read(becomes)))
-  listed = completion.complete(notation.numbering.block_count, given) catch conflict {
+  images = symmetries.map(chosen => notation.images(chosen))
+  listed = completion.complete(notation.numbering.block_count, given, images) catch conflict {
     results = (notation.write(conflict.results.0), notation.write(conflict.results.1))
     fail :contradiction(notation.write(conflict.block), results, conflict.entries)
   }
@@ -144,6 +152,17 @@ fn Notation.read(self, block: Str) -> u32 fails RuleError {
 
 fn Notation.write(self, number: u32) -> Text {
   @states.draw(@numbering.block(number), @shape.width, "/")
+}
+
+fn Notation.images(self, chosen: Symmetry) -> List<u32> fails RuleError {
+  claim if succeeds { is_map_of_blocks(result, @numbering.block_count) }
+
+  chosen.images(@states, @shape.width, @shape.height, @numbering) catch error {
+    match error {
+      :not_square(motion) => fail :not_square(motion)
+      :bad_relabel(symbols) => fail :bad_relabel(symbols)
+    }
+  }
 }
 
 fn Notation.rule(self, results: [u32]) -> BlockRule fails RuleError {

@@ -1,31 +1,99 @@
-// Gathers the entries that a user wrote into a table of block numbers.
+// Completes a table of block numbers with all that follows from its entries by symmetry.
+import ./symmetry { is_map_of_blocks }
 
-// A block that would have two results, and the entry that each comes from.
+// A block that would have two results, and the entry that each follows from.
 pub data Contradiction { block: u32, results: (u32, u32), entries: (Int, Int) }
 
-// Returns each block's result, or none for a block that has no entry.
-pub fn complete(block_count: Size, entries: [(u32, u32)]) -> List<u32?> fails Contradiction {
+// Returns each block's result, or none for a block that no entry leads to. Each symmetry lists the
+// image of every block.
+pub fn complete(block_count: Size, entries: [(u32, u32)], symmetries: [List<u32>]) -> List<u32?>
+    fails Contradiction {
   proved require every entry in entries { entry.0 < block_count and entry.1 < block_count }
+  proved require every images in symmetries { is_map_of_blocks(images, block_count) }
   claim if succeeds { result.size == block_count and is_in_range(result) }
   claim if succeeds {
     every entry in entries { result[entry.0] == entry.1 }
   }
 
-  var results = List<u32?>.filled(block_count, none), origins = List.filled(block_count, 0)
-  for origin, (block, becomes) in entries {
-    if results[block] is some(known) and known != becomes {
-      fail Contradiction { block, results: (known, becomes), entries: (origins[block], origin) }
+  claim if succeeds {
+    every images in symmetries {
+      every block in 0..block_count { obeys(result, images, block) }
     }
-
-    results[block] = becomes
-    origins[block] = origin
   }
 
-  results
+  var draft = Draft {
+    results: List<u32?>.filled(block_count, none),
+    origins: List.filled(block_count, 0),
+    found: [],
+  }
+
+  for origin, (block, becomes) in entries {
+    invariant draft.results.size == block_count
+    invariant every entry in entries[..origin] { draft.results[entry.0] == entry.1 }
+
+    draft.add(block, becomes, origin)
+  }
+
+  // An image is itself an entry that has images, which covers every combination of symmetries.
+  var next: Size = 0
+  while next < draft.found.size {
+    invariant draft.results.size == block_count and next <= draft.found.size
+    invariant every entry in entries { draft.results[entry.0] == entry.1 }
+    invariant every images in symmetries {
+      every at in 0..next { obeys(draft.results, images, draft.found[at]) }
+    }
+
+    block = draft.found[next]
+    becomes = draft.results[block] else panic("a block that was found has a result")
+    for done, images in symmetries {
+      invariant draft.results.size == block_count and next < draft.found.size
+      invariant draft.found[next] == block and draft.results[block] == becomes
+      invariant every entry in entries { draft.results[entry.0] == entry.1 }
+      invariant every others in symmetries {
+        every at in 0..next { obeys(draft.results, others, draft.found[at]) }
+      }
+
+      invariant every others in symmetries[..done] { obeys(draft.results, others, block) }
+
+      draft.add(images[block], images[becomes], draft.origins[block])
+    }
+
+    next += 1
+  }
+
+  draft.results
 }
 
 pub spec fn is_in_range(results: [u32?]) -> Bool {
   every listed in results {
     if listed is some(number) { number < results.size }
   }
+}
+
+// If the block has a result, then its image becomes the image of that result.
+pub spec fn obeys(results: [u32?], images: [u32], block: Int) -> Bool {
+  if results[block] is some(becomes) { results[images[block]] == images[becomes] } else { true }
+}
+
+// `found` lists the blocks that have a result, in the order they got it.
+type Draft { results: List<u32?>, origins: List<Int>, found: List<u32> }
+  claim is_in_range(@results)
+  claim every block in @found { block < @results.size and @results[block] is not none }
+  claim every block in 0..@results.size {
+    if @results[block] is not none {
+      any listed in @found { listed == block }
+    }
+  }
+
+fn Draft.add(edit self, block: u32, becomes: u32, origin: Int) fails Contradiction {
+  proved require block < @results.size and becomes < @results.size
+
+  if @results[block] is some(known) {
+    if known == becomes { return }
+    fail Contradiction { block, results: (known, becomes), entries: (@origins[block], origin) }
+  }
+
+  @results[block] = becomes
+  @origins[block] = origin
+  @found.push(block)
 }

@@ -1,0 +1,86 @@
+// The symmetries under which a table can be completed.
+import ./numbering { Numbering }
+import ./states { State, States }
+
+// A way to move a block onto itself. The last three need a square block.
+pub type Motion =
+  | still
+  | mirror_left_right
+  | mirror_top_bottom
+  | half_turn
+  | quarter_turn             // Clockwise.
+  | mirror_falling_diagonal  // The top left and bottom right corners stay.
+  | mirror_rising_diagonal
+
+// A change that the rule doesn't notice: changing a block in this way changes its result likewise.
+// `relabel` lists what each state becomes, in the states' order, and applies together with the
+// motion. So for the states ".<>", a mirror that also turns the arrows around has ".><".
+pub data Symmetry { motion: Motion = :still, relabel: Text? = none }
+
+pub type SymmetryError = not_square(Motion) | bad_relabel(Text)
+
+// Returns the number that each block number becomes under the symmetry.
+internal fn Symmetry.images(
+  self,
+  states: States,
+  width: Int,
+  height: Int,
+  numbering: Numbering,
+) -> List<u32> fails SymmetryError {
+  claim if succeeds { is_map_of_blocks(result, numbering.block_count) }
+
+  if width != height and @motion.needs_square() { fail :not_square(@motion) }
+  labels = @labels(states)
+  sources = List.filled_by(width * height, at => {
+    (x, y) = @motion.source(at % width, at / width, width - 1, height - 1)
+    y * width + x
+  })
+
+  var images = List<u32>()
+  for number in 0..numbering.block_count {
+    invariant images.size == number and every done in images { done < numbering.block_count }
+
+    block = numbering.block(u32(number))
+    image = numbering.checked_number(sources.map(source => labels[block[source]]))
+    images.push(image else panic("a symmetry turns a block into a block"))
+  }
+
+  images
+}
+
+pub spec fn is_map_of_blocks(images: [u32], block_count: Int) -> Bool {
+  images.size == block_count and every image in images { image < block_count }
+}
+
+fn Symmetry.labels(self, states: States) -> List<State> fails SymmetryError {
+  symbols = @relabel else return List.filled_by(states.count(), state => u8(state))
+  var labels = List<State>()
+  for symbol in symbols.chars {
+    state = states.find(symbol) else fail :bad_relabel(symbols)
+    if labels.has(state) { fail :bad_relabel(symbols) }
+    labels.push(state)
+  }
+
+  if labels.size != states.count() { fail :bad_relabel(symbols) }
+  labels
+}
+
+fn Motion.needs_square(self) -> Bool {
+  match self {
+    :still | :mirror_left_right | :mirror_top_bottom | :half_turn => false
+    :quarter_turn | :mirror_falling_diagonal | :mirror_rising_diagonal => true
+  }
+}
+
+// The cell that moves to (x, y), in a block whose last cell is at (right, bottom).
+fn Motion.source(self, x: Int, y: Int, right: Int, bottom: Int) -> (Int, Int) {
+  match self {
+    :still => (x, y)
+    :mirror_left_right => (right - x, y)
+    :mirror_top_bottom => (x, bottom - y)
+    :half_turn => (right - x, bottom - y)
+    :quarter_turn => (y, bottom - x)
+    :mirror_falling_diagonal => (y, x)
+    :mirror_rising_diagonal => (right - y, bottom - x)
+  }
+}

@@ -1,0 +1,104 @@
+import ./block_rule { BlockRule, Entry, Shape }
+
+const square = Shape { width: 2, height: 2 }
+const turn = Symmetry { motion: :quarter_turn }
+
+fn image_of(block: Str, chosen: Symmetry) -> Text {
+  states = States.new("abcdef")
+  rows = block.split('/').list()
+  cells = rows.join("").char_list().map(symbol => states.find(symbol) else panic("a known symbol"))
+  numbering = Numbering.new(6, cells.size, 1 << 16) else panic("six cells fit")
+  images = chosen.images(states, rows[0].size, rows.size, numbering)
+  number = numbering.checked_number(cells) else panic("a block")
+  states.draw(numbering.block(images[number]), rows[0].size, "/")
+}
+
+test "each motion moves the cells as its name says" {
+  (motion, block, image) = each(
+    (Motion.still, "abc/def", "abc/def"),
+    (Motion.mirror_left_right, "abc/def", "cba/fed"),
+    (Motion.mirror_top_bottom, "abc/def", "def/abc"),
+    (Motion.half_turn, "ab/cd/ef", "fe/dc/ba"),
+    (Motion.quarter_turn, "ab/cd", "ca/db"),
+    (Motion.mirror_falling_diagonal, "ab/cd", "ac/bd"),
+    (Motion.mirror_rising_diagonal, "ab/cd", "db/ca"),
+  )
+
+  expect image_of(block, Symmetry { motion }) == image
+}
+
+test "relabeling lists what each state becomes" {
+  expect image_of("aab", Symmetry { relabel: "bcadef" }) == "bbc"
+  expect image_of("aab", Symmetry { motion: :half_turn, relabel: "bcadef" }) == "cbb"
+}
+
+test "two entries and a quarter turn give the billiard ball machine" {
+  entries: List<Entry> = [("#./..", "../.#"), ("#./.#", ".#/#.")]
+  rule = BlockRule.new(States.new(".#"), square, entries, [turn], :keep)
+  expect rule.entries().filter(entry => entry.0 != entry.1) == [
+    ("../.#", "#./.."),
+    ("../#.", ".#/.."),
+    (".#/..", "../#."),
+    (".#/#.", "#./.#"),
+    ("#./..", "../.#"),
+    ("#./.#", ".#/#."),
+  ]
+}
+
+test "symmetries are combined with each other" {
+  mirrors = [
+    Symmetry { motion: :mirror_left_right },
+    Symmetry { motion: :mirror_top_bottom },
+    Symmetry { relabel: "#." },
+  ]
+  rule = BlockRule.new(States.new(".#"), square, [("#./..", ".#/..")], mirrors, :keep)
+  expect rule.result_of("##/#.") == "##/.#"
+  expect rule.entries().count(entry => entry.0 != entry.1) == 8
+}
+
+test "a mirror can turn arrows around" {
+  mirror = Symmetry { motion: :mirror_left_right, relabel: ".><" }
+  entries: List<Entry> = [(">.", ".>"), (".>", ">.")]
+  rule = BlockRule.new(States.new(".<>"), Shape { width: 2, height: 1 }, entries, [mirror], :keep)
+  expect rule.result_of(".<") == "<." and rule.result_of("<.") == ".<"
+}
+
+test "an entry that contradicts a symmetry is refused" {
+  states = States.new(".#")
+
+  // The empty block is its own image, so its result has to be too.
+  expect BlockRule.new(states, square, [("../..", "#./..")], [turn]) fails :contradiction(
+    "../..",
+    ("#./..", ".#/.."),
+    (0, 0),
+  )
+  expect BlockRule.new(
+    states,
+    square,
+    [("#./..", "../.#"), ("../.#", "../.#")],
+    [turn],
+  ) fails :contradiction(_, _, _)
+}
+
+test "information that's lost only in the completed table is noticed" {
+  expect BlockRule.new(
+    States.new(".#"),
+    square,
+    [("#./..", "##/##")],
+    [turn],
+    :keep,
+  ) fails :loses_information("../.#", "../#.", "##/##")
+}
+
+test "a symmetry that doesn't fit the block or the states is refused" {
+  states = States.new(".#")
+  motion = each(Motion.quarter_turn, :mirror_falling_diagonal, :mirror_rising_diagonal)
+  expect BlockRule.new(
+    states,
+    Shape { width: 2, height: 1 },
+    [],
+    [Symmetry { motion }],
+  ) fails :not_square(_)
+  relabel = each("", "#", "##", "#x", "#..")
+  expect BlockRule.new(states, square, [], [Symmetry { relabel }]) fails :bad_relabel(_)
+}
