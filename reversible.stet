@@ -2,6 +2,7 @@
 
 pub module
 
+import ./src/block_automaton
 import ./src/block_rule
 import ./src/grid
 import ./src/numbering
@@ -14,6 +15,8 @@ pub type States = states.States
 pub type StatesError = states.StatesError
 
 pub type Side = grid.Side
+pub type Offset = grid.Offset
+pub type Edges = grid.Edges
 pub type Grid = grid.Grid
 pub type GridError = grid.GridError
 
@@ -25,3 +28,8 @@ pub type Unlisted = block_rule.Unlisted
 pub type BlockCount = numbering.BlockCount
 pub type BlockRule = block_rule.BlockRule
 pub type RuleError = block_rule.RuleError
+
+pub type Shifts = block_automaton.Shifts
+pub type StartTime = block_automaton.StartTime
+pub type BlockAutomaton = block_automaton.BlockAutomaton
+pub type StartError = block_automaton.StartError

@@ -4,6 +4,13 @@ import ./states { State, States }
 // The limit lets any width times any height fit in an Int.
 pub type Side = Int where 1 <= it < 1 << 31
 
+// A distance to the right and down.
+pub data Offset { x: Int, y: Int }
+
+// With `wrap`, each edge of a grid joins the opposite one. With `walls`, a block that would cross
+// an edge is left as it is for that step.
+pub type Edges = wrap | walls
+
 // The cells go row by row from the top left, so (x, y) is at `y * width + x`.
 pub type Grid {
   pub readonly states: States,
@@ -82,4 +89,11 @@ pub fn Grid.set(edit self, x: Int, y: Int, state: State) fails GridError {
 
 fn Grid.index_of(self, x: Int, y: Int) -> Int? {
   if 0 <= x < @width and 0 <= y < @height { y * @width + x } else { none }
+}
+
+// A grid of the same size and states.
+internal fn Grid.with_cells(self, take cells: List<State>) -> Grid {
+  require cells.size == @cells.size, every cell in cells { cell < @states.count() }
+
+  Grid { states: @states, width: @width, height: @height, cells }
 }

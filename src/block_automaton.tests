@@ -1,0 +1,152 @@
+import random { Rng }
+import ./block_rule { Entry, Shape }
+import ./states { States }
+import ./symmetry { Symmetry }
+
+fn billiards() -> BlockRule {
+  entries: List<Entry> = [("#./..", "../.#"), ("#./.#", ".#/#.")]
+  BlockRule.new(
+    States.new(".#"),
+    Shape { width: 2, height: 2 },
+    entries,
+    [Symmetry { motion: :quarter_turn }],
+    :keep,
+  )
+}
+
+fn picture(rows: Str) -> Grid { Grid.parse(States.new(".#"), rows.replace("/", "\n")) }
+
+test "a ball flies along a diagonal, and around the edges" {
+  var run = BlockAutomaton.new(billiards(), picture("#.../..../..../...."))
+  run.forward(3)
+  expect run.grid == picture("..../..../..../...#") and run.time == 3
+  run.forward()
+  expect run.grid == picture("#.../..../..../....")
+  run.backward(6)
+  expect run.grid == picture("..../..../..#./....") and run.time == -2
+}
+
+test "a ball bounces off walls, in a grid of any size" {
+  var run = BlockAutomaton.new(billiards(), picture("#../.../..."), edges: :walls)
+  run.forward(3)
+  expect run.grid == picture(".../.../..#")
+  run.forward()
+  expect run.grid == picture(".../.#./...")
+}
+
+test "a run that can't be cut into blocks is refused" {
+  expect BlockAutomaton.new(
+    billiards(),
+    picture(each(".../...", "..", "././.")),
+  ) fails :blocks_dont_fit
+  expect BlockAutomaton.new(billiards(), picture("../.."), shifts: :cycle([])) fails :no_shifts
+  expect BlockAutomaton.new(billiards(), Grid.blank(States.new("#."), 2, 2)) fails :different_states
+}
+
+// Any shuffled table, on any grid that it's allowed on.
+fn random_automaton(edit rng: Rng) -> BlockAutomaton {
+  shape = Shape { width: rng.between(1, 3), height: rng.between(1, 3) }
+  states = States.numbered(rng.between(1, if shape.width * shape.height > 4 { 2 } else { 4 }))
+  blocks = BlockRule.new(states, shape, [], unlisted: :keep).entries().map(entry => entry.0)
+  var results = copy blocks
+  rng.shuffle(edit results)
+  rule = BlockRule.new(states, shape, List.filled_by(blocks.size, at => (blocks[at], results[at])))
+
+  edges: Edges = if rng.chance(0.5) { :wrap } else { :walls }
+  (width, height) = match edges {
+    :wrap => (shape.width * rng.between(1, 3), shape.height * rng.between(1, 3))
+    :walls => (rng.between(1, 8), rng.between(1, 8))
+  }
+
+  cells = List.filled_by(width * height, _ => u8(rng.below(states.count())))
+  offsets =
+    List.filled_by(rng.below(4), _ => Offset { x: rng.between(-5, 5), y: rng.between(-5, 5) })
+  shifts: Shifts = if offsets.is_empty() { :diagonal } else { :cycle(offsets) }
+  BlockAutomaton.new(
+    rule,
+    Grid.new(states, width, height, cells),
+    edges,
+    shifts,
+    rng.between(-9, 9),
+  )
+}
+
+// The next grid, worked out from the table as text by trying each cell as a block's corner.
+fn plain_step(run: BlockAutomaton) -> Grid {
+  grid = run.grid
+  shape = run.rule.shape
+  corner = match run.shifts {
+    :diagonal => Offset { x: run.time, y: run.time }
+    :cycle(offsets) => offsets[run.time.floor_mod(offsets.size)]
+  }
+
+  var next = copy grid
+  for top in 0..grid.height {
+    for left in 0..grid.width {
+      if (left - corner.x) % shape.width != 0 or (top - corner.y) % shape.height != 0 { continue }
+      crosses_edge = left + shape.width > grid.width or top + shape.height > grid.height
+      if crosses_edge and run.edges is :walls { continue }
+
+      var block = "", spots = List<(Int, Int)>()
+      for y in top..top + shape.height {
+        if y > top { block.add("/") }
+        for x in left..left + shape.width {
+          spots.push((x % grid.width, y % grid.height))
+          block.push_char(
+            grid.states.symbol(grid.get(x % grid.width, y % grid.height) else panic("inside"))
+          )
+        }
+      }
+
+      for at, symbol in run.rule.result_of(block).replace("/", "").char_list() {
+        next.set(spots[at].0, spots[at].1, grid.states.find(symbol) else panic("a state"))
+      }
+    }
+  }
+
+  next
+}
+
+test "each step does what the table says to every block" (seed: u32) {
+  var rng = random.new(seed)
+  var run = random_automaton(edit rng)
+  var at_once = copy run
+  for _ in 0..4 {
+    expected = plain_step(run)
+    run.forward()
+    expect run.grid == expected
+  }
+
+  at_once.forward(4)
+  expect at_once == run
+}
+
+test "going back to the starting time, by any route, restores every cell" (
+  seed: u32,
+  moves: List<i8>,
+) {
+  var rng = random.new(seed)
+  start = random_automaton(edit rng)
+  var run = copy start
+  for move in moves {
+    if move >= 0 { run.forward(Size(move)) } else { run.backward(-Int(move)) }
+  }
+
+  if run.time >= start.time {
+    run.backward(run.time - start.time)
+  } else {
+    run.forward(start.time - run.time)
+  }
+
+  expect run == start
+}
+
+test "a grid and its time are enough to go back" (seed: u32) {
+  var rng = random.new(seed)
+  start = random_automaton(edit rng)
+  var run = copy start
+  run.forward(7)
+  var resumed = BlockAutomaton.new(run.rule, run.grid, run.edges, run.shifts, run.time)
+  resumed.backward(7)
+  expect resumed == start
+}
