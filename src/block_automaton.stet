@@ -27,6 +27,9 @@ pub type BlockAutomaton {
   forward_lookup: Lookup,
   backward_lookup: Lookup,
 }
+  claim @grid.states == @rule.states
+  claim @forward_lookup.numbering == @rule.permutation.numbering
+  claim @backward_lookup.numbering == @rule.permutation.numbering
 
 pub BlockAutomaton is Equal
 
@@ -61,8 +64,13 @@ pub fn BlockAutomaton.new(
 
 pub fn BlockAutomaton.forward(edit self, steps: Size = 1) {
   var cells = copy @grid.cells
-  for step in 0..steps { sweep(edit cells, @tiling(@time + step), @forward_lookup) }
-  @grid = @grid.with_cells(cells)
+  for step in 0..steps {
+    invariant cells.size == @grid.cells.size and every cell in cells { cell < @grid.states.count() }
+
+    sweep(edit cells, @tiling(@time + step), @forward_lookup)
+  }
+
+  @grid.set_cells(cells)
   @time += steps
 }
 
@@ -73,7 +81,7 @@ pub fn BlockAutomaton.backward(edit self, steps: Size = 1) {
     sweep(edit cells, @tiling(@time - 1 - step), @backward_lookup)
   }
 
-  @grid = @grid.with_cells(cells)
+  @grid.set_cells(cells)
   @time -= steps
 }
 

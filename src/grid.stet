@@ -91,9 +91,8 @@ fn Grid.index_of(self, x: Int, y: Int) -> Int? {
   if 0 <= x < @width and 0 <= y < @height { y * @width + x } else { none }
 }
 
-// A grid of the same size and states.
-internal fn Grid.with_cells(self, take cells: List<State>) -> Grid {
-  require cells.size == @cells.size, every cell in cells { cell < @states.count() }
+internal fn Grid.set_cells(edit self, take cells: List<State>) {
+  proved require cells.size == @cells.size and every cell in cells { cell < @states.count() }
 
-  Grid { states: @states, width: @width, height: @height, cells }
+  @cells = cells
 }

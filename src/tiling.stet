@@ -2,9 +2,11 @@
 import ./block_rule { Shape }
 import ./grid { Edges, Offset, Side }
 
+part proofs/tiling
+
 // The cuts along one side of the grid. The first block starts at `start`, and the last may wrap.
 type Cuts { length: Side, block_length: Side, start: Int, count: Int }
-  where 0 <= start < block_length and 0 <= count and count * block_length <= length
+  where 0 <= start < block_length and 0 <= count <= length and count * block_length <= length
 
 fn Cuts.new(length: Side, block_length: Side, shift: Int, edges: Edges) -> Cuts {
   start = shift.floor_mod(block_length)
@@ -18,15 +20,18 @@ fn Cuts.new(length: Side, block_length: Side, shift: Int, edges: Edges) -> Cuts 
 
 // The position of a block's cell, counting both from 0.
 inline fn Cuts.position(self, block: Int, cell: Int) -> Int {
+  claim result == @position_of(block, cell)
+
   unwrapped = @start + block * @block_length + cell
   if unwrapped < @length { unwrapped } else { unwrapped - @length }
 }
 
-// Blocks are numbered row by row.
 pub type Tiling { across: Cuts, down: Cuts }
 
 // One block has its top left corner at `shift`.
 pub fn Tiling.new(width: Side, height: Side, shape: Shape, shift: Offset, edges: Edges) -> Tiling {
+  claim result.grid_size() == width * height and result.block_size() == shape.width * shape.height
+
   Tiling {
     across: Cuts.new(width, shape.width, shift.x, edges),
     down: Cuts.new(height, shape.height, shift.y, edges),
@@ -38,8 +43,18 @@ pub fn Tiling.columns(self) -> Int { @across.count }
 
 // Sets `places` to where a block's cells are in the grid's list of cells.
 pub inline fn Tiling.find_places(self, row: Int, column: Int, edit places: [Int]) {
+  proved require 0 <= row < @rows() and 0 <= column < @columns() and places.size == @block_size()
+  claim places == @places(row * @columns() + column)
+
+  spec block = row * @columns() + column
   for y in 0..@down.block_length {
+    invariant every slot in 0..y * @across.block_length { places[slot] == @place(block, slot) }
+
     for x in 0..@across.block_length {
+      invariant every slot in 0..y * @across.block_length + x {
+        places[slot] == @place(block, slot)
+      }
+
       places[y * @across.block_length + x] = @index(row, column, y, x)
     }
   }
@@ -49,6 +64,9 @@ pub fn Tiling.is_two_by_two(self) -> Bool { @across.block_length == 2 and @down.
 
 // The same for 2 by 2 blocks, as an array whose loops the compiler can unroll.
 pub inline fn Tiling.four_places(self, row: Int, column: Int) -> [Int; 4] {
+  proved require 0 <= row < @rows() and 0 <= column < @columns() and @is_two_by_two()
+  claim result[..] == @places(row * @columns() + column)
+
   [
     @index(row, column, 0, 0),
     @index(row, column, 0, 1),
@@ -58,5 +76,60 @@ pub inline fn Tiling.four_places(self, row: Int, column: Int) -> [Int; 4] {
 }
 
 inline fn Tiling.index(self, row: Int, column: Int, y: Int, x: Int) -> Int {
+  proved require 0 <= row and 0 <= column < @columns() and 0 <= y and 0 <= x < @across.block_length
+  claim result == @place(row * @columns() + column, y * @across.block_length + x)
+
+  proof splits(row, column, @columns())
+  proof splits(y, x, @across.block_length)
   @down.position(row, y) * @across.length + @across.position(column, x)
 }
+
+// In proofs, a *place* is an index in the grid's list of cells. Blocks are numbered row by row, and
+// so are the *slots* in a block.
+
+pub spec fn Tiling.grid_size(self) -> Int { @across.length * @down.length }
+pub spec fn Tiling.block_size(self) -> Int { @across.block_length * @down.block_length }
+pub spec fn Tiling.block_count(self) -> Int { @down.count * @across.count }
+
+pub spec fn Tiling.place(self, block: Int, slot: Int) -> Int {
+  opaque
+  columns = max(@across.count, 1)
+  y = @down.position_of(block / columns, slot / @across.block_length)
+  x = @across.position_of(block % columns, slot % @across.block_length)
+  y * @across.length + x
+}
+
+pub spec fn Tiling.places(self, block: Int) -> [Int] {
+  claim result.size == @block_size()
+  claim every slot in 0..result.size { result[slot] == @place(block, slot) }
+
+  range_list(0, @block_size()).map(slot => @place(block, slot))
+}
+
+// The block that covers a place, or `block_count()` if none does.
+pub spec fn Tiling.owner(self, place: Int) -> Int {
+  opaque
+  row = @down.block_at(place / @across.length)
+  column = @across.block_at(place % @across.length)
+  is_covered = 0 <= row < @down.count and 0 <= column < @across.count
+  if is_covered { row * @across.count + column } else { @block_count() }
+}
+
+// Where a place is in the block that covers it.
+pub spec fn Tiling.slot(self, place: Int) -> Int {
+  opaque
+  y = @down.cell_at(place / @across.length)
+  y * @across.block_length + @across.cell_at(place % @across.length)
+}
+
+spec fn Cuts.position_of(self, block: Int, cell: Int) -> Int {
+  unwrapped = @start + block * @block_length + cell
+  if unwrapped < @length { unwrapped } else { unwrapped - @length }
+}
+
+spec fn Cuts.distance_from_start(self, position: Int) -> Int {
+  if position >= @start { position - @start } else { position - @start + @length }
+}
+
+spec fn Cuts.block_at(self, position: Int) -> Int { @distance_from_start(position) / @block_length }
+spec fn Cuts.cell_at(self, position: Int) -> Int { @distance_from_start(position) % @block_length }

@@ -1,0 +1,68 @@
+// Replacing blocks one by one is the same as replacing them all at once, and can be undone.
+part of sweep
+
+pub proof fn next_block_is_untouched(cells: [State], tiling: Tiling, lookup: Lookup, block: Int) {
+  require fits(cells, tiling, lookup), 0 <= block < tiling.block_count()
+
+  spec places = tiling.places(block)
+  claim every place in places { 0 <= place < cells.size }
+  claim every j in 0..places.size {
+    every i in 0..j { places[i] != places[j] }
+  }
+
+  claim lookup.numbering.is_block(cells_at(cells, places))
+  claim cells_at(partly_swept(cells, tiling, lookup, block), places) == cells_at(cells, places)
+}
+
+proof fn next_block_is_replaced(
+  cells: [State],
+  tiling: Tiling,
+  lookup: Lookup,
+  block: Int,
+  after: [State],
+) {
+  spec places = tiling.places(block)
+  spec before = partly_swept(cells, tiling, lookup, block)
+
+  require fits(cells, tiling, lookup), 0 <= block < tiling.block_count(), after.size == cells.size
+  require cells_at(after, places) == lookup.result_of(cells_at(cells, places))
+  require every place in 0..cells.size { places.has(place) or after[place] == before[place] }
+
+  claim after == partly_swept(cells, tiling, lookup, block + 1)
+
+  prove every place in 0..cells.size {
+    after[place] == swept_cell(cells, tiling, lookup, block + 1, place)
+  } by {
+    if tiling.owner(place) == block {
+      prove places[tiling.slot(place)] == place
+    } else {
+      prove not places.has(place)
+    }
+  }
+}
+
+// A step by one table is undone by a step by its inverse, over the same blocks.
+pub proof fn sweep_is_undone(cells: [State], tiling: Tiling, first: Lookup, second: Lookup) {
+  require fits(cells, tiling, first), second.undoes(first)
+  claim swept(swept(cells, tiling, first), tiling, second) == cells
+
+  after = swept(cells, tiling, first)
+  prove every place in 0..cells.size {
+    swept_cell(after, tiling, second, tiling.block_count(), place) == cells[place]
+  } by {
+    if tiling.owner(place) < tiling.block_count() {
+      places = tiling.places(tiling.owner(place))
+      block_is_swept(cells, tiling, first, tiling.owner(place))
+      next_block_is_untouched(cells, tiling, first, tiling.owner(place))
+      result_is_undone(first, second, cells_at(cells, places))
+      prove places[tiling.slot(place)] == place
+    }
+  }
+}
+
+pub proof fn block_is_swept(cells: [State], tiling: Tiling, lookup: Lookup, block: Int) {
+  require fits(cells, tiling, lookup), 0 <= block < tiling.block_count()
+
+  spec places = tiling.places(block)
+  claim cells_at(swept(cells, tiling, lookup), places) == lookup.result_of(cells_at(cells, places))
+}
