@@ -7,6 +7,7 @@ import ./src/block_rule
 import ./src/grid
 import ./src/numbering
 import ./src/states
+import ./src/stepper
 import ./src/symmetry
 
 pub type State = states.State
@@ -29,7 +30,7 @@ pub type BlockCount = numbering.BlockCount
 pub type BlockRule = block_rule.BlockRule
 pub type RuleError = block_rule.RuleError
 
-pub type Shifts = block_automaton.Shifts
+pub type Shifts = stepper.Shifts
 pub type StartTime = block_automaton.StartTime
 pub type BlockAutomaton = block_automaton.BlockAutomaton
 pub type StartError = block_automaton.StartError

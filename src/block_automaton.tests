@@ -1,5 +1,6 @@
 import random { Rng }
 import ./block_rule { Entry, Shape }
+import ./grid { Offset }
 import ./states { States }
 import ./symmetry { Symmetry }
 
@@ -75,7 +76,7 @@ fn random_automaton(edit rng: Rng) -> BlockAutomaton {
 fn plain_step(run: BlockAutomaton) -> Grid {
   grid = run.grid
   shape = run.rule.shape
-  corner = match run.shifts {
+  corner = match run.shifts() {
     :diagonal => Offset { x: run.time, y: run.time }
     :cycle(offsets) => offsets[run.time.floor_mod(offsets.size)]
   }
@@ -85,7 +86,7 @@ fn plain_step(run: BlockAutomaton) -> Grid {
     for left in 0..grid.width {
       if (left - corner.x) % shape.width != 0 or (top - corner.y) % shape.height != 0 { continue }
       crosses_edge = left + shape.width > grid.width or top + shape.height > grid.height
-      if crosses_edge and run.edges is :walls { continue }
+      if crosses_edge and run.edges() is :walls { continue }
 
       var block = "", spots = List<(Int, Int)>()
       for y in top..top + shape.height {
@@ -132,12 +133,7 @@ test "going back to the starting time, by any route, restores every cell" (
     if move >= 0 { run.forward(Size(move)) } else { run.backward(-Int(move)) }
   }
 
-  if run.time >= start.time {
-    run.backward(run.time - start.time)
-  } else {
-    run.forward(start.time - run.time)
-  }
-
+  run.go_to(start.time)
   expect run == start
 }
 
@@ -146,7 +142,7 @@ test "a grid and its time are enough to go back" (seed: u32) {
   start = random_automaton(edit rng)
   var run = copy start
   run.forward(7)
-  var resumed = BlockAutomaton.new(run.rule, run.grid, run.edges, run.shifts, run.time)
+  var resumed = BlockAutomaton.new(run.rule, run.grid, run.edges(), run.shifts(), run.time)
   resumed.backward(7)
   expect resumed == start
 }

@@ -1,0 +1,123 @@
+// The part of a block automaton that stays the same as it runs.
+import ./block_rule { BlockRule, Shape }
+import ./grid { Edges, Grid, Offset, Side }
+import ./lookup { Lookup, inverse_lookup_undoes }
+import ./states { State }
+import ./sweep { sweep, sweep_is_undone, swept }
+import ./tiling { Tiling }
+
+// Where the block boundaries are at each time.
+pub type Shifts =
+  // At time t, a block has its top left corner at (t, t). For 2 by 2 blocks, that's Margolus's
+  // scheme.
+  | diagonal
+  // The offsets take turns as a block's top left corner, starting with the first at time 0.
+  | cycle(List<Offset>)
+
+pub type Stepper {
+  width: Side,
+  height: Side,
+  shape: Shape,
+  pub readonly edges: Edges,
+  pub readonly shifts: Shifts,
+  pub readonly ahead: Lookup,
+  back: Lookup,
+}
+  claim @ahead.numbering.cell_count == @shape.width * @shape.height
+  claim @back.undoes(@ahead) and @ahead.undoes(@back)
+  claim if @shifts is :cycle(offsets) { offsets.size > 0 }
+
+pub Stepper is Equal
+
+pub fn Stepper.new(rule: BlockRule, grid: Grid, edges: Edges, take shifts: Shifts) -> Stepper {
+  proved require if shifts is :cycle(offsets) { offsets.size > 0 }
+  claim result.follows(rule) and result.grid_size() == grid.cells.size
+
+  permutation = rule.permutation
+  ahead = Lookup.new(permutation.numbering, permutation.results)
+  back = Lookup.new(permutation.numbering, permutation.sources)
+  proof inverse_lookup_undoes(ahead, back, permutation.results, permutation.sources)
+  proof inverse_lookup_undoes(back, ahead, permutation.sources, permutation.results)
+  Stepper { width: grid.width, height: grid.height, shape: rule.shape, edges, shifts, ahead, back }
+}
+
+// Turns the cells at one time into those at another, which may be earlier.
+pub fn Stepper.move(self, edit cells: [State], from: Int, to: Int) {
+  proved require @can_step(cells)
+  claim cells == @moved(old cells, from, to)
+
+  if from <= to {
+    for time in from..to {
+      invariant cells == @moved(old cells, from, time)
+
+      sweep(edit cells, @tiling(time), @ahead)
+    }
+  } else {
+    for time in reverse to..from {
+      invariant cells == @moved(old cells, from, time)
+
+      sweep(edit cells, @tiling(time), @back)
+    }
+  }
+}
+
+// The blocks of the step between `time` and the next.
+fn Stepper.tiling(self, time: Int) -> Tiling {
+  claim never panics
+  claim result.grid_size() == @grid_size() and result.block_size() == @ahead.numbering.cell_count
+
+  shift = match @shifts {
+    :diagonal => Offset { x: time, y: time }
+    :cycle(offsets) => offsets[time.floor_mod(offsets.size)]
+  }
+
+  Tiling.new(@width, @height, @shape, shift, @edges)
+}
+
+pub spec fn Stepper.grid_size(self) -> Int { @width * @height }
+
+pub spec fn Stepper.follows(self, rule: BlockRule) -> Bool {
+  @ahead.numbering == rule.permutation.numbering and @ahead.spells(rule.permutation.results)
+}
+
+pub spec fn Stepper.can_step(self, cells: [State]) -> Bool {
+  cells.size == @grid_size() and every cell in cells { cell < @ahead.numbering.state_count }
+}
+
+pub spec fn is_time(time: Int) -> Bool { Int.min_value() <= time <= Int.max_value() }
+
+pub spec fn Stepper.moved(self, cells: [State], from: Int, to: Int) -> [State] {
+  require is_time(from), is_time(to)
+  decreases (to - from).abs()
+  claim if @can_step(cells) { @can_step(result) }
+
+  if to > from {
+    return swept(@moved(cells, from, to - 1), @tiling(to - 1), @ahead)
+  }
+
+  if to < from {
+    return swept(@moved(cells, from, to + 1), @tiling(to), @back)
+  }
+
+  cells
+}
+
+// The cells at a time don't depend on the route to it.
+pub proof fn route_is_ignored(stepper: Stepper, cells: [State], from: Int, via: Int, to: Int) {
+  require stepper.can_step(cells), is_time(from), is_time(via), is_time(to)
+  decreases (to - via).abs()
+
+  about stepper.moved(stepper.moved(cells, from, via), via, to)
+  claim stepper.moved(stepper.moved(cells, from, via), via, to) == stepper.moved(cells, from, to)
+
+  here = stepper.moved(cells, from, to)
+  if to > via {
+    route_is_ignored(stepper, cells, from, via, to - 1)
+    sweep_is_undone(here, stepper.tiling(to - 1), stepper.back, stepper.ahead)
+  }
+
+  if to < via {
+    route_is_ignored(stepper, cells, from, via, to + 1)
+    sweep_is_undone(here, stepper.tiling(to), stepper.ahead, stepper.back)
+  }
+}
