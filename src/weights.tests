@@ -1,0 +1,36 @@
+fn small(solutions: Solutions) -> List<List<Int>> {
+  solutions.basis.map(weights => weights.map(weight => weight.to_int() else panic("it's small")))
+}
+
+test "each equation that's new removes one solution" {
+  var solutions = Solutions.new(4)
+  expect small(solutions) == [[0, 1, 0, 0], [0, 0, 1, 0], [0, 0, 0, 1]]
+  solutions.restrict([1, 2], [3, 0])
+  expect small(solutions) == [[0, 1, 0, 1], [0, 0, 1, 1]]
+  solutions.restrict([3, 3], [1, 1, 2, 2])
+  expect small(solutions) == [[0, 1, 0, 1], [0, 0, 1, 1]]
+  solutions.restrict([1, 1, 1], [2, 2, 0])
+  expect small(solutions) == [[0, 2, 3, 5]]
+  solutions.restrict([3], [0])
+  expect solutions.basis.is_empty()
+}
+
+test "weights are in lowest terms, and the first is positive" {
+  var solutions = Solutions.new(3)
+  if each(true, false) {
+    solutions.restrict([1, 1, 2, 2], [0])
+  } else {
+    solutions.restrict([0], [1, 1, 2, 2])
+  }
+
+  expect small(solutions) == [[0, 1, -1]]
+}
+
+test "weights may outgrow an Int" {
+  var solutions = Solutions.new(80)
+  for state in 1..79 {
+    solutions.restrict([u8(state), u8(state)], [u8(state + 1), 0])
+  }
+
+  expect solutions.basis.size == 1 and solutions.basis[0][79] == Integer.from_int(2).pow(78)
+}
