@@ -4,6 +4,7 @@ pub module
 
 import ./src/block_automaton
 import ./src/block_rule
+import ./src/counts
 import ./src/grid
 import ./src/numbering
 import ./src/states
@@ -29,6 +30,7 @@ pub type Unlisted = block_rule.Unlisted
 pub type BlockCount = numbering.BlockCount
 pub type BlockRule = block_rule.BlockRule
 pub type RuleError = block_rule.RuleError
+pub type Count = counts.Count
 
 pub type Shifts = stepper.Shifts
 pub type StartTime = block_automaton.StartTime

@@ -1,5 +1,6 @@
 // A reversible table that replaces each small block of cells with another.
 import ./completion
+import ./counts { Count, conserved_by, preserves }
 import ./grid { Side }
 import ./numbering { BlockCount, Numbering, default_max_blocks }
 import ./permutation { Permutation }
@@ -120,6 +121,17 @@ pub fn BlockRule.entries(self) -> List<Entry> {
     results.size,
     number => (notation.write(u32(number)), notation.write(results[number])),
   )
+}
+
+// Returns independent counts that every entry preserves. Any other such count is a sum of multiples
+// (maybe fractional) of these and of the number of cells, which is left out since no rule changes
+// it. State 0 weighs 0 in each, and the weights are in lowest terms with the first one positive.
+pub fn BlockRule.conserved_counts(self) -> List<Count> {
+  claim every count in result {
+    count.states == @states and preserves(@permutation, count.weights)
+  }
+
+  conserved_by(@permutation, @states)
 }
 
 fn BlockRule.notation(self) -> Notation {

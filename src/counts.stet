@@ -1,0 +1,137 @@
+// Finds the weighted counts of states that a block rule never changes.
+import big { Integer }
+import ./grid { Grid }
+import ./numbering { block_of }
+import ./permutation { Permutation }
+import ./states { State, States }
+import ./weights { Solutions, state_weight, weight_of }
+
+// A weight for each state, in the states' order. A grid's total is the sum of its cells' weights.
+pub type Count { pub readonly states: States, pub readonly weights: List<Integer> }
+
+pub Count is Equal
+
+// Writes a sum such as "[a] + 2[b] - [c]", where [a] is the number of cells in state a.
+pub Count is Shown {
+  fn text(self) -> Text {
+    var text = ""
+    for state, weight in @weights {
+      if weight.is_zero() { continue }
+      if not text.is_empty() {
+        text.add(if weight.negative { " - " } else { " + " })
+      }
+
+      if weight.abs() != Integer.from_int(1) { text.add(weight.abs().decimal()) }
+      text.add("[{@states.symbol(u8(state))}]")
+    }
+
+    text
+  }
+}
+
+pub fn Count.total(self, grid: Grid) -> Integer {
+  require grid.states == @states
+  claim result.value() == weight_of(@weights, grid.cells)
+
+  var tally = List.filled(256, 0)
+  for at, cell in grid.cells {
+    invariant tally.size == 256
+    invariant every state in 0..256 {
+      tally[state] == grid.cells[..at].count(each => each == state)
+    }
+
+    tally[cell] += 1
+  }
+
+  var total = Integer.from_int(0)
+  for state, weight in @weights {
+    invariant total.value() == weight_of(@weights[..state], grid.cells)
+
+    proof one_more_state(@weights, state, grid.cells)
+    total = total.add(weight.mul_int(tally[state]))
+  }
+
+  total
+}
+
+// Solves for the counts that BlockRule.conserved_counts describes.
+pub fn conserved_by(permutation: Permutation, states: States) -> List<Count> {
+  claim every count in result {
+    count.states == states and preserves(permutation, count.weights)
+  }
+
+  numbering = permutation.numbering
+  var solutions = Solutions.new(states.count()), seen = Set<Reaction>()
+  for number, becomes in permutation.results {
+    invariant every reaction in seen { solutions.balance(reaction.consumed, reaction.produced) }
+    invariant every done in 0..number {
+      solutions.balance(block_at(permutation, done), result_at(permutation, done))
+    }
+
+    if solutions.basis.is_empty() { return [] }
+    block = numbering.block(u32(number))
+    after = numbering.block(becomes)
+    reaction = Reaction.new(block, after)
+    if not seen.has(reaction) {
+      solutions.restrict(reaction.consumed, reaction.produced)
+      seen.add(reaction)
+    }
+  }
+
+  solutions.basis.map(weights => Count { states, weights })
+}
+
+// What an entry does apart from moving cells. Many entries share one, so each is only solved once.
+data Reaction { consumed: List<State>, produced: List<State> }
+
+fn Reaction.new(block: [State], after: [State]) -> Reaction {
+  claim every weights: [Integer] {
+    weight_of(weights, result.produced) - weight_of(weights, result.consumed)
+      == weight_of(weights, after) - weight_of(weights, block)
+  }
+
+  var consumed = List<State>(), produced = copy after
+  for at, cell in block {
+    invariant every weights: [Integer] {
+      weight_of(weights, produced) - weight_of(weights, consumed)
+        == weight_of(weights, after) - weight_of(weights, block[..at])
+    }
+
+    if produced.find(cell) is some(moved) {
+      _ = produced.swap_remove(moved)
+    } else {
+      consumed.push(cell)
+    }
+  }
+
+  consumed.sort()
+  produced.sort()
+  Reaction { consumed, produced }
+}
+
+// Every block of the table weighs the same as its result.
+pub spec fn preserves(permutation: Permutation, weights: [Integer]) -> Bool {
+  every number in 0..permutation.results.size {
+    weight_of(weights, block_at(permutation, number))
+      == weight_of(weights, result_at(permutation, number))
+  }
+}
+
+pub spec fn block_at(permutation: Permutation, number: Int) -> [State] {
+  block_of(number, permutation.numbering.state_count, permutation.numbering.cell_count)
+}
+
+pub spec fn result_at(permutation: Permutation, number: Int) -> [State] {
+  require 0 <= number < permutation.results.size
+
+  block_at(permutation, permutation.results[number])
+}
+
+proof fn one_more_state(weights: [Integer], state: Int, cells: [State]) {
+  require 0 <= state < weights.size
+  claim weight_of(weights[..state + 1], cells)
+    == weight_of(weights[..state], cells)
+      + state_weight(weights, state) * cells.count(each => each == state)
+
+  if cells.size > 0 { one_more_state(weights, state, cells[..cells.size - 1]) }
+}

@@ -1,0 +1,113 @@
+import random { Rng }
+import ./block_automaton { BlockAutomaton }
+import ./block_rule { BlockRule, Entry, Shape }
+import ./symmetry { Symmetry }
+
+const pair = Shape { width: 2, height: 1 }
+const square = Shape { width: 2, height: 2 }
+
+fn count_texts(rule: BlockRule) -> List<Text> { rule.conserved_counts().map(count => "{count}") }
+
+// A rule on pairs of cells in which each of these entries also runs the other way.
+fn chemistry(symbols: Str, reactions: [Entry]) -> BlockRule {
+  entries = reactions + reactions.map(entry => (entry.1, entry.0))
+  BlockRule.new(States.new(symbols), pair, entries, unlisted: :keep)
+}
+
+test "the billiard ball machine conserves its balls" {
+  entries: List<Entry> = [("#./..", "../.#"), ("#./.#", ".#/#.")]
+  rule =
+    BlockRule.new(States.new(".#"), square, entries, [Symmetry { motion: :quarter_turn }], :keep)
+  expect count_texts(rule) == ["[#]"]
+}
+
+test "reactions conserve atoms and charge, and not molecules" {
+  expect count_texts(chemistry(".aA", [("aa", "A.")])) == ["[a] + 2[A]"]
+  expect count_texts(chemistry(".pn", [("pn", "..")])) == ["[p] - [n]"]
+  expect count_texts(chemistry(".abc", [("ab", "c.")])) == ["[a] + [c]", "[b] + [c]"]
+}
+
+test "a rule may conserve nothing but the number of cells" {
+  expect count_texts(chemistry(".#", [("..", "##")])) == []
+  expect count_texts(chemistry(".", [])) == []
+}
+
+test "a total is the sum of the cells' weights" {
+  rule = chemistry(".pn", [("pn", "..")])
+  expect rule.conserved_counts()[0].total(Grid.parse(rule.states, "nnp\n.n."))
+    == Integer.from_int(-2)
+}
+
+// A rule that shuffles some blocks among others of the same weight, so that it conserves something.
+fn random_rule(edit rng: Rng) -> BlockRule {
+  states = States.numbered(rng.between(2, 6))
+  shape = Shape { width: rng.between(1, 3), height: 1 }
+  planted = List.filled_by(states.count(), _ => rng.between(-3, 3))
+  blocks = BlockRule.new(states, shape, [], unlisted: :keep).entries().map(entry => entry.0)
+  share = rng.float()
+  chosen = blocks.filter(_ => rng.chance(share))
+  var entries = List<Entry>()
+  for _, group in chosen.group_by(block => plain_weight(states, planted, block)) {
+    var results = copy group
+    rng.shuffle(edit results)
+    for at, block in group { entries.push((block, results[at])) }
+  }
+
+  BlockRule.new(states, shape, entries, unlisted: :keep)
+}
+
+fn plain_weight(states: States, weights: [Int], block: Str) -> Int {
+  block.char_list().sum(symbol => weights[states.find(symbol) else panic("a state")])
+}
+
+fn small(count: Count) -> List<Int> {
+  count.weights.map(weight => weight.to_int() else panic("it's small"))
+}
+
+// Gaussian elimination modulo a prime that's larger than any minor of these small matrices.
+fn rank(matrix: [List<Int>]) -> Int {
+  prime = 2_147_483_647
+  var pivots = List<(Int, List<Int>)>()
+  for given in matrix {
+    var row = given.map(number => number.floor_mod(prime))
+    for (column, pivot) in pivots {
+      row = List.filled_by(
+        row.size,
+        at => (row[at] * pivot[column] - pivot[at] * row[column]).floor_mod(prime),
+      )
+    }
+
+    if row.find_where(number => number != 0) is some(column) { pivots.push((column, row)) }
+  }
+
+  pivots.size
+}
+
+test "the counts are preserved by every entry, are independent, and miss nothing" (seed: u32) {
+  var rng = random.new(seed)
+  rule = random_rule(edit rng)
+  states = rule.states
+  found = rule.conserved_counts().map(small)
+  for (block, becomes) in rule.entries() {
+    expect found.all(
+      weights => plain_weight(states, weights, block) == plain_weight(states, weights, becomes)
+    )
+  }
+
+  changes = rule.entries().map(((block, becomes)) => List.filled_by(states.count(), state => {
+    symbol = "{states.symbol(u8(state))}"
+    becomes.count(symbol) - block.count(symbol)
+  }))
+
+  expect rank(found + [List.filled(states.count(), 1)]) == found.size + 1
+  expect found.size + 1 == states.count() - rank(changes)
+}
+
+test "a total stays the same as a grid runs in either direction" (seed: u32, time: i8) {
+  var rng = random.new(seed)
+  rule = random_rule(edit rng)
+  start = Grid.new(rule.states, 12, 2, List.filled_by(24, _ => u8(rng.below(rule.states.count()))))
+  var run = BlockAutomaton.new(rule, start, if rng.chance(0.5) { :wrap } else { :walls })
+  run.go_to(time)
+  expect rule.conserved_counts().all(count => count.total(run.grid) == count.total(start))
+}
