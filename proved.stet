@@ -14,3 +14,16 @@ pub fn backward_then_forward(edit run: BlockAutomaton, steps: Size) {
   run.backward(steps)
   run.forward(steps)
 }
+
+// Each count that's reported has the same total at any other time.
+pub fn total_never_changes(edit run: BlockAutomaton, which: Size, time: Int) -> Bool {
+  claim result
+
+  counts = run.rule.conserved_counts()
+  if which >= counts.size { return true }
+  before = counts[which].total(run.grid)
+  run.go_to(time)
+  after = counts[which].total(run.grid)
+  proof before.equals_by_value(after)
+  before == after
+}

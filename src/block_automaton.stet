@@ -1,7 +1,11 @@
 // Runs a block rule on a grid, in either direction.
+import big { Integer }
 import ./block_rule { BlockRule }
+import ./counts { preserves }
 import ./grid { Edges, Grid }
+import ./proofs/conservation { moving_keeps_total }
 import ./stepper { Shifts, Stepper }
+import ./weights { weight_of }
 
 // The limit leaves room for more steps than could ever be run.
 pub type StartTime = Int where -(1 << 62) <= it <= 1 << 62
@@ -58,6 +62,15 @@ pub fn BlockAutomaton.backward(edit self, steps: Size = 1) { @go_to(@time - step
 // Steps forward or backward until it's that time.
 pub fn BlockAutomaton.go_to(edit self, time: Int) {
   claim @time == time and @grid.cells == @stepper.moved(old @grid.cells, old @time, time)
+  claim every weights: [Integer] {
+    if preserves(@rule.permutation, weights) {
+      weight_of(weights, @grid.cells) == weight_of(weights, old @grid.cells)
+    }
+  } by {
+    if preserves(@rule.permutation, weights) {
+      moving_keeps_total(@stepper, @rule, weights, old @grid.cells, old @time, time)
+    }
+  }
 
   var cells = copy @grid.cells
   @stepper.move(edit cells, @time, time)

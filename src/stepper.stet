@@ -21,7 +21,7 @@ pub type Stepper {
   pub readonly edges: Edges,
   pub readonly shifts: Shifts,
   pub readonly ahead: Lookup,
-  back: Lookup,
+  pub readonly back: Lookup,
 }
   claim @ahead.numbering.cell_count == @shape.width * @shape.height
   claim @back.undoes(@ahead) and @ahead.undoes(@back)
@@ -62,7 +62,7 @@ pub fn Stepper.move(self, edit cells: [State], from: Int, to: Int) {
 }
 
 // The blocks of the step between `time` and the next.
-fn Stepper.tiling(self, time: Int) -> Tiling {
+pub fn Stepper.tiling(self, time: Int) -> Tiling {
   claim never panics
   claim result.grid_size() == @grid_size() and result.block_size() == @ahead.numbering.cell_count
 

@@ -1,0 +1,122 @@
+// A count that every entry preserves has the same total over a grid at every time.
+import big { Integer }
+import ../block_rule { BlockRule }
+import ../counts { block_at, preserves, result_at }
+import ../lookup { Lookup, cells_at }
+import ../numbering { number_is_undone, number_of }
+import ../states { State }
+import ../stepper { Stepper, is_time }
+import ../sweep { fits, next_block_is_untouched, partly_swept, sweep_is_undone, swept }
+import ../tiling { Tiling }
+import ../weights { state_weight, weight_of }
+
+pub proof fn moving_keeps_total(
+  stepper: Stepper,
+  rule: BlockRule,
+  weights: [Integer],
+  cells: [State],
+  from: Int,
+  to: Int,
+) {
+  require stepper.follows(rule), preserves(rule.permutation, weights)
+  require stepper.can_step(cells), is_time(from), is_time(to)
+  decreases (to - from).abs()
+  claim weight_of(weights, stepper.moved(cells, from, to)) == weight_of(weights, cells)
+
+  if to > from {
+    moving_keeps_total(stepper, rule, weights, cells, from, to - 1)
+    tiling = stepper.tiling(to - 1)
+    sweep_keeps_total(
+      stepper.ahead,
+      rule,
+      weights,
+      stepper.moved(cells, from, to - 1),
+      tiling,
+      tiling.block_count(),
+    )
+  }
+
+  // A step backward keeps the total because the step forward that undoes it does.
+  if to < from {
+    moving_keeps_total(stepper, rule, weights, cells, from, to + 1)
+    tiling = stepper.tiling(to)
+    sweep_is_undone(stepper.moved(cells, from, to + 1), tiling, stepper.back, stepper.ahead)
+    sweep_keeps_total(
+      stepper.ahead,
+      rule,
+      weights,
+      stepper.moved(cells, from, to),
+      tiling,
+      tiling.block_count(),
+    )
+  }
+}
+
+proof fn sweep_keeps_total(
+  lookup: Lookup,
+  rule: BlockRule,
+  weights: [Integer],
+  cells: [State],
+  tiling: Tiling,
+  done: Int,
+) {
+  require lookup.numbering == rule.permutation.numbering, lookup.spells(rule.permutation.results)
+  require preserves(rule.permutation, weights)
+  require fits(cells, tiling, lookup), 0 <= done <= tiling.block_count()
+  decreases done
+  claim weight_of(weights, partly_swept(cells, tiling, lookup, done)) == weight_of(weights, cells)
+
+  after = partly_swept(cells, tiling, lookup, done)
+  if done == 0 {
+    prove after == cells
+  } else {
+    before = partly_swept(cells, tiling, lookup, done - 1)
+    places = tiling.places(done - 1)
+    sweep_keeps_total(lookup, rule, weights, cells, tiling, done - 1)
+    next_block_is_untouched(cells, tiling, lookup, done - 1)
+    prove cells_at(after, places) == lookup.result_of(cells_at(cells, places))
+    prove every place in 0..cells.size { places.has(place) or after[place] == before[place] } by {
+      if tiling.owner(place) == done - 1 { prove places[tiling.slot(place)] == place }
+    }
+
+    block_keeps_weight(lookup, rule, weights, cells_at(cells, places))
+    only_places_matter(weights, before, after, places)
+  }
+}
+
+proof fn block_keeps_weight(lookup: Lookup, rule: BlockRule, weights: [Integer], block: [State]) {
+  require lookup.numbering == rule.permutation.numbering, lookup.spells(rule.permutation.results)
+  require preserves(rule.permutation, weights), lookup.numbering.is_block(block)
+  claim weight_of(weights, lookup.result_of(block)) == weight_of(weights, block)
+
+  number = number_of(block, lookup.numbering.state_count)
+  number_is_undone(block, lookup.numbering.state_count)
+  unfold lookup.result_of(block)
+  prove block_at(rule.permutation, number) == block
+  prove result_at(rule.permutation, number) == lookup.result_of(block)
+}
+
+// If two grids differ only at some places, their totals differ by as much as those cells do.
+proof fn only_places_matter(weights: [Integer], before: [State], after: [State], places: [Int]) {
+  require before.size == after.size, every place in places { 0 <= place < before.size }
+  require every j in 0..places.size {
+    every i in 0..j { places[i] != places[j] }
+  }
+
+  require every place in 0..before.size { places.has(place) or after[place] == before[place] }
+  decreases places.size
+  claim weight_of(weights, after) - weight_of(weights, before)
+    == weight_of(weights, cells_at(after, places)) - weight_of(weights, cells_at(before, places))
+
+  if places.size == 0 {
+    prove after == before
+  } else {
+    last = places[places.size - 1]
+    rest = places[..places.size - 1]
+    middle = after.with_item_at(last, before[last])
+    only_places_matter(weights, before, middle, rest)
+    sum_with(after, last, before[last], cell => state_weight(weights, cell))
+    prove cells_at(after, places) == cells_at(middle, rest) + [after[last]]
+    prove cells_at(before, places) == cells_at(before, rest) + [before[last]]
+  }
+}
