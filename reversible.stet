@@ -10,6 +10,7 @@ import ./src/numbering
 import ./src/states
 import ./src/stepper
 import ./src/symmetry
+import ./src/two_step_rule
 
 pub type State = states.State
 pub type StateCount = states.StateCount
@@ -36,3 +37,7 @@ pub type Shifts = stepper.Shifts
 pub type StartTime = block_automaton.StartTime
 pub type BlockAutomaton = block_automaton.BlockAutomaton
 pub type StartError = block_automaton.StartError
+
+pub type Neighborhood = two_step_rule.Neighborhood
+pub type TwoStepRule = two_step_rule.TwoStepRule
+pub type TwoStepError = two_step_rule.TwoStepError

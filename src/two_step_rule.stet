@@ -1,0 +1,135 @@
+// A rule with two-step memory: a cell's next state comes from its previous state, its current state
+// and its neighbors' current states. It's reversible if different previous states always lead to
+// different next ones.
+import ./grid { Offset }
+import ./numbering { BlockCount, Numbering, default_max_blocks }
+import ./permutation { Permutation }
+import ./states { States }
+
+// The other cells that a cell looks at. The named ones go row by row from the top left.
+pub type Neighborhood =
+  | left_right
+  // Above, left, right and below.
+  | von_neumann
+  // All eight.
+  | moore
+  | custom(List<Offset>)
+
+pub fn Neighborhood.offsets(self) -> List<Offset> {
+  steps: List<(Int, Int)> = match self {
+    :left_right => [(-1, 0), (1, 0)]
+    :von_neumann => [(0, -1), (-1, 0), (1, 0), (0, 1)]
+    :moore => [(-1, -1), (0, -1), (1, -1), (-1, 0), (1, 0), (-1, 1), (0, 1), (1, 1)]
+    :custom(offsets) => return offsets
+  }
+
+  steps.map(((x, y)) => Offset { x, y })
+}
+
+// The table is kept as a permutation of blocks that list the neighbors, the cell, and last its
+// previous state. An entry changes only that last one, to the next state.
+pub type TwoStepRule {
+  pub readonly states: States,
+  pub readonly neighbors: List<Offset>,
+  internal readonly permutation: Permutation,
+}
+  claim @permutation.numbering.state_count == @states.count()
+  claim @permutation.numbering.cell_count == @neighbors.size + 2
+  claim changes_only_last(@permutation.results, @states.count())
+  claim changes_only_last(@permutation.sources, @states.count())
+
+pub TwoStepRule is Equal
+
+pub spec fn changes_only_last(results: [u32], base: Int) -> Bool {
+  base > 0 and every number in 0..results.size { results[number] / base == number / base }
+}
+
+// States are shown by their symbols.
+pub type TwoStepError =
+  | loses_information(previous: (Char, Char), cell: Char, neighbors: Text, next: Char)
+  | unknown_state(Int)
+  | too_many_blocks(max_blocks: Int)
+
+pub TwoStepError is Shown {
+  fn text(self) -> Text {
+    match self {
+      :loses_information(previous, cell, neighbors, next) =>
+        "the table loses information: '{cell}' among \"{neighbors}\" becomes '{next}' "
+          + "whether it was '{previous.0}' or '{previous.1}' before"
+      :unknown_state(state) => "the rule returned {state}, which isn't a state"
+      :too_many_blocks(max_blocks) =>
+        "the table would have more than max_blocks ({max_blocks}) entries"
+    }
+  }
+}
+
+// Builds the table by calling `next(previous, cell, neighbors)` for each combination of states, and
+// refuses it if it can't be inverted. States are passed as Ints, so that they can be subtracted.
+pub fn TwoStepRule.new(
+  states: States,
+  neighborhood: Neighborhood,
+  next: fn(Int, Int, [Int]) -> Int,
+  max_blocks: BlockCount = default_max_blocks,
+) -> TwoStepRule fails TwoStepError {
+  neighbors = neighborhood.offsets()
+  size = neighbors.size
+  base = states.count()
+  numbering = Numbering.new(base, size + 2, max_blocks) else fail :too_many_blocks(max_blocks)
+  var results = List<u32>()
+  for number in 0..numbering.block_count {
+    invariant results.size == number and changes_only_last(results, base)
+    invariant every done in results { done < numbering.block_count }
+
+    block = numbering.block(u32(number)).map(state => Int(state))
+    state = next(block[size + 1], block[size], block[..size])
+    if not (0 <= state < base) { fail :unknown_state(state) }
+    proof last_digit_is_free(number, state, base, base.power(size + 1))
+    results.push(u32(number / base * base + state))
+  }
+
+  permutation = Permutation.new(numbering, results) catch collision {
+    block = numbering.block(collision.first)
+    previous = (states.symbol(block[size + 1]), states.symbol(u8(collision.second % u32(base))))
+    around = states.draw(block[..size], size + 1, "")
+    fail :loses_information(
+      previous,
+      states.symbol(block[size]),
+      around,
+      states.symbol(u8(collision.result % u32(base))),
+    )
+  }
+
+  TwoStepRule { states, neighbors, permutation }
+}
+
+// Makes any rule reversible, by Fredkin's method: the next state is `update(cell, neighbors)` minus
+// the previous state, modulo the number of states.
+pub fn TwoStepRule.subtracting(
+  states: States,
+  neighborhood: Neighborhood,
+  update: fn(Int, [Int]) -> Int,
+  max_blocks: BlockCount = default_max_blocks,
+) -> TwoStepRule fails TwoStepError {
+  base = states.count()
+  TwoStepRule.new(states, neighborhood, (previous, cell, neighbors) => {
+    (update(cell, neighbors).floor_mod(base) - previous).floor_mod(base)
+  }, max_blocks)
+}
+
+// The rule that gives the previous state when it's passed the next one.
+pub fn TwoStepRule.inverse(self) -> TwoStepRule {
+  TwoStepRule { states: @states, neighbors: @neighbors, permutation: @permutation.inverse() }
+}
+
+// Looks up one entry. Returns none if a number isn't a state, or there are too many or too few.
+pub fn TwoStepRule.next(self, previous: Int, cell: Int, neighbors: [Int]) -> Int? {
+  var block = List<u8>()
+  for state in neighbors + [cell, previous] { block.push(try u8.of(state)) }
+  Int(@permutation.results[try @permutation.numbering.checked_number(block)]) % @states.count()
+}
+
+proof fn last_digit_is_free(number: Int, digit: Int, base: Int, high_count: Int) {
+  require 0 <= digit < base, 0 <= number < high_count * base
+  claim (number / base * base + digit) / base == number / base
+  claim number / base * base + digit < high_count * base
+}

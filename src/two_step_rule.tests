@@ -1,0 +1,60 @@
+test "subtracting makes a reversible rule out of one that forgets everything" {
+  rule = TwoStepRule.subtracting(States.new("abc"), :left_right, (_, _) => Int.min_value())
+  expect [0, 1, 2].map(previous => rule.next(previous, 0, [0, 0]) else -1) == [1, 0, 2]
+  expect rule.inverse() == rule
+}
+
+test "the table has what the function returned, and its inverse gives back the previous state" {
+  rule = TwoStepRule.new(States.numbered(4), :left_right, (previous, cell, neighbors) => {
+    (previous + cell + 2 * neighbors[0] + 3 * neighbors[1]) % 4
+  })
+
+  (previous, cell, left, right) = (each(0..4), each(0..4), each(0..4), each(0..4))
+  next = (previous + cell + 2 * left + 3 * right) % 4
+  expect rule.next(previous, cell, [left, right]) == next
+  expect rule.inverse().next(next, cell, [left, right]) == previous
+}
+
+test "a table that loses information is refused with two previous states that have one result" {
+  states = States.new("abc")
+  _ = TwoStepRule.new(states, :left_right, (previous, cell, neighbors) => {
+    if previous == 2 and cell == 1 and neighbors == [0, 2] { 0 } else { previous }
+  }) catch error {
+    expect error == :loses_information(('a', 'c'), 'b', "ac", 'a')
+    expect "{error}".ends_with(`'b' among "ac" becomes 'a' whether it was 'a' or 'c' before`)
+    return
+  }
+
+  panic("a table that loses information was accepted")
+}
+
+test "a result that isn't a state is refused" {
+  state = each(-1, 2, 256)
+  expect TwoStepRule.new(States.new(".#"), :moore, (_, _, _) => state) fails :unknown_state(_)
+}
+
+test "a table that's too large is refused before it's built" {
+  expect TwoStepRule.subtracting(
+    States.numbered(6),
+    :moore,
+    (cell, _) => cell,
+  ) fails :too_many_blocks(16_777_216)
+}
+
+test "there's no entry for numbers that aren't states, or for another neighborhood" {
+  rule = TwoStepRule.subtracting(States.new(".#"), :left_right, (cell, _) => cell)
+  expect rule.next(2, 0, [0, 0]) is none
+    and rule.next(0, -1, [0, 0]) is none
+    and rule.next(0, 0, [0]) is none
+}
+
+test "the named neighborhoods go row by row" {
+  var square = List<Offset>()
+  for y in -1..=1 {
+    for x in -1..=1 { square.push(Offset { x, y }) }
+  }
+
+  expect Neighborhood.moore.offsets() == square.filter(at => at.x != 0 or at.y != 0)
+  expect Neighborhood.von_neumann.offsets() == square.filter(at => at.x.abs() + at.y.abs() == 1)
+  expect Neighborhood.left_right.offsets() == square.filter(at => at.x != 0 and at.y == 0)
+}
