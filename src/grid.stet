@@ -8,7 +8,7 @@ pub type Side = Int where 1 <= it < 1 << 31
 pub data Offset { x: Int, y: Int }
 
 // With `wrap`, each edge of a grid joins the opposite one. With `walls`, a block that would cross
-// an edge is left as it is for that step.
+// an edge is left as it is for that step, and a neighbor that's outside counts as state 0.
 pub type Edges = wrap | walls
 
 // The cells go row by row from the top left, so (x, y) is at `y * width + x`.

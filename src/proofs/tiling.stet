@@ -75,7 +75,7 @@ proof fn cell_is_found(cuts: Cuts, position: Int) {
 
 // Three facts about the index `row * width + column`.
 
-proof fn splits(row: Int, column: Int, width: Int) {
+pub proof fn splits(row: Int, column: Int, width: Int) {
   require 0 <= row, 0 <= column < width
   claim (row * width + column) / width == row and (row * width + column) % width == column
 }

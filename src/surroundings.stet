@@ -1,0 +1,129 @@
+// Reads the cells around every cell of a grid, a row at a time.
+import ./grid { Edges, Offset, Side }
+import ./states { State, StateCount }
+import ./tiling { splits }
+
+pub data Surroundings {
+  width: Side,
+  height: Side,
+  edges: Edges,
+  base: StateCount,
+  offsets: List<Offset>,
+}
+
+// Returns a key for each cell, whose digits are the states at its offsets.
+pub fn Surroundings.keys(self, cells: [State]) -> List<u32> {
+  proved require @can_read(cells)
+  claim result.size == cells.size
+  claim every place in 0..cells.size { result[place] == @key(cells, place) }
+
+  var keys = List<u32>()
+  keys.reserve(cells.size)
+  for y in 0..@height {
+    invariant keys.size == y * @width
+    invariant every place in 0..keys.size { keys[place] == @key(cells, place) }
+
+    row = @row_keys(cells, y)
+    prove every x in 0..@width { row[x] == @key(cells, y * @width + x) } by { splits(y, x, @width) }
+    spec before = keys
+    keys.extend(row)
+    prove every place in before.size..keys.size { keys[place] == row[place - before.size] }
+  }
+
+  keys
+}
+
+fn Surroundings.row_keys(self, cells: [State], y: Int) -> List<u32> {
+  proved require @can_read(cells) and 0 <= y < @height
+  claim result.size == @width
+  claim every x in 0..@width { result[x] == @partial_key(cells, x, y, @offsets.size) }
+
+  var keys = List.filled(@width, u32(0))
+  for done, offset in @offsets {
+    invariant keys.size == @width
+    invariant every x in 0..@width { keys[x] == @partial_key(cells, x, y, done) }
+
+    add_digits(edit keys, @shifted_row(cells, y, offset), u32(@base))
+  }
+
+  keys
+}
+
+fn add_digits(edit keys: [u32], digits: [State], base: u32) {
+  require digits.size == keys.size
+  claim every x in 0..keys.size { keys[x] == (old keys)[x] * base + digits[x] }
+
+  for x in 0..keys.size { keys[x] = keys[x] * base + u32(digits[x]) }
+}
+
+// What each cell of row y sees at one offset.
+fn Surroundings.shifted_row(self, cells: [State], y: Int, offset: Offset) -> List<State> {
+  proved require @can_read(cells) and 0 <= y < @height
+  claim result.size == @width
+  claim every x in 0..@width { result[x] == @cell_at(cells, x + offset.x, y + offset.y) }
+
+  match @edges {
+    :wrap => {
+      row = cells.chunk((y + offset.y.floor_mod(@height)) % @height, @width)
+      split = offset.x.floor_mod(@width)
+      proof wraps(y, offset.y, @height)
+      prove every x in 0..@width {
+        (x + offset.x).floor_mod(@width)
+          == if x + split < @width { x + split } else { x + split - @width }
+      } by {
+        wraps(x, offset.x, @width)
+      }
+
+      row[split..] + row[..split]
+    }
+    :walls => {
+      is_in_sight = -y <= offset.y < @height - y and -@width < offset.x < @width
+      if not is_in_sight { return List.filled(@width, u8(0)) }
+      row = cells.chunk(y + offset.y, @width)
+      outside = List.filled(offset.x.abs(), u8(0))
+      if offset.x >= 0 { row[offset.x..] + outside } else { outside + row[..@width + offset.x] }
+    }
+  }
+}
+
+pub spec fn Surroundings.can_read(self, cells: [State]) -> Bool {
+  cells.size == @width * @height and every cell in cells { cell < @base }
+}
+
+pub spec fn Surroundings.key(self, cells: [State], place: Int) -> Int {
+  claim result >= 0 and if @can_read(cells) { result < @base.power(@offsets.size) } else { true }
+
+  @partial_key(cells, place % @width, place / @width, @offsets.size)
+}
+
+// The number whose digits are the cells at the first `count` offsets from (x, y).
+spec fn Surroundings.partial_key(self, cells: [State], x: Int, y: Int, count: Int) -> Int {
+  require 0 <= count <= @offsets.size
+  decreases count
+  claim result >= 0 and if @can_read(cells) { result < @base.power(count) } else { true }
+
+  if count == 0 { return 0 }
+  offset = @offsets[count - 1]
+  @partial_key(cells, x, y, count - 1) * @base + @cell_at(cells, x + offset.x, y + offset.y)
+}
+
+spec fn Surroundings.cell_at(self, cells: [State], x: Int, y: Int) -> State {
+  claim if @can_read(cells) { result < @base }
+
+  match @edges {
+    :wrap => cells.get(y.floor_mod(@height) * @width + x.floor_mod(@width)) else 0
+    :walls => if 0 <= x < @width and 0 <= y < @height {
+      cells.get(y * @width + x) else 0
+    } else {
+      0
+    }
+  }
+}
+
+proof fn wraps(position: Int, offset: Int, length: Int) {
+  require 0 <= position < length
+
+  spec sum = position + offset.floor_mod(length)
+  claim (position + offset).floor_mod(length) == sum % length
+  claim sum % length == if sum < length { sum } else { sum - length }
+}
