@@ -73,29 +73,46 @@ pub fn TwoStepRule.new(
 ) -> TwoStepRule fails TwoStepError {
   neighbors = neighborhood.offsets()
   size = neighbors.size
+  numbering =
+    Numbering.new(states.count(), size + 2, max_blocks) else fail :too_many_blocks(max_blocks)
+  next_states = List.filled_by(numbering.block_count, number => {
+    block = numbering.block(u32(number)).map(state => Int(state))
+    next(block[size + 1], block[size], block[..size])
+  })
+
+  from_table(states, neighbors, numbering, next_states)
+}
+
+// This takes no closure, so that the rule's claims are proved whatever a caller's function returns.
+fn from_table(
+  states: States,
+  neighbors: [Offset],
+  numbering: Numbering,
+  next_states: [Int],
+) -> TwoStepRule fails TwoStepError {
+  require numbering.state_count == states.count(), numbering.cell_count == neighbors.size + 2
+  require next_states.size == numbering.block_count
+
+  size = neighbors.size
   base = states.count()
-  numbering = Numbering.new(base, size + 2, max_blocks) else fail :too_many_blocks(max_blocks)
   var results = List<u32>()
-  for number in 0..numbering.block_count {
+  for number, state in next_states {
     invariant results.size == number and changes_only_last(results, base)
     invariant every done in results { done < numbering.block_count }
 
-    block = numbering.block(u32(number)).map(state => Int(state))
-    state = next(block[size + 1], block[size], block[..size])
     if not (0 <= state < base) { fail :unknown_state(state) }
     proof last_digit_is_free(number, state, base, base.power(size + 1))
     results.push(u32(number / base * base + state))
   }
 
   permutation = Permutation.new(numbering, results) catch collision {
-    block = numbering.block(collision.first)
-    previous = (states.symbol(block[size + 1]), states.symbol(u8(collision.second % u32(base))))
-    around = states.draw(block[..size], size + 1, "")
+    first = numbering.block(collision.first)
+    second = numbering.block(collision.second)
     fail :loses_information(
-      previous,
-      states.symbol(block[size]),
-      around,
-      states.symbol(u8(collision.result % u32(base))),
+      (states.symbol(first[size + 1]), states.symbol(second[size + 1])),
+      states.symbol(first[size]),
+      states.draw(first[..size], size + 1, ""),
+      states.symbol(u8(next_states[collision.first])),
     )
   }
 
