@@ -10,6 +10,7 @@ import ./src/numbering
 import ./src/states
 import ./src/stepper
 import ./src/symmetry
+import ./src/two_step_automaton
 import ./src/two_step_rule
 
 pub type State = states.State
@@ -41,3 +42,4 @@ pub type StartError = block_automaton.StartError
 pub type Neighborhood = two_step_rule.Neighborhood
 pub type TwoStepRule = two_step_rule.TwoStepRule
 pub type TwoStepError = two_step_rule.TwoStepError
+pub type TwoStepAutomaton = two_step_automaton.TwoStepAutomaton

@@ -23,12 +23,13 @@ pub type BlockAutomaton {
 
 pub BlockAutomaton is Equal
 
-pub type StartError = different_states | blocks_dont_fit | no_shifts
+pub type StartError = different_states | different_sizes | blocks_dont_fit | no_shifts
 
 pub StartError is Shown {
   fn text(self) -> Text {
     match self {
       :different_states => "the grid's states aren't the rule's"
+      :different_sizes => "the previous grid isn't the size of the current one"
       :blocks_dont_fit => "a grid whose edges wrap has to be a whole number of blocks wide and high"
       :no_shifts => "a cycle of shifts needs at least one offset"
     }

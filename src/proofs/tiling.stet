@@ -86,7 +86,7 @@ proof fn joins(index: Int, height: Int, width: Int) {
   claim index / width * width + index % width == index
 }
 
-proof fn is_inside(row: Int, column: Int, height: Int, width: Int) {
+pub proof fn is_inside(row: Int, column: Int, height: Int, width: Int) {
   require 0 <= row < height, 0 <= column < width
   claim 0 <= row * width + column < height * width
 }

@@ -1,0 +1,71 @@
+// A two-step rule's steps can be undone.
+part of two_step_automaton
+
+proof fn entry_keeps_key(results: [u32], base: StateCount, key: Int, state: State) {
+  require changes_only_last(results, base), key >= 0, state < base
+  claim if key * base + state < results.size {
+    results[key * base + state] == key * base + next_state(results, base, key, state)
+  }
+
+  splits(key, state, base)
+  unfold next_state(results, base, key, state)
+}
+
+proof fn overwrite_is_undone(
+  cells: [State],
+  middle: [State],
+  around: Surroundings,
+  first: [u32],
+  second: [u32],
+) {
+  require around.can_read(cells), around.can_read(middle), undoes(second, first)
+  require changes_only_last(first, around.base), changes_only_last(second, around.base)
+  require first.size == around.base.power(around.offsets.size + 1)
+  claim overwritten(overwritten(cells, middle, around, first), middle, around, second) == cells
+
+  after = overwritten(cells, middle, around, first)
+  prove every place in 0..cells.size {
+    next_state(second, around.base, around.key(middle, place), after[place]) == cells[place]
+  } by {
+    key = around.key(middle, place)
+    is_inside(key, cells[place], around.base.power(around.offsets.size), around.base)
+    entry_keeps_key(first, around.base, key, cells[place])
+    entry_keeps_key(second, around.base, key, after[place])
+  }
+}
+
+// The grids at a time don't depend on the route to it.
+proof fn route_is_ignored(
+  rule: TwoStepRule,
+  around: Surroundings,
+  start: Frames,
+  from: Int,
+  via: Int,
+  to: Int,
+) {
+  require can_step(rule, around, start)
+  decreases (to - via).abs()
+
+  claim moved(rule, around, moved(rule, around, start, from, via), via, to)
+    == moved(rule, around, start, from, to)
+
+  here = moved(rule, around, start, from, to)
+  ahead = rule.permutation.results
+  back = rule.permutation.sources
+  if to > via {
+    route_is_ignored(rule, around, start, from, via, to - 1)
+    overwrite_is_undone(here.current, here.previous, around, back, ahead)
+  }
+
+  if to < via {
+    route_is_ignored(rule, around, start, from, via, to + 1)
+    overwrite_is_undone(here.previous, here.current, around, ahead, back)
+  }
+}
+
+pub proof fn return_restores(run: TwoStepAutomaton, via: Int) {
+  spec away = moved(run.rule, run.around, run.frames(), run.time, via)
+  claim moved(run.rule, run.around, away, via, run.time) == run.frames()
+
+  route_is_ignored(run.rule, run.around, run.frames(), run.time, via, run.time)
+}

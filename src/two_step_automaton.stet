@@ -1,0 +1,169 @@
+// Runs a two-step rule on a grid, in either direction.
+import ./block_automaton { StartError }
+import ./grid { Edges, Grid, Offset }
+import ./permutation { undoes }
+import ./states { State, StateCount }
+import ./surroundings { Surroundings }
+import ./tiling { is_inside, splits }
+import ./two_step_rule { TwoStepRule, changes_only_last }
+
+part proofs/two_step_automaton
+
+// It holds the last two grids, and no other history.
+pub type TwoStepAutomaton {
+  pub readonly rule: TwoStepRule,
+  pub readonly previous: Grid,
+  pub readonly grid: Grid,
+  // Steps forward minus steps backward.
+  pub readonly time: Int,
+  around: Surroundings,
+}
+  claim @previous.states == @rule.states and @grid.states == @rule.states
+  claim can_step(@rule, @around, @frames())
+
+pub TwoStepAutomaton is Equal
+
+// To start from one picture, pass it as both grids, or with a blank `previous`.
+pub fn TwoStepAutomaton.new(
+  take rule: TwoStepRule,
+  take previous: Grid,
+  take grid: Grid,
+  edges: Edges = :wrap,
+) -> TwoStepAutomaton fails StartError {
+  if previous.states != rule.states or grid.states != rule.states { fail :different_states }
+  if previous.width != grid.width or previous.height != grid.height { fail :different_sizes }
+  offsets = rule.neighbors + [Offset { x: 0, y: 0 }]
+  around = Surroundings {
+    width: grid.width,
+    height: grid.height,
+    edges,
+    base: rule.states.count(),
+    offsets,
+  }
+
+  TwoStepAutomaton { rule, previous, grid, time: 0, around }
+}
+
+pub fn TwoStepAutomaton.edges(self) -> Edges { @around.edges }
+
+pub fn TwoStepAutomaton.forward(edit self, steps: Size = 1) { @go_to(@time + steps) }
+
+// Undoes steps. It can go back past the start, to the grids that would have led to it.
+pub fn TwoStepAutomaton.backward(edit self, steps: Size = 1) { @go_to(@time - steps) }
+
+// Steps forward or backward until it's that time.
+pub fn TwoStepAutomaton.go_to(edit self, time: Int) {
+  spec start = (old self).frames()
+
+  claim @time == time and @frames() == moved(@rule, @around, start, old @time, time)
+
+  var previous = copy @previous.cells, current = copy @grid.cells
+  if @time <= time {
+    for now in @time..time {
+      invariant Frames { previous, current } == moved(@rule, @around, start, @time, now)
+
+      overwrite(edit previous, current, @around, @rule.permutation.results)
+      swap(edit previous, edit current)
+    }
+  } else {
+    for now in reverse time..@time {
+      invariant Frames { previous, current } == moved(@rule, @around, start, @time, now)
+
+      swap(edit previous, edit current)
+      overwrite(edit previous, current, @around, @rule.permutation.sources)
+    }
+  }
+
+  @previous.set_cells(previous)
+  @grid.set_cells(current)
+  @time = time
+}
+
+// Turns the grid on one side of `middle` in time into the grid on its other side.
+fn overwrite(edit cells: [State], middle: [State], around: Surroundings, results: [u32]) {
+  proved require around.can_read(cells)
+    and around.can_read(middle)
+    and changes_only_last(results, around.base)
+  claim cells == overwritten(old cells, middle, around, results)
+
+  keys = around.keys(middle)
+  for place, key in keys {
+    invariant every done in 0..place {
+      cells[done] == next_state(results, around.base, keys[done], (old cells)[done])
+    }
+
+    invariant every later in place..cells.size { cells[later] == (old cells)[later] }
+
+    first_entry = Int(key) * around.base
+    proof entry_keeps_key(results, around.base, key, cells[place])
+    cells[place] = u8(Int(results[first_entry + cells[place]]) - first_entry)
+  }
+}
+
+spec data Frames { previous: List<State>, current: List<State> }
+
+spec fn TwoStepAutomaton.frames(self) -> Frames {
+  Frames { previous: @previous.cells, current: @grid.cells }
+}
+
+spec fn moved(
+  rule: TwoStepRule,
+  around: Surroundings,
+  start: Frames,
+  from: Int,
+  to: Int,
+) -> Frames {
+  decreases (to - from).abs()
+  claim if can_step(rule, around, start) { can_step(rule, around, result) }
+
+  if to > from {
+    last = moved(rule, around, start, from, to - 1)
+    return Frames {
+      previous: last.current,
+      current: overwritten(last.previous, last.current, around, rule.permutation.results),
+    }
+  }
+
+  if to < from {
+    last = moved(rule, around, start, from, to + 1)
+    return Frames {
+      previous: overwritten(last.current, last.previous, around, rule.permutation.sources),
+      current: last.previous,
+    }
+  }
+
+  start
+}
+
+spec fn overwritten(
+  cells: [State],
+  middle: [State],
+  around: Surroundings,
+  results: [u32],
+) -> [State] {
+  opaque
+
+  claim result.size == cells.size and every cell in result { cell < around.base }
+  claim every place in 0..cells.size {
+    result[place] == next_state(results, around.base, around.key(middle, place), cells[place])
+  }
+
+  range_list(0, cells.size)
+    .map(place => next_state(results, around.base, around.key(middle, place), cells[place]))
+}
+
+// The last digit of an entry's result.
+spec fn next_state(results: [u32], base: StateCount, key: Int, state: State) -> State {
+  opaque
+
+  claim result < base
+
+  u8(Int(results.get(key * base + state) else 0) % base)
+}
+
+spec fn can_step(rule: TwoStepRule, around: Surroundings, frames: Frames) -> Bool {
+  around.base == rule.states.count()
+    and around.offsets.size == rule.neighbors.size + 1
+    and around.can_read(frames.previous)
+    and around.can_read(frames.current)
+}
