@@ -7,6 +7,7 @@ import ./src/block_rule
 import ./src/counts
 import ./src/grid
 import ./src/numbering
+import ./src/pair_counts
 import ./src/states
 import ./src/stepper
 import ./src/symmetry
@@ -43,3 +44,5 @@ pub type Neighborhood = two_step_rule.Neighborhood
 pub type TwoStepRule = two_step_rule.TwoStepRule
 pub type TwoStepError = two_step_rule.TwoStepError
 pub type TwoStepAutomaton = two_step_automaton.TwoStepAutomaton
+pub type Pair = pair_counts.Pair
+pub type PairCount = pair_counts.PairCount

@@ -3,6 +3,7 @@
 // different next ones.
 import ./grid { Offset }
 import ./numbering { BlockCount, Numbering, default_max_blocks }
+import ./pair_counts { PairCount, keeps_pairs, pairs_conserved_by }
 import ./permutation { Permutation }
 import ./states { States }
 
@@ -143,6 +144,16 @@ pub fn TwoStepRule.next(self, previous: Int, cell: Int, neighbors: [Int]) -> Int
   var block = List<u8>()
   for state in neighbors + [cell, previous] { block.push(try u8.of(state)) }
   Int(@permutation.results[try @permutation.numbering.checked_number(block)]) % @states.count()
+}
+
+// Returns independent counts of (previous, current) pairs that every entry preserves. Any other
+// such count is a sum of multiples of these and of the number of cells. The pair (0, 0) is in none.
+pub fn TwoStepRule.conserved_counts(self) -> List<PairCount> {
+  claim every count in result {
+    count.states == @states and keeps_pairs(@permutation, count.pairs)
+  }
+
+  pairs_conserved_by(@permutation, @states)
 }
 
 proof fn last_digit_is_free(number: Int, digit: Int, base: Int, high_count: Int) {

@@ -1,0 +1,124 @@
+// Finds the counts that a two-step rule never changes. With two-step memory, all that there is to
+// know about a cell is its pair of states (previous, current), so those pairs are what's counted.
+import graph { UnionFind }
+import ./counts { block_at }
+import ./grid { Grid }
+import ./numbering { block_of }
+import ./permutation { Permutation }
+import ./states { State, StateCount, States }
+
+// A cell's previous and current states.
+pub type Pair = (State, State)
+
+// Counts the cells that have one of these pairs. In other words, they weigh 1 and the rest weigh 0.
+pub type PairCount { pub readonly states: States, pub readonly pairs: List<Pair> }
+
+pub PairCount is Equal
+
+// Writes a sum such as "[ab] + [ba]", where [ab] is the number of cells that were a and are b.
+pub PairCount is Shown {
+  fn text(self) -> Text {
+    @pairs.map(pair => "[{@states.symbol(pair.0)}{@states.symbol(pair.1)}]").join(" + ")
+  }
+}
+
+pub fn PairCount.total(self, previous: Grid, grid: Grid) -> Int {
+  require previous.states == @states, grid.states == @states
+  require previous.width == grid.width, previous.height == grid.height
+
+  counted = Set.of(@pairs)
+  var total = 0
+  for place, cell in grid.cells { total += Int(counted.has((previous.cells[place], cell))) }
+  total
+}
+
+// Solves for the counts that TwoStepRule.conserved_counts describes. An entry turns one pair into
+// another, so a count has to weigh alike all the pairs that entries join.
+pub fn pairs_conserved_by(permutation: Permutation, states: States) -> List<PairCount> {
+  proved require permutation.numbering.cell_count >= 2
+  claim every count in result {
+    count.states == states and keeps_pairs(permutation, count.pairs)
+  }
+
+  base = permutation.numbering.state_count
+  results = permutation.results
+  var joined = UnionFind.new()
+  for number, becomes in results {
+    invariant every done in 0..number {
+      joined.smallest_in_set(pair_index(pair_before(u32(done), base)))
+        == joined.smallest_in_set(pair_index(pair_after(results[done], base)))
+    }
+
+    _ = joined.union(
+      pair_index(pair_before(u32(number), base)),
+      pair_index(pair_after(becomes, base)),
+    )
+  }
+
+  labels = joined.labels(256 * base)
+  all_pairs = List.filled_by(256 * base, index => (u8(index / 256), u8(index % 256)))
+  pairs = all_pairs.filter(pair => pair.1 < base)
+  prove every pair: Pair {
+    if pair.0 < base and pair.1 < base { pairs.has(pair) }
+  } by {
+    if pair.0 < base { prove all_pairs[pair_index(pair)] == pair }
+  }
+
+  var counts = List<PairCount>()
+  for label, members in pairs.group_by(pair => labels[pair_index(pair)]) {
+    invariant every count in counts {
+      count.states == states and keeps_pairs(permutation, count.pairs)
+    }
+
+    prove every pair: Pair {
+      if pair.0 < base and pair.1 < base {
+        members.has(pair) == (labels[pair_index(pair)] == label)
+      }
+    }
+
+    if label != labels[0] { counts.push(PairCount { states, pairs: members }) }
+  }
+
+  counts
+}
+
+fn pair_index(pair: Pair) -> Size { Int(pair.0) * 256 + pair.1 }
+
+// An entry's block ends with the cell and its previous state, and its result with the cell and its
+// next state.
+fn pair_before(block: u32, base: StateCount) -> Pair {
+  (u8(Int(block) % base), u8(Int(block) / base % base))
+}
+
+fn pair_after(becomes: u32, base: StateCount) -> Pair {
+  (u8(Int(becomes) / base % base), u8(Int(becomes) % base))
+}
+
+// No entry moves a cell into or out of these pairs.
+pub spec fn keeps_pairs(permutation: Permutation, pairs: [Pair]) -> Bool {
+  every number, becomes in permutation.results {
+    (cell, previous) = last_two(permutation, number)
+    (same_cell, next) = last_two(permutation, becomes)
+    pairs.has((previous, cell)) == pairs.has((same_cell, next))
+  }
+}
+
+spec fn last_two(permutation: Permutation, number: Int) -> (State, State) {
+  opaque
+  block = block_at(permutation, number)
+  if block.size < 2 { (0, 0) } else { (block[block.size - 2], block[block.size - 1]) }
+}
+
+proof fn pairs_end_blocks(permutation: Permutation, number: Int) {
+  spec base = permutation.numbering.state_count
+  spec ending = last_two(permutation, number)
+
+  require permutation.numbering.cell_count >= 2, 0 <= number < permutation.results.size
+
+  about last_two(permutation, number)
+  claim pair_before(u32(number), base) == (ending.1, ending.0)
+  claim pair_after(u32(number), base) == ending
+
+  unfold last_two(permutation, number)
+  unfold block_of(number, base, permutation.numbering.cell_count) 2
+}

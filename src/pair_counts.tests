@@ -1,0 +1,86 @@
+import random { Rng }
+import ./two_step_automaton { TwoStepAutomaton }
+import ./two_step_rule { TwoStepRule }
+
+fn count_texts(rule: TwoStepRule) -> List<Text> { rule.conserved_counts().map(count => "{count}") }
+
+test "if each cell only swaps its two states, every unordered pair is conserved" {
+  rule = TwoStepRule.new(States.new(".#"), :left_right, (previous, _, _) => previous)
+  expect count_texts(rule) == ["[.#] + [#.]", "[##]"]
+  total = rule.conserved_counts()[0]
+    .total(Grid.parse(rule.states, "..###"), Grid.parse(rule.states, ".#..#"))
+  expect total == 3
+}
+
+test "rule 90R conserves no count" {
+  expect count_texts(
+    TwoStepRule.subtracting(States.new(".#"), :left_right, (_, neighbors) => neighbors.sum())
+  ) == []
+}
+
+test "walls among busy cells are conserved" {
+  rule = TwoStepRule.new(States.new(".#W"), :left_right, (previous, cell, neighbors) => {
+    if previous == 2 or cell == 2 { previous } else { (previous + neighbors.sum()) % 2 }
+  })
+
+  expect count_texts(rule) == ["[.W] + [W.]", "[#W] + [W#]", "[WW]"]
+}
+
+test "all 256 states can be counted" {
+  rule = TwoStepRule.new(States.numbered(256), :custom([]), (previous, _, _) => previous)
+  expect rule.conserved_counts().size == 256 * 257 / 2 - 1
+}
+
+// Most cells just return to their previous state, so that something is left to conserve.
+fn random_rule(edit rng: Rng) -> TwoStepRule {
+  base = rng.between(1, 4)
+  swaps = List.filled_by(rng.below(5), _ => List.filled_by(5, _ => rng.below(base)))
+  TwoStepRule.new(States.numbered(base), :left_right, (previous, cell, neighbors) => {
+    [.., a, b] = swaps.first_where(chosen => chosen[..3] == neighbors + [cell]) else return previous
+    if previous == a { b } else if previous == b { a } else { previous }
+  })
+}
+
+// The pairs that a cell can come to from this one, if its neighbors are free to be anything.
+fn reachable(rule: TwoStepRule, start: Pair) -> Set<Pair> {
+  base = rule.states.count()
+  var found = Set.of([start])
+  for _ in 0..base * base {
+    for (previous, cell) in found.keys() {
+      for both in 0..base * base {
+        found.add(
+          (cell, u8(rule.next(previous, cell, [both / base, both % base]) else panic("an entry")))
+        )
+      }
+    }
+  }
+
+  found
+}
+
+test "the counts are just the sets of pairs that a cell can move among" (seed: u32) {
+  var rng = random.new(seed)
+  rule = random_rule(edit rng)
+  var pairs = reachable(rule, (0, 0)).keys()
+  for count in rule.conserved_counts() {
+    expect Set.of(count.pairs) == reachable(rule, count.pairs[0])
+    pairs.extend(count.pairs)
+  }
+
+  expect pairs.size == rule.states.count().pow(2) and Set.of(pairs).size == pairs.size
+}
+
+test "a total stays the same as a grid runs in either direction" (seed: u32, time: i8) {
+  var rng = random.new(seed)
+  rule = random_rule(edit rng)
+  grids = List.filled_by(
+    2,
+    _ => Grid.new(rule.states, 20, 1, List.filled_by(20, _ => u8(rng.below(rule.states.count())))),
+  )
+  var run =
+    TwoStepAutomaton.new(rule, grids[0], grids[1], if rng.chance(0.5) { :wrap } else { :walls })
+  run.go_to(time)
+  for count in rule.conserved_counts() {
+    expect count.total(run.previous, run.grid) == count.total(grids[0], grids[1])
+  }
+}
