@@ -54,6 +54,9 @@ pub fn Count.total(self, grid: Grid) -> Integer {
   total
 }
 
+// Forgetting a reaction only costs time, and remembering all of a large table's can take gigabytes.
+const remembered_reactions = 1 << 20
+
 // Solves for the counts that BlockRule.conserved_counts describes.
 pub fn conserved_by(permutation: Permutation, states: States) -> List<Count> {
   claim every count in result {
@@ -74,6 +77,7 @@ pub fn conserved_by(permutation: Permutation, states: States) -> List<Count> {
     reaction = Reaction.new(block, after)
     if not seen.has(reaction) {
       solutions.restrict(reaction.consumed, reaction.produced)
+      if seen.size == remembered_reactions { seen = Set() }
       seen.add(reaction)
     }
   }
@@ -81,7 +85,8 @@ pub fn conserved_by(permutation: Permutation, states: States) -> List<Count> {
   solutions.basis.map(weights => Count { states, weights })
 }
 
-// What an entry does apart from moving cells. Many entries share one, so each is only solved once.
+// What an entry does apart from moving cells. Many entries share one, and it needs solving only
+// once.
 data Reaction { consumed: List<State>, produced: List<State> }
 
 fn Reaction.new(block: [State], after: [State]) -> Reaction {
