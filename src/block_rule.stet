@@ -87,17 +87,11 @@ pub fn BlockRule.from_function(
   max_blocks: BlockCount = default_max_blocks,
 ) -> BlockRule fails RuleError {
   notation = Notation.new(states, shape, max_blocks)
-  var results = List<u32>()
-  for number in 0..notation.numbering.block_count {
-    invariant results.size == number
-    invariant every done in results { done < notation.numbering.block_count }
-
+  results = List.filled_by(notation.numbering.block_count, number => {
     cells = replace_block(notation.numbering.block(u32(number)))
-    results.push(
-      notation.numbering.checked_number(cells)
-        else fail :bad_result(notation.write(u32(number)), cells)
-    )
-  }
+    notation.numbering.checked_number(cells)
+      else fail RuleError.bad_result(notation.write(u32(number)), cells)
+  })
 
   notation.rule(results)
 }
@@ -177,9 +171,10 @@ fn Notation.images(self, chosen: Symmetry) -> List<u32> fails RuleError {
   }
 }
 
+// The conditions are tested and not proved, so that no claim depends on a caller's closure.
 fn Notation.rule(self, results: [u32]) -> BlockRule fails RuleError {
-  proved require results.size == @numbering.block_count
-  proved require every number in results { number < results.size }
+  require results.size == @numbering.block_count
+  require every number in results { number < results.size }
 
   permutation = Permutation.new(@numbering, results) catch collision {
     fail :loses_information(
