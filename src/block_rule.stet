@@ -3,7 +3,7 @@ import ./completion
 import ./counts { Count, conserved_by, preserves }
 import ./grid { Side }
 import ./numbering { BlockCount, Numbering, default_max_blocks }
-import ./permutation { Permutation }
+import ./permutation { Collision, Permutation }
 import ./states { State, States }
 import ./symmetry { Motion, Symmetry, is_map_of_blocks }
 
@@ -73,6 +73,8 @@ pub fn BlockRule.new(
   }
 
   if unlisted is :refuse and listed.find_where(found => found is none) is some(missing) {
+    // No further entries could mend a collision, so that's reported first.
+    if completion.find_collision(listed) is some(collision) { fail notation.loss(collision) }
     fail :incomplete(notation.write(u32(missing)))
   }
 
@@ -176,13 +178,10 @@ fn Notation.rule(self, results: [u32]) -> BlockRule fails RuleError {
   require results.size == @numbering.block_count
   require every number in results { number < results.size }
 
-  permutation = Permutation.new(@numbering, results) catch collision {
-    fail :loses_information(
-      @write(collision.first),
-      @write(collision.second),
-      @write(collision.result),
-    )
-  }
-
+  permutation = Permutation.new(@numbering, results) catch collision { fail @loss(collision) }
   BlockRule { states: @states, shape: @shape, permutation }
+}
+
+fn Notation.loss(self, collision: Collision) -> RuleError {
+  :loses_information(@write(collision.first), @write(collision.second), @write(collision.result))
 }

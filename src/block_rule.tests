@@ -51,6 +51,14 @@ test "a block with no entry is refused, unless it's to be kept" {
   expect BlockRule.new(binary(), pair, entries, unlisted: :keep).result_of("##") == "##"
 }
 
+test "lost information is reported even if the table has gaps" {
+  expect BlockRule.new(binary(), pair, [("##", ".#"), (".#", ".#")]) fails :loses_information(
+    ".#",
+    "##",
+    ".#",
+  )
+}
+
 test "an entry may be repeated, but not contradicted" {
   expect BlockRule.new(binary(), pair, [("..", ".."), ("..", "..")], unlisted: :keep)
       .result_of("..")

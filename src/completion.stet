@@ -1,4 +1,5 @@
 // Completes a table of block numbers with all that follows from its entries by symmetry.
+import ./permutation { Collision }
 import ./symmetry { is_map_of_blocks }
 
 // A block that would have two results, and the entry that each follows from.
@@ -62,6 +63,29 @@ pub fn complete(block_count: Size, entries: [(u32, u32)], symmetries: [List<u32>
   }
 
   draft.results
+}
+
+// Finds two blocks with the same result in a table that may still have gaps.
+pub fn find_collision(results: [u32?]) -> Collision? {
+  claim if result is some(found) {
+    found.first < found.second < results.size
+      and results[found.first] == found.result
+      and results[found.second] == found.result
+  }
+
+  var sources = Map<u32, u32>()
+  for block, listed in results {
+    invariant every reached, source in sources { source < block and results[source] == reached }
+
+    becomes = listed else continue
+    if sources.get(becomes) is some(first) {
+      return Collision { first, second: u32(block), result: becomes }
+    }
+
+    sources[becomes] = u32(block)
+  }
+
+  none
 }
 
 pub spec fn is_in_range(results: [u32?]) -> Bool {
