@@ -20,3 +20,16 @@
 5. A completed table has every entry that I wrote and obeys every symmetry that I chose. If those
    contradict each other, it's refused.
 6. A step does what the table says to every block, and the block boundaries shift between steps.
+
+## Other rules
+- Of a table's faults, a malformed block or symmetry is reported first, then a contradiction, then
+  lost information, and last a missing block.
+- An entry may be given twice, or also follow from another by symmetry, if its results agree.
+- Blocks that are kept by `unlisted: :keep` count as entries, so an entry whose result is such a block
+  loses information.
+- Symmetries are combined with each other, but a motion and a relabeling in one symmetry apply only
+  together.
+- A state's symbol can't be a slash or a line break.
+- A grid has at least one cell, and has to have the same states, in the same order, as its rule.
+  Taking a count's total over a grid with other states is the caller's mistake, and panics.
+- A count whose weights would have to change from step to step, as in Critters, isn't reported.

@@ -1,2 +1,86 @@
 # reversible
-Cellular automata that run backward, as a Stet package. SPEC.md says what it will do.
+A Stet package for cellular automata that run backward. You give it a set of cell states and a rule. It completes the rule under the symmetries that you choose, refuses it if it loses information, runs it in either direction without keeping history, and finds the weighted counts of states that it never changes.
+
+Add it to your project with `stet add DIR local/reversible`, where DIR is this folder.
+
+```stet
+import local/reversible { BlockAutomaton, BlockRule, Entry, Grid, Shape, States, Symmetry }
+
+fn main() {
+  // The billiard ball machine: a lone ball crosses its block, and two that meet turn aside.
+  states = States.new(".#")
+  entries: List<Entry> = [("#./..", "../.#"), ("#./.#", ".#/#.")]
+  turns = [Symmetry { motion: :quarter_turn }]
+  rule = BlockRule.new(states, Shape { width: 2, height: 2 }, entries, turns, unlisted: :keep)
+
+  start = Grid.parse(states, "#.....\n......\n...#..\n.....#")
+  var run = BlockAutomaton.new(rule, start)
+  run.forward(1000)
+  Console.print("{run.grid}")
+  for count in rule.conserved_counts() { Console.print("{count} = {count.total(run.grid)}") }
+
+  run.backward(1000)
+  Console.print("{run.grid == start}")
+}
+```
+After the grid, that prints `[#] = 3` and `true`.
+
+demo/main.stet dissolves a picture into a gas and brings it back. Build it with `stet build demo/main.stet -o tmp/demo`, and run `tmp/demo`, or `tmp/demo --play` for an animation.
+
+## States and grids
+`States.new(".#")` makes a state for each character, and `States.numbered(16)` is for work with numbers. A cell is a byte, so there can be 256 states. `Grid.parse`, `Grid.new` and `Grid.blank` make a grid, which has `get`, `set` and `cells`, and prints as text. A line of cells is a grid that's one high.
+
+## Block rules
+A block can be any rectangle, and is written row by row with slashes between the rows.
+
+| Call | What it does |
+|-|-|
+| `BlockRule.new(states, shape, entries, symmetries, unlisted)` | Completes a table under the symmetries and all their combinations. A block that still has no result is refused, or with `unlisted: :keep` stays as it is. |
+| `BlockRule.from_function(states, shape, cells => …)` | Makes the table by calling your function on each block. |
+| `rule.entries()`, `rule.result_of(block)` | Read the completed table. |
+| `rule.inverse()` | The rule that turns each result back into its block. |
+| `rule.conserved_counts()` | Independent counts, such as `[a] + 2[A]`, where `[a]` is the number of cells in state a. Each has `weights` and `total(grid)`, which are `big.Integer`s. The first state always weighs 0, since the number of cells never changes anyway. |
+| `BlockAutomaton.new(rule, grid, edges, shifts, time)` | Starts a run, which has `forward(steps)`, `backward(steps)`, `go_to(time)`, `grid` and `time`. It can go back past its start. |
+
+- **A symmetry** has a `motion`, a `relabel` or both. The motions are `:quarter_turn`, `:half_turn`, `:mirror_left_right`, `:mirror_top_bottom`, `:mirror_falling_diagonal` and `:mirror_rising_diagonal`. `relabel` lists what each state becomes, so for the states `".<>"`, `Symmetry { motion: :mirror_left_right, relabel: ".><" }` also turns the arrows around.
+- **A refusal** is a `RuleError`, which prints as a sentence: `the table loses information: ../#. and #./.. both become ../#.`
+- **Block boundaries** move one cell right and one down at each step. `shifts: :cycle(offsets)` chooses other positions. To resume a run, keep its `time` as well as its grid.
+- **Edges** are `:wrap` by default, which needs a whole number of blocks each way. With `:walls` a grid can be any size, and a block that would cross an edge sits out that step.
+
+## Two-step rules
+Here a cell's next state depends on its previous state, its current state and its neighbors. `TwoStepRule.subtracting` makes any rule reversible, by subtracting the previous state from your function's answer, modulo the number of states.
+
+```stet
+import local/reversible { Grid, States, TwoStepAutomaton, TwoStepRule }
+
+fn main() {
+  states = States.new(".#")
+  rule = TwoStepRule.subtracting(states, :left_right, (_, neighbors) => neighbors.sum())
+  var run = TwoStepAutomaton.new(rule, Grid.blank(states, 7, 1), Grid.parse(states, "...#..."))
+  run.forward(3)
+  Console.print("{run.grid}")  // #.#.#.#
+  run.backward(3)
+  Console.print("{run.grid}")  // ...#...
+}
+```
+- `TwoStepRule.new(states, neighborhood, (previous, cell, neighbors) => …)` takes any rule, and refuses one in which two previous states lead to the same next one. `inverse()` and `next(…)` work on its table.
+- A neighborhood is `:left_right`, `:von_neumann`, `:moore` or `:custom(offsets)`. With `edges: :walls`, a neighbor outside the grid is in state 0.
+- `conserved_counts()` counts cells by their (previous, current) pair of states, as in `[.#] + [#.]`. Each has `total(run.previous, run.grid)`.
+
+## Size and speed
+A table has an entry for every block. One of more than 2^24 entries is refused, unless you raise `max_blocks`, which goes up to 2^32. At 2^24, building a rule took under a second, and finding its counts from under 1 to 5 seconds. On one core, a step of a 1920 by 1080 grid took 2 to 3 ms with 2 by 2 blocks, 5 ms with 3 by 3, and 8 ms for a two-step rule with eight neighbors.
+
+## What's proved
+The proofs cover every rule and grid, for calls that return. Indexes and overflow that aren't proved safe are checked at run time.
+- **Any number of steps forward and then as many backward restores every cell,** and so does going backward first, for both kinds of automaton (proved.stet).
+- **A complete table is accepted as invertible exactly when no two blocks have the same result.** The two blocks in a refusal are different, and do have the same result.
+- **Every reported count is preserved by every entry in the table,** for both kinds of rule. For a block rule, its total over a grid is also the same at every time.
+- A table that's completed has every entry that was given, and the image of each of its entries under each symmetry.
+- A step of a block rule replaces each of its blocks as the table says. The blocks don't overlap, and no other cell changes.
+
+## What's only tested
+- That no conserved count is missed, and that those reported are independent. They're compared with the rank of the table's equations, or for a two-step rule with a plain search.
+- That a two-step count's total over a grid stays the same.
+- Reading and writing blocks and grids as text, turning your function into a table, and how each symmetry moves cells. The proofs about tables start from blocks that have already been numbered.
+- That completing a table adds nothing else, and refuses only real contradictions.
+- Where the block boundaries fall at each time, and which cells are a cell's neighbors. Both kinds of step are compared with plain versions, on random rules and grids.
