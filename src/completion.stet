@@ -38,6 +38,7 @@ pub fn complete(block_count: Size, entries: [(u32, u32)], symmetries: [List<u32>
   // An image is itself an entry that has images, which covers every combination of symmetries.
   var next: Size = 0
   while next < draft.found.size {
+    decreases block_count - next
     invariant draft.results.size == block_count and next <= draft.found.size
     invariant every entry in entries { draft.results[entry.0] == entry.1 }
     invariant every images in symmetries {
@@ -102,6 +103,7 @@ pub spec fn obeys(results: [u32?], images: [u32], block: Int) -> Bool {
 // `found` lists the blocks that have a result, in the order they got it.
 type Draft { results: List<u32?>, origins: List<Int>, found: List<u32> }
   claim is_in_range(@results)
+  claim @found.size == @results.count(listed => listed is not none)
   claim every block in @found { block < @results.size and @results[block] is not none }
   claim every block in 0..@results.size {
     if @results[block] is not none {
