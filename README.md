@@ -68,7 +68,7 @@ fn main() {
 - `conserved_counts()` counts cells by their (previous, current) pair of states, as in `[.#] + [#.]`. Each has `total(run.previous, run.grid)`.
 
 ## Size and speed
-A table has an entry for every block. One of more than 2^24 entries is refused, unless you raise `max_blocks`, which goes up to 2^32. At 2^24, building a rule took under a second, and finding its counts from under 1 to 5 seconds. On one core, a step of a 1920 by 1080 grid took 2 to 3 ms with 2 by 2 blocks, 5 ms with 3 by 3, and 8 ms for a two-step rule with eight neighbors.
+A table has an entry for every block. One of more than 2^24 entries is refused, unless you raise `max_blocks`, which goes up to 2^32. At 2^24, building a rule took under a second, and finding its counts from under 1 to 5 seconds. On one core, a step of a 1920 by 1080 grid took 2 to 3 ms with 2 by 2 blocks, 5 ms with 3 by 3, and 9 ms for a two-step rule with eight neighbors.
 
 ## What's proved
 The proofs cover every rule and grid, for calls that return. Indexes and overflow that aren't proved safe are checked at run time.

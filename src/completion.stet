@@ -29,7 +29,6 @@ pub fn complete(block_count: Size, entries: [(u32, u32)], symmetries: [List<u32>
   }
 
   for origin, (block, becomes) in entries {
-    invariant draft.results.size == block_count
     invariant every entry in entries[..origin] { draft.results[entry.0] == entry.1 }
 
     draft.add(block, becomes, origin)
@@ -39,8 +38,8 @@ pub fn complete(block_count: Size, entries: [(u32, u32)], symmetries: [List<u32>
   var next: Size = 0
   while next < draft.found.size {
     decreases block_count - next
-    invariant draft.results.size == block_count and next <= draft.found.size
-    invariant every entry in entries { draft.results[entry.0] == entry.1 }
+
+    // The blocks before `next` have had all their images added.
     invariant every images in symmetries {
       every at in 0..next { obeys(draft.results, images, draft.found[at]) }
     }
@@ -48,9 +47,7 @@ pub fn complete(block_count: Size, entries: [(u32, u32)], symmetries: [List<u32>
     block = draft.found[next]
     becomes = draft.results[block] else panic("a block that was found has a result")
     for done, images in symmetries {
-      invariant draft.results.size == block_count and next < draft.found.size
       invariant draft.found[next] == block and draft.results[block] == becomes
-      invariant every entry in entries { draft.results[entry.0] == entry.1 }
       invariant every others in symmetries {
         every at in 0..next { obeys(draft.results, others, draft.found[at]) }
       }

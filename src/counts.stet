@@ -35,7 +35,6 @@ pub fn Count.total(self, grid: Grid) -> Integer {
 
   var tally = List.filled(256, 0)
   for at, cell in grid.cells {
-    invariant tally.size == 256
     invariant every state in 0..256 {
       tally[state] == grid.cells[..at].count(each => each == state)
     }

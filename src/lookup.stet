@@ -18,7 +18,6 @@ pub fn Lookup.new(numbering: Numbering, results: [u32]) -> Lookup {
   var spelled = List<State>()
   for done, number in results {
     invariant spelled.size == done * size
-    invariant every cell in spelled { cell < numbering.state_count }
     invariant every at in 0..done {
       at * size + size <= spelled.size
         and spelled[at * size..at * size + size]
@@ -55,17 +54,9 @@ pub inline fn Lookup.replace_block(self, edit cells: [State], places: [Int]) {
   prove becomes == @result_of(block) by {
     number_is_undone(block, @numbering.state_count)
     unfold @result_of(block)
-    unfold @entry(number)
   }
 
-  for slot, place in places {
-    invariant every done in 0..slot { cells[places[done]] == becomes[done] }
-    invariant every other in 0..cells.size {
-      places.has(other) or cells[other] == (old cells)[other]
-    }
-
-    cells[place] = becomes[slot]
-  }
+  for slot, place in places { cells[place] = becomes[slot] }
 }
 
 pub spec fn cells_at(cells: [State], places: [Int]) -> [State] {
@@ -118,7 +109,6 @@ pub proof fn inverse_lookup_undoes(first: Lookup, second: Lookup, results: [u32]
     second.result_of(first.entry(number)) == block_of(number, base, size)
   } by {
     block_is_undone(results[number], base, size)
-    unfold second.result_of(first.entry(number))
   }
 }
 
@@ -127,5 +117,4 @@ pub proof fn result_is_undone(first: Lookup, second: Lookup, block: [State]) {
   claim second.result_of(first.result_of(block)) == block
 
   number_is_undone(block, first.numbering.state_count)
-  unfold first.result_of(block)
 }

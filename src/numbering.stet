@@ -37,16 +37,13 @@ pub fn Numbering.new(
 }
 
 pub fn Numbering.number(self, block: [State]) -> u32 {
+  require block.size == @cell_count, every cell in block { cell < @state_count }
   proved require @is_block(block)
   claim result == number_of(block, @state_count) and result < @block_count
 
   proof number_is_undone(block, @state_count)
   var number = 0
-  for at, cell in block {
-    invariant number == number_of(block[..at], @state_count)
-
-    number = number * @state_count + cell
-  }
+  for cell in block { number = number * @state_count + cell }
 
   u32(number)
 }
@@ -64,7 +61,6 @@ pub fn Numbering.block(self, number: u32) -> List<State> {
 
   var block = List.filled(@cell_count, u8(0)), rest = number
   for at in reverse 0..@cell_count {
-    invariant block.size == @cell_count
     invariant block_of(rest, @state_count, at) + block[at..]
       == block_of(number, @state_count, @cell_count)
 

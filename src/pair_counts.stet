@@ -66,10 +66,6 @@ pub fn pairs_conserved_by(permutation: Permutation, states: States) -> List<Pair
 
   var counts = List<PairCount>()
   for label, members in pairs.group_by(pair => labels[pair_index(pair)]) {
-    invariant every count in counts {
-      count.states == states and keeps_pairs(permutation, count.pairs)
-    }
-
     prove every pair: Pair {
       if pair.0 < base and pair.1 < base {
         members.has(pair) == (labels[pair_index(pair)] == label)
@@ -118,7 +114,4 @@ proof fn pairs_end_blocks(permutation: Permutation, number: Int) {
   about last_two(permutation, number)
   claim pair_before(u32(number), base) == (ending.1, ending.0)
   claim pair_after(u32(number), base) == ending
-
-  unfold last_two(permutation, number)
-  unfold block_of(number, base, permutation.numbering.cell_count) 2
 }

@@ -37,7 +37,6 @@ pub fn Permutation.new(numbering: Numbering, results: [u32]) -> Permutation fail
 
   var sources = List.filled(results.size, u32(0)), is_reached = List.filled(results.size, false)
   for number, reached in results {
-    invariant sources.size == results.size and is_reached.size == results.size
     invariant is_reached.count(flag => flag) == number
     invariant every done in 0..number {
       is_reached[results[done]] and sources[results[done]] == done

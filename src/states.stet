@@ -68,7 +68,7 @@ pub fn States.find(self, symbol: Char) -> State? { u8(try @symbols.find(symbol))
 
 // Writes cells as rows of `width` symbols, with a separator between the rows.
 internal fn States.draw(self, cells: [State], width: Int, separator: Str) -> Text {
-  require width >= 1
+  require width >= 1, every cell in cells { cell < @count() }
 
   var text = ""
   for at, cell in cells {

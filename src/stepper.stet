@@ -37,6 +37,8 @@ pub fn Stepper.new(rule: BlockRule, grid: Grid, edges: Edges, take shifts: Shift
   ahead = Lookup.new(permutation.numbering, permutation.results)
   back = Lookup.new(permutation.numbering, permutation.sources)
   proof inverse_lookup_undoes(ahead, back, permutation.results, permutation.sources)
+
+  // A run may go backward first, so each table has to undo the other.
   proof inverse_lookup_undoes(back, ahead, permutation.sources, permutation.results)
   Stepper { width: grid.width, height: grid.height, shape: rule.shape, edges, shifts, ahead, back }
 }
@@ -113,6 +115,8 @@ pub proof fn route_is_ignored(stepper: Stepper, cells: [State], from: Int, via: 
   here = stepper.moved(cells, from, to)
   if to > via {
     route_is_ignored(stepper, cells, from, via, to - 1)
+
+    // If `to` is before `from`, this last step forward undoes a step backward.
     sweep_is_undone(here, stepper.tiling(to - 1), stepper.back, stepper.ahead)
   }
 

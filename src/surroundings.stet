@@ -1,7 +1,6 @@
 // Reads the cells around every cell of a grid, a row at a time.
 import ./grid { Edges, Offset, Side }
 import ./states { State, StateCount }
-import ./tiling { splits }
 
 pub data Surroundings {
   width: Side,
@@ -13,6 +12,7 @@ pub data Surroundings {
 
 // Returns a key for each cell, whose digits are the states at its offsets.
 pub fn Surroundings.keys(self, cells: [State]) -> List<u32> {
+  require cells.size == @width * @height, every cell in cells { cell < @base }
   proved require @can_read(cells)
   claim result.size == cells.size
   claim every place in 0..cells.size { result[place] == @key(cells, place) }
@@ -21,13 +21,9 @@ pub fn Surroundings.keys(self, cells: [State]) -> List<u32> {
   keys.reserve(cells.size)
   for y in 0..@height {
     invariant keys.size == y * @width
-    invariant every place in 0..keys.size { keys[place] == @key(cells, place) }
 
     row = @row_keys(cells, y)
-    prove every x in 0..@width { row[x] == @key(cells, y * @width + x) } by { splits(y, x, @width) }
-    spec before = keys
     keys.extend(row)
-    prove every place in before.size..keys.size { keys[place] == row[place - before.size] }
   }
 
   keys
@@ -39,10 +35,7 @@ fn Surroundings.row_keys(self, cells: [State], y: Int) -> List<u32> {
   claim every x in 0..@width { result[x] == @partial_key(cells, x, y, @offsets.size) }
 
   var keys = List.filled(@width, u32(0))
-  for done, offset in @offsets {
-    invariant keys.size == @width
-    invariant every x in 0..@width { keys[x] == @partial_key(cells, x, y, done) }
-
+  for offset in @offsets {
     add_digits(edit keys, @shifted_row(cells, y, offset), u32(@base))
   }
 
@@ -70,8 +63,6 @@ fn Surroundings.shifted_row(self, cells: [State], y: Int, offset: Offset) -> Lis
       prove every x in 0..@width {
         (x + offset.x).floor_mod(@width)
           == if x + split < @width { x + split } else { x + split - @width }
-      } by {
-        wraps(x, offset.x, @width)
       }
 
       row[split..] + row[..split]

@@ -12,15 +12,10 @@ pub fn sweep(edit cells: [State], tiling: Tiling, lookup: Lookup) {
 
   var places = List.filled(lookup.numbering.cell_count, 0)
   for row in 0..tiling.rows() {
-    invariant places.size == tiling.block_size()
-    invariant cells == partly_swept(old cells, tiling, lookup, row * tiling.columns())
-
     for column in 0..tiling.columns() {
-      invariant places.size == tiling.block_size()
       invariant cells == partly_swept(old cells, tiling, lookup, row * tiling.columns() + column)
 
       spec block = row * tiling.columns() + column
-      prove 0 <= block < tiling.block_count()
       proof next_block_is_untouched(old cells, tiling, lookup, block)
       if tiling.is_two_by_two() {
         lookup.replace_block(edit cells, tiling.four_places(row, column))

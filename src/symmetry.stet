@@ -27,6 +27,7 @@ internal fn Symmetry.images(
   height: Int,
   numbering: Numbering,
 ) -> List<u32> fails SymmetryError {
+  require numbering.state_count == states.count(), numbering.cell_count == width * height
   claim if succeeds { is_map_of_blocks(result, numbering.block_count) }
 
   if width != height and @motion.needs_square() { fail :not_square(@motion) }
@@ -38,8 +39,6 @@ internal fn Symmetry.images(
 
   var images = List<u32>()
   for number in 0..numbering.block_count {
-    invariant images.size == number and every done in images { done < numbering.block_count }
-
     block = numbering.block(u32(number))
     image = numbering.checked_number(sources.map(source => labels[block[source]]))
     images.push(image else panic("a symmetry turns a block into a block"))

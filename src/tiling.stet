@@ -51,10 +51,6 @@ pub inline fn Tiling.find_places(self, row: Int, column: Int, edit places: [Int]
     invariant every slot in 0..y * @across.block_length { places[slot] == @place(block, slot) }
 
     for x in 0..@across.block_length {
-      invariant every slot in 0..y * @across.block_length + x {
-        places[slot] == @place(block, slot)
-      }
-
       places[y * @across.block_length + x] = @index(row, column, y, x)
     }
   }
@@ -79,8 +75,6 @@ inline fn Tiling.index(self, row: Int, column: Int, y: Int, x: Int) -> Int {
   proved require 0 <= row and 0 <= column < @columns() and 0 <= y and 0 <= x < @across.block_length
   claim result == @place(row * @columns() + column, y * @across.block_length + x)
 
-  proof splits(row, column, @columns())
-  proof splits(y, x, @across.block_length)
   @down.position(row, y) * @across.length + @across.position(column, x)
 }
 

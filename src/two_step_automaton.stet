@@ -4,7 +4,6 @@ import ./grid { Edges, Grid, Offset }
 import ./permutation { undoes }
 import ./states { State, StateCount }
 import ./surroundings { Surroundings }
-import ./tiling { is_inside, splits }
 import ./two_step_rule { TwoStepRule, changes_only_last }
 
 part proofs/two_step_automaton
@@ -92,10 +91,7 @@ fn overwrite(edit cells: [State], middle: [State], around: Surroundings, results
       cells[done] == next_state(results, around.base, keys[done], (old cells)[done])
     }
 
-    invariant every later in place..cells.size { cells[later] == (old cells)[later] }
-
     first_entry = Int(key) * around.base
-    proof entry_keeps_key(results, around.base, key, cells[place])
     cells[place] = u8(Int(results[first_entry + cells[place]]) - first_entry)
   }
 }

@@ -99,10 +99,8 @@ fn from_table(
   var results = List<u32>()
   for number, state in next_states {
     invariant results.size == number and changes_only_last(results, base)
-    invariant every done in results { done < numbering.block_count }
 
     if not (0 <= state < base) { fail :unknown_state(state) }
-    proof last_digit_is_free(number, state, base, base.power(size + 1))
     results.push(u32(number / base * base + state))
   }
 
@@ -154,10 +152,4 @@ pub fn TwoStepRule.conserved_counts(self) -> List<PairCount> {
   }
 
   pairs_conserved_by(@permutation, @states)
-}
-
-proof fn last_digit_is_free(number: Int, digit: Int, base: Int, high_count: Int) {
-  require 0 <= digit < base, 0 <= number < high_count * base
-  claim (number / base * base + digit) / base == number / base
-  claim number / base * base + digit < high_count * base
 }

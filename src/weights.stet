@@ -8,7 +8,7 @@ pub type Weights = List<Integer>
 
 // The solutions so far, as a basis in reduced echelon form: each vector's first weight that isn't 0
 // is positive, and belongs to a state that weighs 0 in all the others.
-pub type Solutions { pub readonly basis: List<Weights> }
+pub type Solutions { state_count: StateCount, pub readonly basis: List<Weights> }
 
 // Adding a constant to every weight only counts the cells, so state 0 is fixed at weight 0.
 pub fn Solutions.new(state_count: StateCount) -> Solutions {
@@ -16,11 +16,12 @@ pub fn Solutions.new(state_count: StateCount) -> Solutions {
     List.filled_by(state_count, state => Integer.from_int(Int(state == at + 1)))
   })
 
-  Solutions { basis }
+  Solutions { state_count, basis }
 }
 
 // Keeps just the solutions under which `before` and `after` weigh the same.
 pub fn Solutions.restrict(edit self, before: [State], after: [State]) {
+  require every cell in before { cell < @state_count }, every cell in after { cell < @state_count }
   claim @balance(before, after)
   claim every left: [State] {
     every right: [State] {
@@ -35,13 +36,6 @@ pub fn Solutions.restrict(edit self, before: [State], after: [State]) {
   var basis = List<Weights>()
   for at, weights in @basis {
     invariant every kept in basis { weight_of(kept, before) == weight_of(kept, after) }
-    invariant every left: [State] {
-      every right: [State] {
-        if @balance(left, right) {
-          every kept in basis { weight_of(kept, left) == weight_of(kept, right) }
-        }
-      }
-    }
 
     if at == pivot { continue }
     if gains[at].is_zero() {
@@ -105,11 +99,7 @@ fn weigh(weights: [Integer], cells: [State]) -> Integer {
   claim result.value() == weight_of(weights, cells)
 
   var total = Integer.from_int(0)
-  for at, cell in cells {
-    invariant total.value() == weight_of(weights, cells[..at])
-
-    total = total.add(weights[cell])
-  }
+  for cell in cells { total = total.add(weights[cell]) }
 
   total
 }

@@ -75,9 +75,6 @@ proof fn sweep_keeps_total(
     sweep_keeps_total(lookup, rule, weights, cells, tiling, done - 1)
     next_block_is_untouched(cells, tiling, lookup, done - 1)
     prove cells_at(after, places) == lookup.result_of(cells_at(cells, places))
-    prove every place in 0..cells.size { places.has(place) or after[place] == before[place] } by {
-      if tiling.owner(place) == done - 1 { prove places[tiling.slot(place)] == place }
-    }
 
     block_keeps_weight(lookup, rule, weights, cells_at(cells, places))
     only_places_matter(weights, before, after, places)
@@ -89,11 +86,7 @@ proof fn block_keeps_weight(lookup: Lookup, rule: BlockRule, weights: [Integer],
   require preserves(rule.permutation, weights), lookup.numbering.is_block(block)
   claim weight_of(weights, lookup.result_of(block)) == weight_of(weights, block)
 
-  number = number_of(block, lookup.numbering.state_count)
   number_is_undone(block, lookup.numbering.state_count)
-  unfold lookup.result_of(block)
-  prove block_at(rule.permutation, number) == block
-  prove result_at(rule.permutation, number) == lookup.result_of(block)
 }
 
 // If two grids differ only at some places, their totals differ by as much as those cells do.
@@ -108,15 +101,11 @@ proof fn only_places_matter(weights: [Integer], before: [State], after: [State],
   claim weight_of(weights, after) - weight_of(weights, before)
     == weight_of(weights, cells_at(after, places)) - weight_of(weights, cells_at(before, places))
 
-  if places.size == 0 {
-    prove after == before
-  } else {
+  if places.size > 0 {
     last = places[places.size - 1]
     rest = places[..places.size - 1]
     middle = after.with_item_at(last, before[last])
     only_places_matter(weights, before, middle, rest)
-    sum_with(after, last, before[last], cell => state_weight(weights, cell))
     prove cells_at(after, places) == cells_at(middle, rest) + [after[last]]
-    prove cells_at(before, places) == cells_at(before, rest) + [before[last]]
   }
 }

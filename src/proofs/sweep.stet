@@ -29,16 +29,6 @@ proof fn next_block_is_replaced(
   require every place in 0..cells.size { places.has(place) or after[place] == before[place] }
 
   claim after == partly_swept(cells, tiling, lookup, block + 1)
-
-  prove every place in 0..cells.size {
-    after[place] == swept_cell(cells, tiling, lookup, block + 1, place)
-  } by {
-    if tiling.owner(place) == block {
-      prove places[tiling.slot(place)] == place
-    } else {
-      prove not places.has(place)
-    }
-  }
 }
 
 // A step by one table is undone by a step by its inverse, over the same blocks.
@@ -53,9 +43,7 @@ pub proof fn sweep_is_undone(cells: [State], tiling: Tiling, first: Lookup, seco
     if tiling.owner(place) < tiling.block_count() {
       places = tiling.places(tiling.owner(place))
       block_is_swept(cells, tiling, first, tiling.owner(place))
-      next_block_is_untouched(cells, tiling, first, tiling.owner(place))
       result_is_undone(first, second, cells_at(cells, places))
-      prove places[tiling.slot(place)] == place
     }
   }
 }

@@ -11,18 +11,11 @@ pub proof fn place_is_owned(tiling: Tiling, block: Int, slot: Int) {
 
   across = tiling.across
   down = tiling.down
-  prove across.count > 0
-  joins(block, down.count, across.count)
-  joins(slot, down.block_length, across.block_length)
   position_is_found(down, block / across.count, slot / across.block_length)
   position_is_found(across, block % across.count, slot % across.block_length)
   y = down.position_of(block / across.count, slot / across.block_length)
   x = across.position_of(block % across.count, slot % across.block_length)
   splits(y, x, across.length)
-  is_inside(y, x, down.length, across.length)
-  unfold tiling.place(block, slot)
-  unfold tiling.owner(y * across.length + x)
-  unfold tiling.slot(y * across.length + x)
 }
 
 pub proof fn owner_has_place(tiling: Tiling, place: Int) {
@@ -39,17 +32,11 @@ pub proof fn owner_has_place(tiling: Tiling, place: Int) {
   down = tiling.down
   y = place / across.length
   x = place % across.length
-  unfold tiling.owner(place)
   unfold tiling.slot(place)
   if 0 <= down.block_at(y) < down.count and 0 <= across.block_at(x) < across.count {
     joins(place, down.length, across.length)
     cell_is_found(down, y)
     cell_is_found(across, x)
-    splits(down.block_at(y), across.block_at(x), across.count)
-    is_inside(down.block_at(y), across.block_at(x), down.count, across.count)
-    splits(down.cell_at(y), across.cell_at(x), across.block_length)
-    is_inside(down.cell_at(y), across.cell_at(x), down.block_length, across.block_length)
-    unfold tiling.place(tiling.owner(place), tiling.slot(place))
   }
 }
 
@@ -58,24 +45,17 @@ proof fn position_is_found(cuts: Cuts, block: Int, cell: Int) {
   claim 0 <= cuts.position_of(block, cell) < cuts.length
   claim cuts.block_at(cuts.position_of(block, cell)) == block
   claim cuts.cell_at(cuts.position_of(block, cell)) == cell
-
-  is_inside(block, cell, cuts.count, cuts.block_length)
-  splits(block, cell, cuts.block_length)
-  prove cuts.block_length <= cuts.length
-  prove cuts.distance_from_start(cuts.position_of(block, cell)) == block * cuts.block_length + cell
 }
 
 proof fn cell_is_found(cuts: Cuts, position: Int) {
   require 0 <= position < cuts.length, cuts.count > 0
   claim 0 <= cuts.cell_at(position) < cuts.block_length
   claim cuts.position_of(cuts.block_at(position), cuts.cell_at(position)) == position
-
-  prove cuts.block_length <= cuts.length
 }
 
-// Three facts about the index `row * width + column`.
+// Two facts about the index `row * width + column`.
 
-pub proof fn splits(row: Int, column: Int, width: Int) {
+proof fn splits(row: Int, column: Int, width: Int) {
   require 0 <= row, 0 <= column < width
   claim (row * width + column) / width == row and (row * width + column) % width == column
 }
@@ -84,9 +64,4 @@ proof fn joins(index: Int, height: Int, width: Int) {
   require width > 0, 0 <= index < height * width
   claim 0 <= index / width < height and 0 <= index % width < width
   claim index / width * width + index % width == index
-}
-
-pub proof fn is_inside(row: Int, column: Int, height: Int, width: Int) {
-  require 0 <= row < height, 0 <= column < width
-  claim 0 <= row * width + column < height * width
 }

@@ -1,16 +1,6 @@
 // A two-step rule's steps can be undone.
 part of two_step_automaton
 
-proof fn entry_keeps_key(results: [u32], base: StateCount, key: Int, state: State) {
-  require changes_only_last(results, base), key >= 0, state < base
-  claim if key * base + state < results.size {
-    results[key * base + state] == key * base + next_state(results, base, key, state)
-  }
-
-  splits(key, state, base)
-  unfold next_state(results, base, key, state)
-}
-
 proof fn overwrite_is_undone(
   cells: [State],
   middle: [State],
@@ -26,11 +16,6 @@ proof fn overwrite_is_undone(
   after = overwritten(cells, middle, around, first)
   prove every place in 0..cells.size {
     next_state(second, around.base, around.key(middle, place), after[place]) == cells[place]
-  } by {
-    key = around.key(middle, place)
-    is_inside(key, cells[place], around.base.power(around.offsets.size), around.base)
-    entry_keeps_key(first, around.base, key, cells[place])
-    entry_keeps_key(second, around.base, key, after[place])
   }
 }
 
@@ -59,6 +44,8 @@ proof fn route_is_ignored(
 
   if to < via {
     route_is_ignored(rule, around, start, from, via, to + 1)
+
+    // If `to` is after `from`, this last step backward undoes a step forward.
     overwrite_is_undone(here.previous, here.current, around, ahead, back)
   }
 }
