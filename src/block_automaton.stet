@@ -20,6 +20,12 @@ pub type BlockAutomaton {
 }
   claim @grid.states == @rule.states
   claim @stepper.follows(@rule) and @stepper.grid_size() == @grid.cells.size
+  claim every method {
+    @rule == old @rule
+      and @stepper == old @stepper
+      and @grid.width == old @grid.width
+      and @grid.height == old @grid.height
+  }
 
 pub BlockAutomaton is Equal
 
@@ -44,6 +50,19 @@ pub fn BlockAutomaton.new(
   take shifts: Shifts = :diagonal,
   time: StartTime = 0,
 ) -> BlockAutomaton fails StartError {
+  claim succeeds
+    == (grid.states == rule.states
+      and (edges is :walls
+        or (grid.width % rule.shape.width == 0 and grid.height % rule.shape.height == 0))
+      and shifts != :cycle([]))
+  claim if succeeds {
+    result.rule == rule
+      and result.grid == grid
+      and result.time == time
+      and result.edges() == edges
+      and result.shifts() == shifts
+  }
+
   if grid.states != rule.states { fail :different_states }
   blocks_fit = grid.width % rule.shape.width == 0 and grid.height % rule.shape.height == 0
   if edges is :wrap and not blocks_fit { fail :blocks_dont_fit }
@@ -55,10 +74,18 @@ pub fn BlockAutomaton.new(
 pub fn BlockAutomaton.edges(self) -> Edges { @stepper.edges }
 pub fn BlockAutomaton.shifts(self) -> Shifts { @stepper.shifts }
 
-pub fn BlockAutomaton.forward(edit self, steps: Size = 1) { @go_to(@time + steps) }
+pub fn BlockAutomaton.forward(edit self, steps: Size = 1) {
+  claim @time == old @time + steps
+
+  @go_to(@time + steps)
+}
 
 // Undoes steps. It can go back past the start, to the grids that would have led to it.
-pub fn BlockAutomaton.backward(edit self, steps: Size = 1) { @go_to(@time - steps) }
+pub fn BlockAutomaton.backward(edit self, steps: Size = 1) {
+  claim @time == old @time - steps
+
+  @go_to(@time - steps)
+}
 
 // Steps forward or backward until it's that time.
 pub fn BlockAutomaton.go_to(edit self, time: Int) {

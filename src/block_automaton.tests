@@ -35,6 +35,21 @@ test "a ball bounces off walls, in a grid of any size" {
   expect run.grid == picture(".../.#./...")
 }
 
+test "boundaries follow the caller's cycle, from the caller's time" {
+  swap_cells = BlockRule.from_function(
+    States.new("abcd"),
+    Shape { width: 2, height: 1 },
+    cells => cells.reversed(),
+  )
+  shifts: Shifts = :cycle([Offset { x: 0, y: 0 }, Offset { x: 0, y: 0 }, Offset { x: 1, y: 0 }])
+  var run =
+    BlockAutomaton.new(swap_cells, Grid.parse(swap_cells.states, "abcd"), shifts: shifts, time: -3)
+  for row in ["badc", "abcd", "dcba", "cdab"] {
+    run.forward()
+    expect "{run.grid}" == row
+  }
+}
+
 test "a run that can't be cut into blocks is refused" {
   expect BlockAutomaton.new(
     billiards(),
@@ -44,14 +59,23 @@ test "a run that can't be cut into blocks is refused" {
   expect BlockAutomaton.new(billiards(), Grid.blank(States.new("#."), 2, 2)) fails :different_states
 }
 
+// What a caller passes in. The plain step reads only this, so a run can't make it agree.
+data Setup {
+  shape: Shape,
+  table: Map<Text, Text>,
+  grid: Grid,
+  edges: Edges,
+  shifts: Shifts,
+  time: Int,
+}
+
 // Any shuffled table, on any grid that it's allowed on.
-fn random_automaton(edit rng: Rng) -> BlockAutomaton {
+fn random_setup(edit rng: Rng) -> Setup {
   shape = Shape { width: rng.between(1, 3), height: rng.between(1, 3) }
   states = States.numbered(rng.between(1, if shape.width * shape.height > 4 { 2 } else { 4 }))
   blocks = BlockRule.new(states, shape, [], unlisted: :keep).entries().map(entry => entry.0)
   var results = copy blocks
   rng.shuffle(edit results)
-  rule = BlockRule.new(states, shape, List.filled_by(blocks.size, at => (blocks[at], results[at])))
 
   edges: Edges = if rng.chance(0.5) { :wrap } else { :walls }
   (width, height) = match edges {
@@ -62,36 +86,41 @@ fn random_automaton(edit rng: Rng) -> BlockAutomaton {
   cells = List.filled_by(width * height, _ => u8(rng.below(states.count())))
   offsets =
     List.filled_by(rng.below(4), _ => Offset { x: rng.between(-5, 5), y: rng.between(-5, 5) })
-  shifts: Shifts = if offsets.is_empty() { :diagonal } else { :cycle(offsets) }
-  BlockAutomaton.new(
-    rule,
-    Grid.new(states, width, height, cells),
+  Setup {
+    shape,
+    table: Map.of_pairs(List.filled_by(blocks.size, at => (blocks[at], results[at]))),
+    grid: Grid.new(states, width, height, cells),
     edges,
-    shifts,
-    rng.between(-9, 9),
-  )
+    shifts: if offsets.is_empty() { :diagonal } else { :cycle(offsets) },
+    time: rng.between(-9, 9),
+  }
 }
 
-// The next grid, worked out from the table as text by trying each cell as a block's corner.
-fn plain_step(run: BlockAutomaton) -> Grid {
-  grid = run.grid
-  shape = run.rule.shape
-  corner = match run.shifts() {
-    :diagonal => Offset { x: run.time, y: run.time }
-    :cycle(offsets) => offsets[run.time.floor_mod(offsets.size)]
+fn Setup.start(self) -> BlockAutomaton {
+  rule = BlockRule.new(@grid.states, @shape, @table.map((block, becomes) => (block, becomes)))
+  BlockAutomaton.new(rule, @grid, @edges, @shifts, @time)
+}
+
+fn random_automaton(edit rng: Rng) -> BlockAutomaton { random_setup(edit rng).start() }
+
+// Takes a step by the table as text, trying each cell as a block's corner.
+fn Setup.plain_step(edit self) {
+  grid = @grid
+  corner = match @shifts {
+    :diagonal => Offset { x: @time, y: @time }
+    :cycle(offsets) => offsets[@time.floor_mod(offsets.size)]
   }
 
-  var next = copy grid
   for top in 0..grid.height {
     for left in 0..grid.width {
-      if (left - corner.x) % shape.width != 0 or (top - corner.y) % shape.height != 0 { continue }
-      crosses_edge = left + shape.width > grid.width or top + shape.height > grid.height
-      if crosses_edge and run.edges() is :walls { continue }
+      if (left - corner.x) % @shape.width != 0 or (top - corner.y) % @shape.height != 0 { continue }
+      crosses_edge = left + @shape.width > grid.width or top + @shape.height > grid.height
+      if crosses_edge and @edges is :walls { continue }
 
       var block = "", spots = List<(Int, Int)>()
-      for y in top..top + shape.height {
+      for y in top..top + @shape.height {
         if y > top { block.add("/") }
-        for x in left..left + shape.width {
+        for x in left..left + @shape.width {
           spots.push((x % grid.width, y % grid.height))
           block.push_char(
             grid.states.symbol(grid.get(x % grid.width, y % grid.height) else panic("inside"))
@@ -99,23 +128,23 @@ fn plain_step(run: BlockAutomaton) -> Grid {
         }
       }
 
-      for at, symbol in run.rule.result_of(block).replace("/", "").char_list() {
-        next.set(spots[at].0, spots[at].1, grid.states.find(symbol) else panic("a state"))
+      for at, symbol in @table[block].replace("/", "").char_list() {
+        @grid.set(spots[at].0, spots[at].1, grid.states.find(symbol) else panic("a state"))
       }
     }
   }
 
-  next
+  @time += 1
 }
 
-test "each step does what the table says to every block" (seed: u32) {
+test "each step does what the caller's table, edges and shifts say" (seed: u32) {
   var rng = random.new(seed)
-  var run = random_automaton(edit rng)
-  var at_once = copy run
+  var plain = random_setup(edit rng)
+  var run = plain.start(), at_once = plain.start()
   for _ in 0..4 {
-    expected = plain_step(run)
+    plain.plain_step()
     run.forward()
-    expect run.grid == expected
+    expect run.grid == plain.grid and run.time == plain.time
   }
 
   at_once.forward(4)
