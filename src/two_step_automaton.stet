@@ -18,7 +18,11 @@ pub type TwoStepAutomaton {
   around: Surroundings,
 }
   claim @previous.states == @rule.states and @grid.states == @rule.states
+  claim @previous.width == @grid.width and @previous.height == @grid.height
+  claim @around.width == @grid.width and @around.height == @grid.height
+  claim @around.offsets == @rule.neighbors + [Offset { x: 0, y: 0 }]
   claim can_step(@rule, @around, @frames())
+  claim every method { @rule == old @rule and @around == old @around }
 
 pub TwoStepAutomaton is Equal
 
@@ -29,6 +33,19 @@ pub fn TwoStepAutomaton.new(
   take grid: Grid,
   edges: Edges = :wrap,
 ) -> TwoStepAutomaton fails StartError {
+  claim succeeds
+    == (previous.states == rule.states
+      and grid.states == rule.states
+      and previous.width == grid.width
+      and previous.height == grid.height)
+  claim if succeeds {
+    result.rule == rule
+      and result.previous == previous
+      and result.grid == grid
+      and result.time == 0
+      and result.edges() == edges
+  }
+
   if previous.states != rule.states or grid.states != rule.states { fail :different_states }
   if previous.width != grid.width or previous.height != grid.height { fail :different_sizes }
   offsets = rule.neighbors + [Offset { x: 0, y: 0 }]
@@ -45,10 +62,18 @@ pub fn TwoStepAutomaton.new(
 
 pub fn TwoStepAutomaton.edges(self) -> Edges { @around.edges }
 
-pub fn TwoStepAutomaton.forward(edit self, steps: Size = 1) { @go_to(@time + steps) }
+pub fn TwoStepAutomaton.forward(edit self, steps: Size = 1) {
+  claim @time == old @time + steps
+
+  @go_to(@time + steps)
+}
 
 // Undoes steps. It can go back past the start, to the grids that would have led to it.
-pub fn TwoStepAutomaton.backward(edit self, steps: Size = 1) { @go_to(@time - steps) }
+pub fn TwoStepAutomaton.backward(edit self, steps: Size = 1) {
+  claim @time == old @time - steps
+
+  @go_to(@time - steps)
+}
 
 // Steps forward or backward until it's that time.
 pub fn TwoStepAutomaton.go_to(edit self, time: Int) {

@@ -15,6 +15,17 @@ test "rule 90R grows from one cell, and shrinks back" {
   expect "{run.previous} {run.grid}" == "....... ...#..." and run.time == 0
 }
 
+test "a neighbor beyond an edge wraps around, unless the caller asks for walls" {
+  states = States.new(".#")
+  rule = TwoStepRule.subtracting(states, :left_right, (_, neighbors) => neighbors.sum())
+  (previous, grid) = (Grid.blank(states, 4, 1), Grid.parse(states, "#..."))
+  var wrapped = TwoStepAutomaton.new(rule, previous, grid)
+  var walled = TwoStepAutomaton.new(rule, previous, grid, edges: :walls)
+  wrapped.forward()
+  walled.forward()
+  expect "{wrapped.grid}" == ".#.#" and "{walled.grid}" == ".#.."
+}
+
 test "grids that don't match the rule or each other are refused" {
   states = States.new(".#")
   rule = TwoStepRule.subtracting(states, :left_right, (cell, _) => cell)
@@ -25,32 +36,58 @@ test "grids that don't match the rule or each other are refused" {
   expect TwoStepAutomaton.new(rule, grid, other) fails :different_states
 }
 
+// What a caller passes in. The plain step reads only this, so a run can't make it agree.
+data Setup {
+  neighborhood: Neighborhood,
+  offsets: List<Offset>,
+  // For some neighbors followed by a cell, the next state after each previous one.
+  shuffles: Map<List<Int>, List<Int>>,
+  previous: Grid,
+  grid: Grid,
+  edges: Edges,
+}
+
 // A rule with its own shuffle of the previous state for each cell and neighbors, on any grids.
-fn random_automaton(edit rng: Rng) -> TwoStepAutomaton {
-  offsets =
+fn random_setup(edit rng: Rng) -> Setup {
+  custom =
     List.filled_by(rng.below(4), _ => Offset { x: rng.between(-7, 7), y: rng.between(-2, 2) })
   named: List<Neighborhood> = [:left_right, :von_neumann, :moore]
-  neighborhood: Neighborhood = if rng.chance(0.5) { named[rng.below(3)] } else { :custom(offsets) }
-  states = States.numbered(rng.between(1, if neighborhood is :moore { 2 } else { 3 }))
+  neighborhood: Neighborhood = if rng.chance(0.5) { named[rng.below(3)] } else { :custom(custom) }
+
+  // two_step_rule.tests checks the named ones' offsets.
+  offsets = if neighborhood is :custom(_) { custom } else { neighborhood.offsets() }
+  base = rng.between(1, if neighborhood is :moore { 2 } else { 3 })
   var shuffles = Map<List<Int>, List<Int>>()
-  rule = TwoStepRule.new(states, neighborhood, (previous, cell, neighbors) => {
-    var order = List.filled_by(states.count(), state => state)
+  for number in 0..base.pow(offsets.size + 1) {
+    var order = List.filled_by(base, state => state)
     rng.shuffle(edit order)
-    shuffles.get_or_insert(neighbors + [cell], order)[previous]
-  })
+    shuffles[List.filled_by(offsets.size + 1, at => number / base.pow(at) % base)] = order
+  }
 
   (width, height) = (rng.between(1, 6), rng.between(1, 4))
   grids = List.filled_by(2, _ => {
-    Grid.new(
-      states,
-      width,
-      height,
-      List.filled_by(width * height, _ => u8(rng.below(states.count()))),
-    )
+    cells = List.filled_by(width * height, _ => u8(rng.below(base)))
+    Grid.new(States.numbered(base), width, height, cells)
   })
 
-  TwoStepAutomaton.new(rule, grids[0], grids[1], if rng.chance(0.5) { :wrap } else { :walls })
+  edges: Edges = if rng.chance(0.5) { :wrap } else { :walls }
+  Setup { neighborhood, offsets, shuffles, previous: grids[0], grid: grids[1], edges }
 }
+
+fn Setup.next(self, previous: Int, cell: Int, neighbors: [Int]) -> Int {
+  @shuffles[neighbors + [cell]][previous]
+}
+
+fn Setup.start(self) -> TwoStepAutomaton {
+  rule = TwoStepRule.new(
+    @grid.states,
+    @neighborhood,
+    (previous, cell, neighbors) => @next(previous, cell, neighbors),
+  )
+  TwoStepAutomaton.new(rule, @previous, @grid, @edges)
+}
+
+fn random_automaton(edit rng: Rng) -> TwoStepAutomaton { random_setup(edit rng).start() }
 
 fn plain_cell(grid: Grid, edges: Edges, x: Int, y: Int) -> Int {
   match edges {
@@ -59,28 +96,27 @@ fn plain_cell(grid: Grid, edges: Edges, x: Int, y: Int) -> Int {
   }
 }
 
-fn plain_step(run: TwoStepAutomaton) -> Grid {
-  var next = copy run.grid
+fn Setup.plain_step(edit self) {
+  var next = copy @grid
   for y in 0..next.height {
     for x in 0..next.width {
-      neighbors =
-        run.rule.neighbors.map(at => plain_cell(run.grid, run.edges(), x + at.x, y + at.y))
-      previous = plain_cell(run.previous, run.edges(), x, y)
-      state = run.rule.next(previous, plain_cell(run.grid, run.edges(), x, y), neighbors)
-      next.set(x, y, u8(state else panic("the table is complete")))
+      neighbors = @offsets.map(at => plain_cell(@grid, @edges, x + at.x, y + at.y))
+      previous = plain_cell(@previous, @edges, x, y)
+      next.set(x, y, u8(@next(previous, plain_cell(@grid, @edges, x, y), neighbors)))
     }
   }
 
-  next
+  @previous = replace(edit @grid, next)
 }
 
-test "each step does what the table says to every cell" (seed: u32) {
+test "each step does what the caller's function, neighborhood and edges say" (seed: u32) {
   var rng = random.new(seed)
-  var run = random_automaton(edit rng)
+  var plain = random_setup(edit rng)
+  var run = plain.start()
   for _ in 0..3 {
-    before = copy run
+    plain.plain_step()
     run.forward()
-    expect run.previous == before.grid and run.grid == plain_step(before)
+    expect run.previous == plain.previous and run.grid == plain.grid
   }
 }
 
