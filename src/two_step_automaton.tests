@@ -26,6 +26,17 @@ test "a neighbor beyond an edge wraps around, unless the caller asks for walls" 
   expect "{wrapped.grid}" == ".#.#" and "{walled.grid}" == ".#.."
 }
 
+test "the caller's function gets custom neighbors in the order that they were listed" {
+  states = States.new(".#")
+  right_then_above: Neighborhood = :custom([Offset { x: 1, y: 0 }, Offset { x: 0, y: -1 }])
+  (which, expected) = each((0, "...\n#..\n..."), (1, "...\n...\n.#."))
+  rule = TwoStepRule.subtracting(states, right_then_above, (_, neighbors) => neighbors[which])
+  var run =
+    TwoStepAutomaton.new(rule, Grid.blank(states, 3, 3), Grid.parse(states, "...\n.#.\n..."))
+  run.forward()
+  expect "{run.grid}" == expected
+}
+
 test "grids that don't match the rule or each other are refused" {
   states = States.new(".#")
   rule = TwoStepRule.subtracting(states, :left_right, (cell, _) => cell)

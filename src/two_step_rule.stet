@@ -17,6 +17,8 @@ pub type Neighborhood =
   | custom(List<Offset>)
 
 pub fn Neighborhood.offsets(self) -> List<Offset> {
+  claim if self is :custom(offsets) { result == offsets }
+
   steps: List<(Int, Int)> = match self {
     :left_right => [(-1, 0), (1, 0)]
     :von_neumann => [(0, -1), (-1, 0), (1, 0), (0, 1)]

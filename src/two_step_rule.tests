@@ -4,6 +4,23 @@ test "subtracting makes a reversible rule out of one that forgets everything" {
   expect rule.inverse() == rule
 }
 
+test "subtracting passes on the cell and its neighbors, and takes away the previous state" {
+  // Each argument has its own factor, and the answer falls on both sides of the states' range.
+  rule = TwoStepRule.subtracting(States.numbered(5), :left_right, (cell, neighbors) => {
+    cell + 2 * neighbors[0] - 7 * neighbors[1]
+  })
+
+  (previous, cell, left, right) = (each(0..5), each(0..5), each(0..5), each(0..5))
+  expect rule.next(previous, cell, [left, right])
+    == (35 + cell + 2 * left - 7 * right - previous) % 5
+}
+
+test "a custom neighborhood keeps its order, its repeats and the cell itself" {
+  offsets = [(2, 0), (-1, 3), (0, 0), (2, 0), (-4, -1)].map(((x, y)) => Offset { x, y })
+  expect TwoStepRule.subtracting(States.new(".#"), :custom(offsets), (cell, _) => cell).neighbors
+    == offsets
+}
+
 test "the table has what the function returned, and its inverse gives back the previous state" {
   rule = TwoStepRule.new(States.numbered(4), :left_right, (previous, cell, neighbors) => {
     (previous + cell + 2 * neighbors[0] + 3 * neighbors[1]) % 4
@@ -39,6 +56,17 @@ test "a table that's too large is refused before it's built" {
     :moore,
     (cell, _) => cell,
   ) fails :too_many_blocks(16_777_216)
+}
+
+test "the caller's limit on a table is exact" {
+  states = States.new(".#")
+  expect TwoStepRule.subtracting(states, :left_right, (cell, _) => cell, max_blocks: 16) succeeds
+  expect TwoStepRule.subtracting(
+    states,
+    :left_right,
+    (cell, _) => cell,
+    max_blocks: 15,
+  ) fails :too_many_blocks(15)
 }
 
 test "there's no entry for numbers that aren't states, or for another neighborhood" {
