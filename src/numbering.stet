@@ -50,9 +50,15 @@ pub fn Numbering.number(self, block: [State]) -> u32 {
 
 // Returns none if these cells aren't a block.
 pub fn Numbering.checked_number(self, cells: [State]) -> u32? {
-  claim if result is some(number) { number < @block_count }
+  claim (result is not none) == @is_block(cells)
+  claim if result is some(number) {
+    number < @block_count
+      and number == number_of(cells, @state_count)
+      and @cells_of(number) == cells
+  }
 
   if cells.size != @cell_count or cells.any(cell => cell >= @state_count) { return none }
+  proof number_is_undone(cells, @state_count)
   @number(cells)
 }
 
@@ -73,6 +79,10 @@ pub fn Numbering.block(self, number: u32) -> List<State> {
 
 pub spec fn Numbering.is_block(self, block: [State]) -> Bool {
   block.size == @cell_count and every cell in block { cell < @state_count }
+}
+
+pub spec fn Numbering.cells_of(self, number: Int) -> [State] {
+  block_of(number, @state_count, @cell_count)
 }
 
 pub spec fn number_of(block: [State], base: StateCount) -> Int {

@@ -64,7 +64,16 @@ pub fn States.symbol(self, state: State) -> Char {
 }
 
 // Returns the state that has this symbol.
-pub fn States.find(self, symbol: Char) -> State? { u8(try @symbols.find(symbol)) }
+pub fn States.find(self, symbol: Char) -> State? {
+  claim if result is some(state) { state == @state_of(Int(symbol)) and @symbol(state) == symbol }
+
+  u8(try @symbols.find(symbol))
+}
+
+// The state whose symbol has this code point, or 0 if there's none.
+internal spec fn States.state_of(self, code: Int) -> State {
+  u8(@symbols.find_where(symbol => Int(symbol) == code) else 0)
+}
 
 // Writes cells as rows of `width` symbols, with a separator between the rows.
 internal fn States.draw(self, cells: [State], width: Int, separator: Str) -> Text {

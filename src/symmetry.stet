@@ -1,4 +1,5 @@
 // The symmetries under which a table can be completed.
+import ./grid { Side }
 import ./numbering { Numbering }
 import ./states { State, States }
 
@@ -23,12 +24,18 @@ pub type SymmetryError = not_square(Motion) | bad_relabel(Text)
 internal fn Symmetry.images(
   self,
   states: States,
-  width: Int,
-  height: Int,
+  width: Side,
+  height: Side,
   numbering: Numbering,
 ) -> List<u32> fails SymmetryError {
   require numbering.state_count == states.count(), numbering.cell_count == width * height
   claim if succeeds { is_map_of_blocks(result, numbering.block_count) }
+  claim if succeeds {
+    every number in 0..result.size {
+      numbering.cells_of(result[number])
+        == @image(numbering.cells_of(number), states, width, height)
+    }
+  }
 
   if width != height and @motion.needs_square() { fail :not_square(@motion) }
   labels = @labels(states)
@@ -37,8 +44,15 @@ internal fn Symmetry.images(
     y * width + x
   })
 
+  prove every at in 0..width * height { sources[at] == @motion.origin(at, width, height) }
+
   var images = List<u32>()
   for number in 0..numbering.block_count {
+    invariant images.size == number
+    invariant every done in 0..number {
+      numbering.cells_of(images[done]) == @image(numbering.cells_of(done), states, width, height)
+    }
+
     block = numbering.block(u32(number))
     image = numbering.checked_number(sources.map(source => labels[block[source]]))
     images.push(image else panic("a symmetry turns a block into a block"))
@@ -52,9 +66,17 @@ pub spec fn is_map_of_blocks(images: [u32], block_count: Int) -> Bool {
 }
 
 fn Symmetry.labels(self, states: States) -> List<State> fails SymmetryError {
+  claim if succeeds {
+    result.size == states.count()
+      and every state in 0..result.size { result[state] == @label(u8(state), states) }
+  }
+
   symbols = @relabel else return List.filled_by(states.count(), state => u8(state))
   var labels = List<State>()
-  for symbol in symbols.chars {
+  for at, symbol in symbols.char_list() {
+    invariant labels.size == at
+    invariant every done in 0..at { labels[done] == states.state_of(utf8_chars(symbols)[done]) }
+
     state = states.find(symbol) else fail :bad_relabel(symbols)
     if labels.has(state) { fail :bad_relabel(symbols) }
     labels.push(state)
@@ -82,4 +104,46 @@ fn Motion.source(self, x: Int, y: Int, right: Int, bottom: Int) -> (Int, Int) {
     :mirror_falling_diagonal => (y, x)
     :mirror_rising_diagonal => (right - y, bottom - x)
   }
+}
+
+// What the symmetry makes of a block.
+pub spec fn Symmetry.image(
+  self,
+  block: [State],
+  states: States,
+  width: Side,
+  height: Side,
+) -> [State] {
+  opaque
+
+  claim result.size == width * height
+  claim every at in 0..width * height {
+    result[at] == @label(block.get(@motion.origin(at, width, height)) else 0, states)
+  }
+
+  range_list(0, width * height)
+    .map(at => @label(block.get(@motion.origin(at, width, height)) else 0, states))
+}
+
+spec fn Symmetry.label(self, state: State, states: States) -> State {
+  symbols = @relabel else return state
+  states.state_of(utf8_chars(symbols).get(state) else 0)
+}
+
+// Which of a block's cells moves to this one. It's worked out around the block's middle, in half
+// cells, with y growing downward.
+spec fn Motion.origin(self, at: Int, width: Side, height: Side) -> Int {
+  x = 2 * (at % width) - (width - 1)
+  y = 2 * (at / width) - (height - 1)
+  (from_x, from_y) = match self {
+    :still => (x, y)
+    :mirror_left_right => (-x, y)
+    :mirror_top_bottom => (x, -y)
+    :half_turn => (-x, -y)
+    :quarter_turn => (y, -x)
+    :mirror_falling_diagonal => (y, x)
+    :mirror_rising_diagonal => (-y, -x)
+  }
+
+  (from_y + height - 1) / 2 * width + (from_x + width - 1) / 2
 }

@@ -27,6 +27,58 @@ test "each motion moves the cells as its name says" {
   expect image_of(block, Symmetry { motion }) == image
 }
 
+// A picture of a block, as its rows.
+type Rows = List<List<State>>
+
+fn flipped(rows: Rows) -> Rows { rows.map(row => row.reversed()) }
+
+// Turning clockwise makes each column, read upward, into a row.
+fn turned(rows: Rows) -> Rows {
+  List.filled_by(rows[0].size, x => rows.reversed().map(row => row[x]))
+}
+
+// Every motion is some turns and at most one flip.
+fn plain_image(rows: Rows, motion: Motion) -> Rows {
+  match motion {
+    :still => rows
+    :quarter_turn => turned(rows)
+    :half_turn => turned(turned(rows))
+    :mirror_left_right => flipped(rows)
+    :mirror_falling_diagonal => flipped(turned(rows))
+    :mirror_top_bottom => flipped(turned(turned(rows)))
+    :mirror_rising_diagonal => turned(flipped(rows))
+  }
+}
+
+// Where each lone cell goes settles a motion, since it only moves cells.
+test "each motion moves every cell of every shape as turning and flipping its picture does" {
+  (motion, width, height) = (each(Motion.all), each(1..=4), each(1..=4))
+  numbering = Numbering.new(2, width * height, 1 << 16) else panic("sixteen cells fit")
+  images = Symmetry { motion }.images(States.numbered(2), width, height, numbering) catch error {
+    expect error == :not_square(motion)
+    expect plain_image(List.filled(height, List.filled(width, u8(0))), motion).size != height
+    return
+  }
+
+  for lone in 0..width * height {
+    rows = List.filled_by(height, y => List.filled_by(width, x => u8(y * width + x == lone)))
+    image = numbering.block(images[numbering.number(rows.flat_map(row => row))])
+    expect image.chunks(width).map(row => copy row) == plain_image(rows, motion)
+  }
+}
+
+test "a quarter turn completes a 3 by 3 table with turns, and not with mirror images" {
+  // A lone cell moves clockwise around the middle.
+  entries: List<Entry> = [("#../.../...", ".#./.../..."), (".#./.../...", "..#/.../...")]
+  rule = BlockRule.new(States.new(".#"), Shape { width: 3, height: 3 }, entries, [turn], :keep)
+  ring = [
+    "#../.../...", ".#./.../...", "..#/.../...", ".../..#/...",
+    ".../.../..#", ".../.../.#.", ".../.../#..", ".../#../...",
+  ]
+  for at, block in ring { expect rule.result_of(block) == ring[(at + 1) % 8] }
+  expect rule.entries().count(entry => entry.0 != entry.1) == 8
+}
+
 test "relabeling lists what each state becomes" {
   expect image_of("aab", Symmetry { relabel: "bcadef" }) == "bbc"
   expect image_of("aab", Symmetry { motion: :half_turn, relabel: "bcadef" }) == "cbb"
