@@ -147,18 +147,26 @@ fn Notation.new(states: States, shape: Shape, max_blocks: BlockCount) -> Notatio
 }
 
 fn Notation.read(self, block: Str) -> u32 fails RuleError {
-  claim if succeeds { result < @numbering.block_count }
+  claim if succeeds {
+    result < @numbering.block_count and @numbering.cells_of(result) == @states.cells_in(block)
+  }
 
+  claim if fails error { error is :bad_block(text) and text == block }
+
+  if block.split('/').any(row => row.char_count() != @shape.width) { fail :bad_block(block) }
   var cells = List<State>()
-  for row in block.split('/') {
-    if row.char_count() != @shape.width { fail :bad_block(block) }
-    for symbol in row.chars { cells.push(@states.find(symbol) else fail :bad_block(block)) }
+  for at, symbol in block.char_list() {
+    invariant cells == @states.cells_named(utf8_chars(block)[..at])
+
+    if symbol != '/' { cells.push(@states.find(symbol) else fail :bad_block(block)) }
   }
 
   @numbering.checked_number(cells) else fail :bad_block(block)
 }
 
 fn Notation.write(self, number: u32) -> Text {
+  claim @states.cells_in(result) == @numbering.cells_of(number)
+
   @states.draw(@numbering.block(number), @shape.width, "/")
 }
 

@@ -76,6 +76,13 @@ test "a block of another shape or with other symbols is refused" {
   expect BlockRule.new(binary(), square, [("../..", block)]) fails :bad_block(_)
 }
 
+test "a block's rows are measured in symbols, however many bytes those take" {
+  entries: List<Entry> = [("é→/..", "../→é"), ("../→é", "é→/..")]
+  rule = BlockRule.new(States.new(".é→"), square, entries, unlisted: :keep)
+  expect rule.result_of("é→/..") == "../→é"
+  expect rule.result_of(each("é/..", "é→./.")) fails :bad_block(_)
+}
+
 test "a function can stand for the table, and is checked like one" {
   rule = BlockRule.from_function(States.new("abcd"), square, cells => [
     cells[2],

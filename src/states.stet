@@ -10,6 +10,10 @@ pub type StateCount = Int where 1 <= it <= max_states
 
 // Each state has a symbol, by which blocks and grids are written as text.
 pub type States { symbols: List<Char> } where 1 <= symbols.size <= max_states
+  claim every j in 0..@symbols.size {
+    every i in 0..j { @symbols[i] != @symbols[j] }
+  }
+  claim every symbol in @symbols { symbol != '/' }
 
 pub States is Equal
 
@@ -30,6 +34,10 @@ pub fn States.new(symbols: Str) -> States fails StatesError {
   chars = symbols.char_list()
   if not (1 <= chars.size <= max_states) { fail :bad_count(chars.size) }
   for at, symbol in chars {
+    invariant every j in 0..at {
+      chars[j] != '/' and every i in 0..j { chars[i] != chars[j] }
+    }
+
     if symbol is '/' | '\n' | '\r' { fail :reserved(symbol) }
     if chars[..at].has(symbol) { fail :repeated(symbol) }
   }
@@ -70,20 +78,40 @@ pub fn States.find(self, symbol: Char) -> State? {
   u8(try @symbols.find(symbol))
 }
 
+// Writes cells as rows of `width` symbols, with a separator between the rows.
+internal fn States.draw(self, cells: [State], width: Int, separator: Str) -> Text {
+  require width >= 1, every cell in cells { cell < @count() }
+  claim if separator == "/" or separator == "" { @cells_in(result) == cells }
+
+  var text = ""
+  for at, cell in cells {
+    invariant if separator == "/" or separator == "" { @cells_in(text) == cells[..at] }
+
+    proof cells_in_join(self, text, separator)
+    if at > 0 and at % width == 0 { text.add(separator) }
+    proof utf8_push(text, Int(@symbol(cell)))
+    prove @state_of(Int(@symbol(cell))) == cell
+    text.push_char(@symbol(cell))
+  }
+
+  text
+}
+
+// The cells that a block's text lists, without the slashes between its rows.
+internal spec fn States.cells_in(self, text: [u8]) -> [State] { @cells_named(utf8_chars(text)) }
+
+internal spec fn States.cells_named(self, codes: [Int]) -> [State] {
+  codes.filter(code => code != '/').map(code => @state_of(code))
+}
+
 // The state whose symbol has this code point, or 0 if there's none.
 internal spec fn States.state_of(self, code: Int) -> State {
   u8(@symbols.find_where(symbol => Int(symbol) == code) else 0)
 }
 
-// Writes cells as rows of `width` symbols, with a separator between the rows.
-internal fn States.draw(self, cells: [State], width: Int, separator: Str) -> Text {
-  require width >= 1, every cell in cells { cell < @count() }
+internal proof fn cells_in_join(states: States, first: [u8], second: [u8]) {
+  require is_utf8(first)
+  claim states.cells_in(first + second) == states.cells_in(first) + states.cells_in(second)
 
-  var text = ""
-  for at, cell in cells {
-    if at > 0 and at % width == 0 { text.add(separator) }
-    text.push_char(@symbol(cell))
-  }
-
-  text
+  utf8_chars_join(first, second)
 }
