@@ -100,17 +100,35 @@ pub fn BlockRule.from_function(
 
 // The rule that turns each result back into its block.
 pub fn BlockRule.inverse(self) -> BlockRule {
+  claim result.states == @states and result.shape == @shape
+  claim every block: [State] {
+    if @is_block(block) {
+      result.becomes(@becomes(block)) == block and @becomes(result.becomes(block)) == block
+    }
+  }
+
   BlockRule { states: @states, shape: @shape, permutation: @permutation.inverse() }
 }
 
 // Returns what a block becomes. Both are written as they are in an Entry.
 pub fn BlockRule.result_of(self, block: Str) -> Text fails RuleError {
+  claim if succeeds {
+    @is_block(@states.cells_in(block))
+      and @states.cells_in(result) == @becomes(@states.cells_in(block))
+  }
+
   notation = @notation()
   notation.write(@permutation.results[notation.read(block)])
 }
 
 // The whole table, in the order of the states.
 pub fn BlockRule.entries(self) -> List<Entry> {
+  claim result.size == @permutation.numbering.block_count
+  claim every number, entry in result {
+    @states.cells_in(entry.0) == @permutation.numbering.cells_of(number)
+      and @states.cells_in(entry.1) == @becomes(@states.cells_in(entry.0))
+  }
+
   notation = @notation()
   results = @permutation.results
   List.filled_by(
@@ -129,6 +147,13 @@ pub fn BlockRule.conserved_counts(self) -> List<Count> {
 
   conserved_by(@permutation, @states)
 }
+
+pub spec fn BlockRule.is_block(self, cells: [State]) -> Bool {
+  @permutation.numbering.is_block(cells)
+}
+
+// What the table does to a block. Both are listed row by row.
+pub spec fn BlockRule.becomes(self, block: [State]) -> [State] { @permutation.becomes(block) }
 
 fn BlockRule.notation(self) -> Notation {
   Notation { states: @states, shape: @shape, numbering: @permutation.numbering }

@@ -114,6 +114,8 @@ pub proof fn number_is_undone(block: [State], base: StateCount) {
 pub proof fn block_is_undone(number: Int, base: StateCount, size: Int) {
   require size >= 0, 0 <= number < base.power(size)
   decreases size
+
+  about number_of(block_of(number, base, size), base)
   claim number_of(block_of(number, base, size), base) == number
 
   if size > 0 { block_is_undone(number / base, base, size - 1) }

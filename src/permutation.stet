@@ -1,5 +1,6 @@
 // A table of block numbers that's known to lose no information, together with its inverse.
-import ./numbering { Numbering }
+import ./numbering { Numbering, block_is_undone, number_is_undone, number_of }
+import ./states { State }
 
 pub type Direction = forward | backward
 
@@ -58,5 +59,19 @@ pub fn Permutation.new(numbering: Numbering, results: [u32]) -> Permutation fail
 }
 
 pub fn Permutation.inverse(self) -> Permutation {
+  claim result.numbering == @numbering and result.results == @sources and result.sources == @results
+  claim every block: [State] {
+    if @numbering.is_block(block) {
+      result.becomes(@becomes(block)) == block and @becomes(result.becomes(block)) == block
+    }
+  } by {
+    if @numbering.is_block(block) { number_is_undone(block, @numbering.state_count) }
+  }
+
   Permutation { numbering: @numbering, results: @sources, sources: @results }
+}
+
+// What the table does to a block's cells.
+pub spec fn Permutation.becomes(self, block: [State]) -> [State] {
+  @numbering.cells_of(@results.get(number_of(block, @numbering.state_count)) else 0)
 }

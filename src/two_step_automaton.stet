@@ -4,7 +4,7 @@ import ./grid { Edges, Grid, Offset }
 import ./permutation { undoes }
 import ./states { State, StateCount }
 import ./surroundings { Surroundings }
-import ./two_step_rule { TwoStepRule, changes_only_last }
+import ./two_step_rule { TwoStepRule, changes_only_last, next_state }
 
 part proofs/two_step_automaton
 
@@ -171,15 +171,6 @@ spec fn overwritten(
 
   range_list(0, cells.size)
     .map(place => next_state(results, around.base, around.key(middle, place), cells[place]))
-}
-
-// The last digit of an entry's result.
-spec fn next_state(results: [u32], base: StateCount, key: Int, state: State) -> State {
-  opaque
-
-  claim result < base
-
-  u8(Int(results.get(key * base + state) else 0) % base)
 }
 
 spec fn can_step(rule: TwoStepRule, around: Surroundings, frames: Frames) -> Bool {

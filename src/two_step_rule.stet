@@ -2,10 +2,10 @@
 // and its neighbors' current states. It's reversible if different previous states always lead to
 // different next ones.
 import ./grid { Offset }
-import ./numbering { BlockCount, Numbering, default_max_blocks }
+import ./numbering { BlockCount, Numbering, default_max_blocks, number_is_undone, number_of }
 import ./pair_counts { PairCount, keeps_pairs, pairs_conserved_by }
-import ./permutation { Permutation }
-import ./states { States }
+import ./permutation { Permutation, undoes }
+import ./states { State, StateCount, States }
 
 // The other cells that a cell looks at. The named ones go row by row from the top left.
 pub type Neighborhood =
@@ -136,11 +136,37 @@ pub fn TwoStepRule.subtracting(
 
 // The rule that gives the previous state when it's passed the next one.
 pub fn TwoStepRule.inverse(self) -> TwoStepRule {
+  claim result.states == @states and result.neighbors == @neighbors
+  claim every seen: [State] {
+    every state: State {
+      if @has_entry(seen, state) {
+        result.next_of(seen, @next_of(seen, state)) == state
+          and @next_of(seen, result.next_of(seen, state)) == state
+      }
+    }
+  } by {
+    if @has_entry(seen, state) {
+      number_is_undone(seen + [state], @states.count())
+      key = number_of(seen, @states.count())
+      entry_is_undone(@permutation.results, @permutation.sources, @states.count(), key, state)
+      entry_is_undone(@permutation.sources, @permutation.results, @states.count(), key, state)
+    }
+  }
+
   TwoStepRule { states: @states, neighbors: @neighbors, permutation: @permutation.inverse() }
 }
 
 // Looks up one entry. Returns none if a number isn't a state, or there are too many or too few.
 pub fn TwoStepRule.next(self, previous: Int, cell: Int, neighbors: [Int]) -> Int? {
+  claim (result is not none)
+    == (neighbors.size == @neighbors.size
+      and every state in neighbors + [cell, previous] { 0 <= state < @states.count() })
+  claim every seen: [State] {
+    if seen == neighbors + [cell] and u8.of(previous) is some(state) and @has_entry(seen, state) {
+      result == Int(@next_of(seen, state))
+    }
+  }
+
   var block = List<u8>()
   for state in neighbors + [cell, previous] { block.push(try u8.of(state)) }
   Int(@permutation.results[try @permutation.numbering.checked_number(block)]) % @states.count()
@@ -154,4 +180,29 @@ pub fn TwoStepRule.conserved_counts(self) -> List<PairCount> {
   }
 
   pairs_conserved_by(@permutation, @states)
+}
+
+// In proofs, `seen` lists the states of a cell's neighbors, and then its own.
+
+pub spec fn TwoStepRule.has_entry(self, seen: [State], previous: State) -> Bool {
+  @permutation.numbering.is_block(seen + [previous])
+}
+
+pub spec fn TwoStepRule.next_of(self, seen: [State], previous: State) -> State {
+  next_state(@permutation.results, @states.count(), number_of(seen, @states.count()), previous)
+}
+
+// The last digit of an entry's result.
+pub spec fn next_state(results: [u32], base: StateCount, key: Int, state: State) -> State {
+  opaque
+
+  claim result < base
+
+  u8(Int(results.get(key * base + state) else 0) % base)
+}
+
+proof fn entry_is_undone(first: [u32], second: [u32], base: StateCount, key: Int, state: State) {
+  require undoes(second, first), changes_only_last(first, base)
+  require key >= 0, state < base, key * base + state < first.size
+  claim next_state(second, base, key, next_state(first, base, key, state)) == state
 }
