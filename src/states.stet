@@ -67,6 +67,7 @@ pub fn States.count(self) -> StateCount { @symbols.size }
 
 pub fn States.symbol(self, state: State) -> Char {
   require state < @count()
+  claim @state_of(Int(result)) == state
 
   @symbols[state]
 }

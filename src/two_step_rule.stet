@@ -95,12 +95,37 @@ fn from_table(
 ) -> TwoStepRule fails TwoStepError {
   require numbering.state_count == states.count(), numbering.cell_count == neighbors.size + 2
   require next_states.size == numbering.block_count
+  claim succeeds == is_reversible(next_states, states.count())
+  claim if succeeds { result.states == states and result.neighbors == neighbors }
+  claim every seen: [State] {
+    every previous: State {
+      if succeeds and result.has_entry(seen, previous) {
+        next_states.get(number_of(seen + [previous], states.count()))
+          == Int(result.next_of(seen, previous))
+      }
+    }
+  } by {
+    if numbering.is_block(seen + [previous]) { number_is_undone(seen + [previous], states.count()) }
+  }
+
+  // The two previous states in a refusal do lead to the same next one.
+  claim if fails :loses_information(previous, cell, around, next) {
+    seen = states.cells_in(around) + [states.state_of(Int(cell))]
+    previous.0 != previous.1 and every symbol in [previous.0, previous.1] {
+      block = seen + [states.state_of(Int(symbol))]
+      numbering.is_block(block)
+        and next_states.get(number_of(block, states.count())) == Int(states.state_of(Int(next)))
+    }
+  }
 
   size = neighbors.size
   base = states.count()
   var results = List<u32>()
   for number, state in next_states {
     invariant results.size == number and changes_only_last(results, base)
+    invariant every done in 0..number {
+      0 <= next_states[done] < base and results[done] == done / base * base + next_states[done]
+    }
 
     if not (0 <= state < base) { fail :unknown_state(state) }
     results.push(u32(number / base * base + state))
@@ -109,6 +134,11 @@ fn from_table(
   permutation = Permutation.new(numbering, results) catch collision {
     first = numbering.block(collision.first)
     second = numbering.block(collision.second)
+    prove collision.first / base == collision.second / base
+    prove next_states[collision.first] == next_states[collision.second]
+    prove first == first[..size] + [first[size]] + [first[size + 1]]
+    prove second == first[..size] + [first[size]] + [second[size + 1]]
+    prove number_of(first, base) == collision.first and number_of(second, base) == collision.second
     fail :loses_information(
       (states.symbol(first[size + 1]), states.symbol(second[size + 1])),
       states.symbol(first[size]),
@@ -118,6 +148,14 @@ fn from_table(
   }
 
   TwoStepRule { states, neighbors, permutation }
+}
+
+// The table lists the next state for each previous one, in a run of `base` for each cell and
+// neighbors.
+spec fn is_reversible(next_states: [Int], base: StateCount) -> Bool {
+  every j, state in next_states {
+    0 <= state < base and every i in 0..j { i / base != j / base or next_states[i] != state }
+  }
 }
 
 // Makes any rule reversible, by Fredkin's method: the next state is `update(cell, neighbors)` minus
