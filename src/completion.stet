@@ -11,14 +11,12 @@ pub fn complete(block_count: Size, entries: [(u32, u32)], symmetries: [List<u32>
     fails Contradiction {
   proved require every entry in entries { entry.0 < block_count and entry.1 < block_count }
   proved require every images in symmetries { is_map_of_blocks(images, block_count) }
-  claim if succeeds { result.size == block_count and is_in_range(result) }
-  claim if succeeds {
-    every entry in entries { result[entry.0] == entry.1 }
-  }
+  claim if succeeds { is_completion(result, block_count, entries, symmetries) }
 
-  claim if succeeds {
-    every images in symmetries {
-      every block in 0..block_count { obeys(result, images, block) }
+  // It adds only what's forced, and fails only if no table would do.
+  claim every other: [u32?] {
+    if is_completion(other, block_count, entries, symmetries) {
+      succeeds and is_part_of(result, other)
     }
   }
 
@@ -30,6 +28,9 @@ pub fn complete(block_count: Size, entries: [(u32, u32)], symmetries: [List<u32>
 
   for origin, (block, becomes) in entries {
     invariant every entry in entries[..origin] { draft.results[entry.0] == entry.1 }
+    invariant every other: [u32?] {
+      if is_completion(other, block_count, entries, symmetries) { is_part_of(draft.results, other) }
+    }
 
     draft.add(block, becomes, origin)
   }
@@ -38,6 +39,9 @@ pub fn complete(block_count: Size, entries: [(u32, u32)], symmetries: [List<u32>
   var next: Size = 0
   while next < draft.found.size {
     decreases block_count - next
+    invariant every other: [u32?] {
+      if is_completion(other, block_count, entries, symmetries) { is_part_of(draft.results, other) }
+    }
 
     // The blocks before `next` have had all their images added.
     invariant every images in symmetries {
@@ -48,6 +52,12 @@ pub fn complete(block_count: Size, entries: [(u32, u32)], symmetries: [List<u32>
     becomes = draft.results[block] else panic("a block that was found has a result")
     for done, images in symmetries {
       invariant draft.found[next] == block and draft.results[block] == becomes
+      invariant every other: [u32?] {
+        if is_completion(other, block_count, entries, symmetries) {
+          is_part_of(draft.results, other)
+        }
+      }
+
       invariant every others in symmetries {
         every at in 0..next { obeys(draft.results, others, draft.found[at]) }
       }
@@ -65,6 +75,12 @@ pub fn complete(block_count: Size, entries: [(u32, u32)], symmetries: [List<u32>
 
 // Finds two blocks with the same result in a table that may still have gaps.
 pub fn find_collision(results: [u32?]) -> Collision? {
+  claim if result is none {
+    every j in 0..results.size {
+      every i in 0..j { results[j] is none or results[i] != results[j] }
+    }
+  }
+
   claim if result is some(found) {
     found.first < found.second < results.size
       and results[found.first] == found.result
@@ -74,6 +90,9 @@ pub fn find_collision(results: [u32?]) -> Collision? {
   var sources = Map<u32, u32>()
   for block, listed in results {
     invariant every reached, source in sources { source < block and results[source] == reached }
+    invariant every done in 0..block {
+      if results[done] is some(reached) { sources.get(reached) == u32(done) }
+    }
 
     becomes = listed else continue
     if sources.get(becomes) is some(first) {
@@ -84,6 +103,27 @@ pub fn find_collision(results: [u32?]) -> Collision? {
   }
 
   none
+}
+
+// The table has every entry, and the image of each of its own entries under each symmetry.
+pub spec fn is_completion(
+  results: [u32?],
+  block_count: Int,
+  entries: [(u32, u32)],
+  symmetries: [List<u32>],
+) -> Bool {
+  results.size == block_count
+    and is_in_range(results)
+    and (every entry in entries { entry.0 < block_count and results[entry.0] == entry.1 })
+    and every images in symmetries {
+      is_map_of_blocks(images, block_count)
+        and every block in 0..block_count { obeys(results, images, block) }
+    }
+}
+
+pub spec fn is_part_of(smaller: [u32?], larger: [u32?]) -> Bool {
+  smaller.size == larger.size
+    and every block, listed in smaller { listed is none or larger[block] == listed }
 }
 
 pub spec fn is_in_range(results: [u32?]) -> Bool {
