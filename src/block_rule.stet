@@ -2,10 +2,11 @@
 import ./completion
 import ./counts { Count, conserved_by, preserves }
 import ./grid { Side }
-import ./numbering { BlockCount, Numbering, default_max_blocks }
+import ./numbering { BlockCount, Numbering, default_max_blocks, number_is_undone, number_of }
 import ./permutation { Collision, Permutation }
 import ./states { State, States }
 import ./symmetry { Motion, Symmetry, is_map_of_blocks }
+import ./written { Written, completed_table_is_given, fitting_is_completing }
 
 // The size of a block. On a line of cells, its height is 1.
 pub data Shape { width: Side, height: Side }
@@ -64,12 +65,46 @@ pub fn BlockRule.new(
   unlisted: Unlisted = :refuse,
   max_blocks: BlockCount = default_max_blocks,
 ) -> BlockRule fails RuleError {
+  spec written = Written { states, shape, entries, symmetries }
+
+  claim if succeeds { result.states == states and result.shape == shape }
+  claim if succeeds {
+    every entry in entries {
+      result.becomes(states.cells_in(entry.0)) == states.cells_in(entry.1)
+    }
+  }
+
+  // The rule has nothing that doesn't follow from what was written.
+  claim every block: [State] {
+    if succeeds and result.is_block(block) { written.gives(block, result.becomes(block), unlisted) }
+  } by {
+    if succeeds and result.is_block(block) { number_is_undone(block, states.count()) }
+  }
+
+  // Each of these refusals is true of what was written.
+  claim if fails :loses_information(first, second, shared_result) {
+    written.is_consistent()
+      and states.cells_in(first) != states.cells_in(second)
+      and written.gives(states.cells_in(first), states.cells_in(shared_result), unlisted)
+      and written.gives(states.cells_in(second), states.cells_in(shared_result), unlisted)
+  }
+
+  claim if fails :contradiction(_, _, _) { not written.is_consistent() }
+  claim if fails :incomplete(block) {
+    unlisted is :refuse and written.leaves_out(states.cells_in(block))
+  }
+
   notation = Notation.new(states, shape, max_blocks)
-  given = entries.map(((block, becomes)) => (notation.read(block), notation.read(becomes)))
-  images = symmetries.map(chosen => notation.images(chosen))
-  listed = completion.complete(notation.numbering.block_count, given, images) catch conflict {
-    results = (notation.write(conflict.results.0), notation.write(conflict.results.1))
-    fail :contradiction(notation.write(conflict.block), results, conflict.entries)
+  listed = notation.complete(entries, symmetries)
+  prove every number, found in listed {
+    if found is some(becomes) {
+      written.gives(written.cells(number), written.cells(becomes), unlisted)
+    } else {
+      written.leaves_out(written.cells(number))
+        and written.gives(written.cells(number), written.cells(number), :keep)
+    }
+  } by {
+    completed_table_is_given(written, listed, unlisted, number)
   }
 
   if unlisted is :refuse and listed.find_where(found => found is none) is some(missing) {
@@ -165,6 +200,9 @@ type Notation { states: States, shape: Shape, numbering: Numbering }
   claim @numbering.cell_count == @shape.width * @shape.height
 
 fn Notation.new(states: States, shape: Shape, max_blocks: BlockCount) -> Notation fails RuleError {
+  claim if succeeds { result.states == states and result.shape == shape }
+  claim if fails { fails :too_many_blocks(_) }
+
   cell_count = Size.of(shape.width * shape.height) else fail :too_many_blocks(max_blocks)
   numbering =
     Numbering.new(states.count(), cell_count, max_blocks) else fail :too_many_blocks(max_blocks)
@@ -172,10 +210,7 @@ fn Notation.new(states: States, shape: Shape, max_blocks: BlockCount) -> Notatio
 }
 
 fn Notation.read(self, block: Str) -> u32 fails RuleError {
-  claim if succeeds {
-    result < @numbering.block_count and @numbering.cells_of(result) == @states.cells_in(block)
-  }
-
+  claim if succeeds { @names(block, result) }
   claim if fails error { error is :bad_block(text) and text == block }
 
   if block.split('/').any(row => row.char_count() != @shape.width) { fail :bad_block(block) }
@@ -189,14 +224,44 @@ fn Notation.read(self, block: Str) -> u32 fails RuleError {
   @numbering.checked_number(cells) else fail :bad_block(block)
 }
 
+fn Notation.read_entries(self, entries: [Entry]) -> List<(u32, u32)> fails RuleError {
+  claim if succeeds {
+    result.size == entries.size and every at, entry in entries {
+      @names(entry.0, result[at].0) and @names(entry.1, result[at].1)
+    }
+  }
+
+  claim if fails { fails :bad_block(_) }
+
+  var given = List<(u32, u32)>()
+  for done, (block, becomes) in entries {
+    invariant given.size == done
+    invariant every at in 0..done {
+      @names(entries[at].0, given[at].0) and @names(entries[at].1, given[at].1)
+    }
+
+    given.push((@read(block), @read(becomes)))
+  }
+
+  given
+}
+
 fn Notation.write(self, number: u32) -> Text {
-  claim @states.cells_in(result) == @numbering.cells_of(number)
+  claim if number < @numbering.block_count { @names(result, number) }
 
   @states.draw(@numbering.block(number), @shape.width, "/")
 }
 
 fn Notation.images(self, chosen: Symmetry) -> List<u32> fails RuleError {
   claim if succeeds { is_map_of_blocks(result, @numbering.block_count) }
+  claim if succeeds {
+    every number, image in result {
+      @numbering.cells_of(image)
+        == chosen.image(@numbering.cells_of(number), @states, @shape.width, @shape.height)
+    }
+  }
+
+  claim if fails error { error is :not_square(_) | :bad_relabel(_) }
 
   chosen.images(@states, @shape.width, @shape.height, @numbering) catch error {
     match error {
@@ -206,15 +271,89 @@ fn Notation.images(self, chosen: Symmetry) -> List<u32> fails RuleError {
   }
 }
 
+// Returns each block's result, or none for a block that no entry leads to.
+fn Notation.complete(self, entries: [Entry], symmetries: [Symmetry]) -> List<u32?> fails RuleError {
+  spec written = Written { states: @states, shape: @shape, entries, symmetries }
+
+  claim if succeeds {
+    result.size == @numbering.block_count
+      and completion.is_in_range(result)
+      and written.is_completed(result)
+  }
+
+  claim if succeeds {
+    every entry in entries {
+      number = written.number(@states.cells_in(entry.0))
+      number < result.size
+        and result[number] is some(becomes)
+        and @numbering.cells_of(becomes) == @states.cells_in(entry.1)
+    }
+  }
+
+  claim if fails :contradiction(_, _, _) { not written.is_consistent() }
+  claim if fails error { error is not (:loses_information(_, _, _) | :incomplete(_)) }
+
+  given = @read_entries(entries)
+  images = symmetries.map(chosen => @images(chosen))
+  prove written.is_numbered_as(@numbering.block_count, given, images)
+  prove every table: [u32?] {
+    written.fits(table) == completion.is_completion(table, @numbering.block_count, given, images)
+  } by {
+    fitting_is_completing(written, @numbering.block_count, given, images, table)
+  }
+
+  completion.complete(@numbering.block_count, given, images) catch conflict {
+    results = (@write(conflict.results.0), @write(conflict.results.1))
+    fail :contradiction(@write(conflict.block), results, conflict.entries)
+  }
+}
+
 // The conditions are tested and not proved, so that no claim depends on a caller's closure.
 fn Notation.rule(self, results: [u32]) -> BlockRule fails RuleError {
   require results.size == @numbering.block_count
   require every number in results { number < results.size }
+  claim succeeds == every j in 0..results.size {
+    every i in 0..j { results[i] != results[j] }
+  }
+
+  claim if succeeds {
+    result.states == @states
+      and result.shape == @shape
+      and result.permutation.numbering == @numbering
+      and result.permutation.results == results
+  }
+
+  claim if fails error {
+    error is :loses_information(first, second, shared_result)
+      and @states.cells_in(first) != @states.cells_in(second)
+      and @has_entry(results, first, shared_result)
+      and @has_entry(results, second, shared_result)
+  }
 
   permutation = Permutation.new(@numbering, results) catch collision { fail @loss(collision) }
   BlockRule { states: @states, shape: @shape, permutation }
 }
 
 fn Notation.loss(self, collision: Collision) -> RuleError {
+  proved require collision.first < collision.second < @numbering.block_count
+    and collision.result < @numbering.block_count
+  claim result is :loses_information(first, second, shared_result)
+    and @names(first, collision.first)
+    and @names(second, collision.second)
+    and @names(shared_result, collision.result)
+
   :loses_information(@write(collision.first), @write(collision.second), @write(collision.result))
+}
+
+// The text lists the cells of the block that has this number.
+spec fn Notation.names(self, text: [u8], number: Int) -> Bool {
+  cells = @states.cells_in(text)
+  number < @numbering.block_count
+    and number == number_of(cells, @states.count())
+    and cells == @numbering.cells_of(number)
+}
+
+spec fn Notation.has_entry(self, results: [u32], block: [u8], becomes: [u8]) -> Bool {
+  number = number_of(@states.cells_in(block), @states.count())
+  number < results.size and @names(block, number) and @names(becomes, results[number])
 }
