@@ -3,10 +3,13 @@ import ./completion
 import ./counts { Count, conserved_by, preserves }
 import ./grid { Side }
 import ./numbering { BlockCount, Numbering, default_max_blocks, number_is_undone, number_of }
-import ./permutation { Collision, Permutation }
+import ./permutation { Collision, Permutation, is_one_to_one }
 import ./states { State, States }
 import ./symmetry { Motion, Symmetry, is_map_of_blocks }
-import ./written { Written, completed_table_is_given, fitting_is_completing }
+import ./written {
+  Written, completed_table_is_given, filling_keeps_symmetry, fitting_is_completing, gaps_are_kept,
+  obeying_table_obeys,
+}
 
 // The size of a block. On a line of cells, its height is 1.
 pub data Shape { width: Side, height: Side }
@@ -74,6 +77,19 @@ pub fn BlockRule.new(
     }
   }
 
+  claim every chosen in symmetries {
+    every block: [State] {
+      if succeeds and result.is_block(block) {
+        result.becomes(chosen.image(block, states, shape.width, shape.height))
+          == chosen.image(result.becomes(block), states, shape.width, shape.height)
+      }
+    }
+  } by {
+    if succeeds and result.is_block(block) {
+      obeying_table_obeys(written, chosen, result.permutation, block)
+    }
+  }
+
   // The rule has nothing that doesn't follow from what was written.
   claim every block: [State] {
     if succeeds and result.is_block(block) { written.gives(block, result.becomes(block), unlisted) }
@@ -113,7 +129,12 @@ pub fn BlockRule.new(
     fail :incomplete(notation.write(u32(missing)))
   }
 
-  notation.rule(List.filled_by(listed.size, number => listed[number] else u32(number)))
+  results = List.filled_by(listed.size, number => listed[number] else u32(number))
+  prove every chosen in symmetries { written.is_obeyed_by(chosen, results) } by {
+    filling_keeps_symmetry(written, chosen, listed, results)
+  }
+
+  notation.rule(results)
 }
 
 // Builds a rule by calling `replace_block` once for each block. Cells go row by row.
@@ -253,7 +274,10 @@ fn Notation.write(self, number: u32) -> Text {
 }
 
 fn Notation.images(self, chosen: Symmetry) -> List<u32> fails RuleError {
-  claim if succeeds { is_map_of_blocks(result, @numbering.block_count) }
+  claim if succeeds {
+    is_map_of_blocks(result, @numbering.block_count) and is_one_to_one(result)
+  }
+
   claim if succeeds {
     every number, image in result {
       @numbering.cells_of(image)
@@ -290,6 +314,12 @@ fn Notation.complete(self, entries: [Entry], symmetries: [Symmetry]) -> List<u32
     }
   }
 
+  claim if succeeds {
+    every chosen in symmetries {
+      written.has_images(chosen) and written.keeps_gaps(chosen, result)
+    }
+  }
+
   claim if fails :contradiction(_, _, _) { not written.is_consistent() }
   claim if fails error { error is not (:loses_information(_, _, _) | :incomplete(_)) }
 
@@ -302,20 +332,25 @@ fn Notation.complete(self, entries: [Entry], symmetries: [Symmetry]) -> List<u32
     fitting_is_completing(written, @numbering.block_count, given, images, table)
   }
 
-  completion.complete(@numbering.block_count, given, images) catch conflict {
+  prove every at, chosen in symmetries { is_one_to_one(images[at]) and written.has_images(chosen) }
+
+  listed = completion.complete(@numbering.block_count, given, images) catch conflict {
     results = (@write(conflict.results.0), @write(conflict.results.1))
     fail :contradiction(@write(conflict.block), results, conflict.entries)
   }
+
+  prove every at, chosen in symmetries { written.keeps_gaps(chosen, listed) } by {
+    gaps_are_kept(written, chosen, images[at], listed)
+  }
+
+  listed
 }
 
 // The conditions are tested and not proved, so that no claim depends on a caller's closure.
 fn Notation.rule(self, results: [u32]) -> BlockRule fails RuleError {
   require results.size == @numbering.block_count
   require every number in results { number < results.size }
-  claim succeeds == every j in 0..results.size {
-    every i in 0..j { results[i] != results[j] }
-  }
-
+  claim succeeds == is_one_to_one(results)
   claim if succeeds {
     result.states == @states
       and result.shape == @shape

@@ -1,6 +1,8 @@
 // Completes a table of block numbers with all that follows from its entries by symmetry.
-import ./permutation { Collision }
+import ./permutation { Collision, is_one_to_one }
 import ./symmetry { is_map_of_blocks }
+
+part proofs/completion
 
 // A block that would have two results, and the entry that each follows from.
 pub data Contradiction { block: u32, results: (u32, u32), entries: (Int, Int) }

@@ -18,6 +18,12 @@ pub spec fn undoes(second: [u32], first: [u32]) -> Bool {
   }
 }
 
+pub spec fn is_one_to_one(results: [u32]) -> Bool {
+  every j in 0..results.size {
+    every i in 0..j { results[i] != results[j] }
+  }
+}
+
 // Two blocks with the same result.
 pub data Collision { first: u32, second: u32, result: u32 }
 
@@ -25,10 +31,7 @@ pub data Collision { first: u32, second: u32, result: u32 }
 pub fn Permutation.new(numbering: Numbering, results: [u32]) -> Permutation fails Collision {
   proved require results.size == numbering.block_count
   proved require every number in results { number < results.size }
-  claim succeeds == every j in 0..results.size {
-    every i in 0..j { results[i] != results[j] }
-  }
-
+  claim succeeds == is_one_to_one(results)
   claim if succeeds { result.numbering == numbering and result.results == results }
   claim if fails Collision { first, second, result: shared_result } {
     first < second < results.size

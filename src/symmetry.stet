@@ -1,7 +1,10 @@
 // The symmetries under which a table can be completed.
 import ./grid { Side }
-import ./numbering { Numbering }
+import ./numbering { Numbering, number_of }
+import ./permutation { is_one_to_one }
 import ./states { State, States }
+
+part proofs/symmetry
 
 // A way to move a block onto itself. The last three need a square block.
 pub type Motion =
@@ -29,7 +32,10 @@ internal fn Symmetry.images(
   numbering: Numbering,
 ) -> List<u32> fails SymmetryError {
   require numbering.state_count == states.count(), numbering.cell_count == width * height
-  claim if succeeds { is_map_of_blocks(result, numbering.block_count) }
+  claim if succeeds {
+    is_map_of_blocks(result, numbering.block_count) and is_one_to_one(result)
+  }
+
   claim if succeeds {
     every number in 0..result.size {
       numbering.cells_of(result[number])
@@ -58,6 +64,16 @@ internal fn Symmetry.images(
     images.push(image else panic("a symmetry turns a block into a block"))
   }
 
+  prove every j in 0..images.size {
+    every i in 0..j { images[i] != images[j] }
+  } by {
+    if images[i] == images[j] {
+      image_is_undone(self, numbering.cells_of(i), numbering.cells_of(j), states, width, height)
+      prove number_of(numbering.cells_of(i), states.count()) == i
+        and number_of(numbering.cells_of(j), states.count()) == j
+    }
+  }
+
   images
 }
 
@@ -66,6 +82,7 @@ pub spec fn is_map_of_blocks(images: [u32], block_count: Int) -> Bool {
 }
 
 fn Symmetry.labels(self, states: States) -> List<State> fails SymmetryError {
+  claim if succeeds { @keeps_states_apart(states) }
   claim if succeeds {
     result.size == states.count()
       and every state in 0..result.size { result[state] == @label(u8(state), states) }
@@ -75,6 +92,10 @@ fn Symmetry.labels(self, states: States) -> List<State> fails SymmetryError {
   var labels = List<State>()
   for at, symbol in symbols.char_list() {
     invariant labels.size == at
+    invariant every j in 0..at {
+      every i in 0..j { labels[i] != labels[j] }
+    }
+
     invariant every done in 0..at { labels[done] == states.state_of(utf8_chars(symbols)[done]) }
 
     state = states.find(symbol) else fail :bad_relabel(symbols)

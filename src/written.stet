@@ -1,7 +1,8 @@
 // What a caller's entries and symmetries say, for the claims on BlockRule.new. None of it runs.
 import ./block_rule { Entry, Shape, Unlisted }
-import ./completion { is_completion, is_in_range, is_part_of, obeys }
+import ./completion { gap_stays_a_gap, is_completion, is_in_range, is_part_of, obeys }
 import ./numbering { Numbering, block_of, number_is_undone, number_of }
+import ./permutation { Permutation, is_one_to_one }
 import ./states { State, States }
 import ./symmetry { Symmetry, is_map_of_blocks }
 
