@@ -44,3 +44,13 @@ pub fn two_step_backward_then_forward(edit run: TwoStepAutomaton, steps: Size) {
   proof return_restores(old run, run.time)
   run.forward(steps)
 }
+
+pub fn two_step_total_never_changes(edit run: TwoStepAutomaton, which: Size, time: Int) -> Bool {
+  claim result
+
+  counts = run.rule.conserved_counts()
+  if which >= counts.size { return true }
+  before = counts[which].total(run.previous, run.grid)
+  run.go_to(time)
+  before == counts[which].total(run.previous, run.grid)
+}

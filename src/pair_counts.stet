@@ -6,6 +6,7 @@ import ./grid { Grid }
 import ./numbering { block_of }
 import ./permutation { Permutation }
 import ./states { State, StateCount, States }
+import ./two_step_rule { changes_only_last, next_state }
 
 // A cell's previous and current states.
 pub type Pair = (State, State)
@@ -25,10 +26,16 @@ pub PairCount is Shown {
 pub fn PairCount.total(self, previous: Grid, grid: Grid) -> Int {
   require previous.states == @states, grid.states == @states
   require previous.width == grid.width, previous.height == grid.height
+  claim result == pair_total(@pairs, previous.cells, grid.cells, grid.cells.size)
 
   counted = Set.of(@pairs)
   var total = 0
-  for place, cell in grid.cells { total += Int(counted.has((previous.cells[place], cell))) }
+  for place, cell in grid.cells {
+    invariant total == pair_total(@pairs, previous.cells, grid.cells, place)
+
+    total += Int(counted.has((previous.cells[place], cell)))
+  }
+
   total
 }
 
@@ -90,6 +97,12 @@ fn pair_after(becomes: u32, base: StateCount) -> Pair {
   (u8(Int(becomes) / base % base), u8(Int(becomes) % base))
 }
 
+// How many of the first `size` cells have one of these pairs.
+pub spec fn pair_total(pairs: [Pair], previous: [State], current: [State], size: Int) -> Int {
+  range_list(0, size)
+    .count(place => pairs.has((previous.get(place) else 0, current.get(place) else 0)))
+}
+
 // No entry moves a cell into or out of these pairs.
 pub spec fn keeps_pairs(permutation: Permutation, pairs: [Pair]) -> Bool {
   every number, becomes in permutation.results {
@@ -114,4 +127,23 @@ proof fn pairs_end_blocks(permutation: Permutation, number: Int) {
   about last_two(permutation, number)
   claim pair_before(u32(number), base) == (ending.1, ending.0)
   claim pair_after(u32(number), base) == ending
+}
+
+pub proof fn entry_keeps_pairs(permutation: Permutation, pairs: [Pair], key: Int, previous: State) {
+  spec base = permutation.numbering.state_count
+  spec cell = u8(key % base)
+
+  require permutation.numbering.cell_count >= 2,
+    keeps_pairs(permutation, pairs),
+    changes_only_last(permutation.results, base)
+  require key >= 0, previous < base, key * base + previous < permutation.results.size
+
+  claim pairs.has((previous, cell))
+    == pairs.has((cell, next_state(permutation.results, base, key, previous)))
+
+  number = key * base + previous
+  prove number / base == key and number % base == previous
+  prove last_two(permutation, number) == (cell, previous)
+  prove last_two(permutation, permutation.results[number])
+    == (cell, next_state(permutation.results, base, key, previous))
 }

@@ -118,3 +118,13 @@ proof fn wraps(position: Int, offset: Int, length: Int) {
   claim (position + offset).floor_mod(length) == sum % length
   claim sum % length == if sum < length { sum } else { sum - length }
 }
+
+// If the last offset is the cell itself, so is the last digit of its key.
+pub proof fn key_ends_with_cell(around: Surroundings, cells: [State], place: Int) {
+  require around.can_read(cells),
+    0 <= place < cells.size,
+    around.offsets.last() == Offset { x: 0, y: 0 }
+  claim around.key(cells, place) % around.base == cells[place]
+
+  prove around.cell_at(cells, place % around.width, place / around.width) == cells[place]
+}

@@ -1,9 +1,10 @@
 // Runs a two-step rule on a grid, in either direction.
 import ./block_automaton { StartError }
 import ./grid { Edges, Grid, Offset }
+import ./pair_counts { Pair, entry_keeps_pairs, keeps_pairs, pair_total }
 import ./permutation { undoes }
 import ./states { State, StateCount }
-import ./surroundings { Surroundings }
+import ./surroundings { Surroundings, key_ends_with_cell }
 import ./two_step_rule { TwoStepRule, changes_only_last, next_state }
 
 part proofs/two_step_automaton
@@ -81,6 +82,15 @@ pub fn TwoStepAutomaton.go_to(edit self, time: Int) {
 
   claim @time == time and @frames() == moved(@rule, @around, start, old @time, time)
 
+  // No cell ever joins or leaves a count that every entry preserves.
+  claim every pairs: [Pair] {
+    if keeps_pairs(@rule.permutation, pairs) { @frames().counts_same_cells(start, pairs) }
+  } by {
+    if keeps_pairs(@rule.permutation, pairs) {
+      moving_keeps_pairs(@rule, @around, pairs, start, old @time, time)
+    }
+  }
+
   var previous = copy @previous.cells, current = copy @grid.cells
   if @time <= time {
     for now in @time..time {
@@ -125,6 +135,16 @@ spec data Frames { previous: List<State>, current: List<State> }
 
 spec fn TwoStepAutomaton.frames(self) -> Frames {
   Frames { previous: @previous.cells, current: @grid.cells }
+}
+
+spec fn Frames.counts_same_cells(self, other: Frames, pairs: [Pair]) -> Bool {
+  every place in 0..@current.size {
+    pairs.has(@pair_at(place)) == pairs.has(other.pair_at(place))
+  }
+}
+
+spec fn Frames.pair_at(self, place: Int) -> Pair {
+  (@previous.get(place) else 0, @current.get(place) else 0)
 }
 
 spec fn moved(

@@ -1,4 +1,4 @@
-// A two-step rule's steps can be undone.
+// A two-step rule's steps can be undone, and keep its counts.
 part of two_step_automaton
 
 proof fn overwrite_is_undone(
@@ -55,4 +55,57 @@ pub proof fn return_restores(run: TwoStepAutomaton, via: Int) {
   claim moved(run.rule, run.around, away, via, run.time) == run.frames()
 
   route_is_ignored(run.rule, run.around, run.frames(), run.time, via, run.time)
+}
+
+proof fn moving_keeps_pairs(
+  rule: TwoStepRule,
+  around: Surroundings,
+  pairs: [Pair],
+  start: Frames,
+  from: Int,
+  to: Int,
+) {
+  require can_step(rule, around, start), around.offsets.last() == Offset { x: 0, y: 0 }
+  require keeps_pairs(rule.permutation, pairs)
+  decreases (to - from).abs()
+  claim moved(rule, around, start, from, to).counts_same_cells(start, pairs)
+
+  if to > from {
+    moving_keeps_pairs(rule, around, pairs, start, from, to - 1)
+    step_keeps_pairs(rule, around, pairs, moved(rule, around, start, from, to - 1))
+  }
+
+  // A step backward keeps them because the step forward that undoes it does.
+  if to < from {
+    later = moved(rule, around, start, from, to + 1)
+    moving_keeps_pairs(rule, around, pairs, start, from, to + 1)
+    overwrite_is_undone(
+      later.current, later.previous, around, rule.permutation.sources, rule.permutation.results,
+    )
+    step_keeps_pairs(rule, around, pairs, moved(rule, around, start, from, to))
+  }
+}
+
+proof fn step_keeps_pairs(rule: TwoStepRule, around: Surroundings, pairs: [Pair], frames: Frames) {
+  spec after = Frames {
+    previous: frames.current,
+    current: overwritten(frames.previous, frames.current, around, rule.permutation.results),
+  }
+
+  require can_step(rule, around, frames), around.offsets.last() == Offset { x: 0, y: 0 }
+  require keeps_pairs(rule.permutation, pairs)
+
+  claim after.counts_same_cells(frames, pairs)
+
+  prove every place in 0..frames.current.size {
+    pairs.has(after.pair_at(place)) == pairs.has(frames.pair_at(place))
+  } by {
+    key_ends_with_cell(around, frames.current, place)
+    entry_keeps_pairs(
+      rule.permutation,
+      pairs,
+      around.key(frames.current, place),
+      frames.previous[place],
+    )
+  }
 }
