@@ -1,5 +1,6 @@
 // Finds the counts that a two-step rule never changes. With two-step memory, all that there is to
 // know about a cell is its pair of states (previous, current), so those pairs are what's counted.
+import big { Integer }
 import graph { UnionFind }
 import ./counts { block_at }
 import ./grid { Grid }
@@ -7,6 +8,7 @@ import ./numbering { block_of }
 import ./permutation { Permutation }
 import ./states { State, StateCount, States }
 import ./two_step_rule { changes_only_last, next_state }
+import ./weights { state_weight }
 
 // A cell's previous and current states.
 pub type Pair = (State, State)
@@ -47,6 +49,13 @@ pub fn pairs_conserved_by(permutation: Permutation, states: States) -> List<Pair
     count.states == states and keeps_pairs(permutation, count.pairs)
   }
 
+  claim are_separate(result)
+  claim every weights: [Integer] {
+    if keeps_weights(permutation, weights) {
+      are_enough_for(result, weights, permutation.numbering.state_count)
+    }
+  }
+
   base = permutation.numbering.state_count
   results = permutation.results
   var joined = UnionFind.new()
@@ -54,6 +63,14 @@ pub fn pairs_conserved_by(permutation: Permutation, states: States) -> List<Pair
     invariant every done in 0..number {
       joined.smallest_in_set(pair_index(pair_before(u32(done), base)))
         == joined.smallest_in_set(pair_index(pair_after(results[done], base)))
+    }
+
+    invariant every weights: [Integer] {
+      if keeps_weights(permutation, weights) {
+        every index in 0..256 * base {
+          state_weight(weights, index) == state_weight(weights, joined.smallest_in_set(index))
+        }
+      }
     }
 
     _ = joined.union(
@@ -71,18 +88,56 @@ pub fn pairs_conserved_by(permutation: Permutation, states: States) -> List<Pair
     if pair.0 < base { prove all_pairs[pair_index(pair)] == pair }
   }
 
+  counts_by_label(pairs, labels, states)
+}
+
+// Makes a count of each label's pairs, apart from the label of (0, 0).
+fn counts_by_label(pairs: [Pair], labels: [Size], states: States) -> List<PairCount> {
+  proved require labels.size > 0 and every pair in pairs { pair_index(pair) < labels.size }
+  claim are_separate(result)
+  claim every count in result {
+    count.states == states and is_group(count.pairs, pairs, labels)
+  }
+
+  claim every pair in pairs {
+    labels[pair_index(pair)] == labels[0] or any count in result { count.pairs.has(pair) }
+  }
+
+  groups = pairs.group_by(pair => labels[pair_index(pair)])
   var counts = List<PairCount>()
-  for label, members in pairs.group_by(pair => labels[pair_index(pair)]) {
-    prove every pair: Pair {
-      if pair.0 < base and pair.1 < base {
-        members.has(pair) == (labels[pair_index(pair)] == label)
-      }
+  for label, members in groups {
+    invariant are_separate(counts)
+    invariant every count in counts {
+      count.states == states
+        and is_group(count.pairs, pairs, labels)
+        and not _rest.has(label_of(count.pairs[0], labels))
     }
 
+    invariant every pair in pairs {
+      _rest.has(labels[pair_index(pair)])
+        or labels[pair_index(pair)] == labels[0]
+        or any count in counts { count.pairs.has(pair) }
+    }
+
+    prove every pair: Pair {
+      members.has(pair) == (pairs.has(pair) and label_of(pair, labels) == label)
+    }
+
+    prove members.size > 0 and members.has(members[0])
     if label != labels[0] { counts.push(PairCount { states, pairs: members }) }
   }
 
   counts
+}
+
+spec fn label_of(pair: Pair, labels: [Size]) -> Size { labels.get(pair_index(pair)) else 0 }
+
+// The members are all the pairs that have one label.
+spec fn is_group(members: [Pair], pairs: [Pair], labels: [Size]) -> Bool {
+  members.size > 0 and every pair: Pair {
+    members.has(pair)
+      == (pairs.has(pair) and label_of(pair, labels) == label_of(members[0], labels))
+  }
 }
 
 fn pair_index(pair: Pair) -> Size { Int(pair.0) * 256 + pair.1 }
@@ -110,6 +165,43 @@ pub spec fn keeps_pairs(permutation: Permutation, pairs: [Pair]) -> Bool {
     (same_cell, next) = last_two(permutation, becomes)
     pairs.has((previous, cell)) == pairs.has((same_cell, next))
   }
+}
+
+// No entry changes a cell's weight. The pair (a, b) has its weight at 256 * a + b.
+pub spec fn keeps_weights(permutation: Permutation, weights: [Integer]) -> Bool {
+  every number, becomes in permutation.results {
+    (cell, previous) = last_two(permutation, number)
+    pair_weight(weights, (previous, cell)) == pair_weight(weights, last_two(permutation, becomes))
+  }
+}
+
+// Each count has a pair, no two share one, and none has (0, 0). So they're independent.
+pub spec fn are_separate(counts: [PairCount]) -> Bool {
+  every j, count in counts {
+    count.pairs.size > 0 and not count.pairs.has((0, 0)) and every i in 0..j {
+      every pair in count.pairs { not counts[i].pairs.has(pair) }
+    }
+  }
+}
+
+// The pairs of each count weigh the same, and those in no count weigh as (0, 0) does. If the counts
+// are separate, that makes the weights a combination of them and the number of cells.
+pub spec fn are_enough_for(counts: [PairCount], weights: [Integer], base: StateCount) -> Bool {
+  (every count in counts {
+    every pair in count.pairs {
+      pair_weight(weights, pair) == pair_weight(weights, count.pairs[0])
+    }
+  })
+    and every pair: Pair {
+      if pair.0 < base and pair.1 < base {
+        pair_weight(weights, pair) == pair_weight(weights, (0, 0))
+          or any count in counts { count.pairs.has(pair) }
+      }
+    }
+}
+
+spec fn pair_weight(weights: [Integer], pair: Pair) -> Int {
+  state_weight(weights, Int(pair.0) * 256 + pair.1)
 }
 
 spec fn last_two(permutation: Permutation, number: Int) -> (State, State) {

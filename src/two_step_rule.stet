@@ -1,9 +1,12 @@
 // A rule with two-step memory: a cell's next state comes from its previous state, its current state
 // and its neighbors' current states. It's reversible if different previous states always lead to
 // different next ones.
+import big { Integer }
 import ./grid { Offset }
 import ./numbering { BlockCount, Numbering, default_max_blocks, number_is_undone, number_of }
-import ./pair_counts { PairCount, keeps_pairs, pairs_conserved_by }
+import ./pair_counts {
+  PairCount, are_enough_for, are_separate, keeps_pairs, keeps_weights, pairs_conserved_by,
+}
 import ./permutation { Permutation, undoes }
 import ./states { State, StateCount, States }
 
@@ -215,6 +218,13 @@ pub fn TwoStepRule.next(self, previous: Int, cell: Int, neighbors: [Int]) -> Int
 pub fn TwoStepRule.conserved_counts(self) -> List<PairCount> {
   claim every count in result {
     count.states == @states and keeps_pairs(@permutation, count.pairs)
+  }
+
+  claim are_separate(result)
+
+  // No count is missed.
+  claim every weights: [Integer] {
+    if keeps_weights(@permutation, weights) { are_enough_for(result, weights, @states.count()) }
   }
 
   pairs_conserved_by(@permutation, @states)
