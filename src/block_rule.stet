@@ -1,6 +1,7 @@
 // A reversible table that replaces each small block of cells with another.
+import big { Integer }
 import ./completion
-import ./counts { Count, conserved_by, preserves }
+import ./counts { Count, conserved_by, is_combination_of, preserves }
 import ./grid { Side }
 import ./numbering { BlockCount, Numbering, default_max_blocks, number_is_undone, number_of }
 import ./permutation { Collision, Permutation, is_one_to_one }
@@ -199,6 +200,11 @@ pub fn BlockRule.entries(self) -> List<Entry> {
 pub fn BlockRule.conserved_counts(self) -> List<Count> {
   claim every count in result {
     count.states == @states and preserves(@permutation, count.weights)
+  }
+
+  // No count is missed.
+  claim every weights: [Integer] {
+    if preserves(@permutation, weights) { is_combination_of(result, weights, @states) }
   }
 
   conserved_by(@permutation, @states)

@@ -4,7 +4,7 @@ import ./grid { Grid }
 import ./numbering { block_of }
 import ./permutation { Permutation }
 import ./states { State, States }
-import ./weights { Solutions, state_weight, weight_of }
+import ./weights { Solutions, spans, state_weight, weight_of }
 
 // A weight for each state, in the states' order. A grid's total is the sum of its cells' weights.
 pub type Count { pub readonly states: States, pub readonly weights: List<Integer> }
@@ -62,12 +62,21 @@ pub fn conserved_by(permutation: Permutation, states: States) -> List<Count> {
     count.states == states and preserves(permutation, count.weights)
   }
 
+  claim every weights: [Integer] {
+    if preserves(permutation, weights) { is_combination_of(result, weights, states) }
+  }
+
   numbering = permutation.numbering
   var solutions = Solutions.new(states.count()), seen = Set<Reaction>()
   for number, becomes in permutation.results {
     invariant every reaction in seen { solutions.balance(reaction.consumed, reaction.produced) }
     invariant every done in 0..number {
       solutions.balance(block_at(permutation, done), result_at(permutation, done))
+    }
+
+    invariant solutions.state_count == states.count()
+    invariant every weights: [Integer] {
+      if preserves(permutation, weights) { solutions.includes(weights) }
     }
 
     if solutions.basis.is_empty() { return [] }
@@ -81,7 +90,9 @@ pub fn conserved_by(permutation: Permutation, states: States) -> List<Count> {
     }
   }
 
-  solutions.basis.map(weights => Count { states, weights })
+  counts = solutions.basis.map(weights => Count { states, weights })
+  prove counts.map(count => count.weights) == solutions.basis
+  counts
 }
 
 // What an entry does apart from moving cells. Many entries share one, and it needs solving only
@@ -89,6 +100,7 @@ pub fn conserved_by(permutation: Permutation, states: States) -> List<Count> {
 data Reaction { consumed: List<State>, produced: List<State> }
 
 fn Reaction.new(block: [State], after: [State]) -> Reaction {
+  claim result.produced.size - result.consumed.size == after.size - block.size
   claim every weights: [Integer] {
     weight_of(weights, result.produced) - weight_of(weights, result.consumed)
       == weight_of(weights, after) - weight_of(weights, block)
@@ -96,6 +108,7 @@ fn Reaction.new(block: [State], after: [State]) -> Reaction {
 
   var consumed = List<State>(), produced = copy after
   for at, cell in block {
+    invariant produced.size - consumed.size == after.size - at
     invariant every weights: [Integer] {
       weight_of(weights, produced) - weight_of(weights, consumed)
         == weight_of(weights, after) - weight_of(weights, block[..at])
@@ -119,6 +132,11 @@ pub spec fn preserves(permutation: Permutation, weights: [Integer]) -> Bool {
     weight_of(weights, block_at(permutation, number))
       == weight_of(weights, result_at(permutation, number))
   }
+}
+
+// The weights are a sum of multiples, maybe fractional, of these counts and the number of cells.
+pub spec fn is_combination_of(counts: [Count], weights: [Integer], states: States) -> Bool {
+  spans(counts.map(count => count.weights), weights, states.count())
 }
 
 pub spec fn block_at(permutation: Permutation, number: Int) -> [State] {

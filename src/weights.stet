@@ -3,18 +3,26 @@
 import big { Integer, Nat }
 import ./states { State, StateCount }
 
+part proofs/weights
+
 // A weight for each state.
 pub type Weights = List<Integer>
 
 // The solutions so far, as a basis in reduced echelon form: each vector's first weight that isn't 0
 // is positive, and belongs to a state that weighs 0 in all the others.
-pub type Solutions { state_count: StateCount, pub readonly basis: List<Weights> }
+pub type Solutions { pub readonly state_count: StateCount, pub readonly basis: List<Weights> }
 
 // Adding a constant to every weight only counts the cells, so state 0 is fixed at weight 0.
 pub fn Solutions.new(state_count: StateCount) -> Solutions {
+  claim result.state_count == state_count and every weights: [Integer] { result.includes(weights) }
+
   basis = List.filled_by(state_count - 1, at => {
     List.filled_by(state_count, state => Integer.from_int(Int(state == at + 1)))
   })
+
+  prove every weights: [Integer] { spans(basis, weights, state_count) } by {
+    units_span(basis, weights, state_count)
+  }
 
   Solutions { state_count, basis }
 }
@@ -29,33 +37,71 @@ pub fn Solutions.restrict(edit self, before: [State], after: [State]) {
     }
   }
 
+  claim every weights: [Integer] {
+    if (old self).includes(weights)
+        and before.size == after.size
+        and weight_of(weights, before) == weight_of(weights, after) {
+      @includes(weights)
+    }
+  }
+
   gains = @basis.map(weights => weigh(weights, after).sub(weigh(weights, before)))
 
   // Eliminating with the last vector that gains keeps the echelon form.
   pivot = gains.find_last_where(gain => not gain.is_zero()) else return
   var basis = List<Weights>()
+  spec start = Elimination {
+    basis: @basis,
+    gains: gains.map(gain => gain.value()),
+    pivot,
+    reduced: [],
+    divisors: [],
+  }
+
+  spec var divisors: List<Int> = []
   for at, weights in @basis {
     invariant every kept in basis { weight_of(kept, before) == weight_of(kept, after) }
+    invariant basis.size == at - Int(at > pivot)
+    invariant Elimination { ..start, reduced: basis, divisors }.is_valid()
 
     if at == pivot { continue }
     if gains[at].is_zero() {
       basis.push(weights)
+      spec divisors += [gains[pivot].value()]
     } else {
-      basis.push(eliminate(weights, gains[at], @basis[pivot], gains[pivot]))
+      (reduced, _divisor) = eliminate(weights, gains[at], @basis[pivot], gains[pivot])
+      basis.push(reduced)
+      spec divisors += [_divisor.value()]
     }
+  }
+
+  spec step = Elimination { ..start, reduced: basis, divisors }
+  prove every weights: [Integer] {
+    if @includes(weights) and before.size == after.size and gain_of(weights, before, after) == 0 {
+      spans(basis, weights, @state_count)
+    }
+  } by {
+    elimination_keeps_span(step, before, after, weights, @state_count)
   }
 
   @basis = basis
 }
 
-// Combines two vectors so that their gains cancel, in lowest terms.
-fn eliminate(weights: Weights, gain: Integer, pivot: Weights, pivot_gain: Integer) -> Weights {
+// Combines two vectors so that their gains cancel, in lowest terms. Also returns what it divided
+// by.
+fn eliminate(
+  weights: Weights,
+  gain: Integer,
+  pivot: Weights,
+  pivot_gain: Integer,
+) -> (Weights, Integer) {
   require weights.size == pivot.size
+  claim is_canceled(result.0, result.1.value(), weights, gain.value(), pivot, pivot_gain.value())
   claim every left: [State] {
     every right: [State] {
       if pivot_gain.value() * gain_of(weights, left, right)
           == gain.value() * gain_of(pivot, left, right) {
-        gain_of(result, left, right) == 0
+        gain_of(result.0, left, right) == 0
       }
     }
   }
@@ -84,7 +130,7 @@ fn eliminate(weights: Weights, gain: Integer, pivot: Weights, pivot_gain: Intege
     )
   }
 
-  reduced
+  (reduced, divisor)
 }
 
 fn divide_exactly(number: Integer, divisor: Integer) -> Integer {
@@ -120,21 +166,51 @@ pub spec fn Solutions.balance(self, before: [State], after: [State]) -> Bool {
   every weights in @basis { weight_of(weights, before) == weight_of(weights, after) }
 }
 
-proof fn weight_is_linear(
-  c: [Integer],
-  z: Int,
-  a: [Integer],
-  x: Int,
-  b: [Integer],
-  y: Int,
-  cells: [State],
-) {
-  require a.size == c.size, b.size == c.size
-  require every state in 0..c.size {
-    z * c[state].value() == x * a[state].value() - y * b[state].value()
+pub spec fn Solutions.includes(self, weights: [Integer]) -> Bool {
+  spans(@basis, weights, @state_count)
+}
+
+// Whether the weights are a sum of multiples, maybe fractional, of the basis and the number of
+// cells.
+pub spec fn spans(basis: [Weights], weights: [Integer], state_count: Int) -> Bool {
+  any combination: Combination { combination.makes(weights, basis, state_count) }
+}
+
+// The multiples are `per_cell / scale`, and `factor / scale` for each vector. None has a limit.
+spec data Combination { scale: Int, per_cell: Int, factors: List<Int> }
+
+spec fn Combination.makes(self, weights: [Integer], basis: [Weights], state_count: Int) -> Bool {
+  @scale != 0 and @factors.size == basis.size and every state: State {
+    if state < state_count {
+      @total(basis, [state]) == @scale * state_weight(weights, state)
+    }
   }
+}
 
-  claim z * weight_of(c, cells) == x * weight_of(a, cells) - y * weight_of(b, cells)
+spec fn Combination.total(self, basis: [Weights], cells: [State]) -> Int {
+  @per_cell * cells.size + partial_total(basis, @factors, cells, basis.size)
+}
 
-  if cells.size > 0 { weight_is_linear(c, z, a, x, b, y, cells[..cells.size - 1]) }
+// What the cells weigh under each of the first `count` vectors, times its factor.
+spec fn partial_total(basis: [Weights], factors: [Int], cells: [State], count: Int) -> Int {
+  require count <= basis.size
+  decreases count
+
+  if count <= 0 { return 0 }
+  partial_total(basis, factors, cells, count - 1)
+    + (factors.get(count - 1) else 0) * weight_of(basis[count - 1], cells)
+}
+
+spec fn is_canceled(
+  reduced: [Integer],
+  divisor: Int,
+  weights: [Integer],
+  gain: Int,
+  pivot: [Integer],
+  pivot_gain: Int,
+) -> Bool {
+  every state: State {
+    divisor * state_weight(reduced, state)
+      == pivot_gain * state_weight(weights, state) - gain * state_weight(pivot, state)
+  }
 }
