@@ -1,6 +1,35 @@
 // Laws about several calls. This file is only here for its proofs, and can't be imported.
-import ./src/block_automaton { BlockAutomaton }
+import ./src/block_automaton { BlockAutomaton, block_is_replaced, cell_is_left }
 import ./src/two_step_automaton { TwoStepAutomaton, return_restores }
+
+// A step replaces each block by the table, with boundaries where the shifts put them at that time.
+// Only a block that would cross a wall sits out.
+pub fn step_follows_the_table(edit run: BlockAutomaton) {
+  spec before = old run
+  spec shape = before.rule.shape
+
+  claim every top in 0..before.grid.height {
+    every left in 0..before.grid.width {
+      if before.has_block_at(left, top) {
+        run.grid.block_at(left, top, shape.width, shape.height)
+          == before.rule.becomes(before.grid.block_at(left, top, shape.width, shape.height))
+      }
+    }
+  } by {
+    block_is_replaced(before, run.grid, left, top)
+  }
+
+  claim every y in 0..before.grid.height {
+    every x in 0..before.grid.width {
+      if before.sits_out(x, y) { run.grid.cell(x, y) == before.grid.cell(x, y) }
+    }
+  } by {
+    cell_is_left(before, run.grid, x, y)
+  }
+
+  run.forward()
+  prove before.steps_to(run.grid)
+}
 
 pub fn forward_then_backward(edit run: BlockAutomaton, steps: Size) {
   claim run == old run

@@ -3,9 +3,14 @@ import big { Integer }
 import ./block_rule { BlockRule }
 import ./counts { preserves }
 import ./grid { Edges, Grid }
+import ./lookup { cells_at, lookup_is_table }
 import ./proofs/conservation { moving_keeps_total }
 import ./stepper { Shifts, Stepper }
+import ./sweep { block_is_swept, swept }
+import ./tiling { corner_starts_block, cut_block_has_no_owner, is_cut_off, starts_block }
 import ./weights { weight_of }
+
+part proofs/block_automaton
 
 // The limit leaves room for more steps than could ever be run.
 pub type StartTime = Int where -(1 << 62) <= it <= 1 << 62
@@ -19,7 +24,11 @@ pub type BlockAutomaton {
   internal readonly stepper: Stepper,
 }
   claim @grid.states == @rule.states
-  claim @stepper.follows(@rule) and @stepper.grid_size() == @grid.cells.size
+  claim @stepper.follows(@rule)
+    and @stepper.width == @grid.width
+    and @stepper.height == @grid.height
+  claim @stepper.edges is :walls
+    or (@grid.width % @rule.shape.width == 0 and @grid.height % @rule.shape.height == 0)
   claim every method {
     @rule == old @rule
       and @stepper == old @stepper
@@ -104,4 +113,19 @@ pub fn BlockAutomaton.go_to(edit self, time: Int) {
   @stepper.move(edit cells, @time, time)
   @grid.set_cells(cells)
   @time = time
+}
+
+// Whether the next step replaces a block whose top left corner is here.
+pub spec fn BlockAutomaton.has_block_at(self, left: Int, top: Int) -> Bool {
+  corner = @stepper.shifts.corner(@time)
+  starts_block(left, @grid.width, @rule.shape.width, corner.x, @stepper.edges)
+    and starts_block(top, @grid.height, @rule.shape.height, corner.y, @stepper.edges)
+}
+
+// Whether this cell's block would cross a wall in the next step.
+pub spec fn BlockAutomaton.sits_out(self, x: Int, y: Int) -> Bool {
+  corner = @stepper.shifts.corner(@time)
+  @stepper.edges is :walls
+    and (is_cut_off(x, @grid.width, @rule.shape.width, corner.x)
+      or is_cut_off(y, @grid.height, @rule.shape.height, corner.y))
 }

@@ -79,7 +79,11 @@ pub fn Grid.parse(states: States, text: Str) -> Grid fails GridError {
   Grid.new(states, width, rows.size, cells)
 }
 
-pub fn Grid.get(self, x: Int, y: Int) -> State? { @cells[try @index_of(x, y)] }
+pub fn Grid.get(self, x: Int, y: Int) -> State? {
+  claim if 0 <= x < @width and 0 <= y < @height { result == @cell(x, y) } else { result is none }
+
+  @cells[try @index_of(x, y)]
+}
 
 pub fn Grid.set(edit self, x: Int, y: Int, state: State) fails GridError {
   at = @index_of(x, y) else fail :outside(x, y)
@@ -95,4 +99,21 @@ internal fn Grid.set_cells(edit self, take cells: List<State>) {
   proved require cells.size == @cells.size and every cell in cells { cell < @states.count() }
 
   @cells = cells
+}
+
+// The cell at (x, y), wrapping around the edges.
+pub spec fn Grid.cell(self, x: Int, y: Int) -> State {
+  @cells.get(y.floor_mod(@height) * @width + x.floor_mod(@width)) else 0
+}
+
+// The cells of a rectangle, row by row.
+pub spec fn Grid.block_at(self, left: Int, top: Int, width: Side, height: Side) -> [State] {
+  opaque
+
+  claim result.size == width * height
+  claim every slot in 0..result.size {
+    result[slot] == @cell(left + slot % width, top + slot / width)
+  }
+
+  range_list(0, width * height).map(slot => @cell(left + slot % width, top + slot / width))
 }

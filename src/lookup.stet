@@ -1,6 +1,6 @@
 // A table in the form that's quickest to run, with each result spelled out as cells.
 import ./numbering { Numbering, block_of, block_is_undone, number_of, number_is_undone }
-import ./permutation { undoes }
+import ./permutation { Permutation, undoes }
 import ./states { State }
 
 // The results are joined end to end, in the order of their blocks' numbers.
@@ -117,4 +117,13 @@ pub proof fn result_is_undone(first: Lookup, second: Lookup, block: [State]) {
   claim second.result_of(first.result_of(block)) == block
 
   number_is_undone(block, first.numbering.state_count)
+}
+
+pub proof fn lookup_is_table(lookup: Lookup, table: Permutation, block: [State]) {
+  require lookup.numbering == table.numbering,
+    lookup.spells(table.results),
+    lookup.numbering.is_block(block)
+  claim lookup.result_of(block) == table.becomes(block)
+
+  number_is_undone(block, lookup.numbering.state_count)
 }

@@ -15,9 +15,9 @@ pub type Shifts =
   | cycle(List<Offset>)
 
 pub type Stepper {
-  width: Side,
-  height: Side,
-  shape: Shape,
+  pub readonly width: Side,
+  pub readonly height: Side,
+  pub readonly shape: Shape,
   pub readonly edges: Edges,
   pub readonly shifts: Shifts,
   pub readonly ahead: Lookup,
@@ -31,7 +31,8 @@ pub Stepper is Equal
 
 pub fn Stepper.new(rule: BlockRule, grid: Grid, edges: Edges, take shifts: Shifts) -> Stepper {
   proved require if shifts is :cycle(offsets) { offsets.size > 0 }
-  claim result.follows(rule) and result.grid_size() == grid.cells.size
+  claim result.follows(rule) and result.width == grid.width and result.height == grid.height
+  claim result.edges == edges and result.shifts == shifts
 
   permutation = rule.permutation
   ahead = Lookup.new(permutation.numbering, permutation.results)
@@ -67,6 +68,7 @@ pub fn Stepper.move(self, edit cells: [State], from: Int, to: Int) {
 pub fn Stepper.tiling(self, time: Int) -> Tiling {
   claim never panics
   claim result.grid_size() == @grid_size() and result.block_size() == @ahead.numbering.cell_count
+  claim result.is_cut_for(@width, @height, @shape, @shifts.corner(time), @edges)
 
   shift = match @shifts {
     :diagonal => Offset { x: time, y: time }
@@ -76,10 +78,23 @@ pub fn Stepper.tiling(self, time: Int) -> Tiling {
   Tiling.new(@width, @height, @shape, shift, @edges)
 }
 
+// The top left corner of one of the blocks, in the step between `time` and the next.
+pub spec fn Shifts.corner(self, time: Int) -> Offset {
+  require is_time(time)
+
+  if self is :cycle(offsets) and offsets.size > 0 {
+    offsets[time.floor_mod(offsets.size)]
+  } else {
+    Offset { x: time, y: time }
+  }
+}
+
 pub spec fn Stepper.grid_size(self) -> Int { @width * @height }
 
 pub spec fn Stepper.follows(self, rule: BlockRule) -> Bool {
-  @ahead.numbering == rule.permutation.numbering and @ahead.spells(rule.permutation.results)
+  @shape == rule.shape
+    and @ahead.numbering == rule.permutation.numbering
+    and @ahead.spells(rule.permutation.results)
 }
 
 pub spec fn Stepper.can_step(self, cells: [State]) -> Bool {

@@ -31,6 +31,7 @@ pub type Tiling { across: Cuts, down: Cuts }
 // One block has its top left corner at `shift`.
 pub fn Tiling.new(width: Side, height: Side, shape: Shape, shift: Offset, edges: Edges) -> Tiling {
   claim result.grid_size() == width * height and result.block_size() == shape.width * shape.height
+  claim result.is_cut_for(width, height, shape, shift, edges)
 
   Tiling {
     across: Cuts.new(width, shape.width, shift.x, edges),
@@ -114,6 +115,45 @@ pub spec fn Tiling.slot(self, place: Int) -> Int {
   opaque
   y = @down.cell_at(place / @across.length)
   y * @across.block_length + @across.cell_at(place % @across.length)
+}
+
+pub spec fn Tiling.is_cut_for(
+  self,
+  width: Side,
+  height: Side,
+  shape: Shape,
+  shift: Offset,
+  edges: Edges,
+) -> Bool {
+  @across.are_for(width, shape.width, shift.x, edges)
+    and @down.are_for(height, shape.height, shift.y, edges)
+}
+
+spec fn Cuts.are_for(self, length: Side, block_length: Side, shift: Int, edges: Edges) -> Bool {
+  @length == length
+    and @block_length == block_length
+    and @start == shift.floor_mod(block_length)
+    and @count
+      == if edges is :wrap { length / block_length } else { max(length - @start, 0) / block_length }
+}
+
+// Along one side of a grid, whether a step replaces a block that starts at this position.
+pub spec fn starts_block(
+  position: Int,
+  length: Side,
+  block_length: Side,
+  shift: Int,
+  edges: Edges,
+) -> Bool {
+  0 <= position < length
+    and (position - shift).floor_mod(block_length) == 0
+    and (edges is :wrap or position + block_length <= length)
+}
+
+// Along one side of a grid, whether the block that has this position would cross an edge.
+pub spec fn is_cut_off(position: Int, length: Side, block_length: Side, shift: Int) -> Bool {
+  first = position - (position - shift).floor_mod(block_length)
+  first < 0 or first + block_length > length
 }
 
 spec fn Cuts.position_of(self, block: Int, cell: Int) -> Int {

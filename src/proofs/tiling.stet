@@ -1,4 +1,4 @@
-// The blocks of a tiling lie inside the grid, and don't overlap.
+// The blocks of a tiling lie inside the grid, don't overlap, and are where the shift puts them.
 part of tiling
 
 pub proof fn place_is_owned(tiling: Tiling, block: Int, slot: Int) {
@@ -38,6 +38,90 @@ pub proof fn owner_has_place(tiling: Tiling, place: Int) {
     cell_is_found(down, y)
     cell_is_found(across, x)
   }
+}
+
+pub proof fn corner_starts_block(
+  tiling: Tiling,
+  width: Side,
+  height: Side,
+  shape: Shape,
+  shift: Offset,
+  edges: Edges,
+  left: Int,
+  top: Int,
+) {
+  spec block = top / shape.height * tiling.columns() + left / shape.width
+
+  require tiling.is_cut_for(width, height, shape, shift, edges)
+  require edges is :walls or (width % shape.width == 0 and height % shape.height == 0)
+  require starts_block(left, width, shape.width, shift.x, edges),
+    starts_block(top, height, shape.height, shift.y, edges)
+
+  claim 0 <= block < tiling.block_count()
+  claim every slot in 0..tiling.block_size() {
+    tiling.place(block, slot)
+      == (top + slot / shape.width).floor_mod(height) * width
+        + (left + slot % shape.width).floor_mod(width)
+  }
+
+  position_starts_block(tiling.across, shift.x, edges, left)
+  position_starts_block(tiling.down, shift.y, edges, top)
+  splits(top / shape.height, left / shape.width, tiling.columns())
+  prove every slot in 0..tiling.block_size() {
+    tiling.place(block, slot)
+      == (top + slot / shape.width).floor_mod(height) * width
+        + (left + slot % shape.width).floor_mod(width)
+  } by {
+    joins(slot, shape.height, shape.width)
+    unfold tiling.place(block, slot)
+  }
+}
+
+pub proof fn cut_block_has_no_owner(
+  tiling: Tiling,
+  width: Side,
+  height: Side,
+  shape: Shape,
+  shift: Offset,
+  x: Int,
+  y: Int,
+) {
+  require tiling.is_cut_for(width, height, shape, shift, :walls), 0 <= x < width, 0 <= y < height
+  require is_cut_off(x, width, shape.width, shift.x) or is_cut_off(y, height, shape.height, shift.y)
+  claim tiling.owner(y * width + x) == tiling.block_count()
+
+  splits(y, x, width)
+  position_is_cut_off(tiling.across, shift.x, x)
+  position_is_cut_off(tiling.down, shift.y, y)
+  unfold tiling.owner(y * width + x)
+}
+
+proof fn position_starts_block(cuts: Cuts, shift: Int, edges: Edges, position: Int) {
+  spec block = position / cuts.block_length
+
+  require cuts.are_for(cuts.length, cuts.block_length, shift, edges)
+  require edges is :walls or cuts.length % cuts.block_length == 0
+  require starts_block(position, cuts.length, cuts.block_length, shift, edges)
+
+  claim 0 <= block < cuts.count
+  claim every cell in 0..cuts.block_length {
+    cuts.position_of(block, cell) == (position + cell).floor_mod(cuts.length)
+  }
+
+  blocks = (position - shift).floor_div(cuts.block_length) + shift.floor_div(cuts.block_length)
+  prove position == blocks * cuts.block_length + cuts.start
+  splits(blocks, cuts.start, cuts.block_length)
+  prove position == cuts.start + block * cuts.block_length
+}
+
+proof fn position_is_cut_off(cuts: Cuts, shift: Int, position: Int) {
+  require cuts.are_for(cuts.length, cuts.block_length, shift, :walls), 0 <= position < cuts.length
+  claim if is_cut_off(position, cuts.length, cuts.block_length, shift) {
+    cuts.block_at(position) >= cuts.count
+  }
+
+  prove (position - shift).floor_mod(cuts.block_length)
+    == (position - cuts.start).floor_mod(cuts.block_length)
 }
 
 proof fn position_is_found(cuts: Cuts, block: Int, cell: Int) {
