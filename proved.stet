@@ -1,6 +1,6 @@
 // Laws about several calls. This file is only here for its proofs, and can't be imported.
 import ./src/block_automaton { BlockAutomaton, block_is_replaced, cell_is_left }
-import ./src/two_step_automaton { TwoStepAutomaton, return_restores }
+import ./src/two_step_automaton { TwoStepAutomaton, cell_follows_rule, return_restores }
 
 // A step replaces each block by the table, with boundaries where the shifts put them at that time.
 // Only a block that would cross a wall sits out.
@@ -56,6 +56,22 @@ pub fn total_never_changes(edit run: BlockAutomaton, which: Size, time: Int) -> 
   after = counts[which].total(run.grid)
   proof before.equals_by_value(after)
   before == after
+}
+
+// A step gives each cell the table's entry for its neighbors, its state and its previous state.
+pub fn two_step_follows_the_table(edit run: TwoStepAutomaton) {
+  spec before = old run
+
+  claim run.previous == before.grid
+  claim every y in 0..before.grid.height {
+    every x in 0..before.grid.width {
+      run.grid.cell(x, y) == before.rule.next_of(before.seen_from(x, y), before.previous.cell(x, y))
+    }
+  } by {
+    cell_follows_rule(before, run.grid, x, y)
+  }
+
+  run.forward()
 }
 
 pub fn two_step_forward_then_backward(edit run: TwoStepAutomaton, steps: Size) {

@@ -1,5 +1,6 @@
 // Reads the cells around every cell of a grid, a row at a time.
 import ./grid { Edges, Offset, Side }
+import ./numbering { number_of }
 import ./states { State, StateCount }
 
 pub data Surroundings {
@@ -98,7 +99,7 @@ spec fn Surroundings.partial_key(self, cells: [State], x: Int, y: Int, count: In
   @partial_key(cells, x, y, count - 1) * @base + @cell_at(cells, x + offset.x, y + offset.y)
 }
 
-spec fn Surroundings.cell_at(self, cells: [State], x: Int, y: Int) -> State {
+pub spec fn Surroundings.cell_at(self, cells: [State], x: Int, y: Int) -> State {
   claim if @can_read(cells) { result < @base }
 
   match @edges {
@@ -127,4 +128,17 @@ pub proof fn key_ends_with_cell(around: Surroundings, cells: [State], place: Int
   claim around.key(cells, place) % around.base == cells[place]
 
   prove around.cell_at(cells, place % around.width, place / around.width) == cells[place]
+}
+
+pub proof fn key_has_digits(around: Surroundings, cells: [State], x: Int, y: Int, seen: [State]) {
+  require 0 <= x < around.width, 0 <= y, seen.size == around.offsets.size
+  require every at, offset in around.offsets {
+    seen[at] == around.cell_at(cells, x + offset.x, y + offset.y)
+  }
+
+  claim around.key(cells, y * around.width + x) == number_of(seen, around.base)
+
+  prove every count in 0..=seen.size {
+    around.partial_key(cells, x, y, count) == number_of(seen[..count], around.base)
+  }
 }

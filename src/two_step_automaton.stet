@@ -4,7 +4,7 @@ import ./grid { Edges, Grid, Offset }
 import ./pair_counts { Pair, entry_keeps_pairs, keeps_pairs, pair_total }
 import ./permutation { undoes }
 import ./states { State, StateCount }
-import ./surroundings { Surroundings, key_ends_with_cell }
+import ./surroundings { Surroundings, key_ends_with_cell, key_has_digits }
 import ./two_step_rule { TwoStepRule, changes_only_last, next_state }
 
 part proofs/two_step_automaton
@@ -129,6 +129,16 @@ fn overwrite(edit cells: [State], middle: [State], around: Surroundings, results
     first_entry = Int(key) * around.base
     cells[place] = u8(Int(results[first_entry + cells[place]]) - first_entry)
   }
+}
+
+// The states of a cell's neighbors, in the rule's order, and then its own.
+pub spec fn TwoStepAutomaton.seen_from(self, x: Int, y: Int) -> [State] {
+  @rule.neighbors.map(offset => @neighbor(x + offset.x, y + offset.y)) + [@grid.cell(x, y)]
+}
+
+spec fn TwoStepAutomaton.neighbor(self, x: Int, y: Int) -> State {
+  is_inside = 0 <= x < @grid.width and 0 <= y < @grid.height
+  if is_inside or @around.edges is :wrap { @grid.cell(x, y) } else { 0 }
 }
 
 spec data Frames { previous: List<State>, current: List<State> }

@@ -109,3 +109,16 @@ proof fn step_keeps_pairs(rule: TwoStepRule, around: Surroundings, pairs: [Pair]
     )
   }
 }
+
+pub proof fn cell_follows_rule(before: TwoStepAutomaton, after: Grid, x: Int, y: Int) {
+  require after.width == before.grid.width,
+    after.height == before.grid.height,
+    0 <= x < after.width,
+    0 <= y < after.height
+  require after.cells == overwritten(
+    before.previous.cells, before.grid.cells, before.around, before.rule.permutation.results,
+  )
+  claim after.cell(x, y) == before.rule.next_of(before.seen_from(x, y), before.previous.cell(x, y))
+
+  key_has_digits(before.around, before.grid.cells, x, y, before.seen_from(x, y))
+}
