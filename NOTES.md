@@ -30,6 +30,7 @@
 - Symmetries are combined with each other, but a motion and a relabeling in one symmetry apply only
   together.
 - A state's symbol can't be a slash or a line break.
+- A byte order mark at the start of a grid's text is skipped, unless it's a state's symbol.
 - A grid has at least one cell, and has to have the same states, in the same order, as its rule.
   Taking a count's total over a grid with other states is the caller's mistake, and panics.
 - A count whose weights would have to change from step to step, as in Critters, isn't reported.

@@ -52,6 +52,18 @@ pub GridError is Shown {
 // Makes a grid from its cells, row by row.
 pub fn Grid.new(states: States, width: Int, height: Int, take cells: List<State>) -> Grid
     fails GridError {
+  claim succeeds
+    == (1 <= width < 1 << 31
+      and 1 <= height < 1 << 31
+      and cells.size == width * height
+      and every cell in cells { cell < states.count() })
+  claim if succeeds {
+    result.states == states
+      and result.width == width
+      and result.height == height
+      and result.cells == cells
+  }
+
   columns = Side.of(width) else fail :bad_size(width, height)
   rows = Side.of(height) else fail :bad_size(width, height)
   if cells.size != columns * rows { fail :wrong_cell_count(columns * rows, cells.size) }
@@ -61,12 +73,17 @@ pub fn Grid.new(states: States, width: Int, height: Int, take cells: List<State>
 
 // Makes a grid with every cell in state 0.
 pub fn Grid.blank(states: States, width: Side, height: Side) -> Grid {
+  claim result.states == states and result.width == width and result.height == height
+  claim every cell in result.cells { cell == 0 }
+
   Grid { states, width, height, cells: List.filled(width * height, u8(0)) }
 }
 
 // Reads a grid that has a line for each row and a symbol for each cell.
 pub fn Grid.parse(states: States, text: Str) -> Grid fails GridError {
-  rows = text.lines()
+  // `lines` drops a byte order mark at the start. If that's a state's symbol, it gets one to spare.
+  marked = if states.find('\u{feff}') is none { "{text}" } else { "\u{feff}{text}" }
+  rows = marked.lines()
   width = if rows.is_empty() { 0 } else { rows[0].char_count() }
   var cells = List<State>()
   for y, row in rows {
@@ -86,6 +103,10 @@ pub fn Grid.get(self, x: Int, y: Int) -> State? {
 }
 
 pub fn Grid.set(edit self, x: Int, y: Int, state: State) fails GridError {
+  claim succeeds == (0 <= x < @width and 0 <= y < @height and state < @states.count())
+  claim @cells
+    == if succeeds { (old @cells).with_item_at(y * @width + x, state) } else { old @cells }
+
   at = @index_of(x, y) else fail :outside(x, y)
   if state >= @states.count() { fail :unknown_state(state) }
   @cells[at] = state

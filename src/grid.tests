@@ -1,7 +1,13 @@
+import random
+
 test "a grid is read and written a line to a row" {
   grid = Grid.parse(States.new(".é"), "é..\r\n.éé\n")
   expect grid.width == 3 and grid.height == 2 and grid.cells == [1, 0, 0, 0, 1, 1]
   expect "{grid}" == "é..\n.éé"
+}
+
+test "a byte order mark that isn't a state is skipped" {
+  expect Grid.parse(States.new(".#"), "\u{feff}#.").cells == [1, 0]
 }
 
 test "text that isn't a rectangle of known symbols is refused" {
@@ -17,6 +23,20 @@ test "cells that don't fit the size or the states are refused" {
   expect Grid.new(states, 1 << 40, 1 << 40, []) fails :bad_size(_, _)
   expect Grid.new(states, 2, 2, [0, 1, 0]) fails :wrong_cell_count(4, 3)
   expect Grid.new(states, 2, 1, [0, 2]) fails :unknown_state(2)
+  expect Grid.new(states, 2, 1, [7, 0]) fails :unknown_state(7)
+}
+
+test "any grid is read back from its text" (seed: u32) {
+  var rng = random.new(seed)
+  states = States.numbered(rng.between(1, 256))
+  (width, height) = (rng.between(1, 9), rng.between(1, 9))
+  grid = Grid.new(
+    states,
+    width,
+    height,
+    List.filled_by(width * height, _ => u8(rng.below(states.count()))),
+  )
+  expect Grid.parse(states, "{grid}") == grid
 }
 
 test "a cell is set and read by its column and row" {
@@ -26,4 +46,10 @@ test "a cell is set and read by its column and row" {
   expect grid.set(0, 0, 2) fails :unknown_state(2)
   expect "{grid}" == "..#\n..."
   expect grid.get(2, 0) == 1 and grid.get(-1, 1) is none and grid.get(0, 2) is none
+}
+
+test "a grid is read back from its text, even if its symbols are invisible" {
+  states = States.new(each(" #", "\t#", "\u{feff}#", "\u{2028}#", "\u{0}#"))
+  grid = Grid.new(states, 2, 3, [0, 1, 1, 0, 0, 0])
+  expect Grid.parse(states, "{grid}") == grid
 }

@@ -9,6 +9,7 @@ test "symbols that would make a block ambiguous are refused" {
   expect States.new("aba") fails :repeated('a')
   expect States.new("a/") fails :reserved('/')
   expect States.new("a\n") fails :reserved('\n')
+  expect States.new("a\r") fails :reserved('\r')
 }
 
 test "there can be 256 states, each with its own symbol, and no more" {
