@@ -25,6 +25,8 @@ test "a ball flies along a diagonal, and around the edges" {
   expect run.grid == picture("#.../..../..../....")
   run.backward(6)
   expect run.grid == picture("..../..../..#./....") and run.time == -2
+  run.backward()
+  expect run.grid == picture("..../.#../..../....") and run.time == -3
 }
 
 test "a ball bounces off walls, in a grid of any size" {

@@ -59,6 +59,28 @@ test "lost information is reported even if the table has gaps" {
   )
 }
 
+// Each table mends the fault that was reported for the one before it.
+test "of several faults, a malformed one comes first, then a contradiction, a loss and a gap" {
+  entries: List<Entry> = [("..", "##"), ("##", "##"), ("##", ".."), ("x.", "..")]
+  expect BlockRule.new(binary(), pair, entries) fails :bad_block("x.")
+  expect BlockRule.new(binary(), pair, entries[..3], [
+    Symmetry { relabel: "#" },
+  ]) fails :bad_relabel("#")
+  expect BlockRule.new(binary(), pair, entries[..3]) fails :contradiction(
+    "##",
+    ("##", ".."),
+    (1, 2),
+  )
+  expect BlockRule.new(binary(), pair, entries[..2]) fails :loses_information("..", "##", "##")
+  expect BlockRule.new(binary(), pair, entries[..1]) fails :incomplete(".#")
+}
+
+test "a refusal's sentence names what's at fault" {
+  expect "{RuleError.contradiction("a", ("b", "c"), (1, 2))}"
+    == "a would become b by entry 1, but c by entry 2"
+  expect "{RuleError.incomplete("a")}" == "the table doesn't say what a becomes"
+}
+
 test "an entry may be repeated, but not contradicted" {
   expect BlockRule.new(binary(), pair, [("..", ".."), ("..", "..")], unlisted: :keep)
       .result_of("..")
@@ -98,6 +120,10 @@ test "a function can stand for the table, and is checked like one" {
   )
   expect BlockRule.from_function(binary(), pair, _ => [0]) fails :bad_result("..", [0])
   expect BlockRule.from_function(binary(), pair, _ => [0, 2]) fails :bad_result("..", [0, 2])
+  expect BlockRule.from_function(binary(), pair, cells => [
+    2 * cells[0],
+    cells[1],
+  ]) fails :bad_result("#.", [2, 0])
 }
 
 test "a table that's too large is refused before it's built" {
@@ -105,4 +131,16 @@ test "a table that's too large is refused before it's built" {
     16_777_216
   )
   expect BlockRule.new(binary(), square, [], max_blocks: 15) fails :too_many_blocks(15)
+  expect BlockRule.from_function(
+    binary(),
+    square,
+    cells => copy cells,
+    max_blocks: 15,
+  ) fails :too_many_blocks(15)
+  expect BlockRule.from_function(binary(), square, cells => copy cells, max_blocks: 16) succeeds
+  expect BlockRule.new(
+    binary(),
+    Shape { width: 1 << 30, height: 1 << 30 },
+    [],
+  ) fails :too_many_blocks(_)
 }

@@ -1,4 +1,4 @@
-import ./block_rule { BlockRule, Entry, Shape }
+import ./block_rule { BlockRule, Entry, RuleError, Shape }
 
 const square = Shape { width: 2, height: 2 }
 const turn = Symmetry { motion: :quarter_turn }
@@ -115,6 +115,15 @@ test "a mirror can turn arrows around" {
   expect rule.result_of(".<") == "<." and rule.result_of("<.") == ".<"
 }
 
+test "a relabeling may cycle all 256 states" {
+  states = States.numbered(256)
+  relabel = states.draw(List.filled_by(256, state => u8((state + 1) % 256)), 256, "")
+  rule = BlockRule.new(states, Shape { width: 1, height: 1 }, [("0", "3")], [Symmetry { relabel }])
+  for state in 0..256 {
+    expect rule.result_of("{states.symbol(u8(state))}") == "{states.symbol(u8((state + 3) % 256))}"
+  }
+}
+
 test "an entry that contradicts a symmetry is refused" {
   states = States.new(".#")
 
@@ -150,7 +159,9 @@ test "a symmetry that doesn't fit the block or the states is refused" {
     Shape { width: 2, height: 1 },
     [],
     [Symmetry { motion }],
-  ) fails :not_square(_)
+  ) fails RuleError.not_square(motion)
   relabel = each("", "#", "##", "#x", "#..")
-  expect BlockRule.new(states, square, [], [Symmetry { relabel }]) fails :bad_relabel(_)
+  expect BlockRule.new(states, square, [], [Symmetry { relabel }]) fails RuleError.bad_relabel(
+    "{relabel}"
+  )
 }

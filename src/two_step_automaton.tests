@@ -13,6 +13,8 @@ test "rule 90R grows from one cell, and shrinks back" {
 
   run.backward(3)
   expect "{run.previous} {run.grid}" == "....... ...#..." and run.time == 0
+  run.backward()
+  expect "{run.previous} {run.grid}" == "...#... ......." and run.time == -1
 }
 
 test "a neighbor beyond an edge wraps around, unless the caller asks for walls" {

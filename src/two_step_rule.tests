@@ -47,7 +47,11 @@ test "a table that loses information is refused with two previous states that ha
 
 test "a result that isn't a state is refused" {
   state = each(-1, 2, 256)
-  expect TwoStepRule.new(States.new(".#"), :moore, (_, _, _) => state) fails :unknown_state(_)
+  expect TwoStepRule.new(
+    States.new(".#"),
+    :moore,
+    (_, _, _) => state,
+  ) fails TwoStepError.unknown_state(state)
 }
 
 test "a table that's too large is refused before it's built" {
