@@ -203,8 +203,8 @@ pub fn TwoStepRule.next(self, previous: Int, cell: Int, neighbors: [Int]) -> Int
     == (neighbors.size == @neighbors.size
       and every state in neighbors + [cell, previous] { 0 <= state < @states.count() })
   claim every seen: [State] {
-    if seen == neighbors + [cell] and u8.of(previous) is some(state) and @has_entry(seen, state) {
-      result == Int(@next_of(seen, state))
+    if result is some(found) and seen == neighbors + [cell] {
+      found == @next_of(seen, u8(previous))
     }
   }
 
