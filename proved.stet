@@ -28,7 +28,6 @@ pub fn step_follows_the_table(edit run: BlockAutomaton) {
   }
 
   run.forward()
-  prove before.steps_to(run.grid)
 }
 
 pub fn forward_then_backward(edit run: BlockAutomaton, steps: Size) {

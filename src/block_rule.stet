@@ -7,10 +7,7 @@ import ./numbering { BlockCount, Numbering, default_max_blocks, number_is_undone
 import ./permutation { Collision, Permutation, is_one_to_one }
 import ./states { State, States }
 import ./symmetry { Motion, Symmetry, is_map_of_blocks }
-import ./written {
-  Written, completed_table_is_given, filling_keeps_symmetry, fitting_is_completing, gaps_are_kept,
-  obeying_table_obeys,
-}
+import ./written { Written, fitting_is_completing, gaps_are_kept, obeying_table_obeys }
 
 // The size of a block. On a line of cells, its height is 1.
 pub data Shape { width: Side, height: Side }
@@ -71,7 +68,10 @@ pub fn BlockRule.new(
 ) -> BlockRule fails RuleError {
   spec written = Written { states, shape, entries, symmetries }
 
-  claim if succeeds { result.states == states and result.shape == shape }
+  claim if succeeds {
+    result.states == states and result.shape == shape and written.is_consistent()
+  }
+
   claim if succeeds {
     every entry in entries {
       result.becomes(states.cells_in(entry.0)) == states.cells_in(entry.1)
@@ -120,8 +120,6 @@ pub fn BlockRule.new(
       written.leaves_out(written.cells(number))
         and written.gives(written.cells(number), written.cells(number), :keep)
     }
-  } by {
-    completed_table_is_given(written, listed, unlisted, number)
   }
 
   if unlisted is :refuse and listed.find_where(found => found is none) is some(missing) {
@@ -131,9 +129,7 @@ pub fn BlockRule.new(
   }
 
   results = List.filled_by(listed.size, number => listed[number] else u32(number))
-  prove every chosen in symmetries { written.is_obeyed_by(chosen, results) } by {
-    filling_keeps_symmetry(written, chosen, listed, results)
-  }
+  prove every chosen in symmetries { written.is_obeyed_by(chosen, results) }
 
   notation.rule(results)
 }

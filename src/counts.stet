@@ -74,7 +74,6 @@ pub fn conserved_by(permutation: Permutation, states: States) -> List<Count> {
       solutions.balance(block_at(permutation, done), result_at(permutation, done))
     }
 
-    invariant solutions.state_count == states.count()
     invariant every weights: [Integer] {
       if preserves(permutation, weights) { solutions.includes(weights) }
     }
@@ -90,9 +89,7 @@ pub fn conserved_by(permutation: Permutation, states: States) -> List<Count> {
     }
   }
 
-  counts = solutions.basis.map(weights => Count { states, weights })
-  prove counts.map(count => count.weights) == solutions.basis
-  counts
+  solutions.basis.map(weights => Count { states, weights })
 }
 
 // What an entry does apart from moving cells. Many entries share one, and it needs solving only

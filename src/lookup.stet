@@ -102,14 +102,6 @@ pub proof fn inverse_lookup_undoes(first: Lookup, second: Lookup, results: [u32]
   require first.numbering == second.numbering, first.spells(results), second.spells(sources)
   require undoes(sources, results)
   claim second.undoes(first)
-
-  base = first.numbering.state_count
-  size = first.numbering.cell_count
-  prove every number in 0..results.size {
-    second.result_of(first.entry(number)) == block_of(number, base, size)
-  } by {
-    block_is_undone(results[number], base, size)
-  }
 }
 
 pub proof fn result_is_undone(first: Lookup, second: Lookup, block: [State]) {

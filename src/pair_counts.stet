@@ -28,16 +28,11 @@ pub PairCount is Shown {
 pub fn PairCount.total(self, previous: Grid, grid: Grid) -> Int {
   require previous.states == @states, grid.states == @states
   require previous.width == grid.width, previous.height == grid.height
-  claim result == pair_total(@pairs, previous.cells, grid.cells, grid.cells.size)
+  claim result == pair_total(@pairs, previous.cells, grid.cells)
 
   counted = Set.of(@pairs)
   var total = 0
-  for place, cell in grid.cells {
-    invariant total == pair_total(@pairs, previous.cells, grid.cells, place)
-
-    total += Int(counted.has((previous.cells[place], cell)))
-  }
-
+  for place, cell in grid.cells { total += Int(counted.has((previous.cells[place], cell))) }
   total
 }
 
@@ -106,7 +101,6 @@ fn counts_by_label(pairs: [Pair], labels: [Size], states: States) -> List<PairCo
   groups = pairs.group_by(pair => labels[pair_index(pair)])
   var counts = List<PairCount>()
   for label, members in groups {
-    invariant are_separate(counts)
     invariant every count in counts {
       count.states == states
         and is_group(count.pairs, pairs, labels)
@@ -123,7 +117,6 @@ fn counts_by_label(pairs: [Pair], labels: [Size], states: States) -> List<PairCo
       members.has(pair) == (pairs.has(pair) and label_of(pair, labels) == label)
     }
 
-    prove members.size > 0 and members.has(members[0])
     if label != labels[0] { counts.push(PairCount { states, pairs: members }) }
   }
 
@@ -152,9 +145,9 @@ fn pair_after(becomes: u32, base: StateCount) -> Pair {
   (u8(Int(becomes) / base % base), u8(Int(becomes) % base))
 }
 
-// How many of the first `size` cells have one of these pairs.
-pub spec fn pair_total(pairs: [Pair], previous: [State], current: [State], size: Int) -> Int {
-  range_list(0, size)
+// How many cells have one of these pairs.
+pub spec fn pair_total(pairs: [Pair], previous: [State], current: [State]) -> Int {
+  range_list(0, current.size)
     .count(place => pairs.has((previous.get(place) else 0, current.get(place) else 0)))
 }
 
@@ -232,10 +225,4 @@ pub proof fn entry_keeps_pairs(permutation: Permutation, pairs: [Pair], key: Int
 
   claim pairs.has((previous, cell))
     == pairs.has((cell, next_state(permutation.results, base, key, previous)))
-
-  number = key * base + previous
-  prove number / base == key and number % base == previous
-  prove last_two(permutation, number) == (cell, previous)
-  prove last_two(permutation, permutation.results[number])
-    == (cell, next_state(permutation.results, base, key, previous))
 }

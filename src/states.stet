@@ -34,10 +34,6 @@ pub fn States.new(symbols: Str) -> States fails StatesError {
   chars = symbols.char_list()
   if not (1 <= chars.size <= max_states) { fail :bad_count(chars.size) }
   for at, symbol in chars {
-    invariant every j in 0..at {
-      chars[j] != '/' and every i in 0..j { chars[i] != chars[j] }
-    }
-
     if symbol is '/' | '\n' | '\r' { fail :reserved(symbol) }
     if chars[..at].has(symbol) { fail :repeated(symbol) }
   }
@@ -110,9 +106,7 @@ internal spec fn States.state_of(self, code: Int) -> State {
   u8(@symbols.find_where(symbol => Int(symbol) == code) else 0)
 }
 
-internal proof fn cells_in_join(states: States, first: [u8], second: [u8]) {
+proof fn cells_in_join(states: States, first: [u8], second: [u8]) {
   require is_utf8(first)
   claim states.cells_in(first + second) == states.cells_in(first) + states.cells_in(second)
-
-  utf8_chars_join(first, second)
 }

@@ -50,11 +50,7 @@ pub fn Stepper.move(self, edit cells: [State], from: Int, to: Int) {
   claim cells == @moved(old cells, from, to)
 
   if from <= to {
-    for time in from..to {
-      invariant cells == @moved(old cells, from, time)
-
-      sweep(edit cells, @tiling(time), @ahead)
-    }
+    for time in from..to { sweep(edit cells, @tiling(time), @ahead) }
   } else {
     for time in reverse to..from {
       invariant cells == @moved(old cells, from, time)

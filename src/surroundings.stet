@@ -126,8 +126,6 @@ pub proof fn key_ends_with_cell(around: Surroundings, cells: [State], place: Int
     0 <= place < cells.size,
     around.offsets.last() == Offset { x: 0, y: 0 }
   claim around.key(cells, place) % around.base == cells[place]
-
-  prove around.cell_at(cells, place % around.width, place / around.width) == cells[place]
 }
 
 pub proof fn key_has_digits(around: Surroundings, cells: [State], x: Int, y: Int, seen: [State]) {

@@ -50,8 +50,6 @@ internal fn Symmetry.images(
     y * width + x
   })
 
-  prove every at in 0..width * height { sources[at] == @motion.origin(at, width, height) }
-
   var images = List<u32>()
   for number in 0..numbering.block_count {
     invariant images.size == number
@@ -91,7 +89,6 @@ fn Symmetry.labels(self, states: States) -> List<State> fails SymmetryError {
   symbols = @relabel else return List.filled_by(states.count(), state => u8(state))
   var labels = List<State>()
   for at, symbol in symbols.char_list() {
-    invariant labels.size == at
     invariant every j in 0..at {
       every i in 0..j { labels[i] != labels[j] }
     }

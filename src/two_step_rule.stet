@@ -137,9 +137,7 @@ fn from_table(
   permutation = Permutation.new(numbering, results) catch collision {
     first = numbering.block(collision.first)
     second = numbering.block(collision.second)
-    prove collision.first / base == collision.second / base
     prove next_states[collision.first] == next_states[collision.second]
-    prove first == first[..size] + [first[size]] + [first[size + 1]]
     prove second == first[..size] + [first[size]] + [second[size + 1]]
     prove number_of(first, base) == collision.first and number_of(second, base) == collision.second
     fail :loses_information(
@@ -190,7 +188,6 @@ pub fn TwoStepRule.inverse(self) -> TwoStepRule {
       number_is_undone(seen + [state], @states.count())
       key = number_of(seen, @states.count())
       entry_is_undone(@permutation.results, @permutation.sources, @states.count(), key, state)
-      entry_is_undone(@permutation.sources, @permutation.results, @states.count(), key, state)
     }
   }
 

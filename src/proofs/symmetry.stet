@@ -17,9 +17,6 @@ proof fn image_is_undone(
 
   prove every at in 0..first.size { first[at] == second[at] } by {
     cell_is_moved(chosen.motion, at, width, height)
-    to = chosen.motion.destination(at, width, height)
-    prove chosen.image(first, states, width, height)[to] == chosen.label(first[at], states)
-    prove chosen.image(second, states, width, height)[to] == chosen.label(second[at], states)
   }
 }
 
@@ -27,8 +24,6 @@ proof fn cell_is_moved(motion: Motion, at: Int, width: Side, height: Side) {
   require width == height or not motion.needs_square(), 0 <= at < width * height
   claim 0 <= motion.destination(at, width, height) < width * height
   claim motion.origin(motion.destination(at, width, height), width, height) == at
-
-  cases motion
 }
 
 // Every motion but the quarter turn is its own inverse.

@@ -73,7 +73,6 @@ pub proof fn corner_starts_block(
         + (left + slot % shape.width).floor_mod(width)
   } by {
     joins(slot, shape.height, shape.width)
-    unfold tiling.place(block, slot)
   }
 }
 
@@ -90,10 +89,8 @@ pub proof fn cut_block_has_no_owner(
   require is_cut_off(x, width, shape.width, shift.x) or is_cut_off(y, height, shape.height, shift.y)
   claim tiling.owner(y * width + x) == tiling.block_count()
 
-  splits(y, x, width)
   position_is_cut_off(tiling.across, shift.x, x)
   position_is_cut_off(tiling.down, shift.y, y)
-  unfold tiling.owner(y * width + x)
 }
 
 proof fn position_starts_block(cuts: Cuts, shift: Int, edges: Edges, position: Int) {
@@ -109,9 +106,7 @@ proof fn position_starts_block(cuts: Cuts, shift: Int, edges: Edges, position: I
   }
 
   blocks = (position - shift).floor_div(cuts.block_length) + shift.floor_div(cuts.block_length)
-  prove position == blocks * cuts.block_length + cuts.start
   splits(blocks, cuts.start, cuts.block_length)
-  prove position == cuts.start + block * cuts.block_length
 }
 
 proof fn position_is_cut_off(cuts: Cuts, shift: Int, position: Int) {

@@ -20,6 +20,7 @@ proof fn units_span(basis: [Weights], weights: [Integer], state_count: Int) {
     if state < state_count { units_pick(basis, factors, state, basis.size) }
   }
 
+  // This is the combination that `spans` asks for.
   prove combination.makes(weights, basis, state_count)
 }
 
@@ -116,8 +117,6 @@ proof fn combination_survives(
   size = step.basis.size
   totals_agree(combination, weights, step.basis, state_count, before)
   totals_agree(combination, weights, step.basis, state_count, after)
-  prove partial_total(step.basis, combination.factors, after, size)
-    == partial_total(step.basis, combination.factors, before, size)
 
   gain = step.gains[step.pivot]
   next = Combination {
@@ -137,6 +136,7 @@ proof fn combination_survives(
     }
   }
 
+  // This is the combination that `spans` asks for.
   prove next.makes(weights, step.reduced, state_count)
 }
 
@@ -193,10 +193,6 @@ proof fn totals_agree(
     rest = cells[..cells.size - 1]
     totals_agree(combination, weights, basis, state_count, rest)
     totals_add(basis, combination.factors, rest, [last], basis.size)
-    prove cells == rest + [last]
-  } else {
-    totals_add(basis, combination.factors, cells, cells, basis.size)
-    prove cells + cells == cells
   }
 }
 

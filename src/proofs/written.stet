@@ -29,27 +29,6 @@ pub proof fn fitting_is_completing(
 ) {
   require written.is_numbered_as(block_count, given, images)
   claim written.fits(table) == is_completion(table, block_count, given, images)
-
-  unfold written.fits(table)
-}
-
-pub proof fn completed_table_is_given(
-  written: Written,
-  table: [u32?],
-  unlisted: Unlisted,
-  number: Int,
-) {
-  require written.is_completed(table), 0 <= number < table.size
-  claim if table[number] is some(becomes) {
-    written.gives(written.cells(number), written.cells(becomes), unlisted)
-  }
-
-  claim if table[number] is none {
-    written.leaves_out(written.cells(number))
-      and written.gives(written.cells(number), written.cells(number), :keep)
-  }
-
-  unfold written.fits(table)
 }
 
 // The rest shows that a table still obeys a symmetry once its gaps are filled with kept blocks.
@@ -89,23 +68,6 @@ pub proof fn gaps_are_kept(written: Written, chosen: Symmetry, images: [u32], ta
   }
 }
 
-pub proof fn filling_keeps_symmetry(
-  written: Written,
-  chosen: Symmetry,
-  table: [u32?],
-  results: [u32],
-) {
-  require written.fits(table), written.symmetries.has(chosen), written.keeps_gaps(chosen, table)
-  require results.size == table.size,
-    every number, listed in table {
-      results[number] == if listed is some(becomes) { Int(becomes) } else { number }
-    }
-
-  claim written.is_obeyed_by(chosen, results)
-
-  unfold written.fits(table)
-}
-
 pub proof fn obeying_table_obeys(
   written: Written,
   chosen: Symmetry,
@@ -126,6 +88,5 @@ pub proof fn obeying_table_obeys(
 
   number_is_undone(block, states.count())
   number = written.number(block)
-  unfold written.image(chosen, number)
   prove table.results[written.image(chosen, number)] == written.image(chosen, table.results[number])
 }
