@@ -71,16 +71,37 @@ fn main() {
 A table has an entry for every block. One of more than 2^24 entries is refused, unless you raise `max_blocks`, which goes up to 2^32. At 2^24, building a rule took under a second, and finding its counts from under 1 to 5 seconds. On one core, a step of a 1920 by 1080 grid took 2 to 3 ms with 2 by 2 blocks, 5 ms with 3 by 3, and 9 ms for a two-step rule with eight neighbors.
 
 ## What's proved
-The proofs cover every rule and grid, for calls that return. Indexes and overflow that aren't proved safe are checked at run time.
-- **Any number of steps forward and then as many backward restores every cell,** and so does going backward first, for both kinds of automaton (proved.stet).
-- **A complete table is accepted as invertible exactly when no two blocks have the same result.** The two blocks in a refusal are different, and do have the same result.
-- **Every reported count is preserved by every entry in the table,** for both kinds of rule. For a block rule, its total over a grid is also the same at every time.
-- A table that's completed has every entry that was given, and the image of each of its entries under each symmetry.
-- A step of a block rule replaces each of its blocks as the table says. The blocks don't overlap, and no other cell changes.
+The proofs cover every rule and grid, for calls that return. They rely on the claims of Stet's own `big`, `graph` and standard library.
+
+**Running,** for both kinds of automaton (proved.stet)
+- Any number of steps forward and then as many backward restores every cell, and so does going backward first.
+- A run starts with the rule, grids, edges, shifts and time that you passed, and is refused only if they don't fit together.
+- A step of a block rule replaces each block as the table says, with the boundaries where your shifts put them at that time. A block that would cross a wall is left as it is.
+- A step of a two-step rule gives each cell the table's entry for its previous state, its state and the cells at the rule's offsets, wrapped or walled. A `:custom` list of offsets keeps its order.
+
+**Tables**
+- The rule that `BlockRule.new` returns has every entry that you wrote, and obeys every symmetry on every block, kept ones included. It has nothing that doesn't follow from those, or from `unlisted: :keep`.
+- No rule loses information, and `inverse()` undoes its rule on every entry, for both kinds.
+- When `BlockRule.new` refuses a table for losing information, the text shows two different blocks that your table does give the result shown. It reports a contradiction only if no table could have your entries and symmetries, and a missing block only if nothing gives it a result.
+- Once your function has been turned into a table, that table is kept as it is. It's refused for losing information only if it does, and the refusal shows a real collision.
+- `result_of`, `entries` and `next` report what's in the table.
+
+**Counts,** for both kinds of rule
+- Every reported count is preserved by every entry in the table, and its total over a grid is the same at every time.
+- No count is missed. Any whole-number weights that every entry preserves are a combination of the reported counts and the number of cells.
+- A two-step rule's counts are independent.
+
+## What's checked at run time
+A failed check panics, so it can't give a wrong answer.
+- Indexes and overflow that aren't proved safe.
+- That a total is taken over grids with the count's states, and for a two-step count of one size.
+- That a table made from your function has the right size, and that reducing a count to lowest terms leaves no remainder.
 
 ## What's only tested
-- That no conserved count is missed, and that those reported are independent. They're compared with the rank of the table's equations, or for a two-step rule with a plain search.
-- That a two-step count's total over a grid stays the same.
-- Reading and writing blocks and grids as text, turning your function into a table, and how each symmetry moves cells. The proofs about tables start from blocks that have already been numbered.
-- That completing a table adds nothing else, and refuses only real contradictions.
-- Where the block boundaries fall at each time, and which cells are a cell's neighbors. Both kinds of step are compared with plain versions, on random rules and grids.
+- Calling your function to make a table, in `from_function`, `TwoStepRule.new` and `subtracting`: which arguments it gets, and the subtraction.
+- The offsets of the three named neighborhoods.
+- That well-formed blocks and symmetries are accepted and malformed ones refused, the `max_blocks` limit, which of several faults is reported, and the details of a contradiction.
+- Where the slashes go in a block's text, since the proofs only follow its symbols. Reading and writing grids as text, and printing counts and refusals.
+- That a block rule's counts are independent and in lowest terms. They're compared with the rank of the table's equations.
+
+The tests also check what the proofs take as definitions. Each motion is compared with turning and flipping a picture, on every shape up to 4 by 4. Both kinds of step are compared with plain versions that read only what the caller passed, on random rules and grids.
