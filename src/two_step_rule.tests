@@ -1,7 +1,14 @@
+import random
+
 test "subtracting makes a reversible rule out of one that forgets everything" {
   rule = TwoStepRule.subtracting(States.new("abc"), :left_right, (_, _) => Int.min_value())
   expect [0, 1, 2].map(previous => rule.next(previous, 0, [0, 0]) else -1) == [1, 0, 2]
   expect rule.inverse() == rule
+}
+
+test "subtracting makes a reversible rule out of one that's drawn at random" {
+  var rng = random.new(1)
+  expect TwoStepRule.subtracting(States.new(".#"), :moore, (_, _) => rng.below(2)) succeeds
 }
 
 test "subtracting passes on the cell and its neighbors, and takes away the previous state" {
