@@ -126,6 +126,22 @@ test "a function can stand for the table, and is checked like one" {
   ]) fails :bad_result("#.", [2, 0])
 }
 
+test "the caller's function is asked about each block once, and the table keeps that answer" (
+  seed: u32,
+) {
+  var rng = random.new(seed)
+  var results = List.filled_by(9, number => (u8(number / 3), u8(number % 3)))
+  rng.shuffle(edit results)
+  var answers = List<Entry>()
+  rule = BlockRule.from_function(States.numbered(3), pair, cells => {
+    (left, right) = results[answers.size]
+    answers.push(("{cells[0]}{cells[1]}", "{left}{right}"))
+    [left, right]
+  })
+
+  expect rule.entries() == answers.sorted()
+}
+
 test "a table that's too large is refused before it's built" {
   expect BlockRule.new(binary(), Shape { width: 5, height: 5 }, []) fails :too_many_blocks(
     16_777_216

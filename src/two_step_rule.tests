@@ -39,6 +39,33 @@ test "the table has what the function returned, and its inverse gives back the p
   expect rule.inverse().next(next, cell, [left, right]) == previous
 }
 
+test "the caller's function is asked each question once, and the table keeps that answer" (
+  seed: u32,
+) {
+  var rng = random.new(seed)
+  base = rng.between(1, 4)
+  states = States.numbered(base)
+  (neighborhood, size) = each((Neighborhood.left_right, 2), (:von_neumann, 4))
+
+  var updates = List<(List<Int>, Int)>()
+  subtracted = TwoStepRule.subtracting(states, neighborhood, (cell, neighbors) => {
+    answer = rng.between(-9, 9)
+    updates.push((neighbors + [cell], answer))
+    answer
+  })
+
+  update_of = Map.of_pairs(updates)
+  expect updates.size == base.pow(size + 1) and update_of.size == updates.size
+
+  var asked = Set<List<Int>>()
+  spelled_out = TwoStepRule.new(states, neighborhood, (previous, cell, neighbors) => {
+    expect asked.add(neighbors + [cell, previous])
+    (update_of[neighbors + [cell]] - previous).floor_mod(base)
+  })
+
+  expect asked.size == base.pow(size + 2) and subtracted == spelled_out
+}
+
 test "a table that loses information is refused with two previous states that have one result" {
   states = States.new("abc")
   _ = TwoStepRule.new(states, :left_right, (previous, cell, neighbors) => {
