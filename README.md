@@ -64,6 +64,7 @@ fn main() {
 }
 ```
 - `TwoStepRule.new(states, neighborhood, (previous, cell, neighbors) => …)` takes any rule, and refuses one in which two previous states lead to the same next one. `inverse()` and `next(…)` work on its table.
+- Your function is called once for each combination of its arguments, while the table is built. So `subtracting` can be given one that draws its answers at random.
 - A neighborhood is `:left_right`, `:von_neumann`, `:moore` or `:custom(offsets)`. With `edges: :walls`, a neighbor outside the grid is in state 0.
 - `conserved_counts()` counts cells by their (previous, current) pair of states, as in `[.#] + [#.]`. Each has `total(run.previous, run.grid)`.
 

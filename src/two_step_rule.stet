@@ -77,14 +77,29 @@ pub fn TwoStepRule.new(
   next: fn(Int, Int, [Int]) -> Int,
   max_blocks: BlockCount = default_max_blocks,
 ) -> TwoStepRule fails TwoStepError {
+  tabulate(states, neighborhood, max_blocks, (cell, neighbors, edit next_states) => {
+    for previous in 0..states.count() { next_states.push(next(previous, cell, neighbors)) }
+  })
+}
+
+// Calls `add_row(cell, neighbors, edit next_states)` once for each combination of states. That adds
+// the next state after each previous one, in order.
+fn tabulate(
+  states: States,
+  neighborhood: Neighborhood,
+  max_blocks: BlockCount,
+  add_row: fn(Int, [Int], edit List<Int>),
+) -> TwoStepRule fails TwoStepError {
   neighbors = neighborhood.offsets()
   size = neighbors.size
   numbering =
     Numbering.new(states.count(), size + 2, max_blocks) else fail :too_many_blocks(max_blocks)
-  next_states = List.filled_by(numbering.block_count, number => {
+  var next_states = List<Int>()
+  next_states.reserve(numbering.block_count)
+  for number in 0..numbering.block_count by states.count() {
     block = numbering.block(u32(number)).map(state => Int(state))
-    next(block[size + 1], block[size], block[..size])
-  })
+    add_row(block[size], block[..size], edit next_states)
+  }
 
   from_table(states, neighbors, numbering, next_states)
 }
@@ -160,7 +175,8 @@ spec fn is_reversible(next_states: [Int], base: StateCount) -> Bool {
 }
 
 // Makes any rule reversible, by Fredkin's method: the next state is `update(cell, neighbors)` minus
-// the previous state, modulo the number of states.
+// the previous state, modulo the number of states. `update` is called once for each combination, so
+// it may draw its answers at random.
 pub fn TwoStepRule.subtracting(
   states: States,
   neighborhood: Neighborhood,
@@ -168,9 +184,10 @@ pub fn TwoStepRule.subtracting(
   max_blocks: BlockCount = default_max_blocks,
 ) -> TwoStepRule fails TwoStepError {
   base = states.count()
-  TwoStepRule.new(states, neighborhood, (previous, cell, neighbors) => {
-    (update(cell, neighbors).floor_mod(base) - previous).floor_mod(base)
-  }, max_blocks)
+  tabulate(states, neighborhood, max_blocks, (cell, neighbors, edit next_states) => {
+    updated = update(cell, neighbors).floor_mod(base)
+    for previous in 0..base { next_states.push((updated - previous).floor_mod(base)) }
+  })
 }
 
 // The rule that gives the previous state when it's passed the next one.
