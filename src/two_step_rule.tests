@@ -28,6 +28,26 @@ test "a custom neighborhood keeps its order, its repeats and the cell itself" {
     == offsets
 }
 
+fn whole_row() -> Neighborhood { :custom([-1, 0, 1].map(x => Offset { x, y: 0 })) }
+
+test "a cell that's in its own neighborhood has one state, so a reversible rule isn't refused" {
+  expect TwoStepRule.new(States.new(".#"), whole_row(), (previous, cell, row) => {
+    match row.sum() - cell {
+      0 | 2 => previous
+      1 => 1 - previous
+      else => 0
+    }
+  }) succeeds
+}
+
+test "a rule that reads its cell as one of the neighbors has the same counts" {
+  rule = TwoStepRule.new(States.new(".#W"), whole_row(), (previous, _, row) => {
+    if previous == 2 or row[1] == 2 { previous } else { (previous + row[0] + row[2]) % 2 }
+  })
+
+  expect rule.conserved_counts().map(count => "{count}") == ["[.W] + [W.]", "[#W] + [W#]", "[WW]"]
+}
+
 test "the table has what the function returned, and its inverse gives back the previous state" {
   rule = TwoStepRule.new(States.numbered(4), :left_right, (previous, cell, neighbors) => {
     (previous + cell + 2 * neighbors[0] + 3 * neighbors[1]) % 4
