@@ -48,6 +48,56 @@ test "a rule that reads its cell as one of the neighbors has the same counts" {
   expect rule.conserved_counts().map(count => "{count}") == ["[.W] + [W.]", "[#W] + [W#]", "[WW]"]
 }
 
+// Every way to put some cells in states below `base`.
+fn all_lists(base: Int, size: Int) -> List<List<Int>> {
+  List.filled_by(base.pow(size), number => List.filled_by(size, at => number / base.pow(at) % base))
+}
+
+// Up to five offsets in a 2 by 2 square, so that they often repeat or name the cell itself.
+fn crowded_offsets(edit rng: random.Rng) -> List<Offset> {
+  List.filled_by(rng.below(6), _ => Offset { x: rng.below(2), y: rng.below(2) })
+}
+
+// The neighbors and then the cell, as the top left cell of each such square sees them.
+fn real_views(offsets: [Offset], base: Int) -> Set<List<Int>> {
+  Set.of(all_lists(base, 4).map(square => offsets.map(at => square[2 * at.y + at.x]) + [square[0]]))
+}
+
+test "a table has an entry for just what a cell could see in a grid" (seed: u32) {
+  var rng = random.new(seed)
+  offsets = crowded_offsets(edit rng)
+  var answers = Map<List<Int>, Int>()
+  rule = TwoStepRule.subtracting(States.numbered(3), :custom(offsets), (cell, neighbors) => {
+    answer = rng.below(3)
+    expect answers.put(neighbors + [cell], answer) is none
+    answer
+  })
+
+  expect Set.of(answers.keys()) == real_views(offsets, 3)
+  for seen in all_lists(3, offsets.size + 1) {
+    expect rule.next(0, seen[offsets.size], seen[..offsets.size]) == answers.get(seen)
+  }
+}
+
+test "a refusal shows the neighbors as the caller listed them, and as a grid could have them" (
+  seed: u32,
+) {
+  var rng = random.new(seed)
+  offsets = crowded_offsets(edit rng)
+  views = real_views(offsets, 3).keys()
+  faulty = views[rng.below(views.size)]
+  _ = TwoStepRule.new(States.numbered(3), :custom(offsets), (previous, cell, neighbors) => {
+    if neighbors + [cell] == faulty { min(previous, 1) } else { previous }
+  }) catch error {
+    digits = faulty.map(state => "{state}").join("")
+    cell = Char(digits[offsets.size])
+    expect error == :loses_information(('1', '2'), cell, digits[..offsets.size], '1')
+    return
+  }
+
+  panic("a table that loses information was accepted")
+}
+
 test "the table has what the function returned, and its inverse gives back the previous state" {
   rule = TwoStepRule.new(States.numbered(4), :left_right, (previous, cell, neighbors) => {
     (previous + cell + 2 * neighbors[0] + 3 * neighbors[1]) % 4
