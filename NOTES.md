@@ -34,3 +34,5 @@
 - A grid has at least one cell, and has to have the same states, in the same order, as its rule.
   Taking a count's total over a grid with other states is the caller's mistake, and panics.
 - A count whose weights would have to change from step to step, as in Critters, isn't reported.
+- A `:custom` neighborhood may list a cell twice, or the cell itself. That cell has one state, so the
+  table has no entry that gives it two, and it counts once toward `max_blocks`.

@@ -21,7 +21,7 @@ pub type TwoStepAutomaton {
   claim @previous.states == @rule.states and @grid.states == @rule.states
   claim @previous.width == @grid.width and @previous.height == @grid.height
   claim @around.width == @grid.width and @around.height == @grid.height
-  claim @around.offsets == @rule.neighbors + [Offset { x: 0, y: 0 }]
+  claim @around.offsets == @rule.sight.distinct
   claim can_step(@rule, @around, @frames())
   claim every method { @rule == old @rule and @around == old @around }
 
@@ -49,13 +49,12 @@ pub fn TwoStepAutomaton.new(
 
   if previous.states != rule.states or grid.states != rule.states { fail :different_states }
   if previous.width != grid.width or previous.height != grid.height { fail :different_sizes }
-  offsets = rule.neighbors + [Offset { x: 0, y: 0 }]
   around = Surroundings {
     width: grid.width,
     height: grid.height,
     edges,
     base: rule.states.count(),
-    offsets,
+    offsets: rule.sight.distinct,
   }
 
   TwoStepAutomaton { rule, previous, grid, time: 0, around }
@@ -205,7 +204,7 @@ spec fn overwritten(
 
 spec fn can_step(rule: TwoStepRule, around: Surroundings, frames: Frames) -> Bool {
   around.base == rule.states.count()
-    and around.offsets.size == rule.neighbors.size + 1
+    and around.offsets.size == rule.sight.distinct.size
     and around.can_read(frames.previous)
     and around.can_read(frames.current)
 }

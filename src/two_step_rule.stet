@@ -8,15 +8,17 @@ import ./pair_counts {
   PairCount, are_enough_for, are_separate, keeps_pairs, keeps_weights, pairs_conserved_by,
 }
 import ./permutation { Permutation, undoes }
+import ./sight { Sight, own_cell }
 import ./states { State, StateCount, States }
 
-// The other cells that a cell looks at. The named ones go row by row from the top left.
+// The cells that a cell looks at. The named ones go row by row from the top left.
 pub type Neighborhood =
   | left_right
   // Above, left, right and below.
   | von_neumann
   // All eight.
   | moore
+  // It may list a cell twice, or the cell itself.
   | custom(List<Offset>)
 
 pub fn Neighborhood.offsets(self) -> List<Offset> {
@@ -32,15 +34,17 @@ pub fn Neighborhood.offsets(self) -> List<Offset> {
   steps.map(((x, y)) => Offset { x, y })
 }
 
-// The table is kept as a permutation of blocks that list the neighbors, the cell, and last its
+// The table is kept as a permutation of blocks that list each neighbor once, the cell, and last its
 // previous state. An entry changes only that last one, to the next state.
 pub type TwoStepRule {
   pub readonly states: States,
   pub readonly neighbors: List<Offset>,
+  internal readonly sight: Sight,
   internal readonly permutation: Permutation,
 }
   claim @permutation.numbering.state_count == @states.count()
-  claim @permutation.numbering.cell_count == @neighbors.size + 2
+  claim @sight.listed == @neighbors + [own_cell]
+  claim @permutation.numbering.cell_count == @sight.distinct.size + 1
   claim changes_only_last(@permutation.results, @states.count())
   claim changes_only_last(@permutation.sources, @states.count())
 
@@ -69,8 +73,9 @@ pub TwoStepError is Shown {
   }
 }
 
-// Builds the table by calling `next(previous, cell, neighbors)` for each combination of states, and
-// refuses it if it can't be inverted. States are passed as Ints, so that they can be subtracted.
+// Builds the table by calling `next(previous, cell, neighbors)` once for each combination of states
+// that a grid could have, and refuses it if it can't be inverted. States are passed as Ints, so
+// that they can be subtracted.
 pub fn TwoStepRule.new(
   states: States,
   neighborhood: Neighborhood,
@@ -91,52 +96,54 @@ fn tabulate(
   add_row: fn(Int, [Int], edit List<Int>),
 ) -> TwoStepRule fails TwoStepError {
   neighbors = neighborhood.offsets()
-  size = neighbors.size
-  numbering =
-    Numbering.new(states.count(), size + 2, max_blocks) else fail :too_many_blocks(max_blocks)
+  sight = Sight.new(neighbors)
+  numbering = Numbering.new(states.count(), sight.distinct.size + 1, max_blocks)
+    else fail :too_many_blocks(max_blocks)
+  slots = sight.slots()
   var next_states = List<Int>()
   next_states.reserve(numbering.block_count)
   for number in 0..numbering.block_count by states.count() {
-    block = numbering.block(u32(number)).map(state => Int(state))
-    add_row(block[size], block[..size], edit next_states)
+    block = numbering.block(u32(number))
+    seen = slots.map(slot => Int(block[slot]))
+    add_row(seen[neighbors.size], seen[..neighbors.size], edit next_states)
   }
 
-  from_table(states, neighbors, numbering, next_states)
+  from_table(states, sight, numbering, next_states)
 }
 
 // This takes no closure, so that the rule's claims are proved whatever a caller's function returns.
-fn from_table(
-  states: States,
-  neighbors: [Offset],
-  numbering: Numbering,
-  next_states: [Int],
-) -> TwoStepRule fails TwoStepError {
-  require numbering.state_count == states.count(), numbering.cell_count == neighbors.size + 2
+fn from_table(states: States, sight: Sight, numbering: Numbering, next_states: [Int]) -> TwoStepRule
+    fails TwoStepError {
+  require numbering.state_count == states.count(), numbering.cell_count == sight.distinct.size + 1
   require next_states.size == numbering.block_count
   claim succeeds == is_reversible(next_states, states.count())
-  claim if succeeds { result.states == states and result.neighbors == neighbors }
+  claim if succeeds { result.states == states and result.sight == sight }
   claim every seen: [State] {
     every previous: State {
       if succeeds and result.has_entry(seen, previous) {
-        next_states.get(number_of(seen + [previous], states.count()))
+        next_states.get(number_of(sight.gathered(seen) + [previous], states.count()))
           == Int(result.next_of(seen, previous))
       }
     }
   } by {
-    if numbering.is_block(seen + [previous]) { number_is_undone(seen + [previous], states.count()) }
+    block = sight.gathered(seen) + [previous]
+    if numbering.is_block(block) { number_is_undone(block, states.count()) }
   }
 
   // The two previous states in a refusal do lead to the same next one.
   claim if fails :loses_information(previous, cell, around, next) {
     seen = states.cells_in(around) + [states.state_of(Int(cell))]
-    previous.0 != previous.1 and every symbol in [previous.0, previous.1] {
-      block = seen + [states.state_of(Int(symbol))]
-      numbering.is_block(block)
-        and next_states.get(number_of(block, states.count())) == Int(states.state_of(Int(next)))
-    }
+    sight.is_possible(seen)
+      and previous.0 != previous.1
+      and every symbol in [previous.0, previous.1] {
+        block = sight.gathered(seen) + [states.state_of(Int(symbol))]
+        numbering.is_block(block)
+          and next_states.get(number_of(block, states.count())) == Int(states.state_of(Int(next)))
+      }
   }
 
-  size = neighbors.size
+  size = sight.distinct.size
+  neighbors = sight.listed[..sight.listed.size - 1]
   base = states.count()
   var results = List<u32>()
   for number, state in next_states {
@@ -153,17 +160,19 @@ fn from_table(
     first = numbering.block(collision.first)
     second = numbering.block(collision.second)
     prove next_states[collision.first] == next_states[collision.second]
-    prove second == first[..size] + [first[size]] + [second[size + 1]]
+    prove second == first[..size] + [second[size]]
     prove number_of(first, base) == collision.first and number_of(second, base) == collision.second
+    shown = sight.spread(first[..size])
+    prove shown[..neighbors.size] + [shown[neighbors.size]] == shown
     fail :loses_information(
-      (states.symbol(first[size + 1]), states.symbol(second[size + 1])),
-      states.symbol(first[size]),
-      states.draw(first[..size], size + 1, ""),
+      (states.symbol(first[size]), states.symbol(second[size])),
+      states.symbol(shown[neighbors.size]),
+      states.draw(shown[..neighbors.size], shown.size, ""),
       states.symbol(u8(next_states[collision.first])),
     )
   }
 
-  TwoStepRule { states, neighbors, permutation }
+  TwoStepRule { states, neighbors, sight, permutation }
 }
 
 // The table lists the next state for each previous one, in a run of `base` for each cell and
@@ -202,29 +211,43 @@ pub fn TwoStepRule.inverse(self) -> TwoStepRule {
     }
   } by {
     if @has_entry(seen, state) {
-      number_is_undone(seen + [state], @states.count())
-      key = number_of(seen, @states.count())
+      number_is_undone(@sight.gathered(seen) + [state], @states.count())
+      key = number_of(@sight.gathered(seen), @states.count())
       entry_is_undone(@permutation.results, @permutation.sources, @states.count(), key, state)
     }
   }
 
-  TwoStepRule { states: @states, neighbors: @neighbors, permutation: @permutation.inverse() }
+  TwoStepRule {
+    states: @states,
+    neighbors: @neighbors,
+    sight: @sight,
+    permutation: @permutation.inverse(),
+  }
 }
 
-// Looks up one entry. Returns none if a number isn't a state, or there are too many or too few.
+// Looks up one entry. Returns none if a number isn't a state, if there are too many or too few, or
+// if a cell that the rule reads twice is given two states.
 pub fn TwoStepRule.next(self, previous: Int, cell: Int, neighbors: [Int]) -> Int? {
-  claim (result is not none)
-    == (neighbors.size == @neighbors.size
-      and every state in neighbors + [cell, previous] { 0 <= state < @states.count() })
+  claim if result is not none {
+    neighbors.size == @neighbors.size
+      and every state in neighbors + [cell, previous] { 0 <= state < @states.count() }
+  }
+
+  claim every seen: [State] {
+    if seen == neighbors + [cell] and 0 <= previous < @states.count() {
+      (result is not none) == @has_entry(seen, u8(previous))
+    }
+  }
+
   claim every seen: [State] {
     if result is some(found) and seen == neighbors + [cell] {
       found == @next_of(seen, u8(previous))
     }
   }
 
-  var block = List<u8>()
-  for state in neighbors + [cell, previous] { block.push(try u8.of(state)) }
-  Int(@permutation.results[try @permutation.numbering.checked_number(block)]) % @states.count()
+  if (neighbors + [cell, previous]).any(state => not (0 <= state < @states.count())) { return none }
+  cells = try @sight.gather((neighbors + [cell]).map(state => u8(state)))
+  Int(@permutation.results[@permutation.numbering.number(cells + [u8(previous)])]) % @states.count()
 }
 
 // Returns independent counts of (previous, current) pairs that every entry preserves. Any other
@@ -247,11 +270,18 @@ pub fn TwoStepRule.conserved_counts(self) -> List<PairCount> {
 // In proofs, `seen` lists the states of a cell's neighbors, and then its own.
 
 pub spec fn TwoStepRule.has_entry(self, seen: [State], previous: State) -> Bool {
-  @permutation.numbering.is_block(seen + [previous])
+  claim if result {
+    @permutation.numbering.is_block(@sight.gathered(seen) + [previous])
+  }
+
+  @sight.is_possible(seen)
+    and previous < @states.count()
+    and every state in seen { state < @states.count() }
 }
 
 pub spec fn TwoStepRule.next_of(self, seen: [State], previous: State) -> State {
-  next_state(@permutation.results, @states.count(), number_of(seen, @states.count()), previous)
+  key = number_of(@sight.gathered(seen), @states.count())
+  next_state(@permutation.results, @states.count(), key, previous)
 }
 
 // The last digit of an entry's result.

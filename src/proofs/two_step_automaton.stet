@@ -120,5 +120,11 @@ pub proof fn cell_follows_rule(before: TwoStepAutomaton, after: Grid, x: Int, y:
   )
   claim after.cell(x, y) == before.rule.next_of(before.seen_from(x, y), before.previous.cell(x, y))
 
-  key_has_digits(before.around, before.grid.cells, x, y, before.seen_from(x, y))
+  key_has_digits(
+    before.around,
+    before.grid.cells,
+    x,
+    y,
+    before.rule.sight.gathered(before.seen_from(x, y)),
+  )
 }
