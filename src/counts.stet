@@ -4,7 +4,7 @@ import ./grid { Grid }
 import ./numbering { block_of }
 import ./permutation { Permutation }
 import ./states { State, States }
-import ./weights { Solutions, spans, state_weight, weight_of }
+import ./weights { Solutions, spans, state_weight, tests_all, weigh, weight_of }
 
 // A weight for each state, in the states' order. A grid's total is the sum of its cells' weights.
 pub type Count { pub readonly states: States, pub readonly weights: List<Integer> }
@@ -53,9 +53,6 @@ pub fn Count.total(self, grid: Grid) -> Integer {
   total
 }
 
-// Forgetting a reaction only costs time, and remembering all of a large table's can take gigabytes.
-const remembered_reactions = 1 << 20
-
 // Solves for the counts that BlockRule.conserved_counts describes.
 pub fn conserved_by(permutation: Permutation, states: States) -> List<Count> {
   claim every count in result {
@@ -67,9 +64,10 @@ pub fn conserved_by(permutation: Permutation, states: States) -> List<Count> {
   }
 
   numbering = permutation.numbering
-  var solutions = Solutions.new(states.count()), seen = Set<Reaction>()
+  var solutions = Solutions.new(states.count())
+  var packed = solutions.packed(numbering.cell_count), solved = 0
   for number, becomes in permutation.results {
-    invariant every reaction in seen { solutions.balance(reaction.consumed, reaction.produced) }
+    invariant tests_all(packed, solutions.basis, numbering.cell_count)
     invariant every done in 0..number {
       solutions.balance(block_at(permutation, done), result_at(permutation, done))
     }
@@ -79,24 +77,26 @@ pub fn conserved_by(permutation: Permutation, states: States) -> List<Count> {
     }
 
     if solutions.basis.is_empty() { return [] }
-    block = numbering.block(u32(number))
-    after = numbering.block(becomes)
-    reaction = Reaction.new(block, after)
-    if not seen.has(reaction) {
-      solutions.restrict(reaction.consumed, reaction.produced)
-      if seen.size == remembered_reactions { seen = Set() }
-      seen.add(reaction)
-    }
+    if becomes == number { continue }
+    Reaction { consumed, produced } =
+      Reaction.new(numbering.block(u32(number)), numbering.block(becomes))
+    if weigh(packed, consumed) == weigh(packed, produced) { continue }
+    solutions.restrict(consumed, produced)
+
+    // An old packing only lets through more entries than it needs to. A new one costs as much as
+    // solving an entry for each state, so it waits for that many.
+    solved += 1
+    if solved % states.count() == 0 { packed = solutions.packed(numbering.cell_count) }
   }
 
   solutions.basis.map(weights => Count { states, weights })
 }
 
-// What an entry does apart from moving cells. Many entries share one, and it needs solving only
-// once.
+// What an entry does apart from moving cells.
 data Reaction { consumed: List<State>, produced: List<State> }
 
 fn Reaction.new(block: [State], after: [State]) -> Reaction {
+  claim result.produced.size <= after.size
   claim result.produced.size - result.consumed.size == after.size - block.size
   claim every weights: [Integer] {
     weight_of(weights, result.produced) - weight_of(weights, result.consumed)
@@ -118,8 +118,6 @@ fn Reaction.new(block: [State], after: [State]) -> Reaction {
     }
   }
 
-  consumed.sort()
-  produced.sort()
   Reaction { consumed, produced }
 }
 

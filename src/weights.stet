@@ -141,7 +141,63 @@ fn divide_exactly(number: Integer, divisor: Integer) -> Integer {
   division.quotient
 }
 
-fn weigh(weights: [Integer], cells: [State]) -> Integer {
+// Packs the whole basis into one vector, whose weights have a digit for each solution. Two blocks
+// then need weighing only once, however many solutions there are.
+pub fn Solutions.packed(self, block_size: Size) -> Weights {
+  claim tests_all(result, @basis, block_size)
+
+  var packed = List.filled(@state_count, Integer.from_int(0))
+  for done, weights in @basis {
+    invariant tests_all(packed, @basis[..done], block_size)
+
+    packed = with_digit(packed, weights, block_size)
+  }
+
+  packed
+}
+
+fn with_digit(packed: Weights, digits: Weights, block_size: Size) -> Weights {
+  require packed.size == digits.size
+  claim every before: [State] {
+    every after: [State] {
+      if weigh_alike(result, before, after, block_size) {
+        gain_of(packed, before, after) == 0 and gain_of(digits, before, after) == 0
+      }
+    }
+  }
+
+  var largest = Integer.from_int(0)
+  for done, digit in digits {
+    invariant largest.value() >= 0
+    invariant every state in 0..done { digits[state].value().abs() <= largest.value() }
+
+    if digit.abs().compare(largest) > 0 { largest = digit.abs() }
+  }
+
+  // The radix is more than a block can gain in this digit, so no carry can hide a gain.
+  radix = largest.mul_int(2 * block_size).add_int(1)
+  longer = List.filled_by(packed.size, state => radix.mul(packed[state]).add(digits[state]))
+  prove every before: [State] {
+    every after: [State] {
+      if weigh_alike(longer, before, after, block_size) {
+        gain_of(packed, before, after) == 0 and gain_of(digits, before, after) == 0
+      }
+    }
+  } by {
+    weight_is_linear(longer, 1, packed, radix.value(), digits, -1, before)
+    weight_is_linear(longer, 1, packed, radix.value(), digits, -1, after)
+    weight_is_bounded(digits, largest.value(), before)
+    weight_is_bounded(digits, largest.value(), after)
+    if weigh_alike(longer, before, after, block_size) {
+      prove radix.value() * gain_of(packed, before, after) + gain_of(digits, before, after) == 0
+      prove gain_of(digits, before, after).abs() < radix.value()
+    }
+  }
+
+  longer
+}
+
+pub fn weigh(weights: [Integer], cells: [State]) -> Integer {
   claim result.value() == weight_of(weights, cells)
 
   var total = Integer.from_int(0)
@@ -164,6 +220,21 @@ spec fn gain_of(weights: [Integer], before: [State], after: [State]) -> Int {
 
 pub spec fn Solutions.balance(self, before: [State], after: [State]) -> Bool {
   every weights in @basis { weight_of(weights, before) == weight_of(weights, after) }
+}
+
+spec fn weigh_alike(weights: [Integer], before: [State], after: [State], block_size: Int) -> Bool {
+  before.size <= block_size and after.size <= block_size and gain_of(weights, before, after) == 0
+}
+
+// Blocks that weigh the same under the packed vector do so under every vector of the basis.
+pub spec fn tests_all(packed: [Integer], basis: [Weights], block_size: Int) -> Bool {
+  every before: [State] {
+    every after: [State] {
+      if weigh_alike(packed, before, after, block_size) {
+        every weights in basis { weight_of(weights, before) == weight_of(weights, after) }
+      }
+    }
+  }
 }
 
 pub spec fn Solutions.includes(self, weights: [Integer]) -> Bool {

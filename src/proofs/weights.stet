@@ -223,3 +223,10 @@ proof fn weight_is_linear(
 
   if cells.size > 0 { weight_is_linear(c, z, a, x, b, y, cells[..cells.size - 1]) }
 }
+
+proof fn weight_is_bounded(weights: [Integer], largest: Int, cells: [State]) {
+  require largest >= 0, every weight in weights { weight.value().abs() <= largest }
+  claim weight_of(weights, cells).abs() <= largest * cells.size
+
+  if cells.size > 0 { weight_is_bounded(weights, largest, cells[..cells.size - 1]) }
+}
