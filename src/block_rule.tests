@@ -160,3 +160,8 @@ test "a table that's too large is refused before it's built" {
     [],
   ) fails :too_many_blocks(_)
 }
+
+test "with one state there's one block, and counting it takes no longer if it's huge" {
+  huge = Shape { width: 1 << 28, height: 1 << 28 }
+  expect BlockRule.new(States.new("."), huge, [], unlisted: :keep, max_blocks: 1) succeeds
+}
