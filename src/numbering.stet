@@ -25,14 +25,8 @@ pub fn Numbering.new(
     made.state_count == state_count and made.cell_count == cell_count
   }
 
-  var block_count: BlockCount = 1
-  for done in 0..cell_count {
-    invariant block_count == state_count.power(done)
-
-    if block_count * state_count > max_blocks { return none }
-    block_count *= state_count
-  }
-
+  block_count = try state_count.checked_pow(cell_count)
+  if block_count > max_blocks { return none }
   Numbering { state_count, cell_count, block_count }
 }
 
