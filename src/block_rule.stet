@@ -69,7 +69,10 @@ pub fn BlockRule.new(
   spec written = Written { states, shape, entries, symmetries }
 
   claim if succeeds {
-    result.states == states and result.shape == shape and written.is_consistent()
+    result.states == states
+      and result.shape == shape
+      and written.is_well_formed()
+      and written.is_consistent()
   }
 
   claim if succeeds {
@@ -110,6 +113,10 @@ pub fn BlockRule.new(
   claim if fails :incomplete(block) {
     unlisted is :refuse and written.leaves_out(states.cells_in(block))
   }
+
+  claim if fails :bad_block(_) | :not_square(_) | :bad_relabel(_) { not written.is_well_formed() }
+  claim (fails :too_many_blocks(_)) == is_too_large(states, shape, max_blocks)
+  claim never fails :bad_result(_, _)
 
   notation = Notation.new(states, shape, max_blocks)
   listed = notation.complete(entries, symmetries)
@@ -165,6 +172,7 @@ pub fn BlockRule.inverse(self) -> BlockRule {
 
 // Returns what a block becomes. Both are written as they are in an Entry.
 pub fn BlockRule.result_of(self, block: Str) -> Text fails RuleError {
+  claim succeeds == @states.is_block_text(block, @shape.width, @shape.height)
   claim if succeeds {
     @is_block(@states.cells_in(block))
       and @states.cells_in(result) == @becomes(@states.cells_in(block))
@@ -213,6 +221,11 @@ pub spec fn BlockRule.is_block(self, cells: [State]) -> Bool {
 // What the table does to a block. Both are listed row by row.
 pub spec fn BlockRule.becomes(self, block: [State]) -> [State] { @permutation.becomes(block) }
 
+spec fn is_too_large(states: States, shape: Shape, max_blocks: Int) -> Bool {
+  states.count().power(shape.width * shape.height) > max_blocks
+    or shape.width * shape.height > 1 << 56
+}
+
 fn BlockRule.notation(self) -> Notation {
   Notation { states: @states, shape: @shape, numbering: @permutation.numbering }
 }
@@ -224,6 +237,7 @@ type Notation { states: States, shape: Shape, numbering: Numbering }
 
 fn Notation.new(states: States, shape: Shape, max_blocks: BlockCount) -> Notation fails RuleError {
   claim if succeeds { result.states == states and result.shape == shape }
+  claim fails == is_too_large(states, shape, max_blocks)
   claim if fails { fails :too_many_blocks(_) }
 
   cell_count = Size.of(shape.width * shape.height) else fail :too_many_blocks(max_blocks)
@@ -233,6 +247,7 @@ fn Notation.new(states: States, shape: Shape, max_blocks: BlockCount) -> Notatio
 }
 
 fn Notation.read(self, block: Str) -> u32 fails RuleError {
+  claim succeeds == @can_read(block)
   claim if succeeds { @names(block, result) }
   claim if fails error { error is :bad_block(text) and text == block }
 
@@ -254,6 +269,7 @@ fn Notation.read_entries(self, entries: [Entry]) -> List<(u32, u32)> fails RuleE
     }
   }
 
+  claim succeeds == every entry in entries { @can_read(entry.0) and @can_read(entry.1) }
   claim if fails { fails :bad_block(_) }
 
   var given = List<(u32, u32)>()
@@ -287,6 +303,7 @@ fn Notation.images(self, chosen: Symmetry) -> List<u32> fails RuleError {
     }
   }
 
+  claim succeeds == chosen.is_well_formed(@states, @shape.width, @shape.height)
   claim if fails error { error is :not_square(_) | :bad_relabel(_) }
 
   chosen.images(@states, @shape.width, @shape.height, @numbering) catch error {
@@ -323,7 +340,11 @@ fn Notation.complete(self, entries: [Entry], symmetries: [Symmetry]) -> List<u32
   }
 
   claim if fails :contradiction(_, _, _) { not written.is_consistent() }
-  claim if fails error { error is not (:loses_information(_, _, _) | :incomplete(_)) }
+  claim if written.is_well_formed() {
+    succeeds or fails :contradiction(_, _, _)
+  } else {
+    fails :bad_block(_) | :not_square(_) | :bad_relabel(_)
+  }
 
   given = @read_entries(entries)
   images = symmetries.map(chosen => @images(chosen))
@@ -380,6 +401,10 @@ fn Notation.loss(self, collision: Collision) -> RuleError {
     and @names(shared_result, collision.result)
 
   :loses_information(@write(collision.first), @write(collision.second), @write(collision.result))
+}
+
+spec fn Notation.can_read(self, text: [u8]) -> Bool {
+  @states.is_block_text(text, @shape.width, @shape.height)
 }
 
 // The text lists the cells of the block that has this number.

@@ -21,6 +21,7 @@ pub fn Numbering.new(
   cell_count: Size,
   max_blocks: BlockCount,
 ) -> Numbering? {
+  claim (result is none) == (state_count.power(cell_count) > max_blocks)
   claim if result is some(made) {
     made.state_count == state_count and made.cell_count == cell_count
   }

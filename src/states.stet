@@ -70,6 +70,7 @@ pub fn States.symbol(self, state: State) -> Char {
 
 // Returns the state that has this symbol.
 pub fn States.find(self, symbol: Char) -> State? {
+  claim (result is not none) == @has_symbol(Int(symbol))
   claim if result is some(state) { state == @state_of(Int(symbol)) and @symbol(state) == symbol }
 
   u8(try @symbols.find(symbol))
@@ -92,6 +93,17 @@ internal fn States.draw(self, cells: [State], width: Int, separator: Str) -> Tex
   }
 
   text
+}
+
+// The text has the right number of known symbols, in rows of `width` with slashes between them.
+internal spec fn States.is_block_text(self, text: [u8], width: Int, height: Int) -> Bool {
+  (every row in text.parts('/') { utf8_chars(row).size == width })
+    and (every code in utf8_chars(text) { code == '/' or @has_symbol(code) })
+    and @cells_in(text).size == width * height
+}
+
+internal spec fn States.has_symbol(self, code: Int) -> Bool {
+  any symbol in @symbols { Int(symbol) == code }
 }
 
 // The cells that a block's text lists, without the slashes between its rows.

@@ -32,6 +32,7 @@ internal fn Symmetry.images(
   numbering: Numbering,
 ) -> List<u32> fails SymmetryError {
   require numbering.state_count == states.count(), numbering.cell_count == width * height
+  claim succeeds == @is_well_formed(states, width, height)
   claim if succeeds {
     is_map_of_blocks(result, numbering.block_count) and is_one_to_one(result)
   }
@@ -80,6 +81,7 @@ pub spec fn is_map_of_blocks(images: [u32], block_count: Int) -> Bool {
 }
 
 fn Symmetry.labels(self, states: States) -> List<State> fails SymmetryError {
+  claim succeeds == @lists_each_state_once(states)
   claim if succeeds { @keeps_states_apart(states) }
   claim if succeeds {
     result.size == states.count()
@@ -121,6 +123,19 @@ fn Motion.source(self, x: Int, y: Int, right: Int, bottom: Int) -> (Int, Int) {
     :quarter_turn => (y, bottom - x)
     :mirror_falling_diagonal => (y, x)
     :mirror_rising_diagonal => (right - y, bottom - x)
+  }
+}
+
+internal spec fn Symmetry.is_well_formed(self, states: States, width: Side, height: Side) -> Bool {
+  swaps_axes = @motion is :quarter_turn | :mirror_falling_diagonal | :mirror_rising_diagonal
+  (width == height or not swaps_axes) and @lists_each_state_once(states)
+}
+
+spec fn Symmetry.lists_each_state_once(self, states: States) -> Bool {
+  symbols = @relabel else return true
+  codes = utf8_chars(symbols)
+  codes.size == states.count() and every j, code in codes {
+    states.has_symbol(code) and every i in 0..j { codes[i] != code }
   }
 }
 

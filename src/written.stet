@@ -15,6 +15,13 @@ pub spec data Written {
   symmetries: List<Symmetry>,
 }
 
+pub spec fn Written.is_well_formed(self) -> Bool {
+  (every entry in @entries {
+    @states.is_block_text(entry.0, @shape.width, @shape.height)
+      and @states.is_block_text(entry.1, @shape.width, @shape.height)
+  }) and every chosen in @symmetries { chosen.is_well_formed(@states, @shape.width, @shape.height) }
+}
+
 // The block has this result in every table that fits, or it needn't have any and is to be kept.
 pub spec fn Written.gives(self, block: [State], becomes: [State], unlisted: Unlisted) -> Bool {
   opaque
