@@ -1,7 +1,7 @@
 // A reversible table that replaces each small block of cells with another.
 import big { Integer }
 import ./completion
-import ./counts { Count, conserved_by, is_combination_of, preserves }
+import ./counts { Count, are_independent, conserved_by, is_combination_of, preserves }
 import ./grid { Side }
 import ./numbering { BlockCount, Numbering, default_max_blocks, number_is_undone, number_of }
 import ./permutation { Collision, Permutation, is_one_to_one }
@@ -205,6 +205,8 @@ pub fn BlockRule.conserved_counts(self) -> List<Count> {
   claim every count in result {
     count.states == @states and preserves(@permutation, count.weights)
   }
+
+  claim are_independent(result)
 
   // No count is missed.
   claim every weights: [Integer] {

@@ -4,7 +4,7 @@ import ./grid { Grid }
 import ./numbering { block_of }
 import ./permutation { Permutation }
 import ./states { State, States }
-import ./weights { Solutions, spans, state_weight, tests_all, weigh, weight_of }
+import ./weights { Solutions, is_echelon, spans, state_weight, tests_all, weigh, weight_of }
 
 // A weight for each state, in the states' order. A grid's total is the sum of its cells' weights.
 pub type Count { pub readonly states: States, pub readonly weights: List<Integer> }
@@ -59,6 +59,7 @@ pub fn conserved_by(permutation: Permutation, states: States) -> List<Count> {
     count.states == states and preserves(permutation, count.weights)
   }
 
+  claim are_independent(result)
   claim every weights: [Integer] {
     if preserves(permutation, weights) { is_combination_of(result, weights, states) }
   }
@@ -132,6 +133,10 @@ pub spec fn preserves(permutation: Permutation, weights: [Integer]) -> Bool {
 // The weights are a sum of multiples, maybe fractional, of these counts and the number of cells.
 pub spec fn is_combination_of(counts: [Count], weights: [Integer], states: States) -> Bool {
   spans(counts.map(count => count.weights), weights, states.count())
+}
+
+pub spec fn are_independent(counts: [Count]) -> Bool {
+  is_echelon(counts.map(count => count.weights))
 }
 
 pub spec fn block_at(permutation: Permutation, number: Int) -> [State] {

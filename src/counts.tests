@@ -112,6 +112,27 @@ test "the counts are preserved by every entry, are independent, and miss nothing
   expect found.size + 1 == states.count() - rank(changes)
 }
 
+test "each count is in lowest terms, and its text gives its weights" (seed: u32) {
+  var rng = random.new(seed)
+  rule = random_rule(edit rng)
+  for count in rule.conserved_counts() {
+    var weights = List.filled(rule.states.count(), 0), common = 0
+    for term in "{count}".replace("+ ", "").replace("- ", "-").words() {
+      (factor, rest) = term.cut('[')
+      state = rest?.trim_suffix("]").to_int() else panic("a state in brackets")
+      weights[state] = match factor {
+        "" => 1
+        "-" => -1
+        else => factor.to_int() else panic("a number")
+      }
+
+      common = common.gcd(weights[state])
+    }
+
+    expect weights == small(count) and common == 1
+  }
+}
+
 test "a total stays the same as a grid runs in either direction" (seed: u32, time: i8) {
   var rng = random.new(seed)
   rule = random_rule(edit rng)

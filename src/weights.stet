@@ -8,9 +8,9 @@ part proofs/weights
 // A weight for each state.
 pub type Weights = List<Integer>
 
-// The solutions so far, as a basis in reduced echelon form: each vector's first weight that isn't 0
-// is positive, and belongs to a state that weighs 0 in all the others.
+// The solutions so far, as a basis.
 pub type Solutions { pub readonly state_count: StateCount, pub readonly basis: List<Weights> }
+  claim is_echelon(@basis)
 
 // Adding a constant to every weight only counts the cells, so state 0 is fixed at weight 0.
 pub fn Solutions.new(state_count: StateCount) -> Solutions {
@@ -23,6 +23,8 @@ pub fn Solutions.new(state_count: StateCount) -> Solutions {
   prove every weights: [Integer] { spans(basis, weights, state_count) } by {
     units_span(basis, weights, state_count)
   }
+
+  prove every at in 0..basis.size { leads(basis, at, u8(at + 1)) }
 
   Solutions { state_count, basis }
 }
@@ -63,6 +65,9 @@ pub fn Solutions.restrict(edit self, before: [State], after: [State]) {
     invariant every kept in basis { weight_of(kept, before) == weight_of(kept, after) }
     invariant basis.size == at - Int(at > pivot)
     invariant Elimination { ..start, reduced: basis, divisors }.is_valid()
+    invariant every divisor in divisors {
+      divisor != 0 and (divisor < 0) == (gains[pivot].value() < 0)
+    }
 
     if at == pivot { continue }
     if gains[at].is_zero() {
@@ -84,6 +89,7 @@ pub fn Solutions.restrict(edit self, before: [State], after: [State]) {
     elimination_keeps_span(step, before, after, weights, @state_count)
   }
 
+  proof elimination_keeps_echelon(step)
   @basis = basis
 }
 
@@ -96,6 +102,8 @@ fn eliminate(
   pivot_gain: Integer,
 ) -> (Weights, Integer) {
   require weights.size == pivot.size
+  proved require pivot_gain.value() != 0
+  claim result.1.value() != 0 and (result.1.value() < 0) == (pivot_gain.value() < 0)
   claim is_canceled(result.0, result.1.value(), weights, gain.value(), pivot, pivot_gain.value())
   claim every left: [State] {
     every right: [State] {
@@ -234,6 +242,26 @@ pub spec fn tests_all(packed: [Integer], basis: [Weights], block_size: Int) -> B
         every weights in basis { weight_of(weights, before) == weight_of(weights, after) }
       }
     }
+  }
+}
+
+// The basis is in reduced echelon form, and state 0 weighs 0 throughout. Each vector then has a
+// state to itself, so it's independent of the others and of the number of cells.
+pub spec fn is_echelon(basis: [Weights]) -> Bool {
+  opaque
+  every at in 0..basis.size {
+    any state: State { leads(basis, at, state) }
+  }
+}
+
+// The state's weight is positive in this vector and 0 in the others. The states before it weigh 0
+// from this vector on.
+spec fn leads(basis: [Weights], at: Int, state: State) -> Bool {
+  state > 0 and every other, weights in basis {
+    (if other == at { state_weight(weights, state) > 0 } else { state_weight(weights, state) == 0 })
+      and every earlier: State {
+        if other >= at and earlier < state { state_weight(weights, earlier) == 0 }
+      }
   }
 }
 

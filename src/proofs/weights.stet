@@ -71,6 +71,23 @@ spec fn Elimination.new_factors(self, factors: [Int]) -> [Int] {
     .map(kept => (factors.get(@source_of(kept)) else 0) * @divisors[kept])
 }
 
+proof fn elimination_keeps_echelon(step: Elimination) {
+  spec gain = step.gains[step.pivot]
+
+  require step.is_valid(), gain != 0, is_echelon(step.basis)
+  require every at in step.pivot + 1..step.gains.size { step.gains[at] == 0 }
+  require every divisor in step.divisors { divisor != 0 and (divisor < 0) == (gain < 0) }
+
+  claim is_echelon(step.reduced)
+
+  // Each vector that's kept has the leading state that it had.
+  prove every kept in 0..step.reduced.size {
+    every state: State {
+      if leads(step.basis, step.source_of(kept), state) { leads(step.reduced, kept, state) }
+    }
+  }
+}
+
 proof fn elimination_keeps_span(
   step: Elimination,
   before: [State],
