@@ -148,6 +148,8 @@ pub fn BlockRule.from_function(
   replace_block: fn([State]) -> List<State>,
   max_blocks: BlockCount = default_max_blocks,
 ) -> BlockRule fails RuleError {
+  claim if succeeds { result.states == states and result.shape == shape }
+
   notation = Notation.new(states, shape, max_blocks)
   results = List.filled_by(notation.numbering.block_count, number => {
     cells = replace_block(notation.numbering.block(u32(number)))

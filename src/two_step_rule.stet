@@ -82,6 +82,10 @@ pub fn TwoStepRule.new(
   next: fn(Int, Int, [Int]) -> Int,
   max_blocks: BlockCount = default_max_blocks,
 ) -> TwoStepRule fails TwoStepError {
+  claim if succeeds {
+    result.states == states and result.neighbors == neighborhood.offsets()
+  }
+
   tabulate(states, neighborhood, max_blocks, (cell, neighbors, edit next_states) => {
     for previous in 0..states.count() { next_states.push(next(previous, cell, neighbors)) }
   })
@@ -192,6 +196,10 @@ pub fn TwoStepRule.subtracting(
   update: fn(Int, [Int]) -> Int,
   max_blocks: BlockCount = default_max_blocks,
 ) -> TwoStepRule fails TwoStepError {
+  claim if succeeds {
+    result.states == states and result.neighbors == neighborhood.offsets()
+  }
+
   base = states.count()
   tabulate(states, neighborhood, max_blocks, (cell, neighbors, edit next_states) => {
     updated = update(cell, neighbors).floor_mod(base)
