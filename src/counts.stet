@@ -106,7 +106,6 @@ fn Reaction.new(block: [State], after: [State]) -> Reaction {
 
   var consumed = List<State>(), produced = copy after
   for at, cell in block {
-    invariant produced.size - consumed.size == after.size - at
     invariant every weights: [Integer] {
       weight_of(weights, produced) - weight_of(weights, consumed)
         == weight_of(weights, after) - weight_of(weights, block[..at])

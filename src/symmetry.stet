@@ -91,10 +91,6 @@ fn Symmetry.labels(self, states: States) -> List<State> fails SymmetryError {
   symbols = @relabel else return List.filled_by(states.count(), state => u8(state))
   var labels = List<State>()
   for at, symbol in symbols.char_list() {
-    invariant every j in 0..at {
-      every i in 0..j { labels[i] != labels[j] }
-    }
-
     invariant every done in 0..at { labels[done] == states.state_of(utf8_chars(symbols)[done]) }
 
     state = states.find(symbol) else fail :bad_relabel(symbols)

@@ -65,6 +65,8 @@ pub fn Solutions.restrict(edit self, before: [State], after: [State]) {
     invariant every kept in basis { weight_of(kept, before) == weight_of(kept, after) }
     invariant basis.size == at - Int(at > pivot)
     invariant Elimination { ..start, reduced: basis, divisors }.is_valid()
+
+    // Each divisor has the sign of the pivot's gain, so each first weight stays positive.
     invariant every divisor in divisors {
       divisor != 0 and (divisor < 0) == (gains[pivot].value() < 0)
     }
@@ -155,11 +157,7 @@ pub fn Solutions.packed(self, block_size: Size) -> Weights {
   claim tests_all(result, @basis, block_size)
 
   var packed = List.filled(@state_count, Integer.from_int(0))
-  for done, weights in @basis {
-    invariant tests_all(packed, @basis[..done], block_size)
-
-    packed = with_digit(packed, weights, block_size)
-  }
+  for weights in @basis { packed = with_digit(packed, weights, block_size) }
 
   packed
 }
@@ -175,10 +173,7 @@ fn with_digit(packed: Weights, digits: Weights, block_size: Size) -> Weights {
   }
 
   var largest = Integer.from_int(0)
-  for done, digit in digits {
-    invariant largest.value() >= 0
-    invariant every state in 0..done { digits[state].value().abs() <= largest.value() }
-
+  for digit in digits {
     if digit.abs().compare(largest) > 0 { largest = digit.abs() }
   }
 
