@@ -4,9 +4,17 @@
 - **What does a two-step rule conserve?** The spec speaks of counts that every entry of the table
   preserves. A two-step entry changes one cell, so its counts are taken to be counts of cells by their
   (previous, current) pair of states. Quantities that only balance between neighbors, such as the
-  energy of the Q2R magnet, aren't preserved entry by entry, and aren't reported.
+  energy of the Q2R magnet, aren't preserved entry by entry, and aren't reported. The alternative is
+  to also solve for weights of neighboring cells, which no single entry could confirm.
 - **What happens to a block that the table leaves out, even after its symmetries?** The table is
-  refused and the block is named, unless the caller asks for such blocks to stay as they are.
+  refused and the block is named, unless the caller asks for such blocks to stay as they are. The
+  alternative is to keep them by default, which would hide a forgotten entry.
+- **Should a count that alternates be reported?** In Critters, live and dead cells trade numbers at
+  each step. No fixed weights are preserved, so it has no counts. The alternative is to also
+  report counts whose weights change from step to step.
+- **Is a state's symbol a code point, or what a person sees as one character?** It's a code point, so
+  an emoji that's made of two becomes two states, and two cells in a grid's text. The alternatives
+  are to refuse such symbols, or to make each symbol a text.
 
 ## Rules that must always hold
 1. Any number of steps forward, followed by as many backward, restores every cell exactly. So does
@@ -33,6 +41,7 @@
 - A byte order mark at the start of a grid's text is skipped, unless it's a state's symbol.
 - A grid has at least one cell, and has to have the same states, in the same order, as its rule.
   Taking a count's total over a grid with other states is the caller's mistake, and panics.
-- A count whose weights would have to change from step to step, as in Critters, isn't reported.
+- A run can start or resume only at a time within 2^62 of 0. Any other is the caller's mistake, and
+  panics.
 - A `:custom` neighborhood may list a cell twice, or the cell itself. That cell has one state, so the
   table has no entry that gives it two, and it counts once toward `max_blocks`.

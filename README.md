@@ -28,7 +28,7 @@ After the grid, that prints `[#] = 3` and `true`.
 demo/main.stet dissolves a picture into a gas and brings it back. Build it with `stet build demo/main.stet -o tmp/demo`, and run `tmp/demo`, or `tmp/demo --play` for an animation.
 
 ## States and grids
-`States.new(".#")` makes a state for each character, and `States.numbered(16)` is for work with numbers. A cell is a byte, so there can be 256 states. `Grid.parse`, `Grid.new` and `Grid.blank` make a grid, which has `get`, `set` and `cells`, and prints as text. A line of cells is a grid that's one high.
+`States.new(".#")` makes a state for each character (Unicode code point), and `States.numbered(16)` is for work with numbers. A cell is a byte, so there can be 256 states. `Grid.parse`, `Grid.new` and `Grid.blank` make a grid, which has `get`, `set` and `cells`, and prints as text. A line of cells is a grid that's one high.
 
 ## Block rules
 A block can be any rectangle, and is written row by row with slashes between the rows.
@@ -69,7 +69,9 @@ fn main() {
 - `conserved_counts()` counts cells by their (previous, current) pair of states, as in `[.#] + [#.]`. Each has `total(run.previous, run.grid)`.
 
 ## Size and speed
-A table has an entry for every block. One of more than 2^24 entries is refused, unless you raise `max_blocks`, which goes up to 2^32. At 2^24, building a rule took under a second, and finding its counts from under 1 to 5 seconds. On one core, a step of a 1920 by 1080 grid took 2 to 3 ms with 2 by 2 blocks, 5 ms with 3 by 3, and 9 ms for a two-step rule with eight neighbors.
+A table has an entry for every block. One of more than 2^24 entries is refused, unless you raise `max_blocks`, which goes up to 2^32. At 2^24, building a rule took up to 3 seconds, and as long again for each symmetry. Finding its counts took up to 8 seconds, and starting a run up to 4 seconds and 900 MB. Those were all for two states in a 24-cell block, and fewer cells cost less.
+
+On one core, a step of a 1920 by 1080 grid took 2 to 3 ms with 2 by 2 blocks, 5 ms with 3 by 3, and 9 ms for a two-step rule with eight neighbors.
 
 ## What's proved
 The proofs cover every rule and grid, for calls that return. They rely on the claims of Stet's own `big`, `graph` and standard library.
@@ -78,19 +80,20 @@ The proofs cover every rule and grid, for calls that return. They rely on the cl
 - Any number of steps forward and then as many backward restores every cell, and so does going backward first.
 - A run starts with the rule, grids, edges, shifts and time that you passed, and is refused only if they don't fit together.
 - A step of a block rule replaces each block as the table says, with the boundaries where your shifts put them at that time. A block that would cross a wall is left as it is.
-- A step of a two-step rule gives each cell the table's entry for its previous state, its state and the cells at the rule's offsets, wrapped or walled. A `:custom` list of offsets keeps its order.
+- A step of a two-step rule gives each cell the table's entry for its previous state, its state and the cells at the rule's offsets, wrapped or walled.
 
 **Tables**
 - The rule that `BlockRule.new` returns has every entry that you wrote, and obeys every symmetry on every block, kept ones included. It has nothing that doesn't follow from those, or from `unlisted: :keep`.
 - No rule loses information, and `inverse()` undoes its rule on every entry, for both kinds.
 - When `BlockRule.new` refuses a table for losing information, the text shows two different blocks that your table does give the result shown. It reports a contradiction only if no table could have your entries and symmetries, and a missing block only if nothing gives it a result.
-- Once your function has been turned into a table, that table is kept as it is. It's refused for losing information only if it does, and the refusal shows a real collision.
+- `BlockRule.new` never accepts a malformed block or symmetry, and never calls a table malformed that isn't. It refuses a table as too large just when it has more than `max_blocks` entries, or a block of more than 2^56 cells.
+- The step that checks a table made from your function keeps that table as it is. It refuses it for losing information only if it does, and shows a real collision.
 - `result_of`, `entries` and `next` report what's in the table.
 
 **Counts,** for both kinds of rule
 - Every reported count is preserved by every entry in the table, and its total over a grid is the same at every time.
 - No count is missed. Any whole-number weights that every entry preserves are a combination of the reported counts and the number of cells.
-- A two-step rule's counts are independent.
+- The counts are independent. In a block rule's, the first state weighs 0, and the first weight that isn't 0 is positive.
 
 ## What's checked at run time
 A failed check panics, so it can't give a wrong answer.
@@ -99,10 +102,10 @@ A failed check panics, so it can't give a wrong answer.
 - That a table made from your function has the right size, and that reducing a count to lowest terms leaves no remainder.
 
 ## What's only tested
-- Calling your function to make a table, in `from_function`, `TwoStepRule.new` and `subtracting`: which arguments it gets, and the subtraction.
+- Calling your function to make a table, in `from_function`, `TwoStepRule.new` and `subtracting`: which arguments it gets and how often, the subtraction, the `max_blocks` limit, and returning the rule that was checked. That the rule has your states, and your shape or neighbors, is proved only for the functions that this package's own programs pass.
 - The offsets of the three named neighborhoods.
-- That well-formed blocks and symmetries are accepted and malformed ones refused, the `max_blocks` limit, which of several faults is reported, and the details of a contradiction.
-- Where the slashes go in a block's text, since the proofs only follow its symbols. Reading and writing grids as text, and printing counts and refusals.
-- That a block rule's counts are independent and in lowest terms. They're compared with the rank of the table's equations.
+- Which of several faults is reported, which block or symmetry is named as malformed, and the details of a contradiction.
+- Where the slashes go when a block is written as text. Reading and writing grids as text, and printing counts and refusals.
+- That a block rule's counts are in lowest terms, and the time that it takes to find them.
 
 The tests also check what the proofs take as definitions. Each motion is compared with turning and flipping a picture, on every shape up to 4 by 4. Both kinds of step are compared with plain versions that read only what the caller passed, on random rules and grids.
