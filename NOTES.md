@@ -1,35 +1,30 @@
 # Notes
 
 ## Open questions about the spec
-- **What does a two-step rule conserve?** The spec speaks of counts that every entry of the table
-  preserves. A two-step entry changes one cell, so its counts are taken to be counts of cells by their
-  (previous, current) pair of states. Quantities that only balance between neighbors, such as the
-  energy of the Q2R magnet, aren't preserved entry by entry, and aren't reported. The alternative is
-  to also solve for weights of neighboring cells, which no single entry could confirm.
-- **What happens to a block that the table leaves out, even after its symmetries?** The table is
-  refused and the block is named, unless the caller asks for such blocks to stay as they are. The
-  alternative is to keep them by default, which would hide a forgotten entry.
-- **Should a count that alternates be reported?** In Critters, live and dead cells trade numbers at
-  each step. No fixed weights are preserved, so it has no counts. The alternative is to also
-  report counts whose weights change from step to step.
-- **Is a state's symbol a code point, or what a person sees as one character?** It's a code point, so
-  an emoji that's made of two becomes two states, and two cells in a grid's text. The alternatives
-  are to refuse such symbols, or to make each symbol a text.
+None.
 
 ## Rules that must always hold
 1. Any number of steps forward, followed by as many backward, restores every cell exactly. So does
    going backward first.
 2. A table that loses information is refused, and the refusal shows two different blocks that really
    have the same result. A table that loses none isn't refused for that.
-3. Every reported count is preserved by every entry in the table, so its total over a grid never
-   changes.
-4. No count is missed: any weighted count that every entry preserves is a combination of the reported
-   ones and the number of cells.
+3. Every count that's reported for a rule is preserved by every entry in the table, so its total over
+   a grid never changes.
+4. No such count is missed: any weighted count that every entry preserves is a combination of the
+   reported ones and the number of cells.
 5. A completed table has every entry that I wrote and obeys every symmetry that I chose. If those
    contradict each other, it's refused.
 6. A step does what the table says to every block, and the block boundaries shift between steps.
+7. A patterned count that's reported or confirmed for a run has the same total at every time of that
+   run, forward and backward.
+8. No patterned count is missed: every conserved count of that period is a combination of the reported
+   ones and of weights that ignore the state.
+9. A block that's shown to break a count really does.
 
 ## Other rules
+- A two-step rule's counts are of (previous, current) pairs of states. What only balances between
+  neighbors, such as the energy of the Q2R magnet, isn't reported.
+- A symbol is one code point, so an emoji that's made of two is two states, and two cells in a grid.
 - Of a table's faults, a malformed block or symmetry is reported first, then a contradiction, then
   lost information, and last a missing block.
 - An entry may be given twice, or also follow from another by symmetry, if its results agree.
@@ -45,3 +40,9 @@
   panics.
 - A `:custom` neighborhood may list a cell twice, or the cell itself. That cell has one state, so the
   table has no entry that gives it two, and it counts once toward `max_blocks`.
+- A period below 1 is refused, both in a search and in making a count.
+- The limit of 1,024 weights is only on a search. A count of any size can be made and checked.
+- A count that I make keeps my weights as they are. They aren't put in lowest terms.
+- A patterned count's total can be taken over a grid of any size, at any time.
+- If a count has both other states and another block shape than the run, the states are reported.
+- A block that sits out is shown as just the cells of it that are in the grid.
