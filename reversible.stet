@@ -8,6 +8,7 @@ import ./src/counts
 import ./src/grid
 import ./src/numbering
 import ./src/pair_counts
+import ./src/patterned_count
 import ./src/states
 import ./src/stepper
 import ./src/symmetry
@@ -39,6 +40,10 @@ pub type Shifts = stepper.Shifts
 pub type StartTime = block_automaton.StartTime
 pub type BlockAutomaton = block_automaton.BlockAutomaton
 pub type StartError = block_automaton.StartError
+
+pub type Period = patterned_count.Period
+pub type PatternedCount = patterned_count.PatternedCount
+pub type PatternError = patterned_count.PatternError
 
 pub type Neighborhood = two_step_rule.Neighborhood
 pub type TwoStepRule = two_step_rule.TwoStepRule

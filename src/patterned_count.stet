@@ -1,0 +1,124 @@
+// A count whose weights change with a cell's place in a block, and with the time.
+import big { Integer }
+import ./block_rule { Shape }
+import ./counts { sum_text }
+import ./grid { Grid }
+import ./states { State, StateCount, States }
+
+pub type Period = Int where it >= 1
+
+pub type PatternError = bad_period(Int) | wrong_weight_count(expected: Integer, found: Int)
+
+pub PatternError is Shown {
+  fn text(self) -> Text {
+    match self {
+      :bad_period(period) => "a period has to be at least 1, not {period}"
+      :wrong_weight_count(expected, found) => "the count needs {expected} weights, but has {found}"
+    }
+  }
+}
+
+// The phase is the time modulo the period. A cell's place is its column and row in the grid, modulo
+// the shape's width and height. Weights are listed by phase, then row, then column, then state.
+pub type PatternedCount {
+  pub readonly states: States,
+  pub readonly shape: Shape,
+  pub readonly period: Period,
+  pub readonly weights: List<Integer>,
+}
+
+pub PatternedCount is Equal
+
+pub fn PatternedCount.new(
+  states: States,
+  shape: Shape,
+  period: Int,
+  weights: [Int],
+) -> PatternedCount fails PatternError {
+  PatternedCount.from_integers(
+    states,
+    shape,
+    period,
+    weights.map(weight => Integer.from_int(weight)),
+  )
+}
+
+// The same as `new`, for weights of any size, such as those of another count.
+pub fn PatternedCount.from_integers(
+  states: States,
+  shape: Shape,
+  period: Int,
+  take weights: List<Integer>,
+) -> PatternedCount fails PatternError {
+  expected = Pattern.new(states, shape, period).weight_count()
+  if expected.to_int() != weights.size { fail :wrong_weight_count(expected, weights.size) }
+  PatternedCount { states, shape, period, weights }
+}
+
+// Writes a line for each phase, such as "phase 0: [#]", or "phase 0: [#], -[#] / 0, 0" if its
+// places don't all agree.
+pub PatternedCount is Shown {
+  fn text(self) -> Text {
+    sums = @weights.chunks(@states.count()).map(weights => sum_text(@states, weights))
+    var lines = List<Text>()
+    for phase, places in sums.chunks(@shape.width * @shape.height) {
+      shown = if places.all(sum => sum == places[0]) {
+        places[0]
+      } else {
+        places.chunks(@shape.width).map(row => row.join(", ")).join(" / ")
+      }
+
+      lines.push("phase {phase}: {shown}")
+    }
+
+    lines.join("\n")
+  }
+}
+
+// The sum of the cells' weights at that time.
+pub fn PatternedCount.total(self, grid: Grid, time: Int) -> Integer {
+  require grid.states == @states
+
+  pattern = @pattern()
+  var tally = List.filled(pattern.phase_size(), 0)
+  for at, cell in grid.cells {
+    tally[pattern.index_in_phase(at % grid.width, at / grid.width, cell)] += 1
+  }
+
+  first = pattern.phase_start(time)
+  var total = Integer.from_int(0)
+  for index, cell_count in tally {
+    total = total.add(@weights[first + index].mul_int(cell_count))
+  }
+
+  total
+}
+
+internal fn PatternedCount.pattern(self) -> Pattern {
+  Pattern { state_count: @states.count(), shape: @shape, period: @period }
+}
+
+// Where each weight is in a count's list.
+pub data Pattern { state_count: StateCount, shape: Shape, period: Period }
+
+pub fn Pattern.new(states: States, shape: Shape, period: Int) -> Pattern fails PatternError {
+  if period < 1 { fail :bad_period(period) }
+  Pattern { state_count: states.count(), shape, period }
+}
+
+// A caller's period may be so long that this doesn't fit in an Int.
+pub fn Pattern.weight_count(self) -> Integer {
+  Integer.from_int(@shape.width * @shape.height).mul_int(@state_count).mul_int(@period)
+}
+
+// Which weight a cell at (x, y) in the grid has.
+pub fn Pattern.index(self, time: Int, x: Int, y: Int, state: State) -> Int {
+  @phase_start(time) + @index_in_phase(x, y, state)
+}
+
+fn Pattern.phase_size(self) -> Int { @shape.width * @shape.height * @state_count }
+fn Pattern.phase_start(self, time: Int) -> Int { time.floor_mod(@period) * @phase_size() }
+
+fn Pattern.index_in_phase(self, x: Int, y: Int, state: State) -> Int {
+  (y.floor_mod(@shape.height) * @shape.width + x.floor_mod(@shape.width)) * @state_count + state
+}
