@@ -4,7 +4,9 @@ import ./grid { Grid }
 import ./numbering { block_of }
 import ./permutation { Permutation }
 import ./states { State, States }
-import ./weights { Solutions, is_echelon, spans, state_weight, tests_all, weigh, weight_of }
+import ./weights {
+  Solutions, Term, sum_of, is_echelon, spans, weight_at, tests_all, weigh, weight_of,
+}
 
 // A weight for each state, in the states' order. A grid's total is the sum of its cells' weights.
 pub type Count { pub readonly states: States, pub readonly weights: List<Integer> }
@@ -74,7 +76,10 @@ pub fn conserved_by(permutation: Permutation, states: States) -> List<Count> {
   for number, becomes in permutation.results {
     invariant tests_all(packed, solutions.basis, numbering.cell_count)
     invariant every done in 0..number {
-      solutions.balance(block_at(permutation, done), result_at(permutation, done))
+      solutions.balance(
+        terms_of(block_at(permutation, done)),
+        terms_of(result_at(permutation, done)),
+      )
     }
 
     invariant every weights: [Integer] {
@@ -98,20 +103,20 @@ pub fn conserved_by(permutation: Permutation, states: States) -> List<Count> {
 }
 
 // What an entry does apart from moving cells.
-data Reaction { consumed: List<State>, produced: List<State> }
+data Reaction { consumed: List<Term>, produced: List<Term> }
 
 fn Reaction.new(block: [State], after: [State]) -> Reaction {
   claim result.produced.size <= after.size
   claim result.produced.size - result.consumed.size == after.size - block.size
   claim every weights: [Integer] {
-    weight_of(weights, result.produced) - weight_of(weights, result.consumed)
+    sum_of(weights, result.produced) - sum_of(weights, result.consumed)
       == weight_of(weights, after) - weight_of(weights, block)
   }
 
-  var consumed = List<State>(), produced = copy after
+  var consumed = List<Term>(), produced = after.map(cell => Term(cell))
   for at, cell in block {
     invariant every weights: [Integer] {
-      weight_of(weights, produced) - weight_of(weights, consumed)
+      sum_of(weights, produced) - sum_of(weights, consumed)
         == weight_of(weights, after) - weight_of(weights, block[..at])
     }
 
@@ -152,11 +157,20 @@ pub spec fn result_at(permutation: Permutation, number: Int) -> [State] {
   block_at(permutation, permutation.results[number])
 }
 
+spec fn terms_of(cells: [State]) -> [Term] {
+  opaque
+
+  claim result.size == cells.size
+  claim every weights: [Integer] { sum_of(weights, result) == weight_of(weights, cells) }
+
+  cells.map(cell => Term(cell))
+}
+
 proof fn one_more_state(weights: [Integer], state: Int, cells: [State]) {
   require 0 <= state < weights.size
   claim weight_of(weights[..state + 1], cells)
     == weight_of(weights[..state], cells)
-      + state_weight(weights, state) * cells.count(each => each == state)
+      + weight_at(weights, state) * cells.count(each => each == state)
 
   if cells.size > 0 { one_more_state(weights, state, cells[..cells.size - 1]) }
 }

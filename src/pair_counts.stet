@@ -8,7 +8,7 @@ import ./numbering { block_of }
 import ./permutation { Permutation }
 import ./states { State, StateCount, States }
 import ./two_step_rule { changes_only_last, next_state }
-import ./weights { state_weight }
+import ./weights { weight_at }
 
 // A cell's previous and current states.
 pub type Pair = (State, State)
@@ -63,7 +63,7 @@ pub fn pairs_conserved_by(permutation: Permutation, states: States) -> List<Pair
     invariant every weights: [Integer] {
       if keeps_weights(permutation, weights) {
         every index in 0..256 * base {
-          state_weight(weights, index) == state_weight(weights, joined.smallest_in_set(index))
+          weight_at(weights, index) == weight_at(weights, joined.smallest_in_set(index))
         }
       }
     }
@@ -194,7 +194,7 @@ pub spec fn are_enough_for(counts: [PairCount], weights: [Integer], base: StateC
 }
 
 spec fn pair_weight(weights: [Integer], pair: Pair) -> Int {
-  state_weight(weights, Int(pair.0) * 256 + pair.1)
+  weight_at(weights, Int(pair.0) * 256 + pair.1)
 }
 
 spec fn last_two(permutation: Permutation, number: Int) -> (State, State) {

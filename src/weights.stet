@@ -1,40 +1,45 @@
-// Solves for the weights of states under which given pairs of blocks weigh the same. The numbers
-// have no limit, since a chain of entries such as "aa" to "b." doubles a weight with each state.
+// Solves for the weights under which given pairs of blocks weigh the same. The numbers have no
+// limit, since a chain of entries such as "aa" to "b." doubles a weight with each state.
 import big { Integer, Nat }
-import ./states { State, StateCount }
+import ./states { State }
 
 part proofs/weights
 
-// A weight for each state.
+// Which weight a cell has. In a plain count that's its state. In a patterned one, it also depends
+// on the cell's place and the time.
+pub type Term = Size
+pub type TermCount = Size where it >= 1
+
+// A weight for each term.
 pub type Weights = List<Integer>
 
 // The solutions so far, as a basis.
-pub type Solutions { pub readonly state_count: StateCount, pub readonly basis: List<Weights> }
+pub type Solutions { pub readonly term_count: TermCount, pub readonly basis: List<Weights> }
   claim is_echelon(@basis)
 
-// Adding a constant to every weight only counts the cells, so state 0 is fixed at weight 0.
-pub fn Solutions.new(state_count: StateCount) -> Solutions {
-  claim result.state_count == state_count and every weights: [Integer] { result.includes(weights) }
+// Adding a constant to every weight only counts the cells, so term 0 is fixed at weight 0.
+pub fn Solutions.new(term_count: TermCount) -> Solutions {
+  claim result.term_count == term_count and every weights: [Integer] { result.includes(weights) }
 
-  basis = List.filled_by(state_count - 1, at => {
-    List.filled_by(state_count, state => Integer.from_int(Int(state == at + 1)))
+  basis = List.filled_by(term_count - 1, at => {
+    List.filled_by(term_count, term => Integer.from_int(Int(term == at + 1)))
   })
 
-  prove every weights: [Integer] { spans(basis, weights, state_count) } by {
-    units_span(basis, weights, state_count)
+  prove every weights: [Integer] { spans(basis, weights, term_count) } by {
+    units_span(basis, weights, term_count)
   }
 
-  prove every at in 0..basis.size { leads(basis, at, u8(at + 1)) }
+  prove every at in 0..basis.size { leads(basis, at, at + 1) }
 
-  Solutions { state_count, basis }
+  Solutions { term_count, basis }
 }
 
 // Keeps just the solutions under which `before` and `after` weigh the same.
-pub fn Solutions.restrict(edit self, before: [State], after: [State]) {
-  require every cell in before { cell < @state_count }, every cell in after { cell < @state_count }
+pub fn Solutions.restrict(edit self, before: [Term], after: [Term]) {
+  require every term in before { term < @term_count }, every term in after { term < @term_count }
   claim @balance(before, after)
-  claim every left: [State] {
-    every right: [State] {
+  claim every left: [Term] {
+    every right: [Term] {
       if (old self).balance(left, right) { @balance(left, right) }
     }
   }
@@ -42,7 +47,7 @@ pub fn Solutions.restrict(edit self, before: [State], after: [State]) {
   claim every weights: [Integer] {
     if (old self).includes(weights)
         and before.size == after.size
-        and weight_of(weights, before) == weight_of(weights, after) {
+        and sum_of(weights, before) == sum_of(weights, after) {
       @includes(weights)
     }
   }
@@ -62,7 +67,7 @@ pub fn Solutions.restrict(edit self, before: [State], after: [State]) {
 
   spec var divisors: List<Int> = []
   for at, weights in @basis {
-    invariant every kept in basis { weight_of(kept, before) == weight_of(kept, after) }
+    invariant every kept in basis { sum_of(kept, before) == sum_of(kept, after) }
     invariant basis.size == at - Int(at > pivot)
     invariant Elimination { ..start, reduced: basis, divisors }.is_valid()
 
@@ -85,10 +90,10 @@ pub fn Solutions.restrict(edit self, before: [State], after: [State]) {
   spec step = Elimination { ..start, reduced: basis, divisors }
   prove every weights: [Integer] {
     if @includes(weights) and before.size == after.size and gain_of(weights, before, after) == 0 {
-      spans(basis, weights, @state_count)
+      spans(basis, weights, @term_count)
     }
   } by {
-    elimination_keeps_span(step, before, after, weights, @state_count)
+    elimination_keeps_span(step, before, after, weights, @term_count)
   }
 
   proof elimination_keeps_echelon(step)
@@ -107,8 +112,8 @@ fn eliminate(
   proved require pivot_gain.value() != 0
   claim result.1.value() != 0 and (result.1.value() < 0) == (pivot_gain.value() < 0)
   claim is_canceled(result.0, result.1.value(), weights, gain.value(), pivot, pivot_gain.value())
-  claim every left: [State] {
-    every right: [State] {
+  claim every left: [Term] {
+    every right: [Term] {
       if pivot_gain.value() * gain_of(weights, left, right)
           == gain.value() * gain_of(pivot, left, right) {
         gain_of(result.0, left, right) == 0
@@ -116,18 +121,16 @@ fn eliminate(
     }
   }
 
-  combined = List.filled_by(
-    weights.size,
-    state => pivot_gain.mul(weights[state]).sub(gain.mul(pivot[state])),
-  )
+  combined =
+    List.filled_by(weights.size, term => pivot_gain.mul(weights[term]).sub(gain.mul(pivot[term])))
   var common = Nat.zero()
   for weight in combined { common = common.gcd(weight.magnitude) }
   divisor = Integer.from_sign_and_magnitude(pivot_gain.negative, common)
   if divisor.is_zero() { panic("the vectors of a basis are independent") }
   reduced = combined.map(weight => divide_exactly(weight, divisor))
-  prove every cells: [State] {
-    divisor.value() * weight_of(reduced, cells)
-      == pivot_gain.value() * weight_of(weights, cells) - gain.value() * weight_of(pivot, cells)
+  prove every terms: [Term] {
+    divisor.value() * sum_of(reduced, terms)
+      == pivot_gain.value() * sum_of(weights, terms) - gain.value() * sum_of(pivot, terms)
   } by {
     weight_is_linear(
       reduced,
@@ -136,7 +139,7 @@ fn eliminate(
       pivot_gain.value(),
       pivot,
       gain.value(),
-      cells,
+      terms,
     )
   }
 
@@ -156,7 +159,7 @@ fn divide_exactly(number: Integer, divisor: Integer) -> Integer {
 pub fn Solutions.packed(self, block_size: Size) -> Weights {
   claim tests_all(result, @basis, block_size)
 
-  var packed = List.filled(@state_count, Integer.from_int(0))
+  var packed = List.filled(@term_count, Integer.from_int(0))
   for weights in @basis { packed = with_digit(packed, weights, block_size) }
 
   packed
@@ -164,8 +167,8 @@ pub fn Solutions.packed(self, block_size: Size) -> Weights {
 
 fn with_digit(packed: Weights, digits: Weights, block_size: Size) -> Weights {
   require packed.size == digits.size
-  claim every before: [State] {
-    every after: [State] {
+  claim every before: [Term] {
+    every after: [Term] {
       if weigh_alike(result, before, after, block_size) {
         gain_of(packed, before, after) == 0 and gain_of(digits, before, after) == 0
       }
@@ -179,9 +182,9 @@ fn with_digit(packed: Weights, digits: Weights, block_size: Size) -> Weights {
 
   // The radix is more than a block can gain in this digit, so no carry can hide a gain.
   radix = largest.mul_int(2 * block_size).add_int(1)
-  longer = List.filled_by(packed.size, state => radix.mul(packed[state]).add(digits[state]))
-  prove every before: [State] {
-    every after: [State] {
+  longer = List.filled_by(packed.size, term => radix.mul(packed[term]).add(digits[term]))
+  prove every before: [Term] {
+    every after: [Term] {
       if weigh_alike(longer, before, after, block_size) {
         gain_of(packed, before, after) == 0 and gain_of(digits, before, after) == 0
       }
@@ -200,99 +203,102 @@ fn with_digit(packed: Weights, digits: Weights, block_size: Size) -> Weights {
   longer
 }
 
-pub fn weigh(weights: [Integer], cells: [State]) -> Integer {
-  claim result.value() == weight_of(weights, cells)
+pub fn weigh(weights: [Integer], terms: [Term]) -> Integer {
+  claim result.value() == sum_of(weights, terms)
 
   var total = Integer.from_int(0)
-  for cell in cells { total = total.add(weights[cell]) }
+  for term in terms { total = total.add(weights[term]) }
 
   total
 }
 
-pub spec fn state_weight(weights: [Integer], state: Int) -> Int {
-  if 0 <= state < weights.size { weights[state].value() } else { 0 }
+pub spec fn weight_at(weights: [Integer], term: Int) -> Int {
+  if 0 <= term < weights.size { weights[term].value() } else { 0 }
 }
 
+pub spec fn sum_of(weights: [Integer], terms: [Term]) -> Int {
+  terms.sum(term => weight_at(weights, term))
+}
+
+// What cells weigh in a plain count.
 pub spec fn weight_of(weights: [Integer], cells: [State]) -> Int {
-  cells.sum(cell => state_weight(weights, cell))
+  cells.sum(cell => weight_at(weights, cell))
 }
 
-spec fn gain_of(weights: [Integer], before: [State], after: [State]) -> Int {
-  weight_of(weights, after) - weight_of(weights, before)
+spec fn gain_of(weights: [Integer], before: [Term], after: [Term]) -> Int {
+  sum_of(weights, after) - sum_of(weights, before)
 }
 
-pub spec fn Solutions.balance(self, before: [State], after: [State]) -> Bool {
-  every weights in @basis { weight_of(weights, before) == weight_of(weights, after) }
+pub spec fn Solutions.balance(self, before: [Term], after: [Term]) -> Bool {
+  every weights in @basis { sum_of(weights, before) == sum_of(weights, after) }
 }
 
-spec fn weigh_alike(weights: [Integer], before: [State], after: [State], block_size: Int) -> Bool {
+spec fn weigh_alike(weights: [Integer], before: [Term], after: [Term], block_size: Int) -> Bool {
   before.size <= block_size and after.size <= block_size and gain_of(weights, before, after) == 0
 }
 
 // Blocks that weigh the same under the packed vector do so under every vector of the basis.
 pub spec fn tests_all(packed: [Integer], basis: [Weights], block_size: Int) -> Bool {
-  every before: [State] {
-    every after: [State] {
+  every before: [Term] {
+    every after: [Term] {
       if weigh_alike(packed, before, after, block_size) {
-        every weights in basis { weight_of(weights, before) == weight_of(weights, after) }
+        every weights in basis { sum_of(weights, before) == sum_of(weights, after) }
       }
     }
   }
 }
 
-// The basis is in reduced echelon form, and state 0 weighs 0 throughout. Each vector then has a
-// state to itself, so it's independent of the others and of the number of cells.
+// The basis is in reduced echelon form, and term 0 weighs 0 throughout. Each vector then has a
+// term to itself, so it's independent of the others and of the number of cells.
 pub spec fn is_echelon(basis: [Weights]) -> Bool {
   opaque
   every at in 0..basis.size {
-    any state: State { leads(basis, at, state) }
+    any term: Term { leads(basis, at, term) }
   }
 }
 
-// The state's weight is positive in this vector and 0 in the others. The states before it weigh 0
+// The term's weight is positive in this vector and 0 in the others. The terms before it weigh 0
 // from this vector on.
-spec fn leads(basis: [Weights], at: Int, state: State) -> Bool {
-  state > 0 and every other, weights in basis {
-    (if other == at { state_weight(weights, state) > 0 } else { state_weight(weights, state) == 0 })
+spec fn leads(basis: [Weights], at: Int, term: Term) -> Bool {
+  term > 0 and every other, weights in basis {
+    (if other == at { weight_at(weights, term) > 0 } else { weight_at(weights, term) == 0 })
       and every earlier: State {
-        if other >= at and earlier < state { state_weight(weights, earlier) == 0 }
+        if other >= at and earlier < term { weight_at(weights, earlier) == 0 }
       }
   }
 }
 
 pub spec fn Solutions.includes(self, weights: [Integer]) -> Bool {
-  spans(@basis, weights, @state_count)
+  spans(@basis, weights, @term_count)
 }
 
 // Whether the weights are a sum of multiples, maybe fractional, of the basis and the number of
 // cells.
-pub spec fn spans(basis: [Weights], weights: [Integer], state_count: Int) -> Bool {
-  any combination: Combination { combination.makes(weights, basis, state_count) }
+pub spec fn spans(basis: [Weights], weights: [Integer], term_count: Int) -> Bool {
+  any combination: Combination { combination.makes(weights, basis, term_count) }
 }
 
 // The multiples are `per_cell / scale`, and `factor / scale` for each vector. None has a limit.
 spec data Combination { scale: Int, per_cell: Int, factors: List<Int> }
 
-spec fn Combination.makes(self, weights: [Integer], basis: [Weights], state_count: Int) -> Bool {
-  @scale != 0 and @factors.size == basis.size and every state: State {
-    if state < state_count {
-      @total(basis, [state]) == @scale * state_weight(weights, state)
-    }
+spec fn Combination.makes(self, weights: [Integer], basis: [Weights], term_count: Int) -> Bool {
+  @scale != 0 and @factors.size == basis.size and every term: Term {
+    if term < term_count { @total(basis, [term]) == @scale * weight_at(weights, term) }
   }
 }
 
-spec fn Combination.total(self, basis: [Weights], cells: [State]) -> Int {
-  @per_cell * cells.size + partial_total(basis, @factors, cells, basis.size)
+spec fn Combination.total(self, basis: [Weights], terms: [Term]) -> Int {
+  @per_cell * terms.size + partial_total(basis, @factors, terms, basis.size)
 }
 
 // What the cells weigh under each of the first `count` vectors, times its factor.
-spec fn partial_total(basis: [Weights], factors: [Int], cells: [State], count: Int) -> Int {
+spec fn partial_total(basis: [Weights], factors: [Int], terms: [Term], count: Int) -> Int {
   require count <= basis.size
   decreases count
 
   if count <= 0 { return 0 }
-  partial_total(basis, factors, cells, count - 1)
-    + (factors.get(count - 1) else 0) * weight_of(basis[count - 1], cells)
+  partial_total(basis, factors, terms, count - 1)
+    + (factors.get(count - 1) else 0) * sum_of(basis[count - 1], terms)
 }
 
 spec fn is_canceled(
@@ -303,8 +309,8 @@ spec fn is_canceled(
   pivot: [Integer],
   pivot_gain: Int,
 ) -> Bool {
-  every state: State {
-    divisor * state_weight(reduced, state)
-      == pivot_gain * state_weight(weights, state) - gain * state_weight(pivot, state)
+  every term: Term {
+    divisor * weight_at(reduced, term)
+      == pivot_gain * weight_at(weights, term) - gain * weight_at(pivot, term)
   }
 }

@@ -28,9 +28,15 @@ test "weights are in lowest terms, and the first is positive" {
 
 test "weights may outgrow an Int" {
   var solutions = Solutions.new(80)
-  for state in 1..79 {
-    solutions.restrict([u8(state), u8(state)], [u8(state + 1), 0])
-  }
+  for state in 1..79 { solutions.restrict([state, state], [state + 1, 0]) }
 
   expect solutions.basis.size == 1 and solutions.basis[0][79] == Integer.from_int(2).pow(78)
+}
+
+test "there may be more terms than a cell has states" {
+  var solutions = Solutions.new(300)
+  solutions.restrict([299, 0], [257, 257])
+  expect solutions.basis.size == 298
+  expect small(solutions)[256]
+    == List.filled_by(300, term => Int(term == 257) + 2 * Int(term == 299))
 }

@@ -8,7 +8,7 @@ import ../states { State }
 import ../stepper { Stepper, is_time }
 import ../sweep { fits, next_block_is_untouched, partly_swept, sweep_is_undone, swept }
 import ../tiling { Tiling }
-import ../weights { state_weight, weight_of }
+import ../weights { weight_at, weight_of }
 
 pub proof fn moving_keeps_total(
   stepper: Stepper,

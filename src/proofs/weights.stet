@@ -1,37 +1,35 @@
 // A basis spans all weights at first, and loses only those that an equation rules out.
 part of weights
 
-proof fn units_span(basis: [Weights], weights: [Integer], state_count: Int) {
-  require basis.size == state_count - 1
+proof fn units_span(basis: [Weights], weights: [Integer], term_count: Int) {
+  require basis.size == term_count - 1
   require every at, unit in basis {
-    every state in 0..state_count { state_weight(unit, state) == Int(state == at + 1) }
+    every term in 0..term_count { weight_at(unit, term) == Int(term == at + 1) }
   }
 
-  claim spans(basis, weights, state_count)
+  claim spans(basis, weights, term_count)
 
-  first = state_weight(weights, 0)
-  factors = range_list(0, basis.size).map(at => state_weight(weights, at + 1) - first)
+  first = weight_at(weights, 0)
+  factors = range_list(0, basis.size).map(at => weight_at(weights, at + 1) - first)
   combination = Combination { scale: 1, per_cell: first, factors }
-  prove every state: State {
-    if state < state_count {
-      combination.total(basis, [state]) == state_weight(weights, state)
-    }
+  prove every term: Term {
+    if term < term_count { combination.total(basis, [term]) == weight_at(weights, term) }
   } by {
-    if state < state_count { units_pick(basis, factors, state, basis.size) }
+    if term < term_count { units_pick(basis, factors, term, basis.size) }
   }
 
   // This is the combination that `spans` asks for.
-  prove combination.makes(weights, basis, state_count)
+  prove combination.makes(weights, basis, term_count)
 }
 
-proof fn units_pick(basis: [Weights], factors: [Int], state: State, count: Int) {
+proof fn units_pick(basis: [Weights], factors: [Int], term: Term, count: Int) {
   require factors.size == basis.size, 0 <= count <= basis.size
-  require every at, unit in basis { state_weight(unit, state) == Int(state == at + 1) }
+  require every at, unit in basis { weight_at(unit, term) == Int(term == at + 1) }
   decreases count
-  claim partial_total(basis, factors, [state], count)
-    == if 1 <= state <= count { factors[state - 1] } else { 0 }
+  claim partial_total(basis, factors, [term], count)
+    == if 1 <= term <= count { factors[term - 1] } else { 0 }
 
-  if count > 0 { units_pick(basis, factors, state, count - 1) }
+  if count > 0 { units_pick(basis, factors, term, count - 1) }
 }
 
 // One step of elimination, which turns `basis` into `reduced` and drops the vector at `pivot`.
@@ -82,58 +80,58 @@ proof fn elimination_keeps_echelon(step: Elimination) {
 
   // Each vector that's kept has the leading state that it had.
   prove every kept in 0..step.reduced.size {
-    every state: State {
-      if leads(step.basis, step.source_of(kept), state) { leads(step.reduced, kept, state) }
+    every term: Term {
+      if leads(step.basis, step.source_of(kept), term) { leads(step.reduced, kept, term) }
     }
   }
 }
 
 proof fn elimination_keeps_span(
   step: Elimination,
-  before: [State],
-  after: [State],
+  before: [Term],
+  after: [Term],
   weights: [Integer],
-  state_count: Int,
+  term_count: Int,
 ) {
   require step.is_valid(), step.reduced.size == step.basis.size - 1, step.gains[step.pivot] != 0
   require every at, vector in step.basis { step.gains[at] == gain_of(vector, before, after) }
   require before.size == after.size,
-    every cell in before { cell < state_count },
-    every cell in after { cell < state_count }
-  require spans(step.basis, weights, state_count), gain_of(weights, before, after) == 0
-  claim spans(step.reduced, weights, state_count)
+    every term in before { term < term_count },
+    every term in after { term < term_count }
+  require spans(step.basis, weights, term_count), gain_of(weights, before, after) == 0
+  claim spans(step.reduced, weights, term_count)
 
   prove every combination: Combination {
-    if combination.makes(weights, step.basis, state_count) {
-      spans(step.reduced, weights, state_count)
+    if combination.makes(weights, step.basis, term_count) {
+      spans(step.reduced, weights, term_count)
     }
   } by {
-    if combination.makes(weights, step.basis, state_count) {
-      combination_survives(step, before, after, weights, state_count, combination)
+    if combination.makes(weights, step.basis, term_count) {
+      combination_survives(step, before, after, weights, term_count, combination)
     }
   }
 }
 
 proof fn combination_survives(
   step: Elimination,
-  before: [State],
-  after: [State],
+  before: [Term],
+  after: [Term],
   weights: [Integer],
-  state_count: Int,
+  term_count: Int,
   combination: Combination,
 ) {
   require step.is_valid(), step.reduced.size == step.basis.size - 1, step.gains[step.pivot] != 0
   require every at, vector in step.basis { step.gains[at] == gain_of(vector, before, after) }
   require before.size == after.size,
-    every cell in before { cell < state_count },
-    every cell in after { cell < state_count }
-  require combination.makes(weights, step.basis, state_count), gain_of(weights, before, after) == 0
-  claim spans(step.reduced, weights, state_count)
+    every term in before { term < term_count },
+    every term in after { term < term_count }
+  require combination.makes(weights, step.basis, term_count), gain_of(weights, before, after) == 0
+  claim spans(step.reduced, weights, term_count)
 
   // The weights gain nothing, so the pivot's share of the combination cancels out.
   size = step.basis.size
-  totals_agree(combination, weights, step.basis, state_count, before)
-  totals_agree(combination, weights, step.basis, state_count, after)
+  totals_agree(combination, weights, step.basis, term_count, before)
+  totals_agree(combination, weights, step.basis, term_count, after)
 
   gain = step.gains[step.pivot]
   next = Combination {
@@ -142,27 +140,27 @@ proof fn combination_survives(
     factors: step.new_factors(combination.factors),
   }
 
-  prove every state: State {
-    if state < state_count {
-      next.total(step.reduced, [state]) == next.scale * state_weight(weights, state)
+  prove every term: Term {
+    if term < term_count {
+      next.total(step.reduced, [term]) == next.scale * weight_at(weights, term)
     }
   } by {
-    if state < state_count {
-      reduced_total(step, before, after, combination.factors, state, size)
-      prove next.total(step.reduced, [state]) == gain * combination.total(step.basis, [state])
+    if term < term_count {
+      reduced_total(step, before, after, combination.factors, term, size)
+      prove next.total(step.reduced, [term]) == gain * combination.total(step.basis, [term])
     }
   }
 
   // This is the combination that `spans` asks for.
-  prove next.makes(weights, step.reduced, state_count)
+  prove next.makes(weights, step.reduced, term_count)
 }
 
 proof fn reduced_total(
   step: Elimination,
-  before: [State],
-  after: [State],
+  before: [Term],
+  after: [Term],
   factors: [Int],
-  state: State,
+  term: Term,
   count: Int,
 ) {
   spec kept = if count > step.pivot { count - 1 } else { count }
@@ -174,46 +172,46 @@ proof fn reduced_total(
   require factors.size == step.basis.size, 0 <= count <= step.basis.size
   decreases count
 
-  claim partial_total(step.reduced, step.new_factors(factors), [state], kept)
-    == step.gains[step.pivot] * partial_total(step.basis, factors, [state], count)
-      - gained * state_weight(step.basis[step.pivot], state)
+  claim partial_total(step.reduced, step.new_factors(factors), [term], kept)
+    == step.gains[step.pivot] * partial_total(step.basis, factors, [term], count)
+      - gained * weight_at(step.basis[step.pivot], term)
 
   if count > 0 {
     at = count - 1
-    reduced_total(step, before, after, factors, state, at)
+    reduced_total(step, before, after, factors, term, at)
     prove gained
       == partial_total(step.basis, factors, after, at)
         - partial_total(step.basis, factors, before, at)
         + factors[at] * step.gains[at]
     if at != step.pivot {
       prove step.source_of(kept - 1) == at
-      prove step.divisors[kept - 1] * state_weight(step.reduced[kept - 1], state)
-        == step.gains[step.pivot] * state_weight(step.basis[at], state)
-          - step.gains[at] * state_weight(step.basis[step.pivot], state)
+      prove step.divisors[kept - 1] * weight_at(step.reduced[kept - 1], term)
+        == step.gains[step.pivot] * weight_at(step.basis[at], term)
+          - step.gains[at] * weight_at(step.basis[step.pivot], term)
     }
   }
 }
 
-// What holds for each state holds for any list of cells.
+// What holds for each term holds for any list of them.
 proof fn totals_agree(
   combination: Combination,
   weights: [Integer],
   basis: [Weights],
-  state_count: Int,
-  cells: [State],
+  term_count: Int,
+  terms: [Term],
 ) {
-  require combination.makes(weights, basis, state_count), every cell in cells { cell < state_count }
-  decreases cells.size
-  claim combination.total(basis, cells) == combination.scale * weight_of(weights, cells)
+  require combination.makes(weights, basis, term_count), every term in terms { term < term_count }
+  decreases terms.size
+  claim combination.total(basis, terms) == combination.scale * sum_of(weights, terms)
 
-  if cells.last() is some(last) {
-    rest = cells[..cells.size - 1]
-    totals_agree(combination, weights, basis, state_count, rest)
+  if terms.last() is some(last) {
+    rest = terms[..terms.size - 1]
+    totals_agree(combination, weights, basis, term_count, rest)
     totals_add(basis, combination.factors, rest, [last], basis.size)
   }
 }
 
-proof fn totals_add(basis: [Weights], factors: [Int], left: [State], right: [State], count: Int) {
+proof fn totals_add(basis: [Weights], factors: [Int], left: [Term], right: [Term], count: Int) {
   require factors.size == basis.size, 0 <= count <= basis.size
   decreases count
   claim partial_total(basis, factors, left + right, count)
@@ -229,21 +227,21 @@ proof fn weight_is_linear(
   x: Int,
   b: [Integer],
   y: Int,
-  cells: [State],
+  terms: [Term],
 ) {
   require a.size == c.size, b.size == c.size
-  require every state in 0..c.size {
-    z * c[state].value() == x * a[state].value() - y * b[state].value()
+  require every term in 0..c.size {
+    z * c[term].value() == x * a[term].value() - y * b[term].value()
   }
 
-  claim z * weight_of(c, cells) == x * weight_of(a, cells) - y * weight_of(b, cells)
+  claim z * sum_of(c, terms) == x * sum_of(a, terms) - y * sum_of(b, terms)
 
-  if cells.size > 0 { weight_is_linear(c, z, a, x, b, y, cells[..cells.size - 1]) }
+  if terms.size > 0 { weight_is_linear(c, z, a, x, b, y, terms[..terms.size - 1]) }
 }
 
-proof fn weight_is_bounded(weights: [Integer], largest: Int, cells: [State]) {
+proof fn weight_is_bounded(weights: [Integer], largest: Int, terms: [Term]) {
   require largest >= 0, every weight in weights { weight.value().abs() <= largest }
-  claim weight_of(weights, cells).abs() <= largest * cells.size
+  claim sum_of(weights, terms).abs() <= largest * terms.size
 
-  if cells.size > 0 { weight_is_bounded(weights, largest, cells[..cells.size - 1]) }
+  if terms.size > 0 { weight_is_bounded(weights, largest, terms[..terms.size - 1]) }
 }
