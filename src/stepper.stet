@@ -66,12 +66,16 @@ pub fn Stepper.tiling(self, time: Int) -> Tiling {
   claim result.grid_size() == @grid_size() and result.block_size() == @ahead.numbering.cell_count
   claim result.is_cut_for(@width, @height, @shape, @shifts.corner(time), @edges)
 
-  shift = match @shifts {
+  Tiling.new(@width, @height, @shape, @corner(time), @edges)
+}
+
+pub fn Stepper.corner(self, time: Int) -> Offset {
+  claim result == @shifts.corner(time)
+
+  match @shifts {
     :diagonal => Offset { x: time, y: time }
     :cycle(offsets) => offsets[time.floor_mod(offsets.size)]
   }
-
-  Tiling.new(@width, @height, @shape, shift, @edges)
 }
 
 // The top left corner of one of the blocks, in the step between `time` and the next.
