@@ -3,6 +3,7 @@ import sim
 import tasks
 import ./block_automaton { BlockAutomaton }
 import ./block_rule { BlockRule, Entry, Shape }
+import ./matrix { rank }
 import ./symmetry { Symmetry }
 
 const pair = Shape { width: 2, height: 1 }
@@ -71,25 +72,6 @@ fn plain_weight(states: States, weights: [Int], block: Str) -> Int {
 
 fn small(count: Count) -> List<Int> {
   count.weights.map(weight => weight.to_int() else panic("it's small"))
-}
-
-// Gaussian elimination modulo a prime that's larger than any minor of these small matrices.
-fn rank(matrix: [List<Int>]) -> Int {
-  prime = 2_147_483_647
-  var pivots = List<(Int, List<Int>)>()
-  for given in matrix {
-    var row = given.map(number => number.floor_mod(prime))
-    for (column, pivot) in pivots {
-      row = List.filled_by(
-        row.size,
-        at => (row[at] * pivot[column] - pivot[at] * row[column]).floor_mod(prime),
-      )
-    }
-
-    if row.find_where(number => number != 0) is some(column) { pivots.push((column, row)) }
-  }
-
-  pivots.size
 }
 
 test "the counts are preserved by every entry, are independent, and miss nothing" (seed: u32) {

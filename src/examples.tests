@@ -1,4 +1,5 @@
 // Rules, grids and counts that the tests of patterned counts share.
+import random { Rng }
 import ./block_rule { BlockRule, Entry, Shape }
 import ./grid { Grid }
 import ./patterned_count { PatternedCount }
@@ -49,4 +50,29 @@ pub fn top_difference() -> PatternedCount {
 // Live cells whose place's column is the phase.
 pub fn moving_column() -> PatternedCount {
   PatternedCount.new(dots(), triple, 3, [0, 1, 0, 0, 0, 0, 0, 0, 0, 1, 0, 0, 0, 0, 0, 0, 0, 1])
+}
+
+// A rule that moves and relabels cells, apart from some blocks whose results are shuffled. With few
+// of those it conserves a lot, and with many it conserves nothing.
+pub fn random_rule(edit rng: Rng) -> BlockRule {
+  width = rng.between(1, 3)
+  shape = Shape { width, height: rng.between(1, if width == 3 { 2 } else { 3 }) }
+  size = shape.width * shape.height
+  states = States.numbered(if rng.chance(0.05) { 1 } else { rng.between(2, max(2, 5 - size / 2)) })
+
+  var origins = List.filled_by(size, slot => slot)
+  var labels = List.filled_by(states.count(), state => u8(state))
+  rng.shuffle(edit origins)
+  if rng.chance(0.4) { rng.shuffle(edit labels) }
+  var entries = BlockRule
+    .from_function(states, shape, cells => origins.map(slot => labels[cells[slot]]))
+    .entries()
+  for _ in 0..[0, 0, 1, 1, 2, 3, 40][rng.below(7)] {
+    (first, second) = (rng.below(entries.size), rng.below(entries.size))
+    held = entries[first].1
+    entries[first].1 = entries[second].1
+    entries[second].1 = held
+  }
+
+  BlockRule.new(states, shape, entries)
 }
