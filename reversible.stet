@@ -4,6 +4,7 @@ pub module
 
 import ./src/block_automaton
 import ./src/block_rule
+import ./src/breach
 import ./src/counts
 import ./src/grid
 import ./src/numbering
@@ -44,6 +45,7 @@ pub type StartError = block_automaton.StartError
 pub type Period = patterned_count.Period
 pub type PatternedCount = patterned_count.PatternedCount
 pub type PatternError = patterned_count.PatternError
+pub type Breach = breach.Breach
 
 pub type Neighborhood = two_step_rule.Neighborhood
 pub type TwoStepRule = two_step_rule.TwoStepRule

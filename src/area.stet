@@ -1,12 +1,20 @@
 // Where a step's blocks are in the grid. However large the grid is, there are only nine kinds.
+import ./block_rule { Shape }
 import ./grid { Edges, Side }
 import ./stepper { Stepper }
 
 // The columns or rows of a block that are in the grid. If the edges wrap, they may go on past one.
 pub data Span { start: Size, length: Side }
 
-// The cells of a block that are in the grid. It's smaller than the block just if that sits out.
+// The cells of a block that are in the grid.
 pub data Area { across: Span, down: Span }
+
+pub fn Area.size(self) -> Int { @across.length * @down.length }
+
+// A block that isn't whole sits out.
+pub fn Area.is_whole(self, shape: Shape) -> Bool {
+  @across.length == shape.width and @down.length == shape.height
+}
 
 // Returns a block of each kind in the step after `time`. Every other block has the size of one of
 // these, and covers the same places.

@@ -1,9 +1,11 @@
 // Runs a block rule on a grid, in either direction.
 import big { Integer }
 import ./block_rule { BlockRule }
+import ./breach { Breach, first_breach }
 import ./counts { preserves }
 import ./grid { Edges, Grid }
 import ./lookup { cells_at, lookup_is_table }
+import ./patterned_count { PatternError, PatternedCount }
 import ./proofs/conservation { moving_keeps_total }
 import ./stepper { Shifts, Stepper }
 import ./sweep { block_is_swept, swept }
@@ -113,6 +115,15 @@ pub fn BlockAutomaton.go_to(edit self, time: Int) {
   @stepper.move(edit cells, @time, time)
   @grid.set_cells(cells)
   @time = time
+}
+
+// Returns none if the run conserves the count, so that every block keeps its weight at every time,
+// whatever it holds. Otherwise it shows a block that doesn't, at the earliest time from 0 up. The
+// run's cells and present time make no difference.
+pub fn BlockAutomaton.find_breach(self, count: PatternedCount) -> Breach? fails PatternError {
+  if count.states != @rule.states { fail :different_states }
+  if count.shape != @rule.shape { fail :different_shape }
+  first_breach(@rule, @stepper, count)
 }
 
 // Whether the next step replaces a block whose top left corner is here.

@@ -1,9 +1,11 @@
 // Rules, grids and counts that the tests of patterned counts share.
 import random { Rng }
+import ./block_automaton { BlockAutomaton }
 import ./block_rule { BlockRule, Entry, Shape }
-import ./grid { Grid }
+import ./grid { Edges, Grid, Offset }
 import ./patterned_count { PatternedCount }
 import ./states { States }
+import ./stepper { Shifts }
 import ./symmetry { Symmetry }
 
 pub const square = Shape { width: 2, height: 2 }
@@ -75,4 +77,26 @@ pub fn random_rule(edit rng: Rng) -> BlockRule {
   }
 
   BlockRule.new(states, shape, entries)
+}
+
+// Any edges and shifts, on a grid that may be smaller than a block.
+pub fn random_run(edit rng: Rng) -> BlockAutomaton {
+  rule = random_rule(edit rng)
+  edges: Edges = if rng.chance(0.5) { :wrap } else { :walls }
+  (width, height) = match edges {
+    :wrap => (rule.shape.width * rng.between(1, 2), rule.shape.height * rng.between(1, 2))
+    :walls => (rng.between(1, 7), rng.between(1, 5))
+  }
+
+  cells = List.filled_by(width * height, _ => u8(rng.below(rule.states.count())))
+  offsets =
+    List.filled_by(rng.below(5), _ => Offset { x: rng.between(-5, 5), y: rng.between(-5, 5) })
+  shifts: Shifts = if offsets.is_empty() { :diagonal } else { :cycle(offsets) }
+  grid = Grid.new(rule.states, width, height, cells)
+  BlockAutomaton.new(rule, grid, edges, shifts, rng.between(-9, 9))
+}
+
+// A cycle of shifts along the diagonal.
+pub fn cycle_of(distances: [Int]) -> Shifts {
+  :cycle(distances.map(distance => Offset { x: distance, y: distance }))
 }

@@ -4,16 +4,23 @@ import ./block_rule { Shape }
 import ./counts { sum_text }
 import ./grid { Grid }
 import ./states { State, StateCount, States }
+import ./weights { Term }
 
 pub type Period = Int where it >= 1
 
-pub type PatternError = bad_period(Int) | wrong_weight_count(expected: Integer, found: Int)
+pub type PatternError =
+  | bad_period(Int)
+  | wrong_weight_count(expected: Integer, found: Int)
+  | different_states
+  | different_shape
 
 pub PatternError is Shown {
   fn text(self) -> Text {
     match self {
       :bad_period(period) => "a period has to be at least 1, not {period}"
       :wrong_weight_count(expected, found) => "the count needs {expected} weights, but has {found}"
+      :different_states => "the count's states aren't the run's"
+      :different_shape => "the count's block shape isn't the run's"
     }
   }
 }
@@ -112,7 +119,7 @@ pub fn Pattern.weight_count(self) -> Integer {
 }
 
 // Which weight a cell at (x, y) in the grid has.
-pub fn Pattern.index(self, time: Int, x: Int, y: Int, state: State) -> Int {
+pub fn Pattern.term(self, time: Int, x: Int, y: Int, state: State) -> Term {
   @phase_start(time) + @index_in_phase(x, y, state)
 }
 

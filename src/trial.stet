@@ -1,0 +1,57 @@
+// The few blocks that decide whether a step conserves a patterned count.
+import ./area { Area, areas_at }
+import ./block_rule { BlockRule }
+import ./patterned_count { Pattern }
+import ./states { State, StateCount }
+import ./stepper { Stepper }
+import ./weights { Term }
+
+// Something that a block could hold, and what the step would make of it.
+pub data Trial { area: Area, block: List<State>, becomes: List<State> }
+
+// If these keep their weight in the step after `time`, every block does, whatever it holds.
+pub fn trials_at(rule: BlockRule, stepper: Stepper, samples: [u32], time: Int) -> List<Trial> {
+  numbering = rule.permutation.numbering
+  var trials = List<Trial>()
+  for area in areas_at(stepper, time) {
+    if area.is_whole(rule.shape) {
+      for number in samples {
+        becomes = numbering.block(rule.permutation.results[number])
+        trials.push(Trial { area, block: numbering.block(number), becomes })
+      }
+    } else {
+      for block in nearly_blank_blocks(area.size(), rule.states.count()) {
+        trials.push(Trial { area, block, becomes: block })
+      }
+    }
+  }
+
+  trials
+}
+
+// The blocks in which at most one cell isn't in state 0.
+fn nearly_blank_blocks(size: Size, state_count: StateCount) -> List<List<State>> {
+  var blocks: List<List<State>> = [List.filled(size, u8(0))]
+  for slot in 0..size {
+    for state in 1..state_count {
+      var block = List.filled(size, u8(0))
+      block[slot] = u8(state)
+      blocks.push(block)
+    }
+  }
+
+  blocks
+}
+
+// Which weights these cells have, if they fill the area at that time.
+pub fn terms_in(pattern: Pattern, time: Int, area: Area, cells: [State]) -> List<Term> {
+  width = area.across.length
+  List.filled_by(cells.size, slot => {
+    pattern.term(
+      time,
+      area.across.start + slot % width,
+      area.down.start + slot / width,
+      cells[slot],
+    )
+  })
+}
