@@ -5,8 +5,9 @@ import ./breach { Breach, first_breach }
 import ./counts { preserves }
 import ./grid { Edges, Grid }
 import ./lookup { cells_at, lookup_is_table }
-import ./patterned_count { PatternError, PatternedCount }
+import ./patterned_count { Pattern, PatternError, PatternedCount, max_weights }
 import ./proofs/conservation { moving_keeps_total }
+import ./search { find_counts }
 import ./stepper { Shifts, Stepper }
 import ./sweep { block_is_swept, swept }
 import ./tiling { corner_starts_block, cut_block_has_no_owner, is_cut_off, starts_block }
@@ -115,6 +116,19 @@ pub fn BlockAutomaton.go_to(edit self, time: Int) {
   @stepper.move(edit cells, @time, time)
   @grid.set_cells(cells)
   @time = time
+}
+
+// Returns independent counts with this period that the run conserves. Any other such count is a sum
+// of multiples (maybe fractional) of these and of weights that ignore the state. The rule's plain
+// counts come first, and then the others that are the same at every place. In each, state 0 weighs
+// 0 throughout phase 0, and the weights are in lowest terms with the first one positive.
+pub fn BlockAutomaton.patterned_counts(self, period: Int) -> List<PatternedCount>
+    fails PatternError {
+  pattern = Pattern.new(@rule.states, @rule.shape, period)
+  needed = pattern.weight_count()
+  if needed.compare(Integer.from_int(max_weights)) > 0 { fail :too_many_weights(needed) }
+  find_counts(@rule, @stepper, pattern)
+    .map(weights => PatternedCount.from_integers(@rule.states, @rule.shape, period, weights))
 }
 
 // Returns none if the run conserves the count, so that every block keeps its weight at every time,

@@ -3,7 +3,7 @@ import ./block_automaton { BlockAutomaton }
 import ./block_rule { Shape }
 import ./examples {
   alternating, billiards, conveyor, critters, cycle_of, dots, gas, momentum, moving_column, picture,
-  random_run, scattered, square, top_difference, tron,
+  random_run, scattered, small_weights, square, top_difference, tron,
 }
 import ./grid { Grid }
 import ./plain_blocks { plain_blocks, repeat_time }
@@ -88,11 +88,9 @@ fn plain_breaches(run: BlockAutomaton, period: Int, weights: [Int]) -> List<Brea
 fn nearly_conserved(edit rng: Rng, run: BlockAutomaton, period: Int) -> List<Int> {
   (states, shape) = (run.rule.states, run.rule.shape)
   var weights = List.filled(period * shape.width * shape.height * states.count(), rng.below(3))
-  for count in run.rule.conserved_counts() {
+  for count in run.patterned_counts(period) {
     factor = rng.between(-2, 2)
-    for at in 0..weights.size {
-      weights[at] += factor * (count.weights[at % states.count()].to_int() else panic("it's small"))
-    }
+    for at, weight in small_weights(count) { weights[at] += factor * weight }
   }
 
   for _ in 0..rng.below(3) { weights[rng.below(weights.size)] += rng.between(-1, 1) }
@@ -104,7 +102,12 @@ test "a check agrees with trying everything in every block at every time" (seed:
   var rng = random.new(seed)
   run = random_run(edit rng)
   period = rng.between(1, 4)
-  weights = nearly_conserved(edit rng, run, period)
+
+  // A count of the same rule on an easier grid tends to break late, or at a wall.
+  one_block = Grid.blank(run.rule.states, run.rule.shape.width, run.rule.shape.height)
+  shifts = if rng.chance(0.5) { run.shifts() } else { cycle_of([0]) }
+  easier = BlockAutomaton.new(run.rule, one_block, :wrap, shifts)
+  weights = nearly_conserved(edit rng, if seed % 2 == 0 { run } else { easier }, period)
   expected = plain_breaches(run, period, weights)
   match run.find_breach(PatternedCount.new(run.rule.states, run.rule.shape, period, weights)) {
     some(breach) => expect expected.has(breach)

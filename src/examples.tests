@@ -100,3 +100,7 @@ pub fn random_run(edit rng: Rng) -> BlockAutomaton {
 pub fn cycle_of(distances: [Int]) -> Shifts {
   :cycle(distances.map(distance => Offset { x: distance, y: distance }))
 }
+
+pub fn small_weights(count: PatternedCount) -> List<Int> {
+  count.weights.map(weight => weight.to_int() else panic("it's small"))
+}

@@ -6,11 +6,15 @@ import ./grid { Grid }
 import ./states { State, StateCount, States }
 import ./weights { Term }
 
+// The most weights that a count in a search may have.
+pub const max_weights = 1024
+
 pub type Period = Int where it >= 1
 
 pub type PatternError =
   | bad_period(Int)
   | wrong_weight_count(expected: Integer, found: Int)
+  | too_many_weights(Integer)
   | different_states
   | different_shape
 
@@ -19,6 +23,8 @@ pub PatternError is Shown {
     match self {
       :bad_period(period) => "a period has to be at least 1, not {period}"
       :wrong_weight_count(expected, found) => "the count needs {expected} weights, but has {found}"
+      :too_many_weights(needed) =>
+        "a count would have {needed} weights, but a search allows only {max_weights}"
       :different_states => "the count's states aren't the run's"
       :different_shape => "the count's block shape isn't the run's"
     }
@@ -123,7 +129,18 @@ pub fn Pattern.term(self, time: Int, x: Int, y: Int, state: State) -> Term {
   @phase_start(time) + @index_in_phase(x, y, state)
 }
 
-fn Pattern.phase_size(self) -> Int { @shape.width * @shape.height * @state_count }
+// The term with the same phase and place, for state 0.
+pub fn Pattern.in_first_state(self, term: Term) -> Term { term - term % @state_count }
+
+// The term with the same phase and state, for the top left place.
+pub fn Pattern.at_first_place(self, term: Term) -> Term {
+  term - term % @phase_size() + term % @state_count
+}
+
+pub fn Pattern.size(self) -> Int { @period * @phase_size() }
+pub fn Pattern.place_count(self) -> Int { @shape.width * @shape.height }
+
+fn Pattern.phase_size(self) -> Int { @place_count() * @state_count }
 fn Pattern.phase_start(self, time: Int) -> Int { time.floor_mod(@period) * @phase_size() }
 
 fn Pattern.index_in_phase(self, x: Int, y: Int, state: State) -> Int {
