@@ -1,7 +1,7 @@
 // Picks a few entries that stand for a whole table, so that it's read only once, however many kinds
 // of step there are.
 import ./permutation { Permutation }
-import ./states { State }
+import ./states { State, StateCount }
 import ./weights { Solutions, Term, weigh }
 
 // Give each cell of a block its own weights, and each cell of the result too. If the entries with
@@ -13,11 +13,19 @@ pub fn sample_entries(permutation: Permutation) -> List<u32> {
     return List.filled_by(numbering.block_count, number => u32(number))
   }
 
-  var samples = List<u32>(), solutions = Solutions.new(term_count)
+  // These are most of the samples of a typical rule. Met one by one, far apart in the table, each
+  // would cost a new packing.
+  var samples = nearly_blank_blocks(numbering.cell_count, numbering.state_count)
+    .map(block => numbering.number(block))
+  var solutions = Solutions.new(term_count)
+  for number in samples {
+    (before, after) = entry_terms(permutation, number)
+    solutions.restrict(before, after)
+  }
+
   var packed = solutions.packed(numbering.cell_count), wasted = 0
-  for number, becomes in permutation.results {
-    before = slot_terms(numbering.block(u32(number)), 0, numbering.state_count)
-    after = slot_terms(numbering.block(becomes), numbering.cell_count, numbering.state_count)
+  for number in 0..numbering.block_count {
+    (before, after) = entry_terms(permutation, u32(number))
     if weigh(packed, before) == weigh(packed, after) { continue }
     solution_count = solutions.basis.size
     solutions.restrict(before, after)
@@ -32,6 +40,29 @@ pub fn sample_entries(permutation: Permutation) -> List<u32> {
   }
 
   samples
+}
+
+// The blocks in which at most one cell isn't in state 0, in the order of their numbers.
+pub fn nearly_blank_blocks(size: Size, state_count: StateCount) -> List<List<State>> {
+  var blocks: List<List<State>> = [List.filled(size, u8(0))]
+  for slot in reverse 0..size {
+    for state in 1..state_count {
+      var block = List.filled(size, u8(0))
+      block[slot] = u8(state)
+      blocks.push(block)
+    }
+  }
+
+  blocks
+}
+
+fn entry_terms(permutation: Permutation, number: u32) -> (List<Term>, List<Term>) {
+  numbering = permutation.numbering
+  becomes = numbering.block(permutation.results[number])
+  (
+    slot_terms(numbering.block(number), 0, numbering.state_count),
+    slot_terms(becomes, numbering.cell_count, numbering.state_count),
+  )
 }
 
 fn slot_terms(cells: [State], first_slot: Size, state_count: Size) -> List<Term> {

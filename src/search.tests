@@ -60,7 +60,6 @@ test "the period needn't match the cycle of shifts" {
 }
 
 test "a search may have 1,024 weights to a count" {
-  set_time_limit(120s)
   expect BlockAutomaton.new(gas(), scattered()).patterned_counts(128).size == 3
 }
 
@@ -81,7 +80,6 @@ test "a search with more weights, or a period below 1, is refused" {
 }
 
 test "the weights that are found may outgrow an Int" {
-  set_time_limit(120s)
   states = States.numbered(67)
   var entries = List<Entry>()
   for state in 1..66 {

@@ -2,7 +2,8 @@
 import ./area { Area, areas_at }
 import ./block_rule { BlockRule }
 import ./patterned_count { Pattern }
-import ./states { State, StateCount }
+import ./samples { nearly_blank_blocks }
+import ./states { State }
 import ./stepper { Stepper }
 import ./weights { Term }
 
@@ -27,20 +28,6 @@ pub fn trials_at(rule: BlockRule, stepper: Stepper, samples: [u32], time: Int) -
   }
 
   trials
-}
-
-// The blocks in which at most one cell isn't in state 0.
-fn nearly_blank_blocks(size: Size, state_count: StateCount) -> List<List<State>> {
-  var blocks: List<List<State>> = [List.filled(size, u8(0))]
-  for slot in 0..size {
-    for state in 1..state_count {
-      var block = List.filled(size, u8(0))
-      block[slot] = u8(state)
-      blocks.push(block)
-    }
-  }
-
-  blocks
 }
 
 // Which weights these cells have, if they fill the area at that time.

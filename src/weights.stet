@@ -66,7 +66,9 @@ pub fn Solutions.restrict(edit self, before: [Term], after: [Term]) {
   }
 
   spec var divisors: List<Int> = []
-  for at, weights in @basis {
+  var unreduced = replace(edit @basis, [])
+  pivot_weights = replace(edit unreduced[pivot], [])
+  for at, weights in take unreduced {
     invariant every kept in basis { sum_of(kept, before) == sum_of(kept, after) }
     invariant basis.size == at - Int(at > pivot)
     invariant Elimination { ..start, reduced: basis, divisors }.is_valid()
@@ -81,7 +83,7 @@ pub fn Solutions.restrict(edit self, before: [Term], after: [Term]) {
       basis.push(weights)
       spec divisors += [gains[pivot].value()]
     } else {
-      (reduced, _divisor) = eliminate(weights, gains[at], @basis[pivot], gains[pivot])
+      (reduced, _divisor) = eliminate(weights, gains[at], pivot_weights, gains[pivot])
       basis.push(reduced)
       spec divisors += [_divisor.value()]
     }
@@ -89,7 +91,9 @@ pub fn Solutions.restrict(edit self, before: [Term], after: [Term]) {
 
   spec step = Elimination { ..start, reduced: basis, divisors }
   prove every weights: [Integer] {
-    if @includes(weights) and before.size == after.size and gain_of(weights, before, after) == 0 {
+    if (old self).includes(weights)
+        and before.size == after.size
+        and gain_of(weights, before, after) == 0 {
       spans(basis, weights, @term_count)
     }
   } by {
