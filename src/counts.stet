@@ -5,7 +5,7 @@ import ./numbering { block_of }
 import ./permutation { Permutation }
 import ./states { State, States }
 import ./weights {
-  Solutions, Term, sum_of, is_echelon, spans, weight_at, tests_all, weigh, weight_of,
+  Solutions, Term, sum_of, is_echelon, spans, weight_at, tests_all, vector_of, weigh, weight_of,
 }
 
 // A weight for each state, in the states' order. A grid's total is the sum of its cells' weights.
@@ -83,7 +83,7 @@ pub fn conserved_by(permutation: Permutation, states: States) -> List<Count> {
     }
 
     invariant every weights: [Integer] {
-      if preserves(permutation, weights) { solutions.includes(weights) }
+      if preserves(permutation, weights) { solutions.includes(vector_of(weights)) }
     }
 
     if solutions.basis.is_empty() { return [] }
@@ -140,7 +140,7 @@ pub spec fn preserves(permutation: Permutation, weights: [Integer]) -> Bool {
 
 // The weights are a sum of multiples, maybe fractional, of these counts and the number of cells.
 pub spec fn is_combination_of(counts: [Count], weights: [Integer], states: States) -> Bool {
-  spans(counts.map(count => count.weights), weights, states.count())
+  spans(counts.map(count => count.weights), vector_of(weights), states.count())
 }
 
 pub spec fn are_independent(counts: [Count]) -> Bool {

@@ -16,16 +16,17 @@ pub type Weights = List<Integer>
 // The solutions so far, as a basis.
 pub type Solutions { pub readonly term_count: TermCount, pub readonly basis: List<Weights> }
   claim is_echelon(@basis)
+  claim every weights in @basis { weights.size == @term_count }
 
 // Adding a constant to every weight only counts the cells, so term 0 is fixed at weight 0.
 pub fn Solutions.new(term_count: TermCount) -> Solutions {
-  claim result.term_count == term_count and every weights: [Integer] { result.includes(weights) }
+  claim result.term_count == term_count and every weights: Vector { result.includes(weights) }
 
   basis = List.filled_by(term_count - 1, at => {
     List.filled_by(term_count, term => Integer.from_int(Int(term == at + 1)))
   })
 
-  prove every weights: [Integer] { spans(basis, weights, term_count) } by {
+  prove every weights: Vector { spans(basis, weights, term_count) } by {
     units_span(basis, weights, term_count)
   }
 
@@ -44,10 +45,11 @@ pub fn Solutions.restrict(edit self, before: [Term], after: [Term]) {
     }
   }
 
-  claim every weights: [Integer] {
+  claim @basis.size < old @basis.size or self == old self
+  claim every weights: Vector {
     if (old self).includes(weights)
         and before.size == after.size
-        and sum_of(weights, before) == sum_of(weights, after) {
+        and weights.sum(before) == weights.sum(after) {
       @includes(weights)
     }
   }
@@ -70,6 +72,7 @@ pub fn Solutions.restrict(edit self, before: [Term], after: [Term]) {
   pivot_weights = replace(edit unreduced[pivot], [])
   for at, weights in take unreduced {
     invariant every kept in basis { sum_of(kept, before) == sum_of(kept, after) }
+    invariant every kept in basis { kept.size == @term_count }
     invariant basis.size == at - Int(at > pivot)
     invariant Elimination { ..start, reduced: basis, divisors }.is_valid()
 
@@ -90,10 +93,10 @@ pub fn Solutions.restrict(edit self, before: [Term], after: [Term]) {
   }
 
   spec step = Elimination { ..start, reduced: basis, divisors }
-  prove every weights: [Integer] {
+  prove every weights: Vector {
     if (old self).includes(weights)
         and before.size == after.size
-        and gain_of(weights, before, after) == 0 {
+        and weights.sum(before) == weights.sum(after) {
       spans(basis, weights, @term_count)
     }
   } by {
@@ -229,6 +232,22 @@ pub spec fn weight_of(weights: [Integer], cells: [State]) -> Int {
   cells.sum(cell => weight_at(weights, cell))
 }
 
+// Weights as a proof has them. Unlike Integers, they can be added and multiplied without limit.
+pub spec data Vector { values: List<Int> }
+
+pub spec fn Vector.at(self, term: Int) -> Int { @values.get(term) else 0 }
+pub spec fn Vector.sum(self, terms: [Term]) -> Int { terms.sum(term => @at(term)) }
+
+pub spec fn vector_of(weights: [Integer]) -> Vector {
+  opaque
+
+  claim result.values.size == weights.size
+  claim every term in 0..weights.size { result.values[term] == weights[term].value() }
+  claim every terms: [Term] { result.sum(terms) == sum_of(weights, terms) }
+
+  Vector { values: weights.map(weight => weight.value()) }
+}
+
 spec fn gain_of(weights: [Integer], before: [Term], after: [Term]) -> Int {
   sum_of(weights, after) - sum_of(weights, before)
 }
@@ -266,28 +285,28 @@ pub spec fn is_echelon(basis: [Weights]) -> Bool {
 spec fn leads(basis: [Weights], at: Int, term: Term) -> Bool {
   term > 0 and every other, weights in basis {
     (if other == at { weight_at(weights, term) > 0 } else { weight_at(weights, term) == 0 })
-      and every earlier: State {
+      and every earlier: Term {
         if other >= at and earlier < term { weight_at(weights, earlier) == 0 }
       }
   }
 }
 
-pub spec fn Solutions.includes(self, weights: [Integer]) -> Bool {
+pub spec fn Solutions.includes(self, weights: Vector) -> Bool {
   spans(@basis, weights, @term_count)
 }
 
 // Whether the weights are a sum of multiples, maybe fractional, of the basis and the number of
 // cells.
-pub spec fn spans(basis: [Weights], weights: [Integer], term_count: Int) -> Bool {
+pub spec fn spans(basis: [Weights], weights: Vector, term_count: Int) -> Bool {
   any combination: Combination { combination.makes(weights, basis, term_count) }
 }
 
 // The multiples are `per_cell / scale`, and `factor / scale` for each vector. None has a limit.
 spec data Combination { scale: Int, per_cell: Int, factors: List<Int> }
 
-spec fn Combination.makes(self, weights: [Integer], basis: [Weights], term_count: Int) -> Bool {
+spec fn Combination.makes(self, weights: Vector, basis: [Weights], term_count: Int) -> Bool {
   @scale != 0 and @factors.size == basis.size and every term: Term {
-    if term < term_count { @total(basis, [term]) == @scale * weight_at(weights, term) }
+    if term < term_count { @total(basis, [term]) == @scale * weights.at(term) }
   }
 }
 

@@ -1,7 +1,7 @@
 // A basis spans all weights at first, and loses only those that an equation rules out.
 part of weights
 
-proof fn units_span(basis: [Weights], weights: [Integer], term_count: Int) {
+proof fn units_span(basis: [Weights], weights: Vector, term_count: Int) {
   require basis.size == term_count - 1
   require every at, unit in basis {
     every term in 0..term_count { weight_at(unit, term) == Int(term == at + 1) }
@@ -9,11 +9,11 @@ proof fn units_span(basis: [Weights], weights: [Integer], term_count: Int) {
 
   claim spans(basis, weights, term_count)
 
-  first = weight_at(weights, 0)
-  factors = range_list(0, basis.size).map(at => weight_at(weights, at + 1) - first)
+  first = weights.at(0)
+  factors = range_list(0, basis.size).map(at => weights.at(at + 1) - first)
   combination = Combination { scale: 1, per_cell: first, factors }
   prove every term: Term {
-    if term < term_count { combination.total(basis, [term]) == weight_at(weights, term) }
+    if term < term_count { combination.total(basis, [term]) == weights.at(term) }
   } by {
     if term < term_count { units_pick(basis, factors, term, basis.size) }
   }
@@ -90,7 +90,7 @@ proof fn elimination_keeps_span(
   step: Elimination,
   before: [Term],
   after: [Term],
-  weights: [Integer],
+  weights: Vector,
   term_count: Int,
 ) {
   require step.is_valid(), step.reduced.size == step.basis.size - 1, step.gains[step.pivot] != 0
@@ -98,7 +98,7 @@ proof fn elimination_keeps_span(
   require before.size == after.size,
     every term in before { term < term_count },
     every term in after { term < term_count }
-  require spans(step.basis, weights, term_count), gain_of(weights, before, after) == 0
+  require spans(step.basis, weights, term_count), weights.sum(before) == weights.sum(after)
   claim spans(step.reduced, weights, term_count)
 
   prove every combination: Combination {
@@ -116,7 +116,7 @@ proof fn combination_survives(
   step: Elimination,
   before: [Term],
   after: [Term],
-  weights: [Integer],
+  weights: Vector,
   term_count: Int,
   combination: Combination,
 ) {
@@ -125,7 +125,8 @@ proof fn combination_survives(
   require before.size == after.size,
     every term in before { term < term_count },
     every term in after { term < term_count }
-  require combination.makes(weights, step.basis, term_count), gain_of(weights, before, after) == 0
+  require combination.makes(weights, step.basis, term_count),
+    weights.sum(before) == weights.sum(after)
   claim spans(step.reduced, weights, term_count)
 
   // The weights gain nothing, so the pivot's share of the combination cancels out.
@@ -142,7 +143,7 @@ proof fn combination_survives(
 
   prove every term: Term {
     if term < term_count {
-      next.total(step.reduced, [term]) == next.scale * weight_at(weights, term)
+      next.total(step.reduced, [term]) == next.scale * weights.at(term)
     }
   } by {
     if term < term_count {
@@ -192,17 +193,56 @@ proof fn reduced_total(
   }
 }
 
+// What balances under every vector of the basis balances under any combination of them.
+pub proof fn included_balances(
+  solutions: Solutions,
+  weights: Vector,
+  before: [Term],
+  after: [Term],
+) {
+  require solutions.includes(weights), solutions.balance(before, after), before.size == after.size
+  require every term in before { term < solutions.term_count }
+  require every term in after { term < solutions.term_count }
+  claim weights.sum(before) == weights.sum(after)
+
+  basis = solutions.basis
+  prove every combination: Combination {
+    if combination.makes(weights, basis, solutions.term_count) {
+      weights.sum(before) == weights.sum(after)
+    }
+  } by {
+    totals_agree(combination, weights, basis, solutions.term_count, before)
+    totals_agree(combination, weights, basis, solutions.term_count, after)
+    totals_balance(basis, combination.factors, before, after, basis.size)
+  }
+}
+
+proof fn totals_balance(
+  basis: [Weights],
+  factors: [Int],
+  before: [Term],
+  after: [Term],
+  count: Int,
+) {
+  require every weights in basis { sum_of(weights, before) == sum_of(weights, after) }
+  require 0 <= count <= basis.size
+  decreases count
+  claim partial_total(basis, factors, before, count) == partial_total(basis, factors, after, count)
+
+  if count > 0 { totals_balance(basis, factors, before, after, count - 1) }
+}
+
 // What holds for each term holds for any list of them.
 proof fn totals_agree(
   combination: Combination,
-  weights: [Integer],
+  weights: Vector,
   basis: [Weights],
   term_count: Int,
   terms: [Term],
 ) {
   require combination.makes(weights, basis, term_count), every term in terms { term < term_count }
   decreases terms.size
-  claim combination.total(basis, terms) == combination.scale * sum_of(weights, terms)
+  claim combination.total(basis, terms) == combination.scale * weights.sum(terms)
 
   if terms.last() is some(last) {
     rest = terms[..terms.size - 1]
