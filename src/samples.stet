@@ -2,15 +2,21 @@
 // of step there are.
 import ./permutation { Permutation }
 import ./states { State, StateCount }
-import ./weights { Solutions, Term, weigh }
+import ./weights { Solutions, Term, Vector, included_balances, tests_all, weigh }
+
+part proofs/samples
 
 // Give each cell of a block its own weights, and each cell of the result too. If the entries with
 // these numbers then keep their weight, so does every entry.
 pub fn sample_entries(permutation: Permutation) -> List<u32> {
+  claim stand_for(result, permutation)
+
   numbering = permutation.numbering
   term_count = 2 * numbering.cell_count * numbering.state_count
   if numbering.block_count <= term_count {
-    return List.filled_by(numbering.block_count, number => u32(number))
+    all = List.filled_by(numbering.block_count, number => u32(number))
+    prove every number in 0..all.size { all[number] == number and all.has(u32(number)) }
+    return all
   }
 
   // These are most of the samples of a typical rule. Met one by one, far apart in the table, each
@@ -19,12 +25,28 @@ pub fn sample_entries(permutation: Permutation) -> List<u32> {
     .map(block => numbering.number(block))
   var solutions = Solutions.new(term_count)
   for number in samples {
+    invariant solutions.term_count == term_count
+    invariant every weights: Vector {
+      if keep_weight(permutation, weights, samples) { solutions.includes(weights) }
+    }
+
     (before, after) = entry_terms(permutation, number)
     solutions.restrict(before, after)
   }
 
   var packed = solutions.packed(numbering.cell_count), wasted = 0
   for number in 0..numbering.block_count {
+    invariant solutions.term_count == term_count
+    invariant tests_all(packed, solutions.basis, numbering.cell_count)
+    invariant every sample in samples { sample < numbering.block_count }
+    invariant every done in 0..number {
+      solutions.balance(terms_before(permutation, done), terms_after(permutation, done))
+    }
+
+    invariant every weights: Vector {
+      if keep_weight(permutation, weights, samples) { solutions.includes(weights) }
+    }
+
     (before, after) = entry_terms(permutation, u32(number))
     if weigh(packed, before) == weigh(packed, after) { continue }
     solution_count = solutions.basis.size
@@ -39,11 +61,16 @@ pub fn sample_entries(permutation: Permutation) -> List<u32> {
     }
   }
 
+  proof samples_are_enough(permutation, samples, solutions)
   samples
 }
 
 // The blocks in which at most one cell isn't in state 0, in the order of their numbers.
 pub fn nearly_blank_blocks(size: Size, state_count: StateCount) -> List<List<State>> {
+  claim every block in result {
+    block.size == size and every cell in block { cell < state_count }
+  }
+
   var blocks: List<List<State>> = [List.filled(size, u8(0))]
   for slot in reverse 0..size {
     for state in 1..state_count {
@@ -57,6 +84,10 @@ pub fn nearly_blank_blocks(size: Size, state_count: StateCount) -> List<List<Sta
 }
 
 fn entry_terms(permutation: Permutation, number: u32) -> (List<Term>, List<Term>) {
+  proved require permutation.numbering.cell_count <= 1 << 32
+  claim result.0 == terms_before(permutation, number)
+    and result.1 == terms_after(permutation, number)
+
   numbering = permutation.numbering
   becomes = numbering.block(permutation.results[number])
   (
@@ -65,6 +96,39 @@ fn entry_terms(permutation: Permutation, number: u32) -> (List<Term>, List<Term>
   )
 }
 
-fn slot_terms(cells: [State], first_slot: Size, state_count: Size) -> List<Term> {
+fn slot_terms(cells: [State], first_slot: Size, state_count: StateCount) -> List<Term> {
+  proved require cells.size <= 1 << 32 and first_slot <= 1 << 32
+  claim result == terms_from(cells, first_slot, state_count)
+
   List.filled_by(cells.size, slot => Term((first_slot + slot) * state_count + cells[slot]))
+}
+
+pub spec fn stand_for(samples: [u32], permutation: Permutation) -> Bool {
+  (every sample in samples { sample < permutation.results.size }) and every weights: Vector {
+    if keep_weight(permutation, weights, samples) {
+      every number in 0..permutation.results.size { keeps_weight(permutation, weights, number) }
+    }
+  }
+}
+
+pub spec fn keep_weight(permutation: Permutation, weights: Vector, samples: [u32]) -> Bool {
+  every sample in samples { keeps_weight(permutation, weights, sample) }
+}
+
+pub spec fn keeps_weight(permutation: Permutation, weights: Vector, number: Int) -> Bool {
+  numbering = permutation.numbering
+  becomes = numbering.cells_of(permutation.results.get(number) else 0)
+  weight_by_slot(weights, numbering.cells_of(number), 0, numbering.state_count)
+    == weight_by_slot(weights, becomes, numbering.cell_count, numbering.state_count)
+}
+
+// The weights are listed by slot and then state. A result's slots come after its block's.
+pub spec fn weight_by_slot(
+  weights: Vector,
+  cells: [State],
+  first_slot: Int,
+  state_count: Int,
+) -> Int {
+  opaque
+  range_list(0, cells.size).sum(slot => weights.at((first_slot + slot) * state_count + cells[slot]))
 }
