@@ -1,7 +1,10 @@
 // Where a step's blocks are in the grid. However large the grid is, there are only nine kinds.
 import ./block_rule { Shape }
 import ./grid { Edges, Side }
-import ./stepper { Stepper }
+import ./proofs/remainders { multiple_is_ignored, remainders_stay_equal }
+import ./stepper { Stepper, is_time }
+
+part proofs/area
 
 // The columns or rows of a block that are in the grid. If the edges wrap, they may go on past one.
 pub data Span { start: Size, length: Side }
@@ -19,11 +22,20 @@ pub fn Area.is_whole(self, shape: Shape) -> Bool {
 // Returns a block of each kind in the step after `time`. Every other block has the size of one of
 // these, and covers the same places.
 pub fn areas_at(stepper: Stepper, time: Int) -> List<Area> {
+  proved require stepper.blocks_fit()
+  claim every area in result { has_area(stepper, time, area) }
+  claim every area: Area {
+    if has_area(stepper, time, area) {
+      any listed in result { listed.is_like(area, stepper.shape) }
+    }
+  }
+
   corner = stepper.corner(time)
   columns = spans(stepper.width, stepper.shape.width, corner.x, stepper.edges)
-  var areas = List<Area>()
-  for down in spans(stepper.height, stepper.shape.height, corner.y, stepper.edges) {
-    for across in columns { areas.push(Area { across, down }) }
+  rows = spans(stepper.height, stepper.shape.height, corner.y, stepper.edges)
+  areas = rows.flat_map(down => columns.map(across => Area { across, down }))
+  prove every down in rows {
+    every across in columns { areas.has(Area { across, down }) }
   }
 
   areas
@@ -31,6 +43,18 @@ pub fn areas_at(stepper: Stepper, time: Int) -> List<Area> {
 
 // The first whole block along one side of the grid, and what's cut off by each wall.
 fn spans(length: Side, block_length: Side, shift: Int, edges: Edges) -> List<Span> {
+  proved require edges is :walls or length % block_length == 0
+  claim every span in result { is_span(span, length, block_length, shift, edges) }
+  claim every span: Span {
+    if is_span(span, length, block_length, shift, edges) {
+      any listed in result { listed.is_like(span, block_length) }
+    }
+  } by {
+    if is_span(span, length, block_length, shift, edges) {
+      span_has_a_kind(span, length, block_length, shift, edges)
+    }
+  }
+
   first = shift.floor_mod(block_length)
   whole = Span { start: first, length: block_length }
   if edges is :wrap { return [whole] }
@@ -44,4 +68,38 @@ fn spans(length: Side, block_length: Side, shift: Int, edges: Edges) -> List<Spa
   }
 
   found
+}
+
+// Whether the step after `time` has a block here, which may sit out.
+pub spec fn has_area(stepper: Stepper, time: Int, area: Area) -> Bool {
+  require is_time(time)
+
+  corner = stepper.shifts.corner(time)
+  is_span(area.across, stepper.width, stepper.shape.width, corner.x, stepper.edges)
+    and is_span(area.down, stepper.height, stepper.shape.height, corner.y, stepper.edges)
+}
+
+// A span goes from a boundary or a wall to the next one.
+pub spec fn is_span(
+  span: Span,
+  length: Side,
+  block_length: Side,
+  shift: Int,
+  edges: Edges,
+) -> Bool {
+  first = shift.floor_mod(block_length)
+  room = if edges is :wrap { block_length } else { length - span.start }
+  if span.start.floor_mod(block_length) == first {
+    span.start < length and span.length == min(block_length, room)
+  } else {
+    edges is :walls and span.start == 0 and span.length == min(first, room)
+  }
+}
+
+pub spec fn Area.is_like(self, other: Area, shape: Shape) -> Bool {
+  @across.is_like(other.across, shape.width) and @down.is_like(other.down, shape.height)
+}
+
+pub spec fn Span.is_like(self, other: Span, block_length: Side) -> Bool {
+  @length == other.length and @start.floor_mod(block_length) == other.start.floor_mod(block_length)
 }

@@ -30,6 +30,8 @@ pub Breach is Shown {
 
 // Does the work of BlockAutomaton.find_breach.
 pub fn first_breach(rule: BlockRule, stepper: Stepper, count: PatternedCount) -> Breach? {
+  proved require stepper.follows(rule) and stepper.blocks_fit()
+
   pattern = count.pattern()
   samples = sample_entries(rule.permutation)
   for time in first_times(stepper, count.period) {

@@ -9,6 +9,8 @@ import ./weights { Solutions, Term, Weights }
 
 // Returns the weights of the counts that BlockAutomaton.patterned_counts describes.
 pub fn find_counts(rule: BlockRule, stepper: Stepper, pattern: Pattern) -> List<Weights> {
+  proved require stepper.follows(rule) and stepper.blocks_fit()
+
   var search = Search { pattern, found: [], left: solve(rule, stepper, pattern) }
   for count in rule.conserved_counts() {
     _ = search.report(
@@ -31,6 +33,8 @@ pub fn find_counts(rule: BlockRule, stepper: Stepper, pattern: Pattern) -> List<
 
 // All the conserved counts in which the first state weighs 0 throughout phase 0.
 fn solve(rule: BlockRule, stepper: Stepper, pattern: Pattern) -> Solutions {
+  proved require stepper.follows(rule) and stepper.blocks_fit()
+
   var solutions = Solutions.new(pattern.size())
   for place in 0..pattern.place_count() { solutions.restrict([place * pattern.state_count], [0]) }
 

@@ -97,6 +97,10 @@ pub spec fn Stepper.follows(self, rule: BlockRule) -> Bool {
     and @ahead.spells(rule.permutation.results)
 }
 
+pub spec fn Stepper.blocks_fit(self) -> Bool {
+  @edges is :walls or (@width % @shape.width == 0 and @height % @shape.height == 0)
+}
+
 pub spec fn Stepper.can_step(self, cells: [State]) -> Bool {
   cells.size == @grid_size() and every cell in cells { cell < @ahead.numbering.state_count }
 }

@@ -12,6 +12,8 @@ pub data Trial { area: Area, block: List<State>, becomes: List<State> }
 
 // If these keep their weight in the step after `time`, every block does, whatever it holds.
 pub fn trials_at(rule: BlockRule, stepper: Stepper, samples: [u32], time: Int) -> List<Trial> {
+  proved require stepper.follows(rule) and stepper.blocks_fit()
+
   numbering = rule.permutation.numbering
   var trials = List<Trial>()
   for area in areas_at(stepper, time) {
