@@ -2,6 +2,7 @@
 import big { Integer }
 import ./block_rule { BlockRule }
 import ./breach { Breach, first_breach }
+import ./conserving { is_conserved }
 import ./counts { preserves }
 import ./grid { Edges, Grid }
 import ./lookup { cells_at, lookup_is_table }
@@ -135,9 +136,22 @@ pub fn BlockAutomaton.patterned_counts(self, period: Int) -> List<PatternedCount
 // whatever it holds. Otherwise it shows a block that doesn't, at the earliest time from 0 up. The
 // run's cells and present time make no difference.
 pub fn BlockAutomaton.find_breach(self, count: PatternedCount) -> Breach? fails PatternError {
+  claim succeeds == (count.states == @rule.states and count.shape == @rule.shape)
+  claim if succeeds { (result is none) == @conserves(count) }
+  claim if succeeds and result is some(breach) {
+    breach.is_real(@rule, @stepper, count.weighting())
+      and breach.is_earliest(@rule, @stepper, count.weighting())
+  }
+
   if count.states != @rule.states { fail :different_states }
   if count.shape != @rule.shape { fail :different_shape }
   first_breach(@rule, @stepper, count)
+}
+
+pub spec fn BlockAutomaton.conserves(self, count: PatternedCount) -> Bool {
+  count.states == @rule.states
+    and count.shape == @rule.shape
+    and is_conserved(@rule, @stepper, count.weighting())
 }
 
 // Whether the next step replaces a block whose top left corner is here.

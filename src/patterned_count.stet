@@ -1,10 +1,11 @@
 // A count whose weights change with a cell's place in a block, and with the time.
 import big { Integer }
-import ./block_rule { Shape }
+import ./block_rule { BlockRule, Shape }
+import ./conserving { Weighting }
 import ./counts { sum_text }
 import ./grid { Grid }
 import ./states { State, StateCount, States }
-import ./weights { Term }
+import ./weights { Term, vector_of }
 
 // The most weights that a count in a search may have.
 pub const max_weights = 1024
@@ -126,6 +127,8 @@ pub fn Pattern.weight_count(self) -> Integer {
 
 // Which weight a cell at (x, y) in the grid has.
 pub fn Pattern.term(self, time: Int, x: Int, y: Int, state: State) -> Term {
+  claim result == @term_of(time, x, y, state)
+
   @phase_start(time) + @index_in_phase(x, y, state)
 }
 
@@ -145,4 +148,18 @@ fn Pattern.phase_start(self, time: Int) -> Int { time.floor_mod(@period) * @phas
 
 fn Pattern.index_in_phase(self, x: Int, y: Int, state: State) -> Int {
   (y.floor_mod(@shape.height) * @shape.width + x.floor_mod(@shape.width)) * @state_count + state
+}
+
+pub spec fn Pattern.term_of(self, time: Int, x: Int, y: Int, state: Int) -> Int {
+  opaque
+  row = time.floor_mod(@period) * @shape.height + y.floor_mod(@shape.height)
+  (row * @shape.width + x.floor_mod(@shape.width)) * @state_count + state
+}
+
+pub spec fn Pattern.is_for(self, rule: BlockRule) -> Bool {
+  @state_count == rule.states.count() and @shape == rule.shape
+}
+
+internal spec fn PatternedCount.weighting(self) -> Weighting {
+  Weighting { pattern: @pattern(), weights: vector_of(@weights) }
 }

@@ -71,11 +71,22 @@ pub fn nearly_blank_blocks(size: Size, state_count: StateCount) -> List<List<Sta
     block.size == size and every cell in block { cell < state_count }
   }
 
+  claim every slot in 0..size { has_lone_cells(result, size, slot, state_count) }
+
   var blocks: List<List<State>> = [List.filled(size, u8(0))]
   for slot in reverse 0..size {
+    invariant blocks.size > 0 and blocks[0] == lone_cell(size, 0, 0)
+    invariant every done in slot..size { has_lone_cells(blocks, size, done, state_count) }
+
+    prove blocks[0] == lone_cell(size, slot, 0)
     for state in 1..state_count {
+      invariant blocks.size > 0 and blocks[0] == lone_cell(size, 0, 0)
+      invariant every done in slot + 1..size { has_lone_cells(blocks, size, done, state_count) }
+      invariant has_lone_cells(blocks, size, slot, state)
+
       var block = List.filled(size, u8(0))
       block[slot] = u8(state)
+      prove block == lone_cell(size, slot, u8(state))
       blocks.push(block)
     }
   }
@@ -131,4 +142,27 @@ pub spec fn weight_by_slot(
 ) -> Int {
   opaque
   range_list(0, cells.size).sum(slot => weights.at((first_slot + slot) * state_count + cells[slot]))
+}
+
+pub spec fn has_lone_cells(
+  blocks: [List<State>],
+  size: Int,
+  slot: Int,
+  state_count: StateCount,
+) -> Bool {
+  every state in 0..state_count {
+    any block in blocks { block == lone_cell(size, slot, u8(state)) }
+  }
+}
+
+// A block whose other cells are in state 0.
+pub spec fn lone_cell(size: Int, slot: Int, state: State) -> [State] {
+  opaque
+
+  claim result.size == max(size, 0)
+  claim every at, cell in result {
+    cell == if at == slot { state } else { 0 }
+  }
+
+  range_list(0, size).map(at => if at == slot { state } else { 0 })
 }

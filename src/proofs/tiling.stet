@@ -134,12 +134,12 @@ proof fn cell_is_found(cuts: Cuts, position: Int) {
 
 // Two facts about the index `row * width + column`.
 
-proof fn splits(row: Int, column: Int, width: Int) {
+pub proof fn splits(row: Int, column: Int, width: Int) {
   require 0 <= row, 0 <= column < width
   claim (row * width + column) / width == row and (row * width + column) % width == column
 }
 
-proof fn joins(index: Int, height: Int, width: Int) {
+pub proof fn joins(index: Int, height: Int, width: Int) {
   require width > 0, 0 <= index < height * width
   claim 0 <= index / width < height and 0 <= index % width < width
   claim index / width * width + index % width == index
