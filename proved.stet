@@ -1,5 +1,6 @@
 // Laws about several calls. This file is only here for its proofs, and can't be imported.
 import ./src/block_automaton { BlockAutomaton, block_is_replaced, cell_is_left }
+import ./src/patterned_count { PatternedCount }
 import ./src/two_step_automaton { TwoStepAutomaton, cell_follows_rule, return_restores }
 
 // A step replaces each block by the table, with boundaries where the shifts put them at that time.
@@ -53,6 +54,28 @@ pub fn total_never_changes(edit run: BlockAutomaton, which: Size, time: Int) -> 
   before = counts[which].total(run.grid)
   run.go_to(time)
   after = counts[which].total(run.grid)
+  proof before.equals_by_value(after)
+  before == after
+}
+
+// A patterned count that's confirmed has the same total at any other time.
+pub fn confirmed_total_never_changes(
+  edit run: BlockAutomaton,
+  count: PatternedCount,
+  time: Int,
+) -> Bool {
+  claim if succeeds { result }
+
+  run.find_breach(count) is not none or keeps_total(edit run, count, time)
+}
+
+fn keeps_total(edit run: BlockAutomaton, count: PatternedCount, time: Int) -> Bool {
+  proved require run.conserves(count)
+  claim result
+
+  before = count.total(run.grid, run.time)
+  run.go_to(time)
+  after = count.total(run.grid, run.time)
   proof before.equals_by_value(after)
   before == after
 }

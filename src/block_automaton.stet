@@ -8,6 +8,7 @@ import ./grid { Edges, Grid }
 import ./lookup { cells_at, lookup_is_table }
 import ./patterned_count { Pattern, PatternError, PatternedCount, max_weights }
 import ./proofs/conservation { moving_keeps_total }
+import ./proofs/patterned_total { moving_keeps_patterned_total }
 import ./search { find_counts }
 import ./stepper { Shifts, Stepper }
 import ./sweep { block_is_swept, swept }
@@ -110,6 +111,23 @@ pub fn BlockAutomaton.go_to(edit self, time: Int) {
   } by {
     if preserves(@rule.permutation, weights) {
       moving_keeps_total(@stepper, @rule, weights, old @grid.cells, old @time, time)
+    }
+  }
+
+  claim every count: PatternedCount {
+    if @conserves(count) {
+      count.weight_of(@grid, time) == count.weight_of(old @grid, old @time)
+    }
+  } by {
+    if @conserves(count) {
+      moving_keeps_patterned_total(
+        @stepper,
+        @rule,
+        count.weighting(),
+        old @grid.cells,
+        old @time,
+        time,
+      )
     }
   }
 

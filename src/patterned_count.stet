@@ -5,7 +5,7 @@ import ./conserving { Weighting }
 import ./counts { sum_text }
 import ./grid { Grid }
 import ./states { State, StateCount, States }
-import ./weights { Term, vector_of }
+import ./weights { Term, Vector, vector_of }
 
 // The most weights that a count in a search may have.
 pub const max_weights = 1024
@@ -92,16 +92,27 @@ pub PatternedCount is Shown {
 // The sum of the cells' weights at that time.
 pub fn PatternedCount.total(self, grid: Grid, time: Int) -> Integer {
   require grid.states == @states
+  claim result.value() == @weight_of(grid, time)
 
+  spec weighting = @weighting()
   pattern = @pattern()
+  first = pattern.phase_start(time)
   var tally = List.filled(pattern.phase_size(), 0)
   for at, cell in grid.cells {
-    tally[pattern.index_in_phase(at % grid.width, at / grid.width, cell)] += 1
+    invariant tally_weight(weighting.weights, first, tally, tally.size) == range_list(0, at)
+      .sum(done => weighting.of_cell(time, done % grid.width, done / grid.width, grid.cells[done]))
+
+    index = pattern.index_in_phase(at % grid.width, at / grid.width, cell)
+    prove first + index == pattern.term_of(time, at % grid.width, at / grid.width, cell)
+    spec before = tally
+    tally[index] += 1
+    proof one_more_cell(weighting.weights, first, before, tally, index, tally.size)
   }
 
-  first = pattern.phase_start(time)
   var total = Integer.from_int(0)
   for index, cell_count in tally {
+    invariant total.value() == tally_weight(weighting.weights, first, tally, index)
+
     total = total.add(@weights[first + index].mul_int(cell_count))
   }
 
@@ -160,6 +171,37 @@ pub spec fn Pattern.is_for(self, rule: BlockRule) -> Bool {
   @state_count == rule.states.count() and @shape == rule.shape
 }
 
+pub spec fn PatternedCount.weight_of(self, grid: Grid, time: Int) -> Int {
+  @weighting().of_grid(time, grid.width, grid.cells)
+}
+
 internal spec fn PatternedCount.weighting(self) -> Weighting {
   Weighting { pattern: @pattern(), weights: vector_of(@weights) }
+}
+
+// What the cells in the first `count` items of a tally weigh.
+spec fn tally_weight(weights: Vector, first: Int, tally: [Int], count: Int) -> Int {
+  decreases count
+
+  if count <= 0 { return 0 }
+  tally_weight(weights, first, tally, count - 1)
+    + weights.at(first + count - 1) * (tally.get(count - 1) else 0)
+}
+
+proof fn one_more_cell(
+  weights: Vector,
+  first: Int,
+  before: [Int],
+  after: [Int],
+  index: Int,
+  count: Int,
+) {
+  require 0 <= index < before.size, after == before.with_item_at(index, before[index] + 1)
+  decreases count
+  claim tally_weight(weights, first, after, count) - tally_weight(weights, first, before, count)
+    == if index < count { weights.at(first + index) } else { 0 }
+
+  if count > 0 {
+    one_more_cell(weights, first, before, after, index, count - 1)
+  }
 }
