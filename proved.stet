@@ -69,6 +69,19 @@ pub fn confirmed_total_never_changes(
   run.find_breach(count) is not none or keeps_total(edit run, count, time)
 }
 
+// So does each one that a search reports.
+pub fn found_total_never_changes(
+  edit run: BlockAutomaton,
+  period: Int,
+  which: Size,
+  time: Int,
+) -> Bool {
+  claim if succeeds { result }
+
+  counts = run.patterned_counts(period)
+  which >= counts.size or keeps_total(edit run, counts[which], time)
+}
+
 fn keeps_total(edit run: BlockAutomaton, count: PatternedCount, time: Int) -> Bool {
   proved require run.conserves(count)
   claim result

@@ -2,18 +2,18 @@
 import big { Integer }
 import ./block_rule { BlockRule }
 import ./breach { Breach, first_breach }
-import ./conserving { is_conserved }
+import ./conserving { are_independent, is_combination_of, is_conserved }
 import ./counts { preserves }
 import ./grid { Edges, Grid }
 import ./lookup { cells_at, lookup_is_table }
-import ./patterned_count { Pattern, PatternError, PatternedCount, max_weights }
+import ./patterned_count { Pattern, PatternError, PatternedCount, max_weights, weights_needed }
 import ./proofs/conservation { moving_keeps_total }
 import ./proofs/patterned_total { moving_keeps_patterned_total }
 import ./search { find_counts }
 import ./stepper { Shifts, Stepper }
 import ./sweep { block_is_swept, swept }
 import ./tiling { corner_starts_block, cut_block_has_no_owner, is_cut_off, starts_block }
-import ./weights { weight_of }
+import ./weights { vector_of, weight_of }
 
 part proofs/block_automaton
 
@@ -143,6 +143,27 @@ pub fn BlockAutomaton.go_to(edit self, time: Int) {
 // 0 throughout phase 0, and the weights are in lowest terms with the first one positive.
 pub fn BlockAutomaton.patterned_counts(self, period: Int) -> List<PatternedCount>
     fails PatternError {
+  claim succeeds
+    == (period >= 1 and weights_needed(@rule.states.count(), @rule.shape, period) <= 1024)
+  claim if succeeds {
+    every count in result { count.period == period and @conserves(count) }
+  }
+
+  claim if succeeds {
+    are_independent(result.map(each => each.weights), Pattern {
+      state_count: @rule.states.count(),
+      shape: @rule.shape,
+      period,
+    })
+  }
+
+  // No count is missed.
+  claim every count: PatternedCount {
+    if succeeds and count.period == period and @conserves(count) {
+      is_combination_of(result.map(each => each.weights), vector_of(count.weights), count.pattern())
+    }
+  }
+
   pattern = Pattern.new(@rule.states, @rule.shape, period)
   needed = pattern.weight_count()
   if needed.compare(Integer.from_int(max_weights)) > 0 { fail :too_many_weights(needed) }

@@ -5,7 +5,7 @@ import ./grid { Side }
 import ./patterned_count { Pattern }
 import ./states { State }
 import ./stepper { Stepper, is_time }
-import ./weights { Vector }
+import ./weights { Vector, Weights, vector_of }
 
 // A patterned count as a proof has it.
 pub spec data Weighting { pattern: Pattern, weights: Vector }
@@ -72,4 +72,58 @@ pub spec fn can_hold(rule: BlockRule, area: Area, block: [State]) -> Bool {
 
 pub spec fn outcome(rule: BlockRule, area: Area, block: [State]) -> [State] {
   if area.is_whole(rule.shape) { rule.becomes(block) } else { block }
+}
+
+// How much more a term weighs than it would in state 0. Two counts differ by weights that ignore
+// the state just when all their terms have the same excess.
+pub spec fn excess(weights: Vector, term: Int, pattern: Pattern) -> Int {
+  weights.at(term) - weights.at(term - term % pattern.state_count)
+}
+
+// The weights are a sum of multiples, maybe fractional, of these counts and of weights that ignore
+// the state.
+pub spec fn is_combination_of(counts: [Weights], weights: Vector, pattern: Pattern) -> Bool {
+  any blend: Blend { blend.makes(weights, counts, pattern) }
+}
+
+// The multiple of each count is `factor / scale`.
+pub spec data Blend { scale: Int, factors: List<Int> }
+
+pub spec fn Blend.makes(self, weights: Vector, counts: [Weights], pattern: Pattern) -> Bool {
+  @scale != 0 and every term in 0..pattern.term_count() {
+    @scale * excess(weights, term, pattern) == blended_excess(counts, @factors, term, pattern)
+  }
+}
+
+pub spec fn blended_excess(counts: [Weights], factors: [Int], term: Int, pattern: Pattern) -> Int {
+  if counts.size == 0 or factors.size == 0 { return 0 }
+  factors[0] * excess(vector_of(counts[0]), term, pattern)
+    + blended_excess(counts[1..], factors[1..], term, pattern)
+}
+
+// Each count has an excess at its mark, where those after it have none. So none is a combination of
+// the others and of weights that ignore the state.
+pub spec fn are_independent(counts: [Weights], pattern: Pattern) -> Bool {
+  every at, count in counts {
+    mark = mark_of(count, pattern)
+    mark < count.size and every later in at + 1..counts.size {
+      excess(vector_of(counts[later]), mark, pattern) == 0
+    }
+  }
+}
+
+pub spec fn is_unmarked(counts: [Weights], weights: Vector, pattern: Pattern) -> Bool {
+  every count in counts { excess(weights, mark_of(count, pattern), pattern) == 0 }
+}
+
+// The first term that has an excess, or the number of terms if none has.
+pub spec fn mark_of(count: Weights, pattern: Pattern) -> Int {
+  opaque
+
+  claim 0 <= result <= count.size
+  claim result == count.size or excess(vector_of(count), result, pattern) != 0
+  claim every term in 0..result { excess(vector_of(count), term, pattern) == 0 }
+
+  range_list(0, count.size).find_where(term => excess(vector_of(count), term, pattern) != 0)
+    else count.size
 }

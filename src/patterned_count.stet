@@ -49,6 +49,12 @@ pub fn PatternedCount.new(
   period: Int,
   weights: [Int],
 ) -> PatternedCount fails PatternError {
+  claim succeeds == (period >= 1 and weights.size == weights_needed(states.count(), shape, period))
+  claim if succeeds {
+    result.has_layout(states, shape, period)
+      and result.weights.map(weight => weight.value()) == weights
+  }
+
   PatternedCount.from_integers(
     states,
     shape,
@@ -64,6 +70,11 @@ pub fn PatternedCount.from_integers(
   period: Int,
   take weights: List<Integer>,
 ) -> PatternedCount fails PatternError {
+  claim succeeds == (period >= 1 and weights.size == weights_needed(states.count(), shape, period))
+  claim if succeeds {
+    result.has_layout(states, shape, period) and result.weights == weights
+  }
+
   expected = Pattern.new(states, shape, period).weight_count()
   if expected.to_int() != weights.size { fail :wrong_weight_count(expected, weights.size) }
   PatternedCount { states, shape, period, weights }
@@ -133,6 +144,8 @@ pub fn Pattern.new(states: States, shape: Shape, period: Int) -> Pattern fails P
 
 // A caller's period may be so long that this doesn't fit in an Int.
 pub fn Pattern.weight_count(self) -> Integer {
+  claim result.value() == @term_count()
+
   Integer.from_int(@shape.width * @shape.height).mul_int(@state_count).mul_int(@period)
 }
 
@@ -167,8 +180,18 @@ pub spec fn Pattern.term_of(self, time: Int, x: Int, y: Int, state: Int) -> Int 
   (row * @shape.width + x.floor_mod(@shape.width)) * @state_count + state
 }
 
+pub spec fn Pattern.term_count(self) -> Int { weights_needed(@state_count, @shape, @period) }
+
+pub spec fn weights_needed(state_count: Int, shape: Shape, period: Int) -> Int {
+  period * shape.width * shape.height * state_count
+}
+
 pub spec fn Pattern.is_for(self, rule: BlockRule) -> Bool {
   @state_count == rule.states.count() and @shape == rule.shape
+}
+
+pub spec fn PatternedCount.has_layout(self, states: States, shape: Shape, period: Int) -> Bool {
+  @states == states and @shape == shape and @period == period
 }
 
 pub spec fn PatternedCount.weight_of(self, grid: Grid, time: Int) -> Int {

@@ -45,6 +45,12 @@ pub fn Solutions.restrict(edit self, before: [Term], after: [Term]) {
     }
   }
 
+  claim every weights: Vector {
+    if @allows(weights) {
+      (old self).allows(weights) and weights.sum(before) == weights.sum(after)
+    }
+  }
+
   claim @basis.size < old @basis.size or self == old self
   claim every weights: Vector {
     if (old self).includes(weights)
@@ -288,6 +294,16 @@ spec fn leads(basis: [Weights], at: Int, term: Term) -> Bool {
       and every earlier: Term {
         if other >= at and earlier < term { weight_at(weights, earlier) == 0 }
       }
+  }
+}
+
+// Whatever balances under all the solutions balances under these weights too.
+pub spec fn Solutions.allows(self, weights: Vector) -> Bool {
+  opaque
+  every before: [Term] {
+    every after: [Term] {
+      if @balance(before, after) { weights.sum(before) == weights.sum(after) }
+    }
   }
 }
 

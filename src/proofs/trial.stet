@@ -66,13 +66,13 @@ spec fn local_weights(weighting: Weighting, time: Int, area: Area) -> Vector {
   Vector { values }
 }
 
-spec fn slot_weight(weighting: Weighting, time: Int, area: Area, slot: Int, state: Int) -> Int {
+pub spec fn slot_weight(weighting: Weighting, time: Int, area: Area, slot: Int, state: Int) -> Int {
   opaque
   width = area.across.length
   weighting.of_cell(time, area.across.start + slot % width, area.down.start + slot / width, state)
 }
 
-proof fn block_weighs_its_slots(weighting: Weighting, time: Int, area: Area, cells: [State]) {
+pub proof fn block_weighs_its_slots(weighting: Weighting, time: Int, area: Area, cells: [State]) {
   claim weighting.of_block(time, area, cells)
     == range_list(0, cells.size).sum(slot => slot_weight(weighting, time, area, slot, cells[slot]))
 }

@@ -285,3 +285,14 @@ proof fn weight_is_bounded(weights: [Integer], largest: Int, terms: [Term]) {
 
   if terms.size > 0 { weight_is_bounded(weights, largest, terms[..terms.size - 1]) }
 }
+
+pub proof fn first_weight_is_alone(basis: [Weights], at: Int, other: Int, term: Term) {
+  require is_echelon(basis), 0 <= at < other < basis.size
+  claim weight_at(basis[at], 0) == 0 and weight_at(basis[other], 0) == 0
+  claim if weight_at(basis[at], term) != 0
+      and every earlier in 0..term { weight_at(basis[at], earlier) == 0 } {
+    weight_at(basis[other], term) == 0
+  }
+
+  prove any lead: Term { leads(basis, at, lead) }
+}
