@@ -1,7 +1,6 @@
 // Where a step's blocks are in the grid. However large the grid is, there are only nine kinds.
 import ./block_rule { Shape }
 import ./grid { Edges, Side }
-import ./proofs/remainders { multiple_is_ignored, remainders_stay_equal }
 import ./stepper { Stepper, is_time }
 
 part proofs/area

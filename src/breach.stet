@@ -43,9 +43,7 @@ pub fn first_breach(rule: BlockRule, stepper: Stepper, count: PatternedCount) ->
   pattern = count.pattern()
   samples = sample_entries(rule.permutation)
   times = first_times(stepper, count.period)
-  for step, time in times {
-    invariant every done in 0..step { is_conserved_at(rule, stepper, weighting, times[done]) }
-
+  for time in times {
     prove every earlier in 0..time { is_conserved_at(rule, stepper, weighting, earlier) } by {
       covered_step_conserves(rule, stepper, weighting, times, earlier)
     }

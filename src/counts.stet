@@ -5,7 +5,7 @@ import ./numbering { block_of }
 import ./permutation { Permutation }
 import ./states { State, States }
 import ./weights {
-  Solutions, Term, sum_of, is_echelon, spans, weight_at, tests_all, vector_of, weigh, weight_of,
+  Solutions, Term, is_echelon, spans, sum_of, tests_all, vector_of, weigh, weight_at, weight_of,
 }
 
 // A weight for each state, in the states' order. A grid's total is the sum of its cells' weights.

@@ -14,9 +14,7 @@ pub fn sample_entries(permutation: Permutation) -> List<u32> {
   numbering = permutation.numbering
   term_count = 2 * numbering.cell_count * numbering.state_count
   if numbering.block_count <= term_count {
-    all = List.filled_by(numbering.block_count, number => u32(number))
-    prove every number in 0..all.size { all[number] == number and all.has(u32(number)) }
-    return all
+    return List.filled_by(numbering.block_count, number => u32(number))
   }
 
   // These are most of the samples of a typical rule. Met one by one, far apart in the table, each
@@ -25,24 +23,18 @@ pub fn sample_entries(permutation: Permutation) -> List<u32> {
     .map(block => numbering.number(block))
   var solutions = Solutions.new(term_count)
   for number in samples {
-    invariant solutions.term_count == term_count
-    invariant every weights: Vector {
-      if keep_weight(permutation, weights, samples) { solutions.includes(weights) }
-    }
-
     (before, after) = entry_terms(permutation, number)
     solutions.restrict(before, after)
   }
 
   var packed = solutions.packed(numbering.cell_count), wasted = 0
   for number in 0..numbering.block_count {
-    invariant solutions.term_count == term_count
     invariant tests_all(packed, solutions.basis, numbering.cell_count)
-    invariant every sample in samples { sample < numbering.block_count }
     invariant every done in 0..number {
       solutions.balance(terms_before(permutation, done), terms_after(permutation, done))
     }
 
+    // Only the samples have ruled any weights out.
     invariant every weights: Vector {
       if keep_weight(permutation, weights, samples) { solutions.includes(weights) }
     }
@@ -75,18 +67,9 @@ pub fn nearly_blank_blocks(size: Size, state_count: StateCount) -> List<List<Sta
 
   var blocks: List<List<State>> = [List.filled(size, u8(0))]
   for slot in reverse 0..size {
-    invariant blocks.size > 0 and blocks[0] == lone_cell(size, 0, 0)
-    invariant every done in slot..size { has_lone_cells(blocks, size, done, state_count) }
-
-    prove blocks[0] == lone_cell(size, slot, 0)
     for state in 1..state_count {
-      invariant blocks.size > 0 and blocks[0] == lone_cell(size, 0, 0)
-      invariant every done in slot + 1..size { has_lone_cells(blocks, size, done, state_count) }
-      invariant has_lone_cells(blocks, size, slot, state)
-
       var block = List.filled(size, u8(0))
       block[slot] = u8(state)
-      prove block == lone_cell(size, slot, u8(state))
       blocks.push(block)
     }
   }

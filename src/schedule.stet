@@ -39,7 +39,6 @@ pub fn first_times(stepper: Stepper, period: Period) -> List<Int> {
       any first in times { kind_of(stepper, period, first) == kind }
     }
 
-    invariant every done in 0..cycle { is_covered(stepper, period, times, done) }
     invariant every done in 0..followed { is_covered(stepper, period, times, times[done] + cycle) }
 
     time = times[followed] + cycle

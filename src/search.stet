@@ -2,8 +2,8 @@
 import ./area { Area, has_area }
 import ./block_rule { BlockRule }
 import ./conserving {
-  Weighting, are_independent, can_hold, excess, is_combination_of, is_conserved, is_conserved_at,
-  is_conserved_in, is_unmarked, mark_of, outcome, Blend, blended_excess,
+  Blend, Weighting, are_independent, can_hold, excess, is_combination_of, is_conserved,
+  is_conserved_at, is_unmarked, mark_of, outcome,
 }
 import ./counts { preserves }
 import ./numbering { number_is_undone }
@@ -14,7 +14,7 @@ import ./states { State }
 import ./stepper { Stepper, is_time }
 import ./tiling { splits }
 import ./trial {
-  Trial, are_passed, block_weighs_its_slots, slot_weight, covered_step_conserves, terms_in,
+  Trial, are_passed, block_weighs_its_slots, covered_step_conserves, slot_weight, terms_in,
   trials_at,
 }
 import ./weights {
@@ -44,7 +44,6 @@ pub fn find_counts(rule: BlockRule, stepper: Stepper, pattern: Pattern) -> List<
   plain = rule.conserved_counts().map(count => count.weights)
   for at, by_state in plain {
     invariant search.is_valid(goal) and search.found.size == at
-    invariant every done in 0..at { is_spread(search.found[done], plain[done], pattern) }
 
     weights = spread(by_state, pattern)
     proof plain_count_is_conserved(goal, weights, by_state)
@@ -52,12 +51,9 @@ pub fn find_counts(rule: BlockRule, stepper: Stepper, pattern: Pattern) -> List<
     _ = search.report(weights)
   }
 
+  // Next come the counts that are the same at every place.
   var uniform = copy search.left
-  for term in 0..pattern.size() {
-    invariant search.can_draw_from(uniform, goal)
-
-    uniform.restrict([term], [pattern.at_first_place(term)])
-  }
+  for term in 0..pattern.size() { uniform.restrict([term], [pattern.at_first_place(term)]) }
 
   while pick(uniform, pattern) is some(weights) {
     invariant search.is_valid(goal) and search.can_draw_from(uniform, goal)
@@ -96,23 +92,11 @@ fn solve(rule: BlockRule, stepper: Stepper, pattern: Pattern) -> Solutions {
   }
 
   var solutions = Solutions.new(pattern.size())
-  for place in 0..pattern.place_count() {
-    invariant solutions.term_count == pattern.term_count()
-    invariant every weights: Vector {
-      if goal.wants(weights) { solutions.includes(weights) }
-    }
-
-    solutions.restrict([place * pattern.state_count], [0])
-  }
+  for place in 0..pattern.place_count() { solutions.restrict([place * pattern.state_count], [0]) }
 
   samples = sample_entries(rule.permutation)
   times = first_times(stepper, pattern.period)
   for step, time in times {
-    invariant solutions.term_count == pattern.term_count()
-    invariant every weights: Vector {
-      if goal.wants(weights) { solutions.includes(weights) }
-    }
-
     invariant every weights: Vector {
       if solutions.allows(weights) {
         every done in 0..step {
@@ -156,14 +140,7 @@ fn restrict_to_passing(edit solutions: Solutions, pattern: Pattern, trials: [Tri
     )
   }
 
-  for at, trial in trials {
-    invariant solutions.term_count == old solutions.term_count
-    invariant every weights: Vector {
-      narrows(old solutions, solutions, weights, every done in 0..at {
-        trials[done].is_passed(Weighting { pattern, weights }, time)
-      })
-    }
-
+  for trial in trials {
     solutions.restrict(
       terms_in(pattern, time, trial.area, trial.block),
       terms_in(pattern, time + 1, trial.area, trial.becomes),
@@ -224,8 +201,6 @@ fn find_mark(weights: Weights, pattern: Pattern) -> Term? {
   }
 
   for term, weight in weights {
-    invariant every done in 0..term { excess(vector_of(weights), done, pattern) == 0 }
-
     proof weight.equals_by_value(weights[pattern.in_first_state(term)])
     if weight != weights[pattern.in_first_state(term)] { return term }
   }

@@ -2,7 +2,7 @@
 import ./area { Area, areas_at, has_area }
 import ./block_rule { BlockRule }
 import ./conserving { Weighting, can_hold, is_conserved_at, is_conserved_in, outcome }
-import ./numbering { number_is_undone, number_of }
+import ./numbering { number_is_undone }
 import ./patterned_count { Pattern }
 import ./proofs/remainders { remainders_stay_equal }
 import ./samples {
@@ -33,21 +33,13 @@ pub fn trials_at(rule: BlockRule, stepper: Stepper, samples: [u32], time: Int) -
   areas = areas_at(stepper, time)
   var trials = List<Trial>()
   for at, area in areas {
-    invariant every trial in trials { has_area(stepper, time, trial.area) and trial.follows(rule) }
     invariant every weighting: Weighting {
       if weighting.pattern.is_for(rule) and are_passed(trials, weighting, time) {
         every done in 0..at { is_conserved_in(rule, weighting, time, areas[done]) }
       }
     }
 
-    more = trials_in(rule, samples, area)
-    prove every weighting: Weighting {
-      if are_passed(trials + more, weighting, time) {
-        are_passed(trials, weighting, time) and are_passed(more, weighting, time)
-      }
-    }
-
-    trials.append(more)
+    trials.append(trials_in(rule, samples, area))
   }
 
   prove every weighting: Weighting {
@@ -78,10 +70,6 @@ fn trials_in(rule: BlockRule, samples: [u32], area: Area) -> List<Trial> {
     }
   } by {
     if area.is_whole(rule.shape) {
-      prove every at, number in samples {
-        result[at].is_passed(weighting, time) and entry_is_kept(rule, weighting, time, area, number)
-      }
-
       samples_decide(rule, samples, weighting, time, area)
     } else {
       lone_cells_decide(rule, weighting, time, area)

@@ -77,7 +77,6 @@ pub fn Solutions.restrict(edit self, before: [Term], after: [Term]) {
   var unreduced = replace(edit @basis, [])
   pivot_weights = replace(edit unreduced[pivot], [])
   for at, weights in take unreduced {
-    invariant every kept in basis { sum_of(kept, before) == sum_of(kept, after) }
     invariant every kept in basis { kept.size == @term_count }
     invariant basis.size == at - Int(at > pivot)
     invariant Elimination { ..start, reduced: basis, divisors }.is_valid()
@@ -207,10 +206,6 @@ fn with_digit(packed: Weights, digits: Weights, block_size: Size) -> Weights {
     weight_is_linear(longer, 1, packed, radix.value(), digits, -1, after)
     weight_is_bounded(digits, largest.value(), before)
     weight_is_bounded(digits, largest.value(), after)
-    if weigh_alike(longer, before, after, block_size) {
-      prove radix.value() * gain_of(packed, before, after) + gain_of(digits, before, after) == 0
-      prove gain_of(digits, before, after).abs() < radix.value()
-    }
   }
 
   longer

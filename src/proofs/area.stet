@@ -10,6 +10,4 @@ proof fn span_has_a_kind(span: Span, length: Side, block_length: Side, shift: In
     span.start >= first
       and (span.length == block_length or span.length == (length - first) % block_length)
   }
-
-  multiple_is_ignored(span.length, span.start / block_length, block_length)
 }

@@ -9,10 +9,8 @@ import ../lookup { cells_at, lookup_is_table }
 import ../states { State }
 import ../stepper { Stepper, is_time }
 import ../sweep { block_is_swept, sweep_is_undone, swept }
-import ../tiling {
-  corner_starts_block, cut_block_has_no_owner, is_cut_off, joins, splits, starts_block,
-}
-import ./remainders { multiple_is_ignored, remainders_stay_equal }
+import ../tiling { corner_starts_block, cut_block_has_no_owner, is_cut_off, joins }
+import ./remainders { multiple_is_ignored }
 
 pub proof fn moving_keeps_patterned_total(
   stepper: Stepper,
@@ -158,10 +156,6 @@ proof fn whole_area_is_grid(stepper: Stepper, cells: [State], area: Area) {
   require area.down == Span { start: 0, length: stepper.height }
   require cells.size == stepper.grid_size()
   claim cells_in(stepper, cells, area) == cells
-
-  prove every slot in 0..cells.size { cells_in(stepper, cells, area)[slot] == cells[slot] } by {
-    joins(slot, stepper.height, stepper.width)
-  }
 }
 
 proof fn band_keeps_weight(step: Step, down: Span) {
@@ -240,8 +234,6 @@ proof fn whole_block_is_replaced(step: Step, area: Area) {
   (shape, tiling, corner) =
     (stepper.shape, stepper.tiling(step.time), stepper.shifts.corner(step.time))
   (left, top) = (area.across.start, area.down.start)
-  whole_span_starts_block(area.across, stepper.width, shape.width, corner.x, stepper.edges)
-  whole_span_starts_block(area.down, stepper.height, shape.height, corner.y, stepper.edges)
   corner_starts_block(
     tiling, stepper.width, stepper.height, shape, corner, stepper.edges, left, top,
   )
@@ -261,7 +253,6 @@ proof fn cut_block_is_left(step: Step, area: Area) {
 
   (shape, tiling, corner) =
     (stepper.shape, stepper.tiling(step.time), stepper.shifts.corner(step.time))
-  prove stepper.edges is :walls
   prove every slot in 0..area.size() {
     cells_in(stepper, step.after, area)[slot] == cells_in(stepper, step.before, area)[slot]
   } by {
@@ -272,19 +263,6 @@ proof fn cut_block_is_left(step: Step, area: Area) {
     short_span_is_cut_off(area.down, stepper.height, shape.height, corner.y, y)
     cut_block_has_no_owner(tiling, stepper.width, stepper.height, shape, corner, x, y)
   }
-}
-
-proof fn whole_span_starts_block(
-  span: Span,
-  length: Side,
-  block_length: Side,
-  shift: Int,
-  edges: Edges,
-) {
-  require is_span(span, length, block_length, shift, edges), span.length == block_length
-  claim starts_block(span.start, length, block_length, shift, edges)
-
-  remainders_stay_equal(span.start, shift, -shift, block_length)
 }
 
 proof fn short_span_is_cut_off(span: Span, length: Side, block_length: Side, shift: Int, at: Int) {
@@ -298,8 +276,6 @@ proof fn short_span_is_cut_off(span: Span, length: Side, block_length: Side, shi
       span.start.floor_div(block_length) - shift.floor_div(block_length),
       block_length,
     )
-  } else {
-    multiple_is_ignored(at - shift, shift.floor_div(block_length) + 1, block_length)
   }
 }
 
@@ -357,12 +333,6 @@ proof fn rows_add_up(step: Step, area: Area, rows: Int) {
   if rows > 0 {
     row = rows - 1
     rows_add_up(step, area, row)
-    prove every x in 0..width {
-      step.slot_gain(area, row * width + x)
-        == step.gain(area.across.start + x, area.down.start + row)
-    } by {
-      splits(row, x, width)
-    }
 
     shifted_sums_agree(
       row * width,
@@ -443,9 +413,7 @@ proof fn spans_cover_from(
   claim range_list(start, end).sum(gain) == 0
 
   if start < end {
-    multiple_is_ignored(start, 1, block_length)
     spans_cover_from(length, block_length, shift, edges, gain, start + block_length)
-    prove edges is :walls or start + block_length <= end
     prove is_span(
       Span { start, length: min(block_length, end - start) },
       length,

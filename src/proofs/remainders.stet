@@ -8,6 +8,4 @@ pub proof fn multiple_is_ignored(number: Int, times: Int, modulus: Int) {
 pub proof fn remainders_stay_equal(first: Int, second: Int, added: Int, modulus: Int) {
   require modulus >= 1, first.floor_mod(modulus) == second.floor_mod(modulus)
   claim (first + added).floor_mod(modulus) == (second + added).floor_mod(modulus)
-
-  multiple_is_ignored(first + added, second.floor_div(modulus) - first.floor_div(modulus), modulus)
 }

@@ -25,8 +25,6 @@ proof fn time_is_covered(stepper: Stepper, period: Period, times: [Int], cycle: 
       boundaries_repeat(stepper, period, earlier, 1)
       boundaries_repeat(stepper, period, first, 1)
       remainders_stay_equal(first, earlier, cycle, period)
-      prove is_covered(stepper, period, times, first + cycle)
-      prove kind_of(stepper, period, first + cycle) == kind_of(stepper, period, time)
     }
   }
 }

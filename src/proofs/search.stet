@@ -63,9 +63,6 @@ proof fn conserved_count_passes(goal: Goal, weights: Vector, trials: [Trial], ti
   claim are_passed(trials, weighting, time)
 
   prove is_conserved_at(goal.rule, goal.stepper, weighting, time)
-  prove every trial in trials { trial.is_passed(weighting, time) } by {
-    prove is_conserved_in(goal.rule, weighting, time, trial.area)
-  }
 }
 
 proof fn plain_count_is_conserved(goal: Goal, weights: Weights, by_state: Weights) {
@@ -155,9 +152,7 @@ proof fn term_has_parts(pattern: Pattern, time: Int, x: Int, y: Int, state: Int)
 
   phase = time.floor_mod(pattern.period)
   prove term == (phase * pattern.place_count() + place) * pattern.state_count + state
-  splits(phase, place, pattern.place_count())
   splits(phase * pattern.place_count() + place, state, pattern.state_count)
-  prove phase * pattern.place_count() + place < pattern.period * pattern.place_count()
 }
 
 // A plain count's mark is the state that it has to itself.
@@ -180,9 +175,6 @@ proof fn plain_count_is_unmarked(
     first_weight_is_alone(plain, at, found.size, state)
     spread_excess(count, plain[at], pattern, mark)
     spread_excess(weights, plain[found.size], pattern, mark)
-    prove every earlier in 0..state { weight_at(plain[at], earlier) == 0 } by {
-      spread_excess(count, plain[at], pattern, earlier)
-    }
   }
 }
 
@@ -190,8 +182,6 @@ proof fn spread_excess(weights: Weights, by_state: Weights, pattern: Pattern, te
   require is_spread(weights, by_state, pattern), 0 <= term < pattern.term_count()
   claim excess(vector_of(weights), term, pattern)
     == weight_at(by_state, term % pattern.state_count) - weight_at(by_state, 0)
-
-  splits(term / pattern.state_count, 0, pattern.state_count)
 }
 
 // Takes a multiple of each count from `first` on away from the weights, until no mark has an
@@ -219,6 +209,8 @@ proof fn rest_are_enough(goal: Goal, search: Search, weights: Vector, first: Int
     (scale, share) = (excess(count, mark, pattern), excess(weights, mark, pattern))
     rest = difference(pattern, scale, weights, share, count)
     difference_is_conserved(goal, scale, weights, share, count)
+
+    // That clears this count's mark, and leaves the earlier ones clear.
     prove every at in 0..first + 1 {
       excess(rest, mark_of(search.found[at], pattern), pattern) == 0
     }
@@ -239,14 +231,6 @@ proof fn blend_grows(pattern: Pattern, counts: [Weights], scale: Int, weights: V
     if blend.makes(rest, counts[1..], pattern) { is_combination_of(counts, weights, pattern) }
   } by {
     longer = Blend { scale: blend.scale * scale, factors: [blend.scale * share] + blend.factors }
-    prove longer.factors[1..] == blend.factors
-    prove every term in 0..pattern.term_count() {
-      longer.scale * excess(weights, term, pattern)
-        == blended_excess(counts, longer.factors, term, pattern)
-    } by {
-      prove blend.scale * excess(rest, term, pattern)
-        == blended_excess(counts[1..], blend.factors, term, pattern)
-    }
 
     // This is the blend that `is_combination_of` asks for.
     prove longer.makes(weights, counts, pattern)

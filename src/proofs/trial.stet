@@ -32,7 +32,6 @@ proof fn samples_decide(
     }
   } by {
     number_is_undone(block, rule.states.count())
-    prove keeps_weight(table, local, number_of(block, rule.states.count()))
   }
 }
 
@@ -126,7 +125,6 @@ proof fn lone_cells_decide(rule: BlockRule, weighting: Weighting, time: Int, are
         == slot_gain(weighting, time, area, slot, blank[slot])
     } by {
       lone = lone_cell(area.size(), slot, block[slot])
-      prove gain(weighting, time, area, lone) == 0
       sum_differs_at(
         slots,
         slot,
@@ -170,7 +168,6 @@ proof fn like_areas_agree(
 
   claim is_conserved_in(rule, weighting, other_time, other)
 
-  remainders_stay_equal(time, other_time, 1, period)
   prove every block: [State] {
     if can_hold(rule, other, block) {
       weighting.of_block(other_time, other, block)

@@ -148,7 +148,6 @@ proof fn combination_survives(
   } by {
     if term < term_count {
       reduced_total(step, before, after, combination.factors, term, size)
-      prove next.total(step.reduced, [term]) == gain * combination.total(step.basis, [term])
     }
   }
 
@@ -293,6 +292,4 @@ pub proof fn first_weight_is_alone(basis: [Weights], at: Int, other: Int, term: 
       and every earlier in 0..term { weight_at(basis[at], earlier) == 0 } {
     weight_at(basis[other], term) == 0
   }
-
-  prove any lead: Term { leads(basis, at, lead) }
 }
