@@ -1,5 +1,5 @@
 # reversible
-A Stet package for cellular automata that run backward. You give it a set of cell states and a rule. It completes the rule under the symmetries that you choose, refuses it if it loses information, runs it in either direction without keeping history, and finds the weighted counts of states that it never changes.
+A Stet package for cellular automata that run backward. You give it a set of cell states and a rule. It completes the rule under the symmetries that you choose, refuses it if it loses information, runs it in either direction without keeping history, and finds the weighted counts of states that it never changes. For block rules, those include counts like momentum, whose weights depend on place and time.
 
 Add it to your project with `stet add DIR local/reversible`, where DIR is this folder.
 
@@ -47,6 +47,68 @@ A block can be any rectangle, and is written row by row with slashes between the
 - **Block boundaries** move one cell right and one down at each step. `shifts: :cycle(offsets)` chooses other positions. To resume a run, keep its `time` as well as its grid.
 - **Edges** are `:wrap` by default, which needs a whole number of blocks each way. With `:walls` a grid can be any size, and a block that would cross an edge sits out that step.
 
+## Counts that depend on place and time
+In a lattice gas, which way a particle is going depends on where it is and on the step. So momentum is a *patterned count*, which has a period, and a weight for each phase, place and state.
+
+```stet
+import local/reversible {
+  BlockAutomaton, BlockRule, Entry, Grid, PatternedCount, Shape, States, Symmetry,
+}
+
+fn main() {
+  states = States.new(".#")
+  square = Shape { width: 2, height: 2 }
+  entries: List<Entry> =
+    [("#./..", "../.#"), ("#./.#", ".#/#."), ("##/..", "../##"), ("##/#.", ".#/##")]
+  gas = BlockRule.new(states, square, entries, [Symmetry { motion: :quarter_turn }], :keep)
+  start = Grid.parse(states, "#.#.\n....\n#..#\n..#.")
+  var run = BlockAutomaton.new(gas, start)
+
+  // A particle is going right where its column plus the phase is even, and left where it's odd.
+  weights = [0, 1, 0, -1, 0, 1, 0, -1, 0, -1, 0, 1, 0, -1, 0, 1]
+  momentum = PatternedCount.new(states, square, 2, weights)
+  Console.print("{momentum}")
+  Console.print("conserved: {run.find_breach(momentum) is none}")
+  run.forward(1001)
+  Console.print("{momentum.total(start, 0)}, and later {momentum.total(run.grid, run.time)}")
+
+  walled = BlockAutomaton.new(gas, start, :walls)
+  if walled.find_breach(momentum) is some(breach) { Console.print("{breach}") }
+
+  for count in run.patterned_counts(2) { Console.print("\n{count}") }
+}
+```
+```text
+phase 0: [#], -[#] / [#], -[#]
+phase 1: -[#], [#] / -[#], [#]
+conserved: true
+3, and later 3
+at time 1, # at (0, 0) stays as it is, and weighs -1 before and 1 after
+
+phase 0: [#]
+phase 1: [#]
+
+phase 0: 0, [#] / 0, [#]
+phase 1: [#], 0 / [#], 0
+
+phase 0: 0, 0 / [#], [#]
+phase 1: [#], [#] / 0, 0
+```
+The search finds the number of particles, the number going left and the number going up. Momentum is the first minus twice the second.
+
+| Call | What it does |
+|-|-|
+| `run.patterned_counts(period)` | Finds independent counts that the run conserves. Any other is a combination, maybe with fractions, of these and of weights that ignore the state. A search with more than 1,024 weights to a count is refused. |
+| `PatternedCount.new(states, shape, period, weights)` | Makes a count from weights that are listed by phase, then row, then column, then state. `from_integers` does the same from `big.Integer`s. |
+| `run.find_breach(count)` | Returns none if the run conserves the count. Otherwise it returns a block that breaks it at the earliest `time` from 0 up, with its top left cell `x` and `y`, the `block`, what it `becomes`, `weight_before` and `weight_after`. |
+| `count.weights`, `count.total(grid, time)` | The weights, and the sum of a grid's, as `big.Integer`s. |
+
+- **The phase** is the time modulo the period, and is never negative. The period needn't match the cycle of shifts.
+- **A cell's place** is its column and row in the grid, modulo the block's width and height. Places don't move with the boundaries.
+- **A run conserves a count** if at every time, every block, whatever it holds, weighs what its result does at the next phase. The cells of a block that sits out at a wall count as a block that stays as it is. So the answer depends on the rule, shifts, edges and grid size, and not on the run's cells or present time.
+- **A search lists** the rule's plain counts first, then enough counts that are the same at every place to cover all such, and then the rest. In each, the first state weighs 0 throughout phase 0, the weights have no common factor, and the first that isn't 0 is positive.
+- **A refusal** is a `PatternError`. Besides a search that's too large, it's for a period below 1, the wrong number of weights, or checking a count whose states or block shape aren't the run's.
+
 ## Two-step rules
 Here a cell's next state depends on its previous state, its current state and its neighbors. `TwoStepRule.subtracting` makes any rule reversible, by subtracting the previous state from your function's answer, modulo the number of states.
 
@@ -70,6 +132,17 @@ fn main() {
 
 ## Size and speed
 A table has an entry for every block. One of more than 2^24 entries is refused, unless you raise `max_blocks`, which goes up to 2^32. At 2^24, building a rule took up to 3 seconds, and as long again for each symmetry. Finding its counts took up to 8 seconds, and starting a run up to 4 seconds and 900 MB. Those were all for two states in a 24-cell block, and fewer cells cost less.
+
+A patterned count has period × cells in a block × states weights, and a search allows 1,024. A check has no limit. Neither takes longer on a larger grid, but each reads the whole table once, even for a count that breaks at time 0. A table that's shuffled at random was the slowest kind with many states. These are the longest times measured:
+
+| States | Block | Period | Weights | Search | Check |
+|-|-|-|-|-|-|
+| 16 | 2 by 2 | 2 | 128 | 0.04 s | 0.02 s |
+| 2 | 2 by 2 | 128 | 1,024 | 0.2 s | under 0.001 s |
+| 16 | 2 by 2 | 16 | 1,024 | 0.6 s | 0.02 s |
+| 256 | 2 by 1 | 2 | 1,024 | 1 s, or 7 s if shuffled | 0.5 s, or 3 s if shuffled |
+| 2 | 24 cells | 21 | 1,008 | 19 s | 14 s |
+| 256 | 3 by 1 | 1 | 768 | 14 s, or 68 s if shuffled | 4 s, or 66 s if shuffled |
 
 On one core, a step of a 1920 by 1080 grid took 2 to 3 ms with 2 by 2 blocks, 5 ms with 3 by 3, and 9 ms for a two-step rule with eight neighbors.
 
@@ -95,11 +168,19 @@ The proofs cover every rule and grid, for calls that return. They rely on the cl
 - No count is missed. Any whole-number weights that every entry preserves are a combination of the reported counts and the number of cells.
 - The counts are independent. In a block rule's, the first state weighs 0, and the first weight that isn't 0 is positive.
 
+**Patterned counts** (src/conserving.stet defines what it is to conserve one)
+- A count that's reported or confirmed for a run has the same total at every time of that run, forward and backward. A total is the sum of the cells' weights.
+- Every reported count is conserved, and none is missed. Every conserved count of that period is a combination of the reported ones and of weights that ignore the state.
+- No reported count is a combination of the others and of such weights.
+- A check confirms a count just if it's conserved. A block that it shows is one that the step at that time has. It becomes what's shown, and has the two weights shown, which differ. No block breaks the count earlier, from time 0 up.
+- A count has the weights that you passed. Making one, checking one and searching are refused just in the cases listed above.
+
 ## What's checked at run time
 A failed check panics, so it can't give a wrong answer.
 - Indexes and overflow that aren't proved safe.
 - That a total is taken over grids with the count's states, and for a two-step count of one size.
 - That a table made from your function has the right size, and that reducing a count to lowest terms leaves no remainder.
+- That each count that a search is about to report depends on the state.
 
 ## What's only tested
 - Calling your function to make a table, in `from_function`, `TwoStepRule.new` and `subtracting`: which arguments it gets and how often, the subtraction, the `max_blocks` limit, and returning the rule that was checked. That the rule has your states, and your shape or neighbors, is proved only for the functions that this package's own programs pass.
@@ -107,5 +188,6 @@ A failed check panics, so it can't give a wrong answer.
 - Which of several faults is reported, which block or symmetry is named as malformed, and the details of a contradiction.
 - Where the slashes go when a block is written as text. Reading and writing grids as text, and printing counts and refusals.
 - That a block rule's counts are in lowest terms, and the time that it takes to find them.
+- The order of a search's patterned counts, that those which are the same at every place cover all such, and their form: 0 for the first state in phase 0, lowest terms and a positive first weight. Which `PatternError` is given, and the time that a search or a check takes.
 
-The tests also check what the proofs take as definitions. Each motion is compared with turning and flipping a picture, on every shape up to 4 by 4. Both kinds of step are compared with plain versions that read only what the caller passed, on random rules and grids.
+The tests also check what the proofs take as definitions. Each motion is compared with turning and flipping a picture, on every shape up to 4 by 4. Both kinds of step are compared with plain versions that read only what the caller passed, on random rules and grids. Searches and checks are compared with a plain version that tries everything in every block of the grid at every time.

@@ -34,6 +34,18 @@ test "billiard balls break momentum at time 0, whatever time it is" {
     == "at time 0, .#/.# at (0, 0) stays as it is, and weighs -2 before and 2 after"
 }
 
+test "the plain model has the blocks that are known to break momentum" {
+  weights = small_weights(momentum())
+  at_walls = plain_breaches(BlockAutomaton.new(gas(), scattered(), :walls), 2, weights)
+  expect at_walls
+    .map(breach => "{breach}")
+    .has("at time 1, # at (0, 0) stays as it is, and weighs -1 before and 1 after")
+  of_balls = plain_breaches(BlockAutomaton.new(billiards(), scattered()), 2, weights)
+  expect of_balls
+    .map(breach => "{breach}")
+    .has("at time 0, #./#. at (0, 0) stays as it is, and weighs 2 before and -2 after")
+}
+
 test "a breach says what its block becomes" {
   expect verdict(BlockAutomaton.new(gas(), scattered()), top_difference())
     == "at time 0, ../.# at (0, 0) becomes #./.., and weighs 0 before and 1 after"

@@ -1,6 +1,7 @@
 // The examples in README.md, through the names that a user imports.
 import reversible {
-  BlockAutomaton, BlockRule, Entry, Grid, Shape, States, Symmetry, TwoStepAutomaton, TwoStepRule,
+  BlockAutomaton, BlockRule, Entry, Grid, PatternedCount, Shape, States, Symmetry, TwoStepAutomaton,
+  TwoStepRule,
 }
 
 test "three billiard balls come back after a thousand steps" {
@@ -16,6 +17,32 @@ test "three billiard balls come back after a thousand steps" {
   expect rule.conserved_counts().map(count => "{count} = {count.total(run.grid)}") == ["[#] = 3"]
   run.backward(1000)
   expect run.grid == start
+}
+
+test "a gas keeps its momentum, unless it has walls" {
+  states = States.new(".#")
+  square = Shape { width: 2, height: 2 }
+  entries: List<Entry> = [
+    ("#./..", "../.#"),
+    ("#./.#", ".#/#."),
+    ("##/..", "../##"),
+    ("##/#.", ".#/##"),
+  ]
+  gas = BlockRule.new(states, square, entries, [Symmetry { motion: :quarter_turn }], :keep)
+  start = Grid.parse(states, "#.#.\n....\n#..#\n..#.")
+  var run = BlockAutomaton.new(gas, start)
+
+  weights = [0, 1, 0, -1, 0, 1, 0, -1, 0, -1, 0, 1, 0, -1, 0, 1]
+  momentum = PatternedCount.new(states, square, 2, weights)
+  expect run.find_breach(momentum) is none
+  run.forward(1001)
+  expect "{momentum.total(start, 0)} {momentum.total(run.grid, run.time)}" == "3 3"
+  expect BlockAutomaton.new(gas, start, :walls).find_breach(momentum)?.time == 1
+
+  [particles, going_left, _] = run.patterned_counts(2) else panic("there are three")
+  for at, weight in momentum.weights {
+    expect weight == particles.weights[at].sub(going_left.weights[at].mul_int(2))
+  }
 }
 
 test "a line grows from one cell and shrinks back" {
