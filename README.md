@@ -133,7 +133,7 @@ fn main() {
 ## Size and speed
 A table has an entry for every block. One of more than 2^24 entries is refused, unless you raise `max_blocks`, which goes up to 2^32. At 2^24, building a rule took up to 3 seconds, and as long again for each symmetry. Finding its counts took up to 8 seconds, and starting a run up to 4 seconds and 900 MB. Those were all for two states in a 24-cell block, and fewer cells cost less.
 
-A patterned count has period × cells in a block × states weights, and a search allows 1,024. A check has no limit. Neither takes longer on a larger grid, but each reads the whole table once, even for a count that breaks at time 0. A table that's shuffled at random was the slowest kind with many states. These are the longest times measured:
+A patterned count has period × cells in a block × states weights, and a search allows 1,024. A check has no limit. Neither takes longer on a larger grid, but each reads the whole table once, even for a count that breaks at time 0. A table that's shuffled at random was the slowest kind with many states. These times are for the slowest of several kinds of rule:
 
 | States | Block | Period | Weights | Search | Check |
 |-|-|-|-|-|-|
