@@ -14,12 +14,16 @@ None.
    reported ones and the number of cells.
 5. A completed table has every entry that I wrote and obeys every symmetry that I chose. If those
    contradict each other, it's refused.
-6. A step does what the table says to every block, and the block boundaries shift between steps.
+6. A step does what the table says to every block that has no obstacle and crosses no wall, and the
+   block boundaries shift between steps.
 7. A patterned count that's reported or confirmed for a run has the same total at every time of that
    run, forward and backward.
 8. No patterned count is missed: every conserved count of that period is a combination of the reported
    ones and of weights that ignore the state.
 9. A block that's shown to break a count really does.
+10. An obstacle's cell has the same state at every time.
+11. A run with no obstacles is started without mentioning them, and they cost it no time and change
+    none of its answers.
 
 ## Other rules
 - A two-step rule's counts are of (previous, current) pairs of states. What only balances between
@@ -46,3 +50,6 @@ None.
 - A patterned count's total can be taken over a grid of any size, at any time.
 - If a count has both other states and another block shape than the run, the states are reported.
 - A block that sits out is shown as just the cells of it that are in the grid.
+- For patterned counts, a block with an obstacle is one that stays as it is, whatever it holds. That
+  includes any state in the obstacle's own cell, and not just the one that it has in this run.
+- If every block of a step sits out, the table has no say in what that step conserves.
