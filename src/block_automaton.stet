@@ -4,7 +4,7 @@ import ./block_rule { BlockRule }
 import ./breach { Breach, first_breach }
 import ./conserving { are_independent, is_combination_of, is_conserved }
 import ./counts { preserves }
-import ./grid { Edges, Grid }
+import ./grid { Edges, Grid, Offset }
 import ./lookup { cells_at, lookup_is_table }
 import ./patterned_count { Pattern, PatternError, PatternedCount, max_weights, weights_needed }
 import ./proofs/conservation { moving_keeps_total }
@@ -43,7 +43,12 @@ pub type BlockAutomaton {
 
 pub BlockAutomaton is Equal
 
-pub type StartError = different_states | different_sizes | blocks_dont_fit | no_shifts
+pub type StartError =
+  | different_states
+  | different_sizes
+  | blocks_dont_fit
+  | no_shifts
+  | obstacle_outside(x: Int, y: Int)
 
 pub StartError is Shown {
   fn text(self) -> Text {
@@ -52,23 +57,27 @@ pub StartError is Shown {
       :different_sizes => "the previous grid isn't the size of the current one"
       :blocks_dont_fit => "a grid whose edges wrap has to be a whole number of blocks wide and high"
       :no_shifts => "a cycle of shifts needs at least one offset"
+      :obstacle_outside(x, y) => "the obstacle at ({x}, {y}) is outside the grid"
     }
   }
 }
 
-// To resume a run, pass its grid and its time, since the time says where the block boundaries are.
+// To resume a run, pass its grid, its obstacles and its time, since the time says where the block
+// boundaries are.
 pub fn BlockAutomaton.new(
   take rule: BlockRule,
   take grid: Grid,
   edges: Edges = :wrap,
   take shifts: Shifts = :diagonal,
   time: StartTime = 0,
+  obstacles: [Offset] = [],
 ) -> BlockAutomaton fails StartError {
   claim succeeds
     == (grid.states == rule.states
       and (edges is :walls
         or (grid.width % rule.shape.width == 0 and grid.height % rule.shape.height == 0))
-      and shifts != :cycle([]))
+      and shifts != :cycle([])
+      and every cell in obstacles { 0 <= cell.x < grid.width and 0 <= cell.y < grid.height })
   claim if succeeds {
     result.rule == rule
       and result.grid == grid
@@ -81,12 +90,19 @@ pub fn BlockAutomaton.new(
   blocks_fit = grid.width % rule.shape.width == 0 and grid.height % rule.shape.height == 0
   if edges is :wrap and not blocks_fit { fail :blocks_dont_fit }
   if shifts is :cycle(offsets) and offsets.is_empty() { fail :no_shifts }
-  stepper = Stepper.new(rule, grid, edges, shifts)
+  if obstacles.first_where(cell => not cell.is_within(grid.width, grid.height)) is some(cell) {
+    fail :obstacle_outside(cell.x, cell.y)
+  }
+
+  stepper = Stepper.new(rule, grid, edges, shifts, obstacles)
   BlockAutomaton { rule, grid, time, stepper }
 }
 
 pub fn BlockAutomaton.edges(self) -> Edges { @stepper.edges }
 pub fn BlockAutomaton.shifts(self) -> Shifts { @stepper.shifts }
+
+// Returns each obstacle once, row by row and from left to right.
+pub fn BlockAutomaton.obstacles(self) -> List<Offset> { @stepper.obstacles.cells }
 
 pub fn BlockAutomaton.forward(edit self, steps: Size = 1) {
   claim @time == old @time + steps

@@ -14,6 +14,7 @@ pub const triple = Shape { width: 3, height: 1 }
 pub fn dots() -> States { States.new(".#") }
 pub fn picture(rows: Str) -> Grid { Grid.parse(dots(), rows.replace("/", "\n")) }
 pub fn scattered() -> Grid { picture("#.#./..../#..#/..#.") }
+pub fn spots(cells: [(Int, Int)]) -> List<Offset> { cells.map(((x, y)) => Offset { x, y }) }
 
 fn with_turns(entries: [Entry]) -> BlockRule {
   BlockRule.new(dots(), square, entries, [Symmetry { motion: :quarter_turn }], :keep)

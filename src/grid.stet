@@ -4,8 +4,12 @@ import ./states { State, States }
 // The limit lets any width times any height fit in an Int.
 pub type Side = Int where 1 <= it < 1 << 31
 
-// A distance to the right and down.
+// A distance to the right and down. From a grid's top left, that's a cell's column and row.
 pub data Offset { x: Int, y: Int }
+
+internal fn Offset.is_within(self, width: Side, height: Side) -> Bool {
+  0 <= @x < width and 0 <= @y < height
+}
 
 // With `wrap`, each edge of a grid joins the opposite one. With `walls`, a block that would cross
 // an edge is left as it is for that step, and a neighbor that's outside counts as state 0.

@@ -2,6 +2,7 @@
 import ./block_rule { BlockRule, Shape }
 import ./grid { Edges, Grid, Offset, Side }
 import ./lookup { Lookup, inverse_lookup_undoes }
+import ./obstacles { Obstacles }
 import ./states { State }
 import ./sweep { sweep, sweep_is_undone, swept }
 import ./tiling { Tiling }
@@ -20,6 +21,7 @@ pub type Stepper {
   pub readonly shape: Shape,
   pub readonly edges: Edges,
   pub readonly shifts: Shifts,
+  pub readonly obstacles: Obstacles,
   pub readonly ahead: Lookup,
   pub readonly back: Lookup,
 }
@@ -29,8 +31,15 @@ pub type Stepper {
 
 pub Stepper is Equal
 
-pub fn Stepper.new(rule: BlockRule, grid: Grid, edges: Edges, take shifts: Shifts) -> Stepper {
+pub fn Stepper.new(
+  rule: BlockRule,
+  grid: Grid,
+  edges: Edges,
+  take shifts: Shifts,
+  obstacles: [Offset] = [],
+) -> Stepper {
   proved require if shifts is :cycle(offsets) { offsets.size > 0 }
+  proved require every cell in obstacles { cell.is_within(grid.width, grid.height) }
   claim result.follows(rule) and result.width == grid.width and result.height == grid.height
   claim result.edges == edges and result.shifts == shifts
 
@@ -41,7 +50,16 @@ pub fn Stepper.new(rule: BlockRule, grid: Grid, edges: Edges, take shifts: Shift
 
   // A run may go backward first, so each table has to undo the other.
   proof inverse_lookup_undoes(back, ahead, permutation.sources, permutation.results)
-  Stepper { width: grid.width, height: grid.height, shape: rule.shape, edges, shifts, ahead, back }
+  Stepper {
+    width: grid.width,
+    height: grid.height,
+    shape: rule.shape,
+    edges,
+    shifts,
+    obstacles: Obstacles.new(grid.width, grid.height, obstacles),
+    ahead,
+    back,
+  }
 }
 
 // Turns the cells at one time into those at another, which may be earlier.

@@ -1,0 +1,28 @@
+// The cells of a grid that make their blocks sit out.
+import ./grid { Offset, Side }
+
+pub type Obstacles {
+  pub readonly width: Side,
+  pub readonly height: Side,
+  // Each is here once, row by row and from left to right.
+  pub readonly cells: List<Offset>,
+  // Whether each cell of the grid is an obstacle. It's empty if none is.
+  mask: List<Bool>,
+}
+
+pub Obstacles is Equal
+
+// The list may be in any order, and may give a cell twice.
+pub fn Obstacles.new(width: Side, height: Side, listed: [Offset]) -> Obstacles {
+  proved require every cell in listed { cell.is_within(width, height) }
+
+  var mask = List.filled(if listed.is_empty() { 0 } else { width * height }, false)
+  for cell in listed { mask[cell.y * width + cell.x] = true }
+
+  var cells = List<Offset>()
+  for place, is_obstacle in mask {
+    if is_obstacle { cells.push(Offset { x: place % width, y: place / width }) }
+  }
+
+  Obstacles { width, height, cells, mask }
+}
