@@ -1,6 +1,6 @@
 import random { Rng }
 import ./block_rule { Entry, Shape }
-import ./grid { Offset }
+import ./examples { random_obstacles }
 import ./states { States }
 import ./symmetry { Symmetry }
 
@@ -69,6 +69,7 @@ data Setup {
   edges: Edges,
   shifts: Shifts,
   time: Int,
+  obstacles: List<Offset>,
 }
 
 // Any shuffled table, on any grid that it's allowed on.
@@ -95,12 +96,13 @@ fn random_setup(edit rng: Rng) -> Setup {
     edges,
     shifts: if offsets.is_empty() { :diagonal } else { :cycle(offsets) },
     time: rng.between(-9, 9),
+    obstacles: random_obstacles(edit rng, width, height),
   }
 }
 
 fn Setup.start(self) -> BlockAutomaton {
   rule = BlockRule.new(@grid.states, @shape, @table.map((block, becomes) => (block, becomes)))
-  BlockAutomaton.new(rule, @grid, @edges, @shifts, @time)
+  BlockAutomaton.new(rule, @grid, @edges, @shifts, @time, @obstacles)
 }
 
 fn random_automaton(edit rng: Rng) -> BlockAutomaton { random_setup(edit rng).start() }
@@ -130,6 +132,7 @@ fn Setup.plain_step(edit self) {
         }
       }
 
+      if @obstacles.any(cell => spots.has((cell.x, cell.y))) { continue }
       for at, symbol in @table[block].replace("/", "").char_list() {
         @grid.set(spots[at].0, spots[at].1, grid.states.find(symbol) else panic("a state"))
       }
@@ -139,7 +142,7 @@ fn Setup.plain_step(edit self) {
   @time += 1
 }
 
-test "each step does what the caller's table, edges and shifts say" (seed: u32) {
+test "each step does what the caller's table, edges, shifts and obstacles say" (seed: u32) {
   var rng = random.new(seed)
   var plain = random_setup(edit rng)
   var run = plain.start(), at_once = plain.start()
@@ -168,12 +171,13 @@ test "going back to the starting time, by any route, restores every cell" (
   expect run == start
 }
 
-test "a grid and its time are enough to go back" (seed: u32) {
+test "a grid, its obstacles and its time are enough to go back" (seed: u32) {
   var rng = random.new(seed)
   start = random_automaton(edit rng)
   var run = copy start
   run.forward(7)
-  var resumed = BlockAutomaton.new(run.rule, run.grid, run.edges(), run.shifts(), run.time)
+  var resumed =
+    BlockAutomaton.new(run.rule, run.grid, run.edges(), run.shifts(), run.time, run.obstacles())
   resumed.backward(7)
   expect resumed == start
 }

@@ -2,7 +2,7 @@
 import random { Rng }
 import ./block_automaton { BlockAutomaton }
 import ./block_rule { BlockRule, Entry, Shape }
-import ./grid { Edges, Grid, Offset }
+import ./grid { Edges, Grid, Offset, Side }
 import ./patterned_count { PatternedCount }
 import ./states { States }
 import ./stepper { Shifts }
@@ -78,6 +78,12 @@ pub fn random_rule(edit rng: Rng) -> BlockRule {
   }
 
   BlockRule.new(states, shape, entries)
+}
+
+// From none to nearly every cell, in any order and with repeats.
+pub fn random_obstacles(edit rng: Rng, width: Side, height: Side) -> List<Offset> {
+  count = [0, 0, 1, 1, 2, 3, width * height / 4, 2 * width * height][rng.below(8)]
+  List.filled_by(count, _ => Offset { x: rng.below(width), y: rng.below(height) })
 }
 
 // Any edges and shifts, on a grid that may be smaller than a block.

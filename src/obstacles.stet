@@ -26,3 +26,16 @@ pub fn Obstacles.new(width: Side, height: Side, listed: [Offset]) -> Obstacles {
 
   Obstacles { width, height, cells, mask }
 }
+
+// Whether there's an obstacle at any of these indexes in the grid's list of cells.
+pub inline fn Obstacles.has_any(self, places: [Int]) -> Bool {
+  claim result == @obstruct(places)
+
+  not @mask.is_empty() and places.any(place => @mask[place])
+}
+
+pub spec fn Obstacles.obstruct(self, places: [Int]) -> Bool {
+  any place in places { @cover(place) }
+}
+
+pub spec fn Obstacles.cover(self, place: Int) -> Bool { @mask.get(place) else false }

@@ -68,12 +68,12 @@ pub fn Stepper.move(self, edit cells: [State], from: Int, to: Int) {
   claim cells == @moved(old cells, from, to)
 
   if from <= to {
-    for time in from..to { sweep(edit cells, @tiling(time), @ahead) }
+    for time in from..to { sweep(edit cells, @tiling(time), @obstacles, @ahead) }
   } else {
     for time in reverse to..from {
       invariant cells == @moved(old cells, from, time)
 
-      sweep(edit cells, @tiling(time), @back)
+      sweep(edit cells, @tiling(time), @obstacles, @back)
     }
   }
 }
@@ -131,11 +131,11 @@ pub spec fn Stepper.moved(self, cells: [State], from: Int, to: Int) -> [State] {
   claim if @can_step(cells) { @can_step(result) }
 
   if to > from {
-    return swept(@moved(cells, from, to - 1), @tiling(to - 1), @ahead)
+    return swept(@moved(cells, from, to - 1), @tiling(to - 1), @obstacles, @ahead)
   }
 
   if to < from {
-    return swept(@moved(cells, from, to + 1), @tiling(to), @back)
+    return swept(@moved(cells, from, to + 1), @tiling(to), @obstacles, @back)
   }
 
   cells
@@ -154,11 +154,11 @@ pub proof fn route_is_ignored(stepper: Stepper, cells: [State], from: Int, via: 
     route_is_ignored(stepper, cells, from, via, to - 1)
 
     // If `to` is before `from`, this last step forward undoes a step backward.
-    sweep_is_undone(here, stepper.tiling(to - 1), stepper.back, stepper.ahead)
+    sweep_is_undone(here, stepper.tiling(to - 1), stepper.obstacles, stepper.back, stepper.ahead)
   }
 
   if to < via {
     route_is_ignored(stepper, cells, from, via, to + 1)
-    sweep_is_undone(here, stepper.tiling(to), stepper.ahead, stepper.back)
+    sweep_is_undone(here, stepper.tiling(to), stepper.obstacles, stepper.ahead, stepper.back)
   }
 }

@@ -1,30 +1,33 @@
 // One step of a block rule.
 import ./lookup { Lookup, cells_at, result_is_undone }
+import ./obstacles { Obstacles }
 import ./states { State }
 import ./tiling { Tiling }
 
 part proofs/sweep
 
-// Replaces every block of the tiling, in place.
-pub fn sweep(edit cells: [State], tiling: Tiling, lookup: Lookup) {
+// Replaces every block of the tiling that has no obstacle, in place.
+pub fn sweep(edit cells: [State], tiling: Tiling, obstacles: Obstacles, lookup: Lookup) {
   proved require fits(cells, tiling, lookup)
-  claim cells == swept(old cells, tiling, lookup)
+  claim cells == swept(old cells, tiling, obstacles, lookup)
 
   var places = List.filled(lookup.numbering.cell_count, 0)
   for row in 0..tiling.rows() {
     for column in 0..tiling.columns() {
-      invariant cells == partly_swept(old cells, tiling, lookup, row * tiling.columns() + column)
+      invariant cells
+        == partly_swept(old cells, tiling, obstacles, lookup, row * tiling.columns() + column)
 
       spec block = row * tiling.columns() + column
-      proof next_block_is_untouched(old cells, tiling, lookup, block)
+      proof next_block_is_untouched(old cells, tiling, obstacles, lookup, block)
       if tiling.is_two_by_two() {
-        lookup.replace_block(edit cells, tiling.four_places(row, column))
+        four = tiling.four_places(row, column)
+        if not obstacles.has_any(four) { lookup.replace_block(edit cells, four) }
       } else {
         tiling.find_places(row, column, edit places)
-        lookup.replace_block(edit cells, places)
+        if not obstacles.has_any(places) { lookup.replace_block(edit cells, places) }
       }
 
-      proof next_block_is_replaced(old cells, tiling, lookup, block, cells)
+      proof next_block_is_replaced(old cells, tiling, obstacles, lookup, block, cells)
     }
   }
 }
@@ -36,26 +39,50 @@ pub spec fn fits(cells: [State], tiling: Tiling, lookup: Lookup) -> Bool {
 }
 
 // The cells after a step.
-pub spec fn swept(cells: [State], tiling: Tiling, lookup: Lookup) -> [State] {
-  partly_swept(cells, tiling, lookup, tiling.block_count())
+pub spec fn swept(cells: [State], tiling: Tiling, obstacles: Obstacles, lookup: Lookup) -> [State] {
+  partly_swept(cells, tiling, obstacles, lookup, tiling.block_count())
 }
 
 // The cells after the first `done` blocks have been replaced, all at once.
-pub spec fn partly_swept(cells: [State], tiling: Tiling, lookup: Lookup, done: Int) -> [State] {
+pub spec fn partly_swept(
+  cells: [State],
+  tiling: Tiling,
+  obstacles: Obstacles,
+  lookup: Lookup,
+  done: Int,
+) -> [State] {
   opaque
 
   claim result.size == cells.size
   claim every place in 0..cells.size {
-    result[place] == swept_cell(cells, tiling, lookup, done, place)
+    result[place] == swept_cell(cells, tiling, obstacles, lookup, done, place)
   }
 
   claim if fits(cells, tiling, lookup) { fits(result, tiling, lookup) }
 
-  range_list(0, cells.size).map(place => swept_cell(cells, tiling, lookup, done, place))
+  range_list(0, cells.size).map(place => swept_cell(cells, tiling, obstacles, lookup, done, place))
 }
 
-spec fn swept_cell(cells: [State], tiling: Tiling, lookup: Lookup, done: Int, place: Int) -> State {
+spec fn swept_cell(
+  cells: [State],
+  tiling: Tiling,
+  obstacles: Obstacles,
+  lookup: Lookup,
+  done: Int,
+  place: Int,
+) -> State {
   if tiling.owner(place) >= done { return cells.get(place) else 0 }
-  block = cells_at(cells, tiling.places(tiling.owner(place)))
-  lookup.result_of(block).get(tiling.slot(place)) else 0
+  places = tiling.places(tiling.owner(place))
+  swept_block(cells, places, obstacles, lookup).get(tiling.slot(place)) else 0
+}
+
+// What a step makes of the block at these places.
+pub spec fn swept_block(
+  cells: [State],
+  places: [Int],
+  obstacles: Obstacles,
+  lookup: Lookup,
+) -> [State] {
+  block = cells_at(cells, places)
+  if obstacles.obstruct(places) { block } else { lookup.result_of(block) }
 }

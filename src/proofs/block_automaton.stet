@@ -22,7 +22,7 @@ pub proof fn block_is_replaced(before: BlockAutomaton, after: Grid, left: Int, t
     left,
     top,
   )
-  block_is_swept(grid.cells, tiling, before.stepper.ahead, block)
+  block_is_swept(grid.cells, tiling, before.stepper.obstacles, before.stepper.ahead, block)
   prove cells_at(grid.cells, tiling.places(block))
     == grid.block_at(left, top, shape.width, shape.height)
   prove cells_at(after.cells, tiling.places(block))
@@ -54,5 +54,6 @@ pub proof fn cell_is_left(before: BlockAutomaton, after: Grid, x: Int, y: Int) {
 pub spec fn BlockAutomaton.steps_to(self, after: Grid) -> Bool {
   after.width == @grid.width
     and after.height == @grid.height
-    and after.cells == swept(@grid.cells, @stepper.tiling(@time), @stepper.ahead)
+    and after.cells
+      == swept(@grid.cells, @stepper.tiling(@time), @stepper.obstacles, @stepper.ahead)
 }

@@ -4,9 +4,10 @@ import ../block_rule { BlockRule }
 import ../counts { block_at, preserves, result_at }
 import ../lookup { Lookup, cells_at }
 import ../numbering { number_is_undone, number_of }
+import ../obstacles { Obstacles }
 import ../states { State }
 import ../stepper { Stepper, is_time }
-import ../sweep { fits, next_block_is_untouched, partly_swept, sweep_is_undone, swept }
+import ../sweep { fits, next_block_is_untouched, partly_swept, sweep_is_undone, swept, swept_block }
 import ../tiling { Tiling }
 import ../weights { weight_at, weight_of }
 
@@ -32,6 +33,7 @@ pub proof fn moving_keeps_total(
       weights,
       stepper.moved(cells, from, to - 1),
       tiling,
+      stepper.obstacles,
       tiling.block_count(),
     )
   }
@@ -40,13 +42,20 @@ pub proof fn moving_keeps_total(
   if to < from {
     moving_keeps_total(stepper, rule, weights, cells, from, to + 1)
     tiling = stepper.tiling(to)
-    sweep_is_undone(stepper.moved(cells, from, to + 1), tiling, stepper.back, stepper.ahead)
+    sweep_is_undone(
+      stepper.moved(cells, from, to + 1),
+      tiling,
+      stepper.obstacles,
+      stepper.back,
+      stepper.ahead,
+    )
     sweep_keeps_total(
       stepper.ahead,
       rule,
       weights,
       stepper.moved(cells, from, to),
       tiling,
+      stepper.obstacles,
       tiling.block_count(),
     )
   }
@@ -58,23 +67,25 @@ proof fn sweep_keeps_total(
   weights: [Integer],
   cells: [State],
   tiling: Tiling,
+  obstacles: Obstacles,
   done: Int,
 ) {
   require lookup.numbering == rule.permutation.numbering, lookup.spells(rule.permutation.results)
   require preserves(rule.permutation, weights)
   require fits(cells, tiling, lookup), 0 <= done <= tiling.block_count()
   decreases done
-  claim weight_of(weights, partly_swept(cells, tiling, lookup, done)) == weight_of(weights, cells)
+  claim weight_of(weights, partly_swept(cells, tiling, obstacles, lookup, done))
+    == weight_of(weights, cells)
 
-  after = partly_swept(cells, tiling, lookup, done)
+  after = partly_swept(cells, tiling, obstacles, lookup, done)
   if done == 0 {
     prove after == cells
   } else {
-    before = partly_swept(cells, tiling, lookup, done - 1)
+    before = partly_swept(cells, tiling, obstacles, lookup, done - 1)
     places = tiling.places(done - 1)
-    sweep_keeps_total(lookup, rule, weights, cells, tiling, done - 1)
-    next_block_is_untouched(cells, tiling, lookup, done - 1)
-    prove cells_at(after, places) == lookup.result_of(cells_at(cells, places))
+    sweep_keeps_total(lookup, rule, weights, cells, tiling, obstacles, done - 1)
+    next_block_is_untouched(cells, tiling, obstacles, lookup, done - 1)
+    prove cells_at(after, places) == swept_block(cells, places, obstacles, lookup)
 
     block_keeps_weight(lookup, rule, weights, cells_at(cells, places))
     only_places_matter(weights, before, after, places)

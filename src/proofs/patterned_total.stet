@@ -39,7 +39,7 @@ pub proof fn moving_keeps_patterned_total(
   if to < from {
     moving_keeps_patterned_total(stepper, rule, weighting, cells, from, to + 1)
     after = stepper.moved(cells, from, to + 1)
-    sweep_is_undone(after, stepper.tiling(to), stepper.back, stepper.ahead)
+    sweep_is_undone(after, stepper.tiling(to), stepper.obstacles, stepper.back, stepper.ahead)
     step_keeps_total(Step { rule, stepper, weighting, time: to, before: moved, after })
   }
 }
@@ -59,7 +59,7 @@ spec fn Step.is_taken(self) -> Bool {
     and @stepper.blocks_fit()
     and @stepper.can_step(@before)
     and @before.size <= Size.max_items()
-    and @after == swept(@before, @stepper.tiling(@time), @stepper.ahead)
+    and @after == swept(@before, @stepper.tiling(@time), @stepper.obstacles, @stepper.ahead)
 }
 
 spec fn Step.conserves(self) -> Bool {
@@ -238,7 +238,7 @@ proof fn whole_block_is_replaced(step: Step, area: Area) {
     tiling, stepper.width, stepper.height, shape, corner, stepper.edges, left, top,
   )
   block = top / shape.height * tiling.columns() + left / shape.width
-  block_is_swept(step.before, tiling, stepper.ahead, block)
+  block_is_swept(step.before, tiling, stepper.obstacles, stepper.ahead, block)
   prove cells_at(step.before, tiling.places(block)) == cells_in(stepper, step.before, area)
   prove cells_at(step.after, tiling.places(block)) == cells_in(stepper, step.after, area)
   lookup_is_table(stepper.ahead, step.rule.permutation, cells_in(stepper, step.before, area))
