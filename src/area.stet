@@ -1,6 +1,7 @@
-// Where a step's blocks are in the grid. However large the grid is, there are only nine kinds.
+// Where a step's blocks are in the grid. However large the grid is, there are only ten kinds.
 import ./block_rule { Shape }
 import ./grid { Edges, Side }
+import ./obstacles { Obstacles }
 import ./stepper { Stepper, is_time }
 
 part proofs/area
@@ -9,17 +10,23 @@ part proofs/area
 pub data Span { start: Size, length: Side }
 
 // The cells of a block that are in the grid.
-pub data Area { across: Span, down: Span }
+pub data Area { across: Span, down: Span, has_obstacle: Bool = false }
+
+fn Area.new(across: Span, down: Span, obstacles: Obstacles) -> Area {
+  has_obstacle = obstacles.has_any_in(across.start, down.start, across.length, down.length)
+  Area { across, down, has_obstacle }
+}
 
 pub fn Area.size(self) -> Int { @across.length * @down.length }
 
-// A block that isn't whole sits out.
+pub fn Area.sits_out(self, shape: Shape) -> Bool { @has_obstacle or not @is_whole(shape) }
+
 pub fn Area.is_whole(self, shape: Shape) -> Bool {
   @across.length == shape.width and @down.length == shape.height
 }
 
 // Returns a block of each kind in the step after `time`. Every other block has the size of one of
-// these, and covers the same places.
+// these, covers the same places, and sits out just if that one does.
 pub fn areas_at(stepper: Stepper, time: Int) -> List<Area> {
   proved require stepper.blocks_fit()
   claim every area in result { has_area(stepper, time, area) }
@@ -32,12 +39,69 @@ pub fn areas_at(stepper: Stepper, time: Int) -> List<Area> {
   corner = stepper.corner(time)
   columns = spans(stepper.width, stepper.shape.width, corner.x, stepper.edges)
   rows = spans(stepper.height, stepper.shape.height, corner.y, stepper.edges)
-  areas = rows.flat_map(down => columns.map(across => Area { across, down }))
+  var areas =
+    rows.flat_map(down => columns.map(across => Area.new(across, down, stepper.obstacles)))
   prove every down in rows {
     every across in columns { areas.has(Area { across, down }) }
   }
 
+  // Whole blocks are of two kinds, with an obstacle and without, and a step may lack either.
+  if areas.first_where(area => area.is_whole(stepper.shape)) is some(whole) {
+    other = if whole.has_obstacle {
+      clear_block(stepper, time)
+    } else {
+      obstructed_block(stepper, time)
+    }
+
+    if other is some(area) { areas.push(area) }
+  }
+
   areas
+}
+
+// Finds a whole block with no obstacle. Each one that it passes over has an obstacle, so the work
+// doesn't grow with the grid.
+fn clear_block(stepper: Stepper, time: Int) -> Area? {
+  (shape, corner, tiling) = (stepper.shape, stepper.corner(time), stepper.tiling(time))
+  for row in 0..tiling.rows() {
+    down = whole_span(row, shape.height, corner.y)
+    for column in 0..tiling.columns() {
+      area = Area.new(whole_span(column, shape.width, corner.x), down, stepper.obstacles)
+      if not area.has_obstacle { return area }
+    }
+  }
+
+  none
+}
+
+// Finds a whole block with an obstacle.
+fn obstructed_block(stepper: Stepper, time: Int) -> Area? {
+  (shape, corner, edges) = (stepper.shape, stepper.corner(time), stepper.edges)
+  for cell in stepper.obstacles.cells {
+    across = whole_span_over(cell.x, stepper.width, shape.width, corner.x, edges) else continue
+    down = whole_span_over(cell.y, stepper.height, shape.height, corner.y, edges) else continue
+    return Area { across, down, has_obstacle: true }
+  }
+
+  none
+}
+
+// One of the whole blocks along a side of the grid, counting from 0.
+fn whole_span(index: Size, block_length: Side, shift: Int) -> Span {
+  Span { start: shift.floor_mod(block_length) + index * block_length, length: block_length }
+}
+
+// The block that has this position along a side of the grid, unless a wall cuts it off.
+fn whole_span_over(
+  position: Int,
+  length: Side,
+  block_length: Side,
+  shift: Int,
+  edges: Edges,
+) -> Span? {
+  start = position - (position - shift.floor_mod(block_length)).floor_mod(block_length)
+  if edges is :walls and (start < 0 or start + block_length > length) { return none }
+  Span { start: if start < 0 { start + length } else { start }, length: block_length }
 }
 
 // The first whole block along one side of the grid, and what's cut off by each wall.

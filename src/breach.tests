@@ -3,7 +3,7 @@ import ./block_automaton { BlockAutomaton }
 import ./block_rule { Shape }
 import ./examples {
   alternating, billiards, conveyor, critters, cycle_of, dots, gas, momentum, moving_column, picture,
-  random_run, scattered, small_weights, square, top_difference, tron,
+  random_run, scattered, small_weights, spots, square, top_difference, tron,
 }
 import ./grid { Grid }
 import ./plain_blocks { plain_blocks, repeat_time }
@@ -57,6 +57,32 @@ test "walls break Critters' count only when a block sits out" {
   shifts = each(cycle_of([0, 0, 1]), cycle_of([Int.min_value(), -2, Int.max_value()]))
   shifted = BlockAutomaton.new(critters(), scattered(), :walls, shifts)
   expect shifted.find_breach(alternating())?.time == 2
+}
+
+test "a block that sits out at an obstacle breaks momentum" {
+  expect verdict(BlockAutomaton.new(gas(), scattered(), obstacles: spots([(3, 2)])), momentum())
+    == "at time 0, ../.# at (2, 2) stays as it is, and weighs -1 before and 1 after"
+}
+
+test "a block that's shown to follow the table has no obstacle" {
+  run = BlockAutomaton.new(gas(), scattered(), obstacles: spots([(0, 0), (3, 1), (1, 2)]))
+  expect verdict(run, top_difference())
+    == "at time 0, ../.# at (2, 2) becomes #./.., and weighs 0 before and 1 after"
+}
+
+test "the table breaks nothing in a step where every block has an obstacle" {
+  middle = spots([(1, 1), (2, 1), (1, 2), (2, 2)])
+  run = BlockAutomaton.new(gas(), scattered(), obstacles: middle)
+  expect verdict(run, top_difference())
+    == "at time 1, ../.# at (3, 1) becomes #./.., and weighs 1 before and 0 after"
+  aligned = BlockAutomaton.new(gas(), scattered(), shifts: cycle_of([0]), obstacles: middle)
+  expect verdict(aligned, top_difference()) == "conserved"
+}
+
+test "a block that wraps around to its obstacle is shown at its top left cell" {
+  run = BlockAutomaton.new(critters(), scattered(), :wrap, cycle_of([1]), 0, spots([(0, 0)]))
+  expect verdict(run, alternating())
+    == "at time 0, ../.. at (3, 3) stays as it is, and weighs 0 before and 4 after"
 }
 
 test "a count with other states or another shape is refused" {

@@ -71,7 +71,7 @@ pub spec fn can_hold(rule: BlockRule, area: Area, block: [State]) -> Bool {
 }
 
 pub spec fn outcome(rule: BlockRule, area: Area, block: [State]) -> [State] {
-  if area.is_whole(rule.shape) { rule.becomes(block) } else { block }
+  if area.sits_out(rule.shape) { block } else { rule.becomes(block) }
 }
 
 // How much more a term weighs than it would in state 0. Two counts differ by weights that ignore

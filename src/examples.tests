@@ -86,7 +86,7 @@ pub fn random_obstacles(edit rng: Rng, width: Side, height: Side) -> List<Offset
   List.filled_by(count, _ => Offset { x: rng.below(width), y: rng.below(height) })
 }
 
-// Any edges and shifts, on a grid that may be smaller than a block.
+// Any edges, shifts and obstacles, on a grid that may be smaller than a block.
 pub fn random_run(edit rng: Rng) -> BlockAutomaton {
   rule = random_rule(edit rng)
   edges: Edges = if rng.chance(0.5) { :wrap } else { :walls }
@@ -100,7 +100,8 @@ pub fn random_run(edit rng: Rng) -> BlockAutomaton {
     List.filled_by(rng.below(5), _ => Offset { x: rng.between(-5, 5), y: rng.between(-5, 5) })
   shifts: Shifts = if offsets.is_empty() { :diagonal } else { :cycle(offsets) }
   grid = Grid.new(rule.states, width, height, cells)
-  BlockAutomaton.new(rule, grid, edges, shifts, rng.between(-9, 9))
+  obstacles = random_obstacles(edit rng, width, height)
+  BlockAutomaton.new(rule, grid, edges, shifts, rng.between(-9, 9), obstacles)
 }
 
 // A cycle of shifts along the diagonal.

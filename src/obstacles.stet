@@ -34,6 +34,17 @@ pub inline fn Obstacles.has_any(self, places: [Int]) -> Bool {
   not @mask.is_empty() and places.any(place => @mask[place])
 }
 
+// The same for a rectangle, which may wrap around the edges.
+pub fn Obstacles.has_any_in(self, left: Size, top: Size, width: Side, height: Side) -> Bool {
+  if @mask.is_empty() { return false }
+  for slot in 0..width * height {
+    (x, y) = (left + slot % width, top + slot / width)
+    if @mask[y.floor_mod(@height) * @width + x.floor_mod(@width)] { return true }
+  }
+
+  false
+}
+
 pub spec fn Obstacles.obstruct(self, places: [Int]) -> Bool {
   any place in places { @cover(place) }
 }

@@ -22,7 +22,7 @@ pub fn repeat_time(run: BlockAutomaton, period: Int) -> Int {
 }
 
 pub fn plain_blocks(run: BlockAutomaton, period: Int, time: Int) -> List<PlainBlock> {
-  (rule, shape) = (run.rule, run.rule.shape)
+  (rule, shape, obstacles) = (run.rule, run.rule.shape, run.obstacles())
   corner = match run.shifts() {
     :diagonal => Offset { x: time, y: time }
     :cycle(offsets) => offsets[time % offsets.size]
@@ -32,7 +32,8 @@ pub fn plain_blocks(run: BlockAutomaton, period: Int, time: Int) -> List<PlainBl
   for ys in pieces(run, run.grid.height, shape.height, corner.y) {
     for xs in pieces(run, run.grid.width, shape.width, corner.x) {
       places = ys.flat_map(y => xs.map(x => y % shape.height * shape.width + x % shape.width))
-      sits_out = places.size < shape.width * shape.height
+      has_obstacle = obstacles.any(cell => xs.has(cell.x) and ys.has(cell.y))
+      sits_out = has_obstacle or places.size < shape.width * shape.height
       for block in all_texts(run, xs.size, ys.size) {
         becomes = if sits_out { copy block } else { rule.result_of(block) }
         before = indexes(run, time % period, places, block)

@@ -4,7 +4,7 @@ import ./block_automaton { BlockAutomaton }
 import ./block_rule { Entry, Shape }
 import ./examples {
   alternating, billiards, conveyor, critters, cycle_of, dots, gas, picture, random_run, scattered,
-  small_weights, tron,
+  small_weights, spots, tron,
 }
 import ./grid { Grid }
 import ./matrix { rank }
@@ -33,6 +33,17 @@ test "the gas conserves its particles, those that go left and those that go up" 
 test "walls and billiard balls leave only the number of particles" {
   expect texts(BlockAutomaton.new(gas(), scattered(), :walls), 2) == [particles(2)]
   expect texts(BlockAutomaton.new(billiards(), scattered()), 2) == [particles(2)]
+}
+
+test "a single obstacle leaves the gas only its number of particles" {
+  run = BlockAutomaton.new(gas(), scattered(), obstacles: spots([(each(0..4), each(0..4))]))
+  expect texts(run, 2) == [particles(2)]
+}
+
+test "if every block has an obstacle, each place has a count of its own" {
+  obstacles = spots([(0, 0), (2, 0), (0, 2), (2, 2)])
+  run = BlockAutomaton.new(critters(), scattered(), obstacles: obstacles)
+  expect run.patterned_counts(each(1, 2)).size == 4
 }
 
 test "Critters has a count that alternates, and no plain one" {

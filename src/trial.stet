@@ -69,14 +69,14 @@ fn trials_in(rule: BlockRule, samples: [u32], area: Area) -> List<Trial> {
       }
     }
   } by {
-    if area.is_whole(rule.shape) {
+    if not area.sits_out(rule.shape) {
       samples_decide(rule, samples, weighting, time, area)
     } else {
       lone_cells_decide(rule, weighting, time, area)
     }
   }
 
-  if not area.is_whole(rule.shape) {
+  if area.sits_out(rule.shape) {
     return nearly_blank_blocks(area.size(), rule.states.count())
       .map(block => Trial { area, block, becomes: block })
   }

@@ -11,7 +11,7 @@ proof fn samples_decide(
 ) {
   spec table = rule.permutation
 
-  require weighting.pattern.is_for(rule), area.is_whole(rule.shape), stand_for(samples, table)
+  require weighting.pattern.is_for(rule), not area.sits_out(rule.shape), stand_for(samples, table)
   require every number in samples { entry_is_kept(rule, weighting, time, area, number) }
 
   claim is_conserved_in(rule, weighting, time, area)
@@ -103,7 +103,7 @@ proof fn local_weights_agree(
 
 // In a block that sits out, each cell then gains as much in any state as it does in state 0.
 proof fn lone_cells_decide(rule: BlockRule, weighting: Weighting, time: Int, area: Area) {
-  require not area.is_whole(rule.shape)
+  require area.sits_out(rule.shape)
   require every slot in 0..area.size() {
     every state in 0..rule.states.count() {
       gain(weighting, time, area, lone_cell(area.size(), slot, u8(state))) == 0
