@@ -1,10 +1,10 @@
 // Laws about several calls. This file is only here for its proofs, and can't be imported.
-import ./src/block_automaton { BlockAutomaton, block_is_replaced, cell_is_left }
+import ./src/block_automaton { BlockAutomaton, block_is_stepped, cell_is_left }
 import ./src/patterned_count { PatternedCount }
 import ./src/two_step_automaton { TwoStepAutomaton, cell_follows_rule, return_restores }
 
 // A step replaces each block by the table, with boundaries where the shifts put them at that time.
-// Only a block that would cross a wall sits out.
+// Only a block that has an obstacle or would cross a wall sits out.
 pub fn step_follows_the_table(edit run: BlockAutomaton) {
   spec before = old run
   spec shape = before.rule.shape
@@ -12,12 +12,13 @@ pub fn step_follows_the_table(edit run: BlockAutomaton) {
   claim every top in 0..before.grid.height {
     every left in 0..before.grid.width {
       if before.has_block_at(left, top) {
+        block = before.grid.block_at(left, top, shape.width, shape.height)
         run.grid.block_at(left, top, shape.width, shape.height)
-          == before.rule.becomes(before.grid.block_at(left, top, shape.width, shape.height))
+          == if before.is_obstructed(left, top) { block } else { before.rule.becomes(block) }
       }
     }
   } by {
-    block_is_replaced(before, run.grid, left, top)
+    block_is_stepped(before, run.grid, left, top)
   }
 
   claim every y in 0..before.grid.height {

@@ -6,11 +6,12 @@ import ./conserving { are_independent, is_combination_of, is_conserved }
 import ./counts { preserves }
 import ./grid { Edges, Grid, Offset }
 import ./lookup { cells_at, lookup_is_table }
+import ./obstacles { is_in_reading_order }
 import ./patterned_count { Pattern, PatternError, PatternedCount, max_weights, weights_needed }
 import ./proofs/conservation { moving_keeps_total }
 import ./proofs/patterned_total { moving_keeps_patterned_total }
 import ./search { find_counts }
-import ./stepper { Shifts, Stepper }
+import ./stepper { Shifts, Stepper, moving_keeps_obstacle }
 import ./sweep { block_is_swept, swept }
 import ./tiling { corner_starts_block, cut_block_has_no_owner, is_cut_off, starts_block }
 import ./weights { vector_of, weight_of }
@@ -84,6 +85,7 @@ pub fn BlockAutomaton.new(
       and result.time == time
       and result.edges() == edges
       and result.shifts() == shifts
+      and every cell: Offset { result.obstacles().has(cell) == obstacles.has(cell) }
   }
 
   if grid.states != rule.states { fail :different_states }
@@ -102,7 +104,11 @@ pub fn BlockAutomaton.edges(self) -> Edges { @stepper.edges }
 pub fn BlockAutomaton.shifts(self) -> Shifts { @stepper.shifts }
 
 // Returns each obstacle once, row by row and from left to right.
-pub fn BlockAutomaton.obstacles(self) -> List<Offset> { @stepper.obstacles.cells }
+pub fn BlockAutomaton.obstacles(self) -> List<Offset> {
+  claim is_in_reading_order(result)
+
+  @stepper.obstacles.cells
+}
 
 pub fn BlockAutomaton.forward(edit self, steps: Size = 1) {
   claim @time == old @time + steps
@@ -120,6 +126,12 @@ pub fn BlockAutomaton.backward(edit self, steps: Size = 1) {
 // Steps forward or backward until it's that time.
 pub fn BlockAutomaton.go_to(edit self, time: Int) {
   claim @time == time and @grid.cells == @stepper.moved(old @grid.cells, old @time, time)
+  claim every cell in @obstacles() {
+    @grid.cell(cell.x, cell.y) == (old @grid).cell(cell.x, cell.y)
+  } by {
+    moving_keeps_obstacle(@stepper, old @grid.cells, old @time, time, cell)
+  }
+
   claim every weights: [Integer] {
     if preserves(@rule.permutation, weights) {
       weight_of(weights, @grid.cells) == weight_of(weights, old @grid.cells)
@@ -209,11 +221,16 @@ pub spec fn BlockAutomaton.conserves(self, count: PatternedCount) -> Bool {
     and is_conserved(@rule, @stepper, count.weighting())
 }
 
-// Whether the next step replaces a block whose top left corner is here.
+// Whether the next step has a block that crosses no wall, and whose top left corner is here.
 pub spec fn BlockAutomaton.has_block_at(self, left: Int, top: Int) -> Bool {
   corner = @stepper.shifts.corner(@time)
   starts_block(left, @grid.width, @rule.shape.width, corner.x, @stepper.edges)
     and starts_block(top, @grid.height, @rule.shape.height, corner.y, @stepper.edges)
+}
+
+// Whether the block whose top left corner is here has an obstacle among its cells.
+pub spec fn BlockAutomaton.is_obstructed(self, left: Int, top: Int) -> Bool {
+  @stepper.obstacles.lie_in(left, top, @rule.shape.width, @rule.shape.height)
 }
 
 // Whether this cell's block would cross a wall in the next step.

@@ -9,23 +9,42 @@ pub type Obstacles {
   // Whether each cell of the grid is an obstacle. It's empty if none is.
   mask: List<Bool>,
 }
+  claim is_in_reading_order(@cells)
+  claim every cell in @cells { cell.is_within(@width, @height) }
+  claim every y in 0..@height {
+    every x in 0..@width { @cover(y * @width + x) == @cells.has(Offset { x, y }) }
+  }
 
 pub Obstacles is Equal
 
 // The list may be in any order, and may give a cell twice.
 pub fn Obstacles.new(width: Side, height: Side, listed: [Offset]) -> Obstacles {
   proved require every cell in listed { cell.is_within(width, height) }
+  claim result.width == width and result.height == height
+  claim every cell: Offset { result.cells.has(cell) == listed.has(cell) }
 
   var mask = List.filled(if listed.is_empty() { 0 } else { width * height }, false)
-  for cell in listed { mask[cell.y * width + cell.x] = true }
+  for done, cell in listed {
+    invariant every place in 0..mask.size {
+      mask[place] == listed[..done].has(cell_at(place, width))
+    }
+
+    mask[cell.y * width + cell.x] = true
+  }
 
   var cells = List<Offset>()
   for place, is_obstacle in mask {
-    if is_obstacle { cells.push(Offset { x: place % width, y: place / width }) }
+    invariant is_in_reading_order(cells)
+    invariant every cell in cells { listed.has(cell) and cell.y * width + cell.x < place }
+    invariant every cell in listed { cells.has(cell) or cell.y * width + cell.x >= place }
+
+    if is_obstacle { cells.push(cell_at(place, width)) }
   }
 
   Obstacles { width, height, cells, mask }
 }
+
+fn cell_at(place: Size, width: Side) -> Offset { Offset { x: place % width, y: place / width } }
 
 // Whether there's an obstacle at any of these indexes in the grid's list of cells.
 pub inline fn Obstacles.has_any(self, places: [Int]) -> Bool {
@@ -36,6 +55,8 @@ pub inline fn Obstacles.has_any(self, places: [Int]) -> Bool {
 
 // The same for a rectangle, which may wrap around the edges.
 pub fn Obstacles.has_any_in(self, left: Size, top: Size, width: Side, height: Side) -> Bool {
+  claim result == @lie_in(left, top, width, height)
+
   if @mask.is_empty() { return false }
   for slot in 0..width * height {
     (x, y) = (left + slot % width, top + slot / width)
@@ -45,8 +66,37 @@ pub fn Obstacles.has_any_in(self, left: Size, top: Size, width: Side, height: Si
   false
 }
 
+// Whether a rectangle, which may wrap around the edges, has an obstacle among its cells.
+pub spec fn Obstacles.lie_in(self, left: Int, top: Int, width: Side, height: Side) -> Bool {
+  any slot in 0..width * height { @lie_at(left + slot % width, top + slot / width) }
+}
+
+pub spec fn Obstacles.lie_at(self, x: Int, y: Int) -> Bool {
+  opaque
+
+  claim result == @cover(y.floor_mod(@height) * @width + x.floor_mod(@width))
+
+  @cells.has(Offset { x: x.floor_mod(@width), y: y.floor_mod(@height) })
+}
+
+pub spec fn is_in_reading_order(cells: [Offset]) -> Bool {
+  every j in 0..cells.size {
+    every i in 0..j {
+      cells[i].y < cells[j].y or (cells[i].y == cells[j].y and cells[i].x < cells[j].x)
+    }
+  }
+}
+
 pub spec fn Obstacles.obstruct(self, places: [Int]) -> Bool {
   any place in places { @cover(place) }
 }
 
 pub spec fn Obstacles.cover(self, place: Int) -> Bool { @mask.get(place) else false }
+
+pub proof fn obstacle_is_covered(obstacles: Obstacles, cell: Offset) {
+  spec place = cell.y * obstacles.width + cell.x
+
+  require obstacles.cells.has(cell)
+
+  claim 0 <= place < obstacles.width * obstacles.height and obstacles.cover(place)
+}

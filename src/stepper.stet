@@ -2,9 +2,9 @@
 import ./block_rule { BlockRule, Shape }
 import ./grid { Edges, Grid, Offset, Side }
 import ./lookup { Lookup, inverse_lookup_undoes }
-import ./obstacles { Obstacles }
+import ./obstacles { Obstacles, obstacle_is_covered }
 import ./states { State }
-import ./sweep { sweep, sweep_is_undone, swept }
+import ./sweep { obstacle_is_left, sweep, sweep_is_undone, swept }
 import ./tiling { Tiling }
 
 // Where the block boundaries are at each time.
@@ -26,6 +26,7 @@ pub type Stepper {
   pub readonly back: Lookup,
 }
   claim @ahead.numbering.cell_count == @shape.width * @shape.height
+  claim @obstacles.width == @width and @obstacles.height == @height
   claim @back.undoes(@ahead) and @ahead.undoes(@back)
   claim if @shifts is :cycle(offsets) { offsets.size > 0 }
 
@@ -42,6 +43,7 @@ pub fn Stepper.new(
   proved require every cell in obstacles { cell.is_within(grid.width, grid.height) }
   claim result.follows(rule) and result.width == grid.width and result.height == grid.height
   claim result.edges == edges and result.shifts == shifts
+  claim every cell: Offset { result.obstacles.cells.has(cell) == obstacles.has(cell) }
 
   permutation = rule.permutation
   ahead = Lookup.new(permutation.numbering, permutation.results)
@@ -160,5 +162,34 @@ pub proof fn route_is_ignored(stepper: Stepper, cells: [State], from: Int, via: 
   if to < via {
     route_is_ignored(stepper, cells, from, via, to + 1)
     sweep_is_undone(here, stepper.tiling(to), stepper.obstacles, stepper.ahead, stepper.back)
+  }
+}
+
+pub proof fn moving_keeps_obstacle(
+  stepper: Stepper,
+  cells: [State],
+  from: Int,
+  to: Int,
+  cell: Offset,
+) {
+  spec place = cell.y * stepper.width + cell.x
+
+  require stepper.can_step(cells), is_time(from), is_time(to)
+  require stepper.obstacles.cells.has(cell)
+  decreases (to - from).abs()
+
+  claim 0 <= place < cells.size and stepper.moved(cells, from, to)[place] == cells[place]
+
+  obstacle_is_covered(stepper.obstacles, cell)
+  if to > from {
+    moving_keeps_obstacle(stepper, cells, from, to - 1, cell)
+    before = stepper.moved(cells, from, to - 1)
+    obstacle_is_left(before, stepper.tiling(to - 1), stepper.obstacles, stepper.ahead, place)
+  }
+
+  if to < from {
+    moving_keeps_obstacle(stepper, cells, from, to + 1, cell)
+    after = stepper.moved(cells, from, to + 1)
+    obstacle_is_left(after, stepper.tiling(to), stepper.obstacles, stepper.back, place)
   }
 }

@@ -137,7 +137,7 @@ spec fn Cuts.are_for(self, length: Side, block_length: Side, shift: Int, edges: 
       == if edges is :wrap { length / block_length } else { max(length - @start, 0) / block_length }
 }
 
-// Along one side of a grid, whether a step replaces a block that starts at this position.
+// Along one side of a grid, whether a step has a whole block that starts at this position.
 pub spec fn starts_block(
   position: Int,
   length: Side,

@@ -1,13 +1,14 @@
 // A step, seen from the grid's columns and rows.
 part of block_automaton
 
-pub proof fn block_is_replaced(before: BlockAutomaton, after: Grid, left: Int, top: Int) {
+pub proof fn block_is_stepped(before: BlockAutomaton, after: Grid, left: Int, top: Int) {
   spec shape = before.rule.shape
+  spec cells = before.grid.block_at(left, top, shape.width, shape.height)
 
   require before.steps_to(after), before.has_block_at(left, top)
 
   claim after.block_at(left, top, shape.width, shape.height)
-    == before.rule.becomes(before.grid.block_at(left, top, shape.width, shape.height))
+    == if before.is_obstructed(left, top) { cells } else { before.rule.becomes(cells) }
 
   grid = before.grid
   tiling = before.stepper.tiling(before.time)
@@ -27,6 +28,7 @@ pub proof fn block_is_replaced(before: BlockAutomaton, after: Grid, left: Int, t
     == grid.block_at(left, top, shape.width, shape.height)
   prove cells_at(after.cells, tiling.places(block))
     == after.block_at(left, top, shape.width, shape.height)
+  prove before.stepper.obstacles.obstruct(tiling.places(block)) == before.is_obstructed(left, top)
   lookup_is_table(
     before.stepper.ahead,
     before.rule.permutation,

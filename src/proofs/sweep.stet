@@ -75,3 +75,14 @@ pub proof fn block_is_swept(
   claim cells_at(swept(cells, tiling, obstacles, lookup), places)
     == swept_block(cells, places, obstacles, lookup)
 }
+
+pub proof fn obstacle_is_left(
+  cells: [State],
+  tiling: Tiling,
+  obstacles: Obstacles,
+  lookup: Lookup,
+  place: Int,
+) {
+  require fits(cells, tiling, lookup), 0 <= place < cells.size, obstacles.cover(place)
+  claim swept(cells, tiling, obstacles, lookup)[place] == cells[place]
+}
