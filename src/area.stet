@@ -1,8 +1,10 @@
 // Where a step's blocks are in the grid. However large the grid is, there are only ten kinds.
 import ./block_rule { Shape }
-import ./grid { Edges, Side }
+import ./grid { Edges, Offset, Side }
 import ./obstacles { Obstacles }
+import ./proofs/remainders { multiple_is_ignored }
 import ./stepper { Stepper, is_time }
+import ./tiling { is_cut_off, joins, splits }
 
 part proofs/area
 
@@ -13,6 +15,8 @@ pub data Span { start: Size, length: Side }
 pub data Area { across: Span, down: Span, has_obstacle: Bool = false }
 
 fn Area.new(across: Span, down: Span, obstacles: Obstacles) -> Area {
+  claim result == area_over(across, down, obstacles)
+
   has_obstacle = obstacles.has_any_in(across.start, down.start, across.length, down.length)
   Area { across, down, has_obstacle }
 }
@@ -42,7 +46,7 @@ pub fn areas_at(stepper: Stepper, time: Int) -> List<Area> {
   var areas =
     rows.flat_map(down => columns.map(across => Area.new(across, down, stepper.obstacles)))
   prove every down in rows {
-    every across in columns { areas.has(Area { across, down }) }
+    every across in columns { areas.has(area_over(across, down, stepper.obstacles)) }
   }
 
   // Whole blocks are of two kinds, with an obstacle and without, and a step may lack either.
@@ -62,10 +66,40 @@ pub fn areas_at(stepper: Stepper, time: Int) -> List<Area> {
 // Finds a whole block with no obstacle. Each one that it passes over has an obstacle, so the work
 // doesn't grow with the grid.
 fn clear_block(stepper: Stepper, time: Int) -> Area? {
+  proved require stepper.blocks_fit()
+  claim if result is some(area) { has_whole(stepper, time, area) and not area.has_obstacle }
+  claim every area: Area {
+    if result is none and has_whole(stepper, time, area) { area.has_obstacle }
+  }
+
   (shape, corner, tiling) = (stepper.shape, stepper.corner(time), stepper.tiling(time))
+  proof whole_spans_are_numbered(
+    stepper.width,
+    shape.width,
+    corner.x,
+    stepper.edges,
+    tiling.columns(),
+  )
+  proof whole_spans_are_numbered(
+    stepper.height,
+    shape.height,
+    corner.y,
+    stepper.edges,
+    tiling.rows(),
+  )
   for row in 0..tiling.rows() {
+    invariant every area: Area {
+      if has_whole(stepper, time, area) and area.down.index() < row { area.has_obstacle }
+    }
+
     down = whole_span(row, shape.height, corner.y)
     for column in 0..tiling.columns() {
+      invariant every area: Area {
+        if has_whole(stepper, time, area) and area.down == down and area.across.index() < column {
+          area.has_obstacle
+        }
+      }
+
       area = Area.new(whole_span(column, shape.width, corner.x), down, stepper.obstacles)
       if not area.has_obstacle { return area }
     }
@@ -76,10 +110,19 @@ fn clear_block(stepper: Stepper, time: Int) -> Area? {
 
 // Finds a whole block with an obstacle.
 fn obstructed_block(stepper: Stepper, time: Int) -> Area? {
+  proved require stepper.blocks_fit()
+  claim if result is some(area) { has_whole(stepper, time, area) and area.has_obstacle }
+  claim every area: Area {
+    if result is none and has_whole(stepper, time, area) { not area.has_obstacle }
+  } by {
+    cut_off_obstacles_miss(stepper, time, area)
+  }
+
   (shape, corner, edges) = (stepper.shape, stepper.corner(time), stepper.edges)
   for cell in stepper.obstacles.cells {
     across = whole_span_over(cell.x, stepper.width, shape.width, corner.x, edges) else continue
     down = whole_span_over(cell.y, stepper.height, shape.height, corner.y, edges) else continue
+    proof obstacle_is_in_area(stepper.obstacles, cell, across, down)
     return Area { across, down, has_obstacle: true }
   }
 
@@ -88,6 +131,11 @@ fn obstructed_block(stepper: Stepper, time: Int) -> Area? {
 
 // One of the whole blocks along a side of the grid, counting from 0.
 fn whole_span(index: Size, block_length: Side, shift: Int) -> Span {
+  claim result.is_aligned(block_length, shift) and result.index() == index
+  claim every span: Span {
+    if span.is_aligned(block_length, shift) and span.index() == index { span == result }
+  }
+
   Span { start: shift.floor_mod(block_length) + index * block_length, length: block_length }
 }
 
@@ -99,9 +147,20 @@ fn whole_span_over(
   shift: Int,
   edges: Edges,
 ) -> Span? {
+  proved require 0 <= position < length and (edges is :walls or length % block_length == 0)
+  claim (result is none) == (edges is :walls and is_cut_off(position, length, block_length, shift))
+  claim if result is some(span) {
+    is_span(span, length, block_length, shift, edges)
+      and span.length == block_length
+      and span.has(position, length)
+  }
+
   start = position - (position - shift.floor_mod(block_length)).floor_mod(block_length)
+  proof boundary_is_found(position, length, block_length, shift, start)
   if edges is :walls and (start < 0 or start + block_length > length) { return none }
-  Span { start: if start < 0 { start + length } else { start }, length: block_length }
+  span = Span { start: if start < 0 { start + length } else { start }, length: block_length }
+  proof span_has_its_cell(span, length, position - start)
+  span
 }
 
 // The first whole block along one side of the grid, and what's cut off by each wall.
@@ -140,6 +199,18 @@ pub spec fn has_area(stepper: Stepper, time: Int, area: Area) -> Bool {
   corner = stepper.shifts.corner(time)
   is_span(area.across, stepper.width, stepper.shape.width, corner.x, stepper.edges)
     and is_span(area.down, stepper.height, stepper.shape.height, corner.y, stepper.edges)
+    and area == area_over(area.across, area.down, stepper.obstacles)
+}
+
+pub spec fn area_over(across: Span, down: Span, obstacles: Obstacles) -> Area {
+  has_obstacle = obstacles.lie_in(across.start, down.start, across.length, down.length)
+  Area { across, down, has_obstacle }
+}
+
+spec fn has_whole(stepper: Stepper, time: Int, area: Area) -> Bool {
+  require is_time(time)
+
+  has_area(stepper, time, area) and area.is_whole(stepper.shape)
 }
 
 // A span goes from a boundary or a wall to the next one.
@@ -160,7 +231,9 @@ pub spec fn is_span(
 }
 
 pub spec fn Area.is_like(self, other: Area, shape: Shape) -> Bool {
-  @across.is_like(other.across, shape.width) and @down.is_like(other.down, shape.height)
+  @across.is_like(other.across, shape.width)
+    and @down.is_like(other.down, shape.height)
+    and @sits_out(shape) == other.sits_out(shape)
 }
 
 pub spec fn Span.is_like(self, other: Span, block_length: Side) -> Bool {

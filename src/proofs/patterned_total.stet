@@ -1,5 +1,5 @@
 // A patterned count that a run conserves has the same total at every time.
-import ../area { Area, Span, has_area, is_span }
+import ../area { Area, Span, area_over, has_area, is_span }
 import ../block_rule { BlockRule }
 import ../conserving {
   Weighting, can_hold, is_conserved, is_conserved_at, is_conserved_in, outcome,
@@ -179,8 +179,9 @@ proof fn band_keeps_weight(step: Step, down: Span) {
         == 0
     }
   } by {
-    block_keeps_weight(step, Area { across, down })
-    gains_add_up(step, Area { across, down })
+    area = area_over(across, down, stepper.obstacles)
+    block_keeps_weight(step, area)
+    gains_add_up(step, area)
   }
 
   if stepper.edges is :wrap {
@@ -214,7 +215,7 @@ proof fn block_keeps_weight(step: Step, area: Area) {
   prove block.size <= step.before.size
   prove can_hold(step.rule, area, block)
   if area.is_whole(step.rule.shape) {
-    whole_block_is_replaced(step, area)
+    whole_block_is_stepped(step, area)
   } else {
     cut_block_is_left(step, area)
   }
@@ -223,13 +224,13 @@ proof fn block_keeps_weight(step: Step, area: Area) {
     == step.weighting.of_block(step.time + 1, area, outcome(step.rule, area, block))
 }
 
-proof fn whole_block_is_replaced(step: Step, area: Area) {
+proof fn whole_block_is_stepped(step: Step, area: Area) {
   spec stepper = step.stepper
 
   require step.is_taken(), has_area(stepper, step.time, area), area.is_whole(stepper.shape)
 
   claim cells_in(stepper, step.after, area)
-    == step.rule.becomes(cells_in(stepper, step.before, area))
+    == outcome(step.rule, area, cells_in(stepper, step.before, area))
 
   (shape, tiling, corner) =
     (stepper.shape, stepper.tiling(step.time), stepper.shifts.corner(step.time))
@@ -241,6 +242,7 @@ proof fn whole_block_is_replaced(step: Step, area: Area) {
   block_is_swept(step.before, tiling, stepper.obstacles, stepper.ahead, block)
   prove cells_at(step.before, tiling.places(block)) == cells_in(stepper, step.before, area)
   prove cells_at(step.after, tiling.places(block)) == cells_in(stepper, step.after, area)
+  prove stepper.obstacles.obstruct(tiling.places(block)) == area.has_obstacle
   lookup_is_table(stepper.ahead, step.rule.permutation, cells_in(stepper, step.before, area))
 }
 
