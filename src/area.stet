@@ -4,7 +4,7 @@ import ./grid { Edges, Offset, Side }
 import ./obstacles { Obstacles }
 import ./proofs/remainders { multiple_is_ignored }
 import ./stepper { Stepper, is_time }
-import ./tiling { is_cut_off, joins, splits }
+import ./tiling { is_cut_off, splits }
 
 part proofs/area
 

@@ -34,7 +34,6 @@ pub fn Obstacles.new(width: Side, height: Side, listed: [Offset]) -> Obstacles {
 
   var cells = List<Offset>()
   for place, is_obstacle in mask {
-    invariant is_in_reading_order(cells)
     invariant every cell in cells { listed.has(cell) and cell.y * width + cell.x < place }
     invariant every cell in listed { cells.has(cell) or cell.y * width + cell.x >= place }
 

@@ -181,6 +181,8 @@ pub proof fn moving_keeps_obstacle(
   claim 0 <= place < cells.size and stepper.moved(cells, from, to)[place] == cells[place]
 
   obstacle_is_covered(stepper.obstacles, cell)
+
+  // In either direction, the last step leaves the cell as the earlier ones did.
   if to > from {
     moving_keeps_obstacle(stepper, cells, from, to - 1, cell)
     before = stepper.moved(cells, from, to - 1)

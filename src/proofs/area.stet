@@ -67,10 +67,6 @@ proof fn boundary_is_found(
   claim if length % block_length == 0 {
     (start + length).floor_mod(block_length) == first and block_length <= length
   }
-
-  multiple_is_ignored(position - shift, shift.floor_div(block_length), block_length)
-  multiple_is_ignored(first, (position - first).floor_div(block_length), block_length)
-  multiple_is_ignored(start, length / block_length, block_length)
 }
 
 proof fn obstacle_is_in_area(obstacles: Obstacles, cell: Offset, across: Span, down: Span) {
@@ -110,7 +106,6 @@ proof fn cut_off_obstacles_miss(stepper: Stepper, time: Int, area: Area) {
       area.down.start + slot / shape.width,
     )
   } by {
-    joins(slot, shape.height, shape.width)
     if stepper.edges is :walls {
       whole_span_is_uncut(area.across, stepper.width, corner.x, slot % shape.width)
       whole_span_is_uncut(area.down, stepper.height, corner.y, slot / shape.width)
