@@ -40,12 +40,55 @@ A block can be any rectangle, and is written row by row with slashes between the
 | `rule.entries()`, `rule.result_of(block)` | Read the completed table. |
 | `rule.inverse()` | The rule that turns each result back into its block. |
 | `rule.conserved_counts()` | Independent counts, such as `[a] + 2[A]`, where `[a]` is the number of cells in state a. Each has `weights` and `total(grid)`, which are `big.Integer`s. The first state always weighs 0, since the number of cells never changes anyway. |
-| `BlockAutomaton.new(rule, grid, edges, shifts, time)` | Starts a run, which has `forward(steps)`, `backward(steps)`, `go_to(time)`, `grid` and `time`. It can go back past its start. |
+| `BlockAutomaton.new(rule, grid, edges, shifts, time, obstacles)` | Starts a run, which has `forward(steps)`, `backward(steps)`, `go_to(time)`, `grid`, `time` and `obstacles()`. It can go back past its start. |
 
 - **A symmetry** has a `motion`, a `relabel` or both. The motions are `:quarter_turn`, `:half_turn`, `:mirror_left_right`, `:mirror_top_bottom`, `:mirror_falling_diagonal` and `:mirror_rising_diagonal`. `relabel` lists what each state becomes, so for the states `".<>"`, `Symmetry { motion: :mirror_left_right, relabel: ".><" }` also turns the arrows around.
 - **A refusal** is a `RuleError`, which prints as a sentence: `the table loses information: ../#. and #./.. both become ../#.`
 - **Block boundaries** move one cell right and one down at each step. `shifts: :cycle(offsets)` chooses other positions. To resume a run, keep its `time` as well as its grid.
 - **Edges** are `:wrap` by default, which needs a whole number of blocks each way. With `:walls` a grid can be any size, and a block that would cross an edge sits out that step.
+
+## Obstacles
+A run of a block rule can have obstacles, which stay where they are for the whole run. A block that has one among its cells sits out that step, so all of its cells stay as they are.
+
+```stet
+import local/reversible { BlockAutomaton, BlockRule, Entry, Grid, Offset, Shape, States, Symmetry }
+
+fn main() {
+  states = States.new(".#")
+  entries: List<Entry> = [("#./..", "../.#"), ("#./.#", ".#/#.")]
+  turns = [Symmetry { motion: :quarter_turn }]
+  rule = BlockRule.new(states, Shape { width: 2, height: 2 }, entries, turns, unlisted: :keep)
+
+  // The divider is column 4, with a hole in rows 2 to 4. Its cells hold # so that it shows.
+  start = Grid.parse(states, """
+    #.#.#....
+    ....#....
+    #........
+    ..#......
+    .........
+    ..#.#....
+    ....#....
+    """)
+  divider = [0, 1, 5, 6].map(y => Offset { x: 4, y })
+  var run = BlockAutomaton.new(rule, start, :walls, obstacles: divider)
+  run.forward(4)
+  Console.print("{run.grid}")
+}
+```
+One ball has gone through the hole:
+```text
+..#.#....
+.#..#.#..
+...#.....
+.........
+.........
+...##....
+....#....
+```
+- **An obstacle is a cell,** given by its column `x` and row `y`, from 0 at the top left. It isn't a state. Its cell may hold any state, and the grid reads and prints as usual.
+- **The list** may be in any order, and may give a cell twice. `run.obstacles()` returns each once, row by row and from left to right. Pass them in again to resume the run.
+- **One outside the grid** is refused, even where the edges wrap, unless there's another reason to refuse the run. The `StartError` gives the first in your list: `the obstacle at (4, 0) is outside the grid`.
+- **A hole has to fit the blocks** that go through it. With 2 by 2 blocks and the usual shifts, a hole in a divider that's one cell thick needs three cells.
 
 ## Counts that depend on place and time
 In a lattice gas, which way a particle is going depends on where it is and on the step. So momentum is a *patterned count*, which has a period, and a weight for each phase, place and state.
@@ -105,7 +148,7 @@ The search finds the number of particles, the number going left and the number g
 
 - **The phase** is the time modulo the period, and is never negative. The period needn't match the cycle of shifts.
 - **A cell's place** is its column and row in the grid, modulo the block's width and height. Places don't move with the boundaries.
-- **A run conserves a count** if at every time, every block, whatever it holds, weighs what its result does at the next phase. The cells of a block that sits out at a wall count as a block that stays as it is. So the answer depends on the rule, shifts, edges and grid size, and not on the run's cells or present time.
+- **A run conserves a count** if at every time, every block, whatever it holds, weighs what its result does at the next phase. The cells of a block that sits out, at a wall or an obstacle, count as a block that stays as it is. So the answer depends on the rule, shifts, edges, obstacles and grid size, and not on the run's cells or present time. One obstacle is enough to break the gas's momentum.
 - **A search lists** the rule's plain counts first, then enough counts that are the same at every place to cover all such, and then the rest. In each, the first state weighs 0 throughout phase 0, the weights have no common factor, and the first that isn't 0 is positive.
 - **A refusal** is a `PatternError`. Besides a search that's too large, it's for a period below 1, the wrong number of weights, or checking a count whose states or block shape aren't the run's.
 
@@ -146,13 +189,16 @@ A patterned count has period × cells in a block × states weights, and a search
 
 On one core, a step of a 1920 by 1080 grid took 2 to 3 ms with 2 by 2 blocks, 5 ms with 3 by 3, and 9 ms for a two-step rule with eight neighbors.
 
+With 100,000 obstacles in that grid, a step of a block rule took up to half as long again, and starting the run took about 3 ms. A run that has obstacles keeps a byte for each cell of the grid, and 16 for each obstacle. For 2 by 2 blocks at period 128, those obstacles added up to 0.1 s to a search or a check, and an obstacle in every cell added 0.7 s.
+
 ## What's proved
 The proofs cover every rule and grid, for calls that return. They rely on the claims of Stet's own `big`, `graph` and standard library.
 
 **Running,** for both kinds of automaton (proved.stet)
 - Any number of steps forward and then as many backward restores every cell, and so does going backward first.
-- A run starts with the rule, grids, edges, shifts and time that you passed, and is refused only if they don't fit together.
-- A step of a block rule replaces each block as the table says, with the boundaries where your shifts put them at that time. A block that would cross a wall is left as it is.
+- A run starts with the rule, grids, edges, shifts, time and obstacles that you passed, and is refused only if they don't fit together. An obstacle outside the grid is always refused. Obstacles read back once each, row by row and from left to right.
+- A step of a block rule replaces each block as the table says, with the boundaries where your shifts put them at that time. A block that has an obstacle or would cross a wall is left as it is, and no other sits out.
+- An obstacle's cell has the same state at every time, forward and backward.
 - A step of a two-step rule gives each cell the table's entry for its previous state, its state and the cells at the rule's offsets, wrapped or walled.
 
 **Tables**
@@ -168,7 +214,7 @@ The proofs cover every rule and grid, for calls that return. They rely on the cl
 - No count is missed. Any whole-number weights that every entry preserves are a combination of the reported counts and the number of cells.
 - The counts are independent. In a block rule's, the first state weighs 0, and the first weight that isn't 0 is positive.
 
-**Patterned counts** (src/conserving.stet defines what it is to conserve one)
+**Patterned counts,** with or without obstacles (src/conserving.stet defines what it is to conserve one)
 - A count that's reported or confirmed for a run has the same total at every time of that run, forward and backward. A total is the sum of the cells' weights.
 - Every reported count is conserved, and none is missed. Every conserved count of that period is a combination of the reported ones and of weights that ignore the state.
 - No reported count is a combination of the others and of such weights.
@@ -184,10 +230,11 @@ A failed check panics, so it can't give a wrong answer.
 
 ## What's only tested
 - Calling your function to make a table, in `from_function`, `TwoStepRule.new` and `subtracting`: which arguments it gets and how often, the subtraction, the `max_blocks` limit, and returning the rule that was checked. That the rule has your states, and your shape or neighbors, is proved only for the functions that this package's own programs pass.
+- Which `StartError` is given and which obstacle it names, and the time that a step takes with obstacles.
 - The offsets of the three named neighborhoods.
 - Which of several faults is reported, which block or symmetry is named as malformed, and the details of a contradiction.
 - Where the slashes go when a block is written as text. Reading and writing grids as text, and printing counts and refusals.
 - That a block rule's counts are in lowest terms, and the time that it takes to find them.
 - The order of a search's patterned counts, that those which are the same at every place cover all such, and their form: 0 for the first state in phase 0, lowest terms and a positive first weight. Which `PatternError` is given, and the time that a search or a check takes.
 
-The tests also check what the proofs take as definitions. Each motion is compared with turning and flipping a picture, on every shape up to 4 by 4. Both kinds of step are compared with plain versions that read only what the caller passed, on random rules and grids. Searches and checks are compared with a plain version that tries everything in every block of the grid at every time.
+The tests also check what the proofs take as definitions. Each motion is compared with turning and flipping a picture, on every shape up to 4 by 4. Both kinds of step are compared with plain versions that read only what the caller passed, on random rules, grids and obstacles. Searches and checks are compared with a plain version that tries everything in every block of the grid at every time.

@@ -1,7 +1,7 @@
 // The examples in README.md, through the names that a user imports.
 import reversible {
-  BlockAutomaton, BlockRule, Entry, Grid, PatternedCount, Shape, States, Symmetry, TwoStepAutomaton,
-  TwoStepRule,
+  BlockAutomaton, BlockRule, Entry, Grid, Offset, PatternedCount, Shape, States, Symmetry,
+  TwoStepAutomaton, TwoStepRule,
 }
 
 test "three billiard balls come back after a thousand steps" {
@@ -17,6 +17,35 @@ test "three billiard balls come back after a thousand steps" {
   expect rule.conserved_counts().map(count => "{count} = {count.total(run.grid)}") == ["[#] = 3"]
   run.backward(1000)
   expect run.grid == start
+}
+
+test "a ball gets through the hole in a divider" {
+  states = States.new(".#")
+  entries: List<Entry> = [("#./..", "../.#"), ("#./.#", ".#/#.")]
+  turns = [Symmetry { motion: :quarter_turn }]
+  rule = BlockRule.new(states, Shape { width: 2, height: 2 }, entries, turns, unlisted: :keep)
+
+  start = Grid.parse(states, """
+    #.#.#....
+    ....#....
+    #........
+    ..#......
+    .........
+    ..#.#....
+    ....#....
+    """)
+  divider = [0, 1, 5, 6].map(y => Offset { x: 4, y })
+  var run = BlockAutomaton.new(rule, start, :walls, obstacles: divider)
+  run.forward(4)
+  expect "{run.grid}" == """
+    ..#.#....
+    .#..#.#..
+    ...#.....
+    .........
+    .........
+    ...##....
+    ....#....
+    """
 }
 
 test "a gas keeps its momentum, unless it has walls" {
