@@ -204,21 +204,23 @@ The proofs cover every rule and grid, for calls that return. They rely on the cl
 **Tables**
 - The rule that `BlockRule.new` returns has every entry that you wrote, and obeys every symmetry on every block, kept ones included. It has nothing that doesn't follow from those, or from `unlisted: :keep`.
 - No rule loses information, and `inverse()` undoes its rule on every entry, for both kinds.
-- When `BlockRule.new` refuses a table for losing information, the text shows two different blocks that your table does give the result shown. It reports a contradiction only if no table could have your entries and symmetries, and a missing block only if nothing gives it a result.
+- When `BlockRule.new` refuses a table for losing information, the refusal holds two different blocks and a result that your table really gives to both. It reports a contradiction only if no table could have your entries and symmetries, and a missing block only if nothing gives it a result.
 - `BlockRule.new` never accepts a malformed block or symmetry, and never calls a table malformed that isn't. It refuses a table as too large just when it has more than `max_blocks` entries, or a block of more than 2^56 cells.
-- The step that checks a table made from your function keeps that table as it is. It refuses it for losing information only if it does, and shows a real collision.
+- Once your function's answers are collected into a table, the rule made from it has just those entries. It's refused for losing information only if it does, with two entries that really collide. Collecting the answers is only tested.
 - `result_of`, `entries` and `next` report what's in the table.
 
 **Counts,** for both kinds of rule
 - Every reported count is preserved by every entry in the table, and its total over a grid is the same at every time.
-- No count is missed. Any whole-number weights that every entry preserves are a combination of the reported counts and the number of cells.
+- No count is missed. Any whole-number weights that every entry preserves are a combination of the reported counts and the number of cells. For a two-step rule, that covers only weights that each cell keeps by itself, and not what neighbors share or trade, such as a magnet's energy.
 - The counts are independent. In a block rule's, the first state weighs 0, and the first weight that isn't 0 is positive.
 
-**Patterned counts,** with or without obstacles (src/conserving.stet defines what it is to conserve one)
+**Patterned counts,** with or without obstacles
+
+Here "conserved" means that every block keeps its weight whatever it holds, even with another state in an obstacle's cell (src/conserving.stet). So a count whose total never changes in your run may still fail a check, and be left out of a search.
 - A count that's reported or confirmed for a run has the same total at every time of that run, forward and backward. A total is the sum of the cells' weights.
 - Every reported count is conserved, and none is missed. Every conserved count of that period is a combination of the reported ones and of weights that ignore the state.
 - No reported count is a combination of the others and of such weights.
-- A check confirms a count just if it's conserved. A block that it shows is one that the step at that time has. It becomes what's shown, and has the two weights shown, which differ. No block breaks the count earlier, from time 0 up.
+- A check confirms a count if it's conserved, and otherwise shows a block that breaks it, at the earliest time from 0 up. That step does have a block in that position, and the cells shown would have the result and the two different weights shown. Your run may never have those cells there.
 - A count has the weights that you passed. Making one, checking one and searching are refused just in the cases listed above.
 
 ## What's checked at run time
@@ -229,7 +231,8 @@ A failed check panics, so it can't give a wrong answer.
 - That each count that a search is about to report depends on the state.
 
 ## What's only tested
-- Calling your function to make a table, in `from_function`, `TwoStepRule.new` and `subtracting`: which arguments it gets and how often, the subtraction, the `max_blocks` limit, and returning the rule that was checked. That the rule has your states, and your shape or neighbors, is proved only for the functions that this package's own programs pass.
+- Calling your function to make a table, in `from_function`, `TwoStepRule.new` and `subtracting`: which arguments it gets and how often, the subtraction, the `max_blocks` limit, and that the rule you get back has its answers, your states, and your shape or neighbors.
+- Making `States` from your symbols, in your order.
 - Which `StartError` is given and which obstacle it names, and the time that a step takes with obstacles.
 - The offsets of the three named neighborhoods.
 - Which of several faults is reported, which block or symmetry is named as malformed, and the details of a contradiction.
