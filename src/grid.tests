@@ -53,3 +53,10 @@ test "a grid is read back from its text, even if its symbols are invisible" {
   grid = Grid.new(states, 2, 3, [0, 1, 1, 0, 0, 0])
   expect Grid.parse(states, "{grid}") == grid
 }
+
+test "two cells that print as one flag are read back as two" {
+  states = States.new("\u{1f1eb}.\u{1f1f7}")
+  line = Grid.new(states, 2, 1, [0, 2])
+  expect states.count() == 3 and "{line}" == "\u{1f1eb}\u{1f1f7}"
+  expect Grid.parse(states, "{line}") == line
+}

@@ -19,3 +19,37 @@ test "there can be 256 states, each with its own symbol, and no more" {
   expect States.new(symbols) == states
   expect States.new(symbols + "#") fails :bad_count(257)
 }
+
+const heart = "\u{2764}\u{fe0f}"
+
+fn refusal(symbols: Str) -> Text {
+  _ = States.new(symbols) catch error { return "{error}" }
+  "allowed"
+}
+
+test "a character of several code points is refused, and shown whole" {
+  expect refusal("⬜{heart}") == "'{heart}' is 2 code points, but a state's symbol has to be one"
+
+  (character, size) = each(
+    ("\u{1f44d}\u{1f3fd}", 2),
+    ("\u{1f1eb}\u{1f1f7}", 2),
+    ("\u{1f469}\u{200d}\u{1f52c}", 3),
+    ("e\u{301}", 2),
+  )
+  expect refusal(".{character}")
+    == "'{character}' is {size} code points, but a state's symbol has to be one"
+}
+
+test "an emoji or an accented letter of one code point is a state" {
+  expect States.new(each("⬜\u{2764}", ".\u{e9}")).count() == 2
+}
+
+test "the first character of several code points is reported before any other fault" {
+  expect refusal("⬜\u{fe0f}⬛\u{fe0f}").starts_with("'⬜\u{fe0f}' is 2 code points")
+  faulty: Text = each("aa", "/", "\r\n", "a".repeat(257))
+  expect refusal(faulty + heart).starts_with("'{heart}' is 2 code points")
+}
+
+test "a carriage return with a line feed is refused as a line break" {
+  expect States.new("a\r\n") fails :reserved('\r')
+}
