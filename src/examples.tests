@@ -1,4 +1,4 @@
-// Rules, grids and counts that the tests of patterned counts share.
+// Rules, grids, counts and texts that several modules' tests share.
 import random { Rng }
 import ./block_automaton { BlockAutomaton }
 import ./block_rule { BlockRule, Entry, Shape }
@@ -112,3 +112,32 @@ pub fn cycle_of(distances: [Int]) -> Shifts {
 pub fn small_weights(count: PatternedCount) -> List<Int> {
   count.weights.map(weight => weight.to_int() else panic("it's small"))
 }
+
+// Code points that join their neighbors in each of Unicode's ways, and some that stand alone.
+pub table CodePoint    | char: Char {
+  dot                  | '.'
+  letter               | 'e'
+  slash                | '/'
+  carriage_return      | '\r'
+  line_feed            | '\n'
+  byte_order_mark      | '\u{feff}'
+  accent               | '\u{301}'
+  heart                | '\u{2764}'
+  thumb                | '\u{1f44d}'
+  emoji_selector       | '\u{fe0f}'
+  skin_tone            | '\u{1f3fd}'
+  joiner               | '\u{200d}'
+  flag_f               | '\u{1f1eb}'
+  flag_r               | '\u{1f1f7}'
+  hangul_consonant     | '\u{1100}'
+  hangul_vowel         | '\u{1161}'
+  devanagari_consonant | '\u{915}'
+  devanagari_vowel     | '\u{93e}'
+  virama               | '\u{94d}'
+  arabic_number_sign   | '\u{600}'
+}
+
+// A longer one would nearly always be refused as states.
+pub type Jumble = List<CodePoint> where it.size <= 5
+
+pub fn jumbled_text(jumble: Jumble) -> Text { jumble.map(point => "{point.char}").join("") }

@@ -1,4 +1,5 @@
 import random
+import ./examples { Jumble, jumbled_text }
 
 test "a grid is read and written a line to a row" {
   grid = Grid.parse(States.new(".é"), "é..\r\n.éé\n")
@@ -59,4 +60,13 @@ test "two cells that print as one flag are read back as two" {
   line = Grid.new(states, 2, 1, [0, 2])
   expect states.count() == 3 and "{line}" == "\u{1f1eb}\u{1f1f7}"
   expect Grid.parse(states, "{line}") == line
+}
+
+test "a grid is read back from its text, even if its symbols join" (jumble: Jumble, seed: u32) {
+  states = States.new(jumbled_text(jumble)) catch _ { return }
+  var rng = random.new(seed)
+  (width, height) = (rng.between(1, 5), rng.between(1, 5))
+  cells = List.filled_by(width * height, _ => u8(rng.below(states.count())))
+  grid = Grid.new(states, width, height, cells)
+  expect Grid.parse(states, "{grid}") == grid
 }

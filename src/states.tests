@@ -1,3 +1,6 @@
+import unicode
+import ./examples { Jumble, jumbled_text }
+
 test "states are numbered in the order of their symbols" {
   states = States.new(".#é")
   expect states.count() == 3 and states.symbol(2) == 'é'
@@ -52,4 +55,20 @@ test "the first character of several code points is reported before any other fa
 
 test "a carriage return with a line feed is refused as a line break" {
   expect States.new("a\r\n") fails :reserved('\r')
+}
+
+test "there's a state for each character that a person sees, or else a refusal" (jumble: Jumble) {
+  text = jumbled_text(jumble)
+  seen = unicode.graphemes(text).map(character => "{character}")
+  if seen.first_where(character => character.char_count() > 1 and character != "\r\n")
+      is some(long) {
+    expect refusal(text)
+      == "'{long}' is {long.char_count()} code points, but a state's symbol has to be one"
+  } else if seen.is_empty() {
+    expect States.new(text) fails :bad_count(0)
+  } else if Set.of(seen).size < seen.size or text.has('/') or text.has('\r') or text.has('\n') {
+    expect States.new(text) fails :repeated(_) | :reserved(_)
+  } else {
+    expect States.new(text).symbols.map(symbol => "{symbol}") == seen
+  }
 }
