@@ -24,11 +24,15 @@ None.
 10. An obstacle's cell has the same state at every time.
 11. A run with no obstacles is started without mentioning them, and they cost it no time and change
     none of its answers.
+12. When my states are accepted, there's exactly one for each character that I see in my text, in my
+    order.
+13. Any grid that I print reads back as the same grid.
 
 ## Other rules
 - A two-step rule's counts are of (previous, current) pairs of states. What only balances between
   neighbors, such as the energy of the Q2R magnet, isn't reported.
-- A symbol is one code point, so an emoji that's made of two is two states, and two cells in a grid.
+- Of the faults in a text of states, the first character of several code points is reported before any
+  other. A carriage return with a line feed isn't such a character, and is refused as a line break.
 - Of a table's faults, a malformed block or symmetry is reported first, then a contradiction, then
   lost information, and last a missing block.
 - An entry may be given twice, or also follow from another by symmetry, if its results agree.

@@ -28,7 +28,9 @@ After the grid, that prints `[#] = 3` and `true`.
 demo/main.stet dissolves a picture into a gas and brings it back. Build it with `stet build demo/main.stet -o tmp/demo`, and run `tmp/demo`, or `tmp/demo --play` for an animation.
 
 ## States and grids
-`States.new(".#")` makes a state for each character (Unicode code point), and `States.numbered(16)` is for work with numbers. A cell is a byte, so there can be 256 states. `Grid.parse`, `Grid.new` and `Grid.blank` make a grid, which has `get`, `set` and `cells`, and prints as text. A line of cells is a grid that's one high.
+`States.new(".#")` makes a state for each character, and `States.numbered(16)` is for work with numbers. A cell is a byte, so there can be 256 states. `Grid.parse`, `Grid.new` and `Grid.blank` make a grid, which has `get`, `set` and `cells`, and prints as text. A line of cells is a grid that's one high.
+
+**A symbol has to be one Unicode code point.** Many characters that look like one (extended grapheme clusters) are several, such as ❤️, a flag, an emoji with a skin tone, or a letter with a separate accent. `States.new` refuses those, and its `StatesError` shows the first: `'❤️' is 2 code points, but a state's symbol has to be one`. That heart is U+2764 and an invisible U+FE0F, and U+2764 alone is accepted. Grids, blocks and relabelings are read one code point to a symbol, so a printed grid reads back the same even if two of its cells look joined.
 
 ## Block rules
 A block can be any rectangle, and is written row by row with slashes between the rows.
@@ -201,6 +203,9 @@ The proofs cover every rule and grid, for calls that return. They rely on the cl
 - An obstacle's cell has the same state at every time, forward and backward.
 - A step of a two-step rule gives each cell the table's entry for its previous state, its state and the cells at the rule's offsets, wrapped or walled.
 
+**States**
+- When `States.new` accepts your text, the symbols are its code points, in your order.
+
 **Tables**
 - The rule that `BlockRule.new` returns has every entry that you wrote, and obeys every symmetry on every block, kept ones included. It has nothing that doesn't follow from those, or from `unlisted: :keep`.
 - No rule loses information, and `inverse()` undoes its rule on every entry, for both kinds.
@@ -232,7 +237,7 @@ A failed check panics, so it can't give a wrong answer.
 
 ## What's only tested
 - Calling your function to make a table, in `from_function`, `TwoStepRule.new` and `subtracting`: which arguments it gets and how often, the subtraction, the `max_blocks` limit, and that the rule you get back has its answers, your states, and your shape or neighbors.
-- Making `States` from your symbols, in your order.
+- Which texts `States.new` refuses, and so that each state is one character as a person sees it. Stet's `unicode` library says where a character ends.
 - Which `StartError` is given and which obstacle it names, and the time that a step takes with obstacles.
 - The offsets of the three named neighborhoods.
 - Which of several faults is reported, which block or symmetry is named as malformed, and the details of a contradiction.

@@ -1,4 +1,5 @@
 // The finite set of states that a cell can be in.
+import unicode
 
 // A state is its position in a set of States, counting from 0.
 pub type State = u8
@@ -17,7 +18,7 @@ pub type States { symbols: List<Char> } where 1 <= symbols.size <= max_states
 
 pub States is Equal
 
-pub type StatesError = bad_count(Int) | repeated(Char) | reserved(Char)
+pub type StatesError = bad_count(Int) | repeated(Char) | reserved(Char) | several_code_points(Text)
 
 pub StatesError is Shown {
   fn text(self) -> Text {
@@ -25,12 +26,22 @@ pub StatesError is Shown {
       :bad_count(count) => "there must be 1 to {max_states} states, not {count}"
       :repeated(symbol) => "two states have the symbol '{symbol}'"
       :reserved(_) => "a slash or a line break separates rows, so it can't be a state's symbol"
+      :several_code_points(seen) =>
+        "'{seen}' is {seen.char_count()} code points, but a state's symbol has to be one"
     }
   }
 }
 
-// Makes a state for each character. With ".#", state 0 is '.' and state 1 is '#'.
+// Makes a state for each character. With ".#", state 0 is '.' and state 1 is '#'. What a person
+// sees as one character has to be one code point, which many emoji aren't.
 pub fn States.new(symbols: Str) -> States fails StatesError {
+  claim if succeeds { result.symbols == symbols.char_list() }
+
+  for seen in unicode.graphemes(symbols) {
+    // Unicode joins CR and LF too, but they're refused below as a line break.
+    if seen.char_count() > 1 and seen != "\r\n" { fail :several_code_points(seen) }
+  }
+
   chars = symbols.char_list()
   if not (1 <= chars.size <= max_states) { fail :bad_count(chars.size) }
   for at, symbol in chars {
