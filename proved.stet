@@ -1,5 +1,8 @@
 // Laws about several calls. This file is only here for its proofs, and can't be imported.
 import ./src/block_automaton { BlockAutomaton, block_is_stepped, cell_is_left }
+import ./src/counts { Count }
+import ./src/grid { Grid }
+import ./src/pair_counts { PairCount }
 import ./src/patterned_count { PatternedCount }
 import ./src/two_step_automaton { TwoStepAutomaton, cell_follows_rule, return_restores }
 
@@ -134,4 +137,31 @@ pub fn two_step_total_never_changes(edit run: TwoStepAutomaton, which: Size, tim
   before = counts[which].total(run.previous, run.grid)
   run.go_to(time)
   before == counts[which].total(run.previous, run.grid)
+}
+
+// A total can be asked of any grid, and is refused just when that doesn't fit the count. These are
+// claimed of a caller, since a total's own claims wouldn't cover a grid that a `require` ruled out.
+pub fn any_grid_is_totaled_or_refused(count: Count, grid: Grid) {
+  claim never panics
+  claim succeeds == (grid.states == count.states)
+
+  _ = count.total(grid)
+}
+
+pub fn any_grid_is_totaled_or_refused_at_any_time(count: PatternedCount, grid: Grid, time: Int) {
+  claim never panics
+  claim succeeds == (grid.states == count.states)
+
+  _ = count.total(grid, time)
+}
+
+pub fn any_two_grids_are_totaled_or_refused(count: PairCount, previous: Grid, grid: Grid) {
+  claim never panics
+  claim succeeds
+    == (previous.states == count.states
+      and grid.states == count.states
+      and previous.width == grid.width
+      and previous.height == grid.height)
+
+  _ = count.total(previous, grid)
 }

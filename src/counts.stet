@@ -10,6 +10,7 @@ import ./weights {
 
 // A weight for each state, in the states' order. A grid's total is the sum of its cells' weights.
 pub type Count { pub readonly states: States, pub readonly weights: List<Integer> }
+  claim @weights.size == @states.count()
 
 pub Count is Equal
 

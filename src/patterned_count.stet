@@ -40,6 +40,7 @@ pub type PatternedCount {
   pub readonly period: Period,
   pub readonly weights: List<Integer>,
 }
+  claim @weights.size == weights_needed(@states.count(), @shape, @period)
 
 pub PatternedCount is Equal
 

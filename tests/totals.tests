@@ -1,5 +1,5 @@
 // Totals of all three kinds of count, over grids that may not fit them.
-import reversible { BlockRule, Entry, Grid, PatternedCount, Shape, States, Symmetry, TwoStepRule }
+import reversible { Grid, States, TwoStepRule }
 import /src/examples { billiards, dots, momentum, picture }
 
 const other_states = "the grid's states aren't the count's"
