@@ -27,6 +27,8 @@ None.
 12. When my states are accepted, there's exactly one for each character that I see in my text, in my
     order.
 13. Any grid that I print reads back as the same grid.
+14. A total is either right, or refused because a grid's states aren't the count's or a two-step
+    count's grids differ in size. No grid makes it crash.
 
 ## Other rules
 - A two-step rule's counts are of (previous, current) pairs of states. What only balances between
@@ -43,7 +45,6 @@ None.
 - A state's symbol can't be a slash or a line break.
 - A byte order mark at the start of a grid's text is skipped, unless it's a state's symbol.
 - A grid has at least one cell, and has to have the same states, in the same order, as its rule.
-  Taking a count's total over a grid with other states is the caller's mistake, and panics.
 - A run can start or resume only at a time within 2^62 of 0. Any other is the caller's mistake, and
   panics.
 - A `:custom` neighborhood may list a cell twice, or the cell itself. That cell has one state, so the

@@ -46,6 +46,7 @@ A block can be any rectangle, and is written row by row with slashes between the
 
 - **A symmetry** has a `motion`, a `relabel` or both. The motions are `:quarter_turn`, `:half_turn`, `:mirror_left_right`, `:mirror_top_bottom`, `:mirror_falling_diagonal` and `:mirror_rising_diagonal`. `relabel` lists what each state becomes, so for the states `".<>"`, `Symmetry { motion: :mirror_left_right, relabel: ".><" }` also turns the arrows around.
 - **A refusal** is a `RuleError`, which prints as a sentence: `the table loses information: ../#. and #./.. both become ../#.`
+- **A total is refused** with a `TotalError` unless the grid has the count's states, in the same order: `the grid's states aren't the count's`. That goes for every kind of count.
 - **Block boundaries** move one cell right and one down at each step. `shifts: :cycle(offsets)` chooses other positions. To resume a run, keep its `time` as well as its grid.
 - **Edges** are `:wrap` by default, which needs a whole number of blocks each way. With `:walls` a grid can be any size, and a block that would cross an edge sits out that step.
 
@@ -152,7 +153,7 @@ The search finds the number of particles, the number going left and the number g
 - **A cell's place** is its column and row in the grid, modulo the block's width and height. Places don't move with the boundaries.
 - **A run conserves a count** if at every time, every block, whatever it holds, weighs what its result does at the next phase. The cells of a block that sits out, at a wall or an obstacle, count as a block that stays as it is. So the answer depends on the rule, shifts, edges, obstacles and grid size, and not on the run's cells or present time. One obstacle is enough to break the gas's momentum.
 - **A search lists** the rule's plain counts first, then enough counts that are the same at every place to cover all such, and then the rest. In each, the first state weighs 0 throughout phase 0, the weights have no common factor, and the first that isn't 0 is positive.
-- **A refusal** is a `PatternError`. Besides a search that's too large, it's for a period below 1, the wrong number of weights, or checking a count whose states or block shape aren't the run's.
+- **A refusal** is a `PatternError`. Besides a search that's too large, it's for a period below 1, the wrong number of weights, or checking a count whose states or block shape aren't the run's. A total over a grid with other states is refused with a `TotalError`.
 
 ## Two-step rules
 Here a cell's next state depends on its previous state, its current state and its neighbors. `TwoStepRule.subtracting` makes any rule reversible, by subtracting the previous state from your function's answer, modulo the number of states.
@@ -173,7 +174,7 @@ fn main() {
 - `TwoStepRule.new(states, neighborhood, (previous, cell, neighbors) => …)` takes any rule, and refuses one in which two previous states lead to the same next one. `inverse()` and `next(…)` work on its table.
 - Your function is called once for each combination of its arguments, while the table is built. So `subtracting` can be given one that draws its answers at random.
 - A neighborhood is `:left_right`, `:von_neumann`, `:moore` or `:custom(offsets)`. With `edges: :walls`, a neighbor outside the grid is in state 0.
-- `conserved_counts()` counts cells by their (previous, current) pair of states, as in `[.#] + [#.]`. Each has `total(run.previous, run.grid)`.
+- `conserved_counts()` counts cells by their (previous, current) pair of states, as in `[.#] + [#.]`. Each has `total(run.previous, run.grid)`. That's refused with a `TotalError` if either grid's states aren't the count's, or else if the grids differ in width or height.
 
 ## Size and speed
 A table has an entry for every block. One of more than 2^24 entries is refused, unless you raise `max_blocks`, which goes up to 2^32. At 2^24, building a rule took up to 3 seconds, and as long again for each symmetry. Finding its counts took up to 8 seconds, and starting a run up to 4 seconds and 900 MB. Those were all for two states in a 24-cell block, and fewer cells cost less.
@@ -214,6 +215,10 @@ The proofs cover every rule and grid, for calls that return. They rely on the cl
 - Once your function's answers are collected into a table, the rule made from it has just those entries. It's refused for losing information only if it does, with two entries that really collide. Collecting the answers is only tested.
 - `result_of`, `entries` and `next` report what's in the table.
 
+**Totals,** for plain, patterned and two-step counts
+- A total is the sum of the cells' weights, and no grid or time makes it panic.
+- It's refused just when a grid's states aren't the count's, or a two-step count's grids differ in width or height.
+
 **Counts,** for both kinds of rule
 - Every reported count is preserved by every entry in the table, and its total over a grid is the same at every time.
 - No count is missed. Any whole-number weights that every entry preserves are a combination of the reported counts and the number of cells. For a two-step rule, that covers only weights that each cell keeps by itself, and not what neighbors share or trade, such as a magnet's energy.
@@ -222,7 +227,7 @@ The proofs cover every rule and grid, for calls that return. They rely on the cl
 **Patterned counts,** with or without obstacles
 
 Here "conserved" means that every block keeps its weight whatever it holds, even with another state in an obstacle's cell (src/conserving.stet). So a count whose total never changes in your run may still fail a check, and be left out of a search.
-- A count that's reported or confirmed for a run has the same total at every time of that run, forward and backward. A total is the sum of the cells' weights.
+- A count that's reported or confirmed for a run has the same total at every time of that run, forward and backward.
 - Every reported count is conserved, and none is missed. Every conserved count of that period is a combination of the reported ones and of weights that ignore the state.
 - No reported count is a combination of the others and of such weights.
 - A check confirms a count if it's conserved, and otherwise shows a block that breaks it, at the earliest time from 0 up. That step does have a block in that position, and the cells shown would have the result and the two different weights shown. Your run may never have those cells there.
@@ -231,7 +236,6 @@ Here "conserved" means that every block keeps its weight whatever it holds, even
 ## What's checked at run time
 A failed check panics, so it can't give a wrong answer.
 - Indexes and overflow that aren't proved safe.
-- That a total is taken over grids with the count's states, and for a two-step count of one size.
 - That a table made from your function has the right size, and that reducing a count to lowest terms leaves no remainder.
 - That each count that a search is about to report depends on the state.
 
@@ -239,6 +243,7 @@ A failed check panics, so it can't give a wrong answer.
 - Calling your function to make a table, in `from_function`, `TwoStepRule.new` and `subtracting`: which arguments it gets and how often, the subtraction, the `max_blocks` limit, and that the rule you get back has its answers, your states, and your shape or neighbors.
 - Which texts `States.new` refuses, and so that each state is one character as a person sees it. Stet's `unicode` library says where a character ends.
 - Which `StartError` is given and which obstacle it names, and the time that a step takes with obstacles.
+- Which `TotalError` is given.
 - The offsets of the three named neighborhoods.
 - Which of several faults is reported, which block or symmetry is named as malformed, and the details of a contradiction.
 - Where the slashes go when a block is written as text. Reading and writing grids as text, and printing counts and refusals.

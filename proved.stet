@@ -51,7 +51,7 @@ pub fn backward_then_forward(edit run: BlockAutomaton, steps: Size) {
 
 // Each count that's reported has the same total at any other time.
 pub fn total_never_changes(edit run: BlockAutomaton, which: Size, time: Int) -> Bool {
-  claim result
+  claim succeeds and result
 
   counts = run.rule.conserved_counts()
   if which >= counts.size { return true }
@@ -88,7 +88,7 @@ pub fn found_total_never_changes(
 
 fn keeps_total(edit run: BlockAutomaton, count: PatternedCount, time: Int) -> Bool {
   proved require run.conserves(count)
-  claim result
+  claim succeeds and result
 
   before = count.total(run.grid, run.time)
   run.go_to(time)
@@ -130,7 +130,7 @@ pub fn two_step_backward_then_forward(edit run: TwoStepAutomaton, steps: Size) {
 }
 
 pub fn two_step_total_never_changes(edit run: TwoStepAutomaton, which: Size, time: Int) -> Bool {
-  claim result
+  claim succeeds and result
 
   counts = run.rule.conserved_counts()
   if which >= counts.size { return true }
@@ -139,29 +139,22 @@ pub fn two_step_total_never_changes(edit run: TwoStepAutomaton, which: Size, tim
   before == counts[which].total(run.previous, run.grid)
 }
 
-// A total can be asked of any grid, and is refused just when that doesn't fit the count. These are
-// claimed of a caller, since a total's own claims wouldn't cover a grid that a `require` ruled out.
+// No grid crashes a total. That's claimed of a caller, since a total's own claims wouldn't cover a
+// grid that a `require` ruled out.
 pub fn any_grid_is_totaled_or_refused(count: Count, grid: Grid) {
   claim never panics
-  claim succeeds == (grid.states == count.states)
 
   _ = count.total(grid)
 }
 
 pub fn any_grid_is_totaled_or_refused_at_any_time(count: PatternedCount, grid: Grid, time: Int) {
   claim never panics
-  claim succeeds == (grid.states == count.states)
 
   _ = count.total(grid, time)
 }
 
 pub fn any_two_grids_are_totaled_or_refused(count: PairCount, previous: Grid, grid: Grid) {
   claim never panics
-  claim succeeds
-    == (previous.states == count.states
-      and grid.states == count.states
-      and previous.width == grid.width
-      and previous.height == grid.height)
 
   _ = count.total(previous, grid)
 }

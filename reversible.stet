@@ -36,6 +36,7 @@ pub type BlockCount = numbering.BlockCount
 pub type BlockRule = block_rule.BlockRule
 pub type RuleError = block_rule.RuleError
 pub type Count = counts.Count
+pub type TotalError = counts.TotalError
 
 pub type Shifts = stepper.Shifts
 pub type StartTime = block_automaton.StartTime

@@ -36,10 +36,23 @@ pub fn sum_text(states: States, weights: [Integer]) -> Text {
   if text.is_empty() { "0" } else { text }
 }
 
-pub fn Count.total(self, grid: Grid) -> Integer {
-  require grid.states == @states
-  claim result.value() == weight_of(@weights, grid.cells)
+// Why a count of any kind has no total over the grids that it was given.
+pub type TotalError = different_states | different_sizes
 
+pub TotalError is Shown {
+  fn text(self) -> Text {
+    match self {
+      :different_states => "the grid's states aren't the count's"
+      :different_sizes => "the previous grid isn't the size of the current one"
+    }
+  }
+}
+
+pub fn Count.total(self, grid: Grid) -> Integer fails TotalError {
+  claim succeeds == (grid.states == @states)
+  claim if succeeds { result.value() == weight_of(@weights, grid.cells) }
+
+  if grid.states != @states { fail :different_states }
   var tally = List.filled(256, 0)
   for at, cell in grid.cells {
     invariant every state in 0..256 {

@@ -1,6 +1,4 @@
 import random { Rng }
-import sim
-import tasks
 import ./block_automaton { BlockAutomaton }
 import ./block_rule { BlockRule, Entry, Shape }
 import ./matrix { rank }
@@ -39,13 +37,6 @@ test "a total is the sum of the cells' weights" {
   rule = chemistry(".pn", [("pn", "..")])
   expect rule.conserved_counts()[0].total(Grid.parse(rule.states, "nnp\n.n."))
     == Integer.from_int(-2)
-}
-
-test "a total over a grid with other states panics" {
-  sim.allow_panics(1)
-  count = chemistry(".pn", [("pn", "..")]).conserved_counts()[0]
-  other = Grid.blank(States.new(".np"), 2, 1)
-  expect tasks.isolated(() => count.total(other)) fails tasks.StopReport { .. }
 }
 
 // A rule that shuffles some blocks among others of the same weight, so that it conserves something.

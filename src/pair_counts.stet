@@ -2,7 +2,7 @@
 // know about a cell is its pair of states (previous, current), so those pairs are what's counted.
 import big { Integer }
 import graph { UnionFind }
-import ./counts { block_at }
+import ./counts { TotalError, block_at }
 import ./grid { Grid }
 import ./numbering { block_of }
 import ./permutation { Permutation }
@@ -25,11 +25,16 @@ pub PairCount is Shown {
   }
 }
 
-pub fn PairCount.total(self, previous: Grid, grid: Grid) -> Int {
-  require previous.states == @states, grid.states == @states
-  require previous.width == grid.width, previous.height == grid.height
-  claim result == pair_total(@pairs, previous.cells, grid.cells)
+pub fn PairCount.total(self, previous: Grid, grid: Grid) -> Int fails TotalError {
+  claim succeeds
+    == (previous.states == @states
+      and grid.states == @states
+      and previous.width == grid.width
+      and previous.height == grid.height)
+  claim if succeeds { result == pair_total(@pairs, previous.cells, grid.cells) }
 
+  if previous.states != @states or grid.states != @states { fail :different_states }
+  if previous.width != grid.width or previous.height != grid.height { fail :different_sizes }
   counted = Set.of(@pairs)
   var total = 0
   for place, cell in grid.cells { total += Int(counted.has((previous.cells[place], cell))) }

@@ -1,6 +1,4 @@
 import random { Rng }
-import sim
-import tasks
 import ./two_step_automaton { TwoStepAutomaton }
 import ./two_step_rule { TwoStepRule }
 
@@ -12,16 +10,6 @@ test "if each cell only swaps its two states, every unordered pair is conserved"
   total = rule.conserved_counts()[0]
     .total(Grid.parse(rule.states, "..###"), Grid.parse(rule.states, ".#..#"))
   expect total == 3
-}
-
-test "a total over grids with other states, or of two sizes, panics" {
-  sim.allow_panics(1)
-  rule = TwoStepRule.new(States.new(".#"), :left_right, (previous, _, _) => previous)
-  count = rule.conserved_counts()[0]
-  grid = Grid.blank(rule.states, 3, 2)
-  other = Grid.blank(States.new("#."), 3, 2)
-  (previous, current) = each((other, grid), (grid, other), (Grid.blank(rule.states, 2, 3), grid))
-  expect tasks.isolated(() => count.total(previous, current)) fails tasks.StopReport { .. }
 }
 
 test "rule 90R conserves no count" {

@@ -2,7 +2,7 @@
 import big { Integer }
 import ./block_rule { BlockRule, Shape }
 import ./conserving { Weighting }
-import ./counts { sum_text }
+import ./counts { TotalError, sum_text }
 import ./grid { Grid }
 import ./states { State, StateCount, States }
 import ./weights { Term, Vector, vector_of }
@@ -102,10 +102,11 @@ pub PatternedCount is Shown {
 }
 
 // The sum of the cells' weights at that time.
-pub fn PatternedCount.total(self, grid: Grid, time: Int) -> Integer {
-  require grid.states == @states
-  claim result.value() == @weight_of(grid, time)
+pub fn PatternedCount.total(self, grid: Grid, time: Int) -> Integer fails TotalError {
+  claim succeeds == (grid.states == @states)
+  claim if succeeds { result.value() == @weight_of(grid, time) }
 
+  if grid.states != @states { fail :different_states }
   spec weighting = @weighting()
   pattern = @pattern()
   first = pattern.phase_start(time)

@@ -1,6 +1,4 @@
 import random
-import sim
-import tasks
 import ./block_automaton { BlockAutomaton }
 import ./examples {
   alternating, conveyor, critters, dots, gas, momentum, moving_column, picture, scattered, square,
@@ -66,12 +64,6 @@ test "weights and totals may outgrow an Int" {
   huge = Integer.from_int(10).pow(30)
   count = PatternedCount.from_integers(dots(), Shape { width: 1, height: 1 }, 1, [huge.neg(), huge])
   expect count.total(scattered(), 0) == huge.mul_int(5 - 11)
-}
-
-test "a patterned total over a grid with other states panics" {
-  sim.allow_panics(1)
-  (count, other) = (momentum(), Grid.blank(States.new("#."), 2, 2))
-  expect tasks.isolated(() => count.total(other, 0)) fails tasks.StopReport { .. }
 }
 
 test "each phase prints as one sum, or as a sum for each place" {

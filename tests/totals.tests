@@ -35,6 +35,7 @@ test "a two-step total is refused for either grid's states, and then for their s
     (picture("#.."), picture("##."), "1"),
     (picture("#."), picture("##."), other_size),
     (picture("#/./."), picture("##."), other_size),
+    (picture("#../..."), picture("##."), other_size),
     (read_with("#.", "#.."), picture("##."), other_states),
     (picture("#.."), read_with("#.", "##."), other_states),
     (read_with("#.", "#."), picture("##."), other_states),
