@@ -40,7 +40,7 @@ A block can be any rectangle, and is written row by row with slashes between the
 | `BlockRule.new(states, shape, entries, symmetries, unlisted)` | Completes a table under the symmetries and all their combinations. A block that still has no result is refused, or with `unlisted: :keep` stays as it is. |
 | `BlockRule.from_function(states, shape, cells => …)` | Makes the table by calling your function on each block. |
 | `rule.entries()`, `rule.result_of(block)` | Read the completed table. |
-| `rule.inverse()` | The rule that turns each result back into its block. |
+| `rule.inverse()` | The rule that turns each result back into its block. This undoes the table alone, so to rewind a run, use `run.backward(steps)`. A run of the inverse needs the shifts in reverse order to retrace it. |
 | `rule.conserved_counts()` | Independent counts, such as `[a] + 2[A]`, where `[a]` is the number of cells in state a. Each has `weights` and `total(grid)`, which are `big.Integer`s. The first state always weighs 0, since the number of cells never changes anyway. |
 | `BlockAutomaton.new(rule, grid, edges, shifts, time, obstacles)` | Starts a run, which has `forward(steps)`, `backward(steps)`, `go_to(time)`, `grid`, `time` and `obstacles()`. It can go back past its start. |
 
@@ -48,6 +48,7 @@ A block can be any rectangle, and is written row by row with slashes between the
 - **A refusal** is a `RuleError`, which prints as a sentence: `the table loses information: ../#. and #./.. both become ../#.`
 - **A total is refused** with a `TotalError` unless the grid has the count's states, in the same order: `the grid's states aren't the count's`. That goes for every kind of count.
 - **Block boundaries** move one cell right and one down at each step. `shifts: :cycle(offsets)` chooses other positions. To resume a run, keep its `time` as well as its grid.
+- **Retracing with the inverse** starts from the last step's shift. Two steps of the billiard rule above take a ball from (0, 0) to (2, 2) on a 6 by 6 grid. From there, two steps of its inverse take the ball on to (4, 4) with the usual shifts, and back to (0, 0) with the cycle (1, 1), (0, 0).
 - **Edges** are `:wrap` by default, which needs a whole number of blocks each way. With `:walls` a grid can be any size, and a block that would cross an edge sits out that step.
 
 ## Obstacles

@@ -107,14 +107,17 @@ fn Setup.start(self) -> BlockAutomaton {
 
 fn random_automaton(edit rng: Rng) -> BlockAutomaton { random_setup(edit rng).start() }
 
+fn Setup.corner_at(self, time: Int) -> Offset {
+  match @shifts {
+    :diagonal => Offset { x: time, y: time }
+    :cycle(offsets) => offsets[time.floor_mod(offsets.size)]
+  }
+}
+
 // Takes a step by the table as text, trying each cell as a block's corner.
 fn Setup.plain_step(edit self) {
   grid = @grid
-  corner = match @shifts {
-    :diagonal => Offset { x: @time, y: @time }
-    :cycle(offsets) => offsets[@time.floor_mod(offsets.size)]
-  }
-
+  corner = @corner_at(@time)
   for top in 0..grid.height {
     for left in 0..grid.width {
       if (left - corner.x) % @shape.width != 0 or (top - corner.y) % @shape.height != 0 { continue }
@@ -180,4 +183,34 @@ test "a grid, its obstacles and its time are enough to go back" (seed: u32) {
     BlockAutomaton.new(run.rule, run.grid, run.edges(), run.shifts(), run.time, run.obstacles())
   resumed.backward(7)
   expect resumed == start
+}
+
+test "the inverse rule takes a ball onward, unless the shifts are reversed" {
+  start = picture("#...../....../....../....../....../......")
+  var run = BlockAutomaton.new(billiards(), start)
+  run.forward(2)
+  expect run.grid == picture("....../....../..#.../....../....../......")
+
+  var onward = BlockAutomaton.new(run.rule.inverse(), run.grid)
+  onward.forward(2)
+  expect onward.grid == picture("....../....../....../....../....#./......")
+
+  reversed: Shifts = :cycle([Offset { x: 1, y: 1 }, Offset { x: 0, y: 0 }])
+  var back = BlockAutomaton.new(run.rule.inverse(), run.grid, shifts: reversed)
+  back.forward(2)
+  expect back.grid == start
+}
+
+test "the inverse rule retraces any run, given its shifts in reverse order" (seed: u32) {
+  var rng = random.new(seed)
+  setup = random_setup(edit rng)
+  steps = rng.between(1, 7)
+  var run = setup.start()
+  run.forward(steps)
+
+  reversed: Shifts = :cycle(List.filled_by(steps, step => setup.corner_at(run.time - 1 - step)))
+  var back =
+    BlockAutomaton.new(run.rule.inverse(), run.grid, setup.edges, reversed, 0, setup.obstacles)
+  back.forward(steps)
+  expect back.grid == setup.grid
 }

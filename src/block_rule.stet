@@ -160,7 +160,8 @@ pub fn BlockRule.from_function(
   notation.rule(results)
 }
 
-// The rule that turns each result back into its block.
+// The rule that turns each result back into its block. That undoes the table alone: a run of it
+// needs the shifts in reverse order to retrace a run of this rule. To rewind a run, use `backward`.
 pub fn BlockRule.inverse(self) -> BlockRule {
   claim result.states == @states and result.shape == @shape
   claim every block: [State] {
