@@ -31,8 +31,6 @@ None.
     count's grids differ in size. No grid makes it crash.
 
 ## Other rules
-- A two-step rule's counts are of (previous, current) pairs of states. What only balances between
-  neighbors, such as the energy of the Q2R magnet, isn't reported.
 - Of the faults in a text of states, the first character of several code points is reported before any
   other. A carriage return with a line feed isn't such a character, and is refused as a line break.
 - Of a table's faults, a malformed block or symmetry is reported first, then a contradiction, then

@@ -176,6 +176,7 @@ fn main() {
 - Your function is called once for each combination of its arguments, while the table is built. So `subtracting` can be given one that draws its answers at random.
 - A neighborhood is `:left_right`, `:von_neumann`, `:moore` or `:custom(offsets)`. With `edges: :walls`, a neighbor outside the grid is in state 0.
 - `conserved_counts()` counts cells by their (previous, current) pair of states, as in `[.#] + [#.]`. Each has `total(run.previous, run.grid)`. That's refused with a `TotalError` if either grid's states aren't the count's, or else if the grids differ in width or height.
+- An empty list of counts doesn't mean that nothing is conserved, since they leave out what neighbors share. The Q2R magnet (`subtracting` with `:von_neumann`, from 1 if exactly two neighbors are `#` and otherwise 0) has no counts, yet on a grid that wraps it conserves its energy, which is how often a cell's previous state differs from a neighbor's current one.
 
 ## Size and speed
 A table has an entry for every block. One of more than 2^24 entries is refused, unless you raise `max_blocks`, which goes up to 2^32. At 2^24, building a rule took up to 3 seconds, and as long again for each symmetry. Finding its counts took up to 8 seconds, and starting a run up to 4 seconds and 900 MB. Those were all for two states in a 24-cell block, and fewer cells cost less.

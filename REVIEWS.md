@@ -32,3 +32,5 @@ Neither goes against the documents, so neither is counted as a bug. The three qu
 
 1. **An emoji that looks like one symbol can become two states, with no warning.** `States.new("⬜❤️")` makes three states, since the heart is two code points, and the two rows `❤️⬜` and `⬜❤️` are read as a grid of 3 by 2. A two-step rule then runs on those cells, and subtracts modulo 3. `States.new("❤️☀️")` is refused for repeating a symbol that can't be seen. NOTES.md names the rule. Should such a symbol be one state, or be refused?
 2. **A run of a block rule's inverse doesn't retrace the run.** Under the billiard rule on 6 by 6, a ball goes from (0, 0) to (2, 2) in two steps. Start `rule.inverse()` on that grid at time 2 or 0, and two steps forward take it on to (4, 4), since the boundaries come in the wrong order. `backward` does bring it back, and a two-step rule's inverse does retrace its run once the grids are swapped. Should the README warn of this?
+
+The owner has since settled all five questions. A symbol of several code points and a total over other states are now refused. The other three behave as before, and README.md describes them.

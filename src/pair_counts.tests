@@ -18,6 +18,38 @@ test "rule 90R conserves no count" {
   ) == []
 }
 
+// How often a cell's previous state differs from a neighbor's current one.
+fn energy(run: TwoStepAutomaton) -> Int {
+  (width, height) = (run.grid.width, run.grid.height)
+  var total = 0
+  for y in 0..height {
+    for x in 0..width {
+      for (column, row) in [(x - 1, y), (x + 1, y), (x, y - 1), (x, y + 1)] {
+        neighbor = run.grid.get(column.floor_mod(width), row.floor_mod(height))
+        total += Int(run.previous.get(x, y) != neighbor)
+      }
+    }
+  }
+
+  total
+}
+
+test "the Q2R magnet has no count, and still conserves its energy" (seed: u32, time: i8) {
+  var rng = random.new(seed)
+  rule = TwoStepRule.subtracting(
+    States.new(".#"),
+    :von_neumann,
+    (_, neighbors) => Int(neighbors.sum() == 2),
+  )
+  expect count_texts(rule) == []
+
+  grid = Grid.new(rule.states, 6, 5, List.filled_by(30, _ => u8(rng.below(2))))
+  var run = TwoStepAutomaton.new(rule, grid, grid)
+  before = energy(run)
+  run.go_to(time)
+  expect energy(run) == before
+}
+
 test "walls among busy cells are conserved" {
   rule = TwoStepRule.new(States.new(".#W"), :left_right, (previous, cell, neighbors) => {
     if previous == 2 or cell == 2 { previous } else { (previous + neighbors.sum()) % 2 }
