@@ -36,13 +36,11 @@ test "a shuffled table is accepted, and refused once any result is repeated" (se
 
   second = rng.between(1, 80)
   first = rng.below(second)
-  entries[second].1 = results[first]
-  _ = BlockRule.new(states, square, entries) catch error {
-    expect error == :loses_information(blocks[first], blocks[second], results[first])
-    return
-  }
-
-  panic("a table that loses information was accepted")
+  (earlier, later, shared_result) = (blocks[first], blocks[second], results[first])
+  entries[second].1 = shared_result
+  expect BlockRule.new(states, square, entries) fails :loses_information(
+    earlier, later, shared_result,
+  )
 }
 
 test "a block with no entry is refused, unless it's to be kept" {

@@ -11,6 +11,12 @@ import ./symmetry { Symmetry }
 pub const square = Shape { width: 2, height: 2 }
 pub const triple = Shape { width: 3, height: 1 }
 
+// The sentence with which a call is refused, or "allowed".
+pub fn refusal<T, E: Shown>(call: fn() -> T fails E) -> Text {
+  _ = call() catch error { return "{error}" }
+  "allowed"
+}
+
 pub fn dots() -> States { States.new(".#") }
 pub fn picture(rows: Str) -> Grid { Grid.parse(dots(), rows.replace("/", "\n")) }
 pub fn scattered() -> Grid { picture("#.#./..../#..#/..#.") }

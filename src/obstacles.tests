@@ -1,5 +1,5 @@
 import ./block_automaton { BlockAutomaton }
-import ./examples { billiards, conveyor, dots, picture, spots, tron }
+import ./examples { billiards, conveyor, dots, picture, refusal, spots, tron }
 import ./grid { Edges, Grid }
 import ./states { States }
 
@@ -27,14 +27,10 @@ test "obstacles read back once each, row by row and from left to right" {
   expect run.obstacles() == spots([(3, 0), (0, 2), (1, 2)])
 }
 
-fn refusal(listed: [(Int, Int)]) -> Text {
-  _ = blank_run(4, 4, listed) catch error { return "{error}" }
-  "allowed"
-}
-
 test "a refusal gives the first obstacle in the list that's outside the grid" {
-  expect refusal([(3, 3), (4, 0), (0, -1)]) == "the obstacle at (4, 0) is outside the grid"
-  expect refusal([(0, -1)]) == "the obstacle at (0, -1) is outside the grid"
+  expect refusal(() => blank_run(4, 4, [(3, 3), (4, 0), (0, -1)]))
+    == "the obstacle at (4, 0) is outside the grid"
+  expect refusal(() => blank_run(4, 4, [(0, -1)])) == "the obstacle at (0, -1) is outside the grid"
 }
 
 test "an obstacle is refused beyond any edge, however far" {

@@ -1,8 +1,8 @@
 import random
 import ./block_automaton { BlockAutomaton }
 import ./examples {
-  alternating, conveyor, critters, dots, gas, momentum, moving_column, picture, scattered, square,
-  top_difference, triple,
+  alternating, conveyor, critters, dots, gas, momentum, moving_column, picture, refusal, scattered,
+  square, top_difference, triple,
 }
 
 fn totals(count: PatternedCount, take run: BlockAutomaton, times: [Int]) -> List<Int> {
@@ -81,12 +81,8 @@ test "each phase prints as one sum, or as a sum for each place" {
 
 test "the wrong number of weights is refused" {
   size = each(0, 15, 17)
-  _ = PatternedCount.new(dots(), square, 2, List.filled(size, 0)) catch error {
-    expect "{error}" == "the count needs 16 weights, but has {size}"
-    return
-  }
-
-  expect false
+  expect refusal(() => PatternedCount.new(dots(), square, 2, List.filled(size, 0)))
+    == "the count needs 16 weights, but has {size}"
 }
 
 test "a count is refused if its period is below 1, or its size couldn't be reached" {

@@ -3,8 +3,8 @@ import random
 import ./block_automaton { BlockAutomaton }
 import ./block_rule { Entry, Shape }
 import ./examples {
-  alternating, billiards, conveyor, critters, cycle_of, dots, gas, picture, random_run, scattered,
-  small_weights, spots, tron,
+  alternating, billiards, conveyor, critters, cycle_of, dots, gas, picture, random_run, refusal,
+  scattered, small_weights, spots, tron,
 }
 import ./grid { Grid }
 import ./matrix { rank }
@@ -74,20 +74,15 @@ test "a search may have 1,024 weights to a count" {
   expect BlockAutomaton.new(gas(), scattered()).patterned_counts(128).size == 3
 }
 
-fn refusal(period: Int) -> Text {
-  _ = BlockAutomaton.new(gas(), scattered()).patterned_counts(period) catch error {
-    return "{error}"
-  }
-
-  "allowed"
-}
-
 test "a search with more weights, or a period below 1, is refused" {
-  expect refusal(129) == "a count would have 1032 weights, but a search allows only 1024"
-  expect refusal(1 << 62)
+  run = BlockAutomaton.new(gas(), scattered())
+  expect refusal(() => run.patterned_counts(129))
+    == "a count would have 1032 weights, but a search allows only 1024"
+  expect refusal(() => run.patterned_counts(1 << 62))
     == "a count would have 36893488147419103232 weights, but a search allows only 1024"
   period = each(0, -2, Int.min_value())
-  expect refusal(period) == "a period has to be at least 1, not {period}"
+  expect refusal(() => run.patterned_counts(period))
+    == "a period has to be at least 1, not {period}"
 }
 
 test "the weights that are found may outgrow an Int" {

@@ -1,5 +1,5 @@
 import unicode
-import ./examples { Jumble, jumbled_text }
+import ./examples { Jumble, jumbled_text, refusal }
 
 test "states are numbered in the order of their symbols" {
   states = States.new(".#é")
@@ -25,13 +25,9 @@ test "there can be 256 states, each with its own symbol, and no more" {
 
 const heart = "\u{2764}\u{fe0f}"
 
-fn refusal(symbols: Str) -> Text {
-  _ = States.new(symbols) catch error { return "{error}" }
-  "allowed"
-}
-
 test "a character of several code points is refused, and shown whole" {
-  expect refusal("⬜{heart}") == "'{heart}' is 2 code points, but a state's symbol has to be one"
+  expect refusal(() => States.new("⬜{heart}"))
+    == "'{heart}' is 2 code points, but a state's symbol has to be one"
 
   (character, size) = each(
     ("\u{1f44d}\u{1f3fd}", 2),
@@ -39,7 +35,7 @@ test "a character of several code points is refused, and shown whole" {
     ("\u{1f469}\u{200d}\u{1f52c}", 3),
     ("e\u{301}", 2),
   )
-  expect refusal(".{character}")
+  expect refusal(() => States.new(".{character}"))
     == "'{character}' is {size} code points, but a state's symbol has to be one"
 }
 
@@ -48,9 +44,10 @@ test "an emoji or an accented letter of one code point is a state" {
 }
 
 test "the first character of several code points is reported before any other fault" {
-  expect refusal("⬜\u{fe0f}⬛\u{fe0f}").starts_with("'⬜\u{fe0f}' is 2 code points")
+  expect refusal(() => States.new("⬜\u{fe0f}⬛\u{fe0f}"))
+    .starts_with("'⬜\u{fe0f}' is 2 code points")
   faulty: Text = each("aa", "/", "\r\n", "a".repeat(257))
-  expect refusal(faulty + heart).starts_with("'{heart}' is 2 code points")
+  expect refusal(() => States.new(faulty + heart)).starts_with("'{heart}' is 2 code points")
 }
 
 test "a carriage return with a line feed is refused as a line break" {
@@ -62,7 +59,7 @@ test "there's a state for each character that a person sees, or else a refusal" 
   seen = unicode.graphemes(text).map(character => "{character}")
   if seen.first_where(character => character.char_count() > 1 and character != "\r\n")
       is some(long) {
-    expect refusal(text)
+    expect refusal(() => States.new(text))
       == "'{long}' is {long.char_count()} code points, but a state's symbol has to be one"
   } else if seen.is_empty() {
     expect States.new(text) fails :bad_count(0)

@@ -1,4 +1,5 @@
 import random
+import ./examples { refusal }
 
 test "subtracting makes a reversible rule out of one that forgets everything" {
   rule = TwoStepRule.subtracting(States.new("abc"), :left_right, (_, _) => Int.min_value())
@@ -86,16 +87,11 @@ test "a refusal shows the neighbors as the caller listed them, and as a grid cou
   offsets = crowded_offsets(edit rng)
   views = real_views(offsets, 3).keys()
   faulty = views[rng.below(views.size)]
-  _ = TwoStepRule.new(States.numbered(3), :custom(offsets), (previous, cell, neighbors) => {
+  digits = faulty.map(state => "{state}").join("")
+  (shown_cell, shown_neighbors) = (Char(digits[offsets.size]), digits[..offsets.size])
+  expect TwoStepRule.new(States.numbered(3), :custom(offsets), (previous, cell, neighbors) => {
     if neighbors + [cell] == faulty { min(previous, 1) } else { previous }
-  }) catch error {
-    digits = faulty.map(state => "{state}").join("")
-    cell = Char(digits[offsets.size])
-    expect error == :loses_information(('1', '2'), cell, digits[..offsets.size], '1')
-    return
-  }
-
-  panic("a table that loses information was accepted")
+  }) fails :loses_information(('1', '2'), shown_cell, shown_neighbors, '1')
 }
 
 test "the table has what the function returned, and its inverse gives back the previous state" {
@@ -136,17 +132,16 @@ test "the caller's function is asked each question once, and the table keeps tha
   expect asked.size == base.pow(size + 2) and subtracted == spelled_out
 }
 
-test "a table that loses information is refused with two previous states that have one result" {
-  states = States.new("abc")
-  _ = TwoStepRule.new(states, :left_right, (previous, cell, neighbors) => {
+fn forgetful_rule() -> TwoStepRule {
+  TwoStepRule.new(States.new("abc"), :left_right, (previous, cell, neighbors) => {
     if previous == 2 and cell == 1 and neighbors == [0, 2] { 0 } else { previous }
-  }) catch error {
-    expect error == :loses_information(('a', 'c'), 'b', "ac", 'a')
-    expect "{error}".ends_with(`'b' among "ac" becomes 'a' whether it was 'a' or 'c' before`)
-    return
-  }
+  })
+}
 
-  panic("a table that loses information was accepted")
+test "a table that loses information is refused with two previous states that have one result" {
+  expect forgetful_rule() fails :loses_information(('a', 'c'), 'b', "ac", 'a')
+  expect refusal(() => forgetful_rule())
+    .ends_with(`'b' among "ac" becomes 'a' whether it was 'a' or 'c' before`)
 }
 
 test "a result that isn't a state is refused" {
