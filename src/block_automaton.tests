@@ -1,21 +1,7 @@
 import random { Rng }
 import ./block_rule { Entry, Shape }
-import ./examples { random_obstacles }
+import ./examples { billiards, pair, picture, random_obstacles }
 import ./states { States }
-import ./symmetry { Symmetry }
-
-fn billiards() -> BlockRule {
-  entries: List<Entry> = [("#./..", "../.#"), ("#./.#", ".#/#.")]
-  BlockRule.new(
-    States.new(".#"),
-    Shape { width: 2, height: 2 },
-    entries,
-    [Symmetry { motion: :quarter_turn }],
-    :keep,
-  )
-}
-
-fn picture(rows: Str) -> Grid { Grid.parse(States.new(".#"), rows.replace("/", "\n")) }
 
 test "a ball flies along a diagonal, and around the edges" {
   var run = BlockAutomaton.new(billiards(), picture("#.../..../..../...."))
@@ -38,11 +24,7 @@ test "a ball bounces off walls, in a grid of any size" {
 }
 
 test "boundaries follow the caller's cycle, from the caller's time" {
-  swap_cells = BlockRule.from_function(
-    States.new("abcd"),
-    Shape { width: 2, height: 1 },
-    cells => cells.reversed(),
-  )
+  swap_cells = BlockRule.from_function(States.new("abcd"), pair, cells => cells.reversed())
   shifts: Shifts = :cycle([Offset { x: 0, y: 0 }, Offset { x: 0, y: 0 }, Offset { x: 1, y: 0 }])
   var run =
     BlockAutomaton.new(swap_cells, Grid.parse(swap_cells.states, "abcd"), shifts: shifts, time: -3)

@@ -1,13 +1,9 @@
 import random
-
-const pair = Shape { width: 2, height: 1 }
-const square = Shape { width: 2, height: 2 }
-
-fn binary() -> States { States.new(".#") }
+import ./examples { dots, pair, square }
 
 test "a table is kept as it was written, and its inverse is derived" {
   entries: List<Entry> = [("..", ".#"), (".#", "#."), ("#.", ".."), ("##", "##")]
-  rule = BlockRule.new(binary(), pair, entries)
+  rule = BlockRule.new(dots(), pair, entries)
   expect rule.entries() == entries
   expect rule.inverse().entries() == [("..", "#."), (".#", ".."), ("#.", ".#"), ("##", "##")]
   expect rule.inverse().inverse() == rule
@@ -15,7 +11,7 @@ test "a table is kept as it was written, and its inverse is derived" {
 
 test "a table that loses information is refused with two blocks that have the same result" {
   falling: List<Entry> = [("#./..", "../#.")]
-  expect BlockRule.new(binary(), square, falling, unlisted: :keep) fails :loses_information(
+  expect BlockRule.new(dots(), square, falling, unlisted: :keep) fails :loses_information(
     "../#.",
     "#./..",
     "../#.",
@@ -45,12 +41,12 @@ test "a shuffled table is accepted, and refused once any result is repeated" (se
 
 test "a block with no entry is refused, unless it's to be kept" {
   entries: List<Entry> = [(".#", "#."), ("#.", ".#")]
-  expect BlockRule.new(binary(), pair, entries) fails :incomplete("..")
-  expect BlockRule.new(binary(), pair, entries, unlisted: :keep).result_of("##") == "##"
+  expect BlockRule.new(dots(), pair, entries) fails :incomplete("..")
+  expect BlockRule.new(dots(), pair, entries, unlisted: :keep).result_of("##") == "##"
 }
 
 test "lost information is reported even if the table has gaps" {
-  expect BlockRule.new(binary(), pair, [("##", ".#"), (".#", ".#")]) fails :loses_information(
+  expect BlockRule.new(dots(), pair, [("##", ".#"), (".#", ".#")]) fails :loses_information(
     ".#",
     "##",
     ".#",
@@ -60,17 +56,13 @@ test "lost information is reported even if the table has gaps" {
 // Each table mends the fault that was reported for the one before it.
 test "of several faults, a malformed one comes first, then a contradiction, a loss and a gap" {
   entries: List<Entry> = [("..", "##"), ("##", "##"), ("##", ".."), ("x.", "..")]
-  expect BlockRule.new(binary(), pair, entries) fails :bad_block("x.")
-  expect BlockRule.new(binary(), pair, entries[..3], [
-    Symmetry { relabel: "#" },
-  ]) fails :bad_relabel("#")
-  expect BlockRule.new(binary(), pair, entries[..3]) fails :contradiction(
-    "##",
-    ("##", ".."),
-    (1, 2),
+  expect BlockRule.new(dots(), pair, entries) fails :bad_block("x.")
+  expect BlockRule.new(dots(), pair, entries[..3], [Symmetry { relabel: "#" }]) fails :bad_relabel(
+    "#"
   )
-  expect BlockRule.new(binary(), pair, entries[..2]) fails :loses_information("..", "##", "##")
-  expect BlockRule.new(binary(), pair, entries[..1]) fails :incomplete(".#")
+  expect BlockRule.new(dots(), pair, entries[..3]) fails :contradiction("##", ("##", ".."), (1, 2))
+  expect BlockRule.new(dots(), pair, entries[..2]) fails :loses_information("..", "##", "##")
+  expect BlockRule.new(dots(), pair, entries[..1]) fails :incomplete(".#")
 }
 
 test "a refusal's sentence names what's at fault" {
@@ -80,10 +72,9 @@ test "a refusal's sentence names what's at fault" {
 }
 
 test "an entry may be repeated, but not contradicted" {
-  expect BlockRule.new(binary(), pair, [("..", ".."), ("..", "..")], unlisted: :keep)
-      .result_of("..")
+  expect BlockRule.new(dots(), pair, [("..", ".."), ("..", "..")], unlisted: :keep).result_of("..")
     == ".."
-  expect BlockRule.new(binary(), pair, [
+  expect BlockRule.new(dots(), pair, [
     ("##", "##"),
     ("..", ".."),
     ("..", ".#"),
@@ -92,8 +83,8 @@ test "an entry may be repeated, but not contradicted" {
 
 test "a block of another shape or with other symbols is refused" {
   block = each("", "....", "../..\n", "../../", "../../..", ".../.", "..", "x./..")
-  expect BlockRule.new(binary(), square, [(block, "../..")]) fails :bad_block(_)
-  expect BlockRule.new(binary(), square, [("../..", block)]) fails :bad_block(_)
+  expect BlockRule.new(dots(), square, [(block, "../..")]) fails :bad_block(_)
+  expect BlockRule.new(dots(), square, [("../..", block)]) fails :bad_block(_)
 }
 
 test "a block's rows are measured in symbols, however many bytes those take" {
@@ -111,17 +102,17 @@ test "a function can stand for the table, and is checked like one" {
     cells[1],
   ])
   expect rule.result_of("ab/cd") == "ca/db"
-  expect BlockRule.from_function(binary(), pair, cells => cells.sorted()) fails :loses_information(
+  expect BlockRule.from_function(dots(), pair, cells => cells.sorted()) fails :loses_information(
     ".#",
     "#.",
     ".#",
   )
-  expect BlockRule.from_function(binary(), pair, _ => [0]) fails :bad_result("..", [0])
-  expect BlockRule.from_function(binary(), pair, _ => [0, 2]) fails :bad_result("..", [0, 2])
-  expect BlockRule.from_function(binary(), pair, cells => [
-    2 * cells[0],
-    cells[1],
-  ]) fails :bad_result("#.", [2, 0])
+  expect BlockRule.from_function(dots(), pair, _ => [0]) fails :bad_result("..", [0])
+  expect BlockRule.from_function(dots(), pair, _ => [0, 2]) fails :bad_result("..", [0, 2])
+  expect BlockRule.from_function(dots(), pair, cells => [2 * cells[0], cells[1]]) fails :bad_result(
+    "#.",
+    [2, 0],
+  )
 }
 
 test "the caller's function is asked about each block once, and the table keeps that answer" (
@@ -141,19 +132,17 @@ test "the caller's function is asked about each block once, and the table keeps 
 }
 
 test "a table that's too large is refused before it's built" {
-  expect BlockRule.new(binary(), Shape { width: 5, height: 5 }, []) fails :too_many_blocks(
-    16_777_216
-  )
-  expect BlockRule.new(binary(), square, [], max_blocks: 15) fails :too_many_blocks(15)
+  expect BlockRule.new(dots(), Shape { width: 5, height: 5 }, []) fails :too_many_blocks(16_777_216)
+  expect BlockRule.new(dots(), square, [], max_blocks: 15) fails :too_many_blocks(15)
   expect BlockRule.from_function(
-    binary(),
+    dots(),
     square,
     cells => copy cells,
     max_blocks: 15,
   ) fails :too_many_blocks(15)
-  expect BlockRule.from_function(binary(), square, cells => copy cells, max_blocks: 16) succeeds
+  expect BlockRule.from_function(dots(), square, cells => copy cells, max_blocks: 16) succeeds
   expect BlockRule.new(
-    binary(),
+    dots(),
     Shape { width: 1 << 30, height: 1 << 30 },
     [],
   ) fails :too_many_blocks(_)

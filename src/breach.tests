@@ -35,7 +35,7 @@ test "billiard balls break momentum at time 0, whatever time it is" {
 }
 
 test "the plain model has the blocks that are known to break momentum" {
-  weights = small_weights(momentum())
+  weights = small_weights(momentum().weights)
   at_walls = plain_breaches(BlockAutomaton.new(gas(), scattered(), :walls), 2, weights)
   expect at_walls
     .map(breach => "{breach}")
@@ -128,7 +128,7 @@ fn nearly_conserved(edit rng: Rng, run: BlockAutomaton, period: Int) -> List<Int
   var weights = List.filled(period * shape.width * shape.height * states.count(), rng.below(3))
   for count in run.patterned_counts(period) {
     factor = rng.between(-2, 2)
-    for at, weight in small_weights(count) { weights[at] += factor * weight }
+    for at, weight in small_weights(count.weights) { weights[at] += factor * weight }
   }
 
   for _ in 0..rng.below(3) { weights[rng.below(weights.size)] += rng.between(-1, 1) }

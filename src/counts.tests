@@ -1,11 +1,8 @@
 import random { Rng }
 import ./block_automaton { BlockAutomaton }
 import ./block_rule { BlockRule, Entry, Shape }
+import ./examples { billiards, pair, small_weights }
 import ./matrix { rank }
-import ./symmetry { Symmetry }
-
-const pair = Shape { width: 2, height: 1 }
-const square = Shape { width: 2, height: 2 }
 
 fn count_texts(rule: BlockRule) -> List<Text> { rule.conserved_counts().map(count => "{count}") }
 
@@ -15,12 +12,7 @@ fn chemistry(symbols: Str, reactions: [Entry]) -> BlockRule {
   BlockRule.new(States.new(symbols), pair, entries, unlisted: :keep)
 }
 
-test "the billiard ball machine conserves its balls" {
-  entries: List<Entry> = [("#./..", "../.#"), ("#./.#", ".#/#.")]
-  rule =
-    BlockRule.new(States.new(".#"), square, entries, [Symmetry { motion: :quarter_turn }], :keep)
-  expect count_texts(rule) == ["[#]"]
-}
+test "the billiard ball machine conserves its balls" { expect count_texts(billiards()) == ["[#]"] }
 
 test "reactions conserve atoms and charge, and not molecules" {
   expect count_texts(chemistry(".aA", [("aa", "A.")])) == ["[a] + 2[A]"]
@@ -61,15 +53,11 @@ fn plain_weight(states: States, weights: [Int], block: Str) -> Int {
   block.char_list().sum(symbol => weights[states.find(symbol) else panic("a state")])
 }
 
-fn small(count: Count) -> List<Int> {
-  count.weights.map(weight => weight.to_int() else panic("it's small"))
-}
-
 test "the counts are preserved by every entry, are independent, and miss nothing" (seed: u32) {
   var rng = random.new(seed)
   rule = random_rule(edit rng)
   states = rule.states
-  found = rule.conserved_counts().map(small)
+  found = rule.conserved_counts().map(count => small_weights(count.weights))
   for (block, becomes) in rule.entries() {
     expect found.all(
       weights => plain_weight(states, weights, block) == plain_weight(states, weights, becomes)
@@ -102,7 +90,7 @@ test "each count is in lowest terms, and its text gives its weights" (seed: u32)
       common = common.gcd(weights[state])
     }
 
-    expect weights == small(count) and common == 1
+    expect weights == small_weights(count.weights) and common == 1
   }
 }
 

@@ -1,4 +1,5 @@
 // Rules, grids, counts and texts that several modules' tests share.
+import big { Integer }
 import random { Rng }
 import ./block_automaton { BlockAutomaton }
 import ./block_rule { BlockRule, Entry, Shape }
@@ -8,6 +9,7 @@ import ./states { States }
 import ./stepper { Shifts }
 import ./symmetry { Symmetry }
 
+pub const pair = Shape { width: 2, height: 1 }
 pub const square = Shape { width: 2, height: 2 }
 pub const triple = Shape { width: 3, height: 1 }
 
@@ -115,8 +117,8 @@ pub fn cycle_of(distances: [Int]) -> Shifts {
   :cycle(distances.map(distance => Offset { x: distance, y: distance }))
 }
 
-pub fn small_weights(count: PatternedCount) -> List<Int> {
-  count.weights.map(weight => weight.to_int() else panic("it's small"))
+pub fn small_weights(weights: [Integer]) -> List<Int> {
+  weights.map(weight => weight.to_int() else panic("it's small"))
 }
 
 // Code points that join their neighbors in each of Unicode's ways, and some that stand alone.

@@ -1,5 +1,5 @@
 import random
-import ./examples { Jumble, jumbled_text }
+import ./examples { Jumble, dots, jumbled_text }
 
 test "a grid is read and written a line to a row" {
   grid = Grid.parse(States.new(".é"), "é..\r\n.éé\n")
@@ -8,18 +8,18 @@ test "a grid is read and written a line to a row" {
 }
 
 test "a byte order mark that isn't a state is skipped" {
-  expect Grid.parse(States.new(".#"), "\u{feff}#.").cells == [1, 0]
+  expect Grid.parse(dots(), "\u{feff}#.").cells == [1, 0]
 }
 
 test "text that isn't a rectangle of known symbols is refused" {
-  states = States.new(".#")
+  states = dots()
   expect Grid.parse(states, "") fails :bad_size(0, 0)
   expect Grid.parse(states, "..\n.\n...") fails :uneven_row(1)
   expect Grid.parse(states, ".x") fails :unknown_symbol('x')
 }
 
 test "cells that don't fit the size or the states are refused" {
-  states = States.new(".#")
+  states = dots()
   expect Grid.new(states, -1, -1, [0]) fails :bad_size(-1, -1)
   expect Grid.new(states, 1 << 40, 1 << 40, []) fails :bad_size(_, _)
   expect Grid.new(states, 2, 2, [0, 1, 0]) fails :wrong_cell_count(4, 3)
@@ -41,7 +41,7 @@ test "any grid is read back from its text" (seed: u32) {
 }
 
 test "a cell is set and read by its column and row" {
-  var grid = Grid.blank(States.new(".#"), 3, 2)
+  var grid = Grid.blank(dots(), 3, 2)
   grid.set(2, 0, 1)
   expect grid.set(3, 0, 1) fails :outside(3, 0)
   expect grid.set(0, 0, 2) fails :unknown_state(2)

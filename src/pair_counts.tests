@@ -1,11 +1,12 @@
 import random { Rng }
+import ./examples { dots }
 import ./two_step_automaton { TwoStepAutomaton }
 import ./two_step_rule { TwoStepRule }
 
 fn count_texts(rule: TwoStepRule) -> List<Text> { rule.conserved_counts().map(count => "{count}") }
 
 test "if each cell only swaps its two states, every unordered pair is conserved" {
-  rule = TwoStepRule.new(States.new(".#"), :left_right, (previous, _, _) => previous)
+  rule = TwoStepRule.new(dots(), :left_right, (previous, _, _) => previous)
   expect count_texts(rule) == ["[.#] + [#.]", "[##]"]
   total = rule.conserved_counts()[0]
     .total(Grid.parse(rule.states, "..###"), Grid.parse(rule.states, ".#..#"))
@@ -14,7 +15,7 @@ test "if each cell only swaps its two states, every unordered pair is conserved"
 
 test "rule 90R conserves no count" {
   expect count_texts(
-    TwoStepRule.subtracting(States.new(".#"), :left_right, (_, neighbors) => neighbors.sum())
+    TwoStepRule.subtracting(dots(), :left_right, (_, neighbors) => neighbors.sum())
   ) == []
 }
 
@@ -36,11 +37,7 @@ fn energy(run: TwoStepAutomaton) -> Int {
 
 test "the Q2R magnet has no count, and still conserves its energy" (seed: u32, time: i8) {
   var rng = random.new(seed)
-  rule = TwoStepRule.subtracting(
-    States.new(".#"),
-    :von_neumann,
-    (_, neighbors) => Int(neighbors.sum() == 2),
-  )
+  rule = TwoStepRule.subtracting(dots(), :von_neumann, (_, neighbors) => Int(neighbors.sum() == 2))
   expect count_texts(rule) == []
 
   grid = Grid.new(rule.states, 6, 5, List.filled_by(30, _ => u8(rng.below(2))))

@@ -3,8 +3,8 @@ import random
 import ./block_automaton { BlockAutomaton }
 import ./block_rule { Entry, Shape }
 import ./examples {
-  alternating, billiards, conveyor, critters, cycle_of, dots, gas, picture, random_run, refusal,
-  scattered, small_weights, spots, tron,
+  alternating, billiards, conveyor, critters, cycle_of, dots, gas, pair, picture, random_run,
+  refusal, scattered, small_weights, spots, tron,
 }
 import ./grid { Grid }
 import ./matrix { rank }
@@ -94,7 +94,7 @@ test "the weights that are found may outgrow an Int" {
     entries.extend([(two, one), (one, two)])
   }
 
-  rule = BlockRule.new(states, Shape { width: 2, height: 1 }, entries, unlisted: :keep)
+  rule = BlockRule.new(states, pair, entries, unlisted: :keep)
   run = BlockAutomaton.new(rule, Grid.blank(states, 2, 1), shifts: cycle_of([0]))
   found = run.patterned_counts(1)
   expect found.size == 2 * 66 - 65 and found[0].weights[66] == Integer.from_int(2).pow(65)
@@ -137,7 +137,7 @@ test "the counts are conserved, independent and in order, and miss nothing" (see
   (states, places) = (run.rule.states.count(), run.rule.shape.width * run.rule.shape.height)
   size = period * places * states
   equations = plain_equations(run, period, size)
-  found = run.patterned_counts(period).map(small_weights)
+  found = run.patterned_counts(period).map(count => small_weights(count.weights))
   expect found.all(weights => equations.all(factors => dot(factors, weights) == 0))
 
   stateless = indicators(size, period * places, at => at / states)
@@ -157,7 +157,7 @@ test "the counts are conserved, independent and in order, and miss nothing" (see
 test "each count starts from 0, is in lowest terms and has a positive first weight" (seed: u32) {
   var rng = random.new(seed)
   for count in random_run(edit rng).patterned_counts(rng.between(1, 6)) {
-    weights = small_weights(count)
+    weights = small_weights(count.weights)
     for at in 0..weights.size / count.period by count.states.count() { expect weights[at] == 0 }
 
     var common = 0

@@ -1,6 +1,6 @@
 import ./block_rule { BlockRule, Entry, RuleError, Shape }
+import ./examples { billiards, dots, pair, square }
 
-const square = Shape { width: 2, height: 2 }
 const turn = Symmetry { motion: :quarter_turn }
 
 fn image_of(block: Str, chosen: Symmetry) -> Text {
@@ -70,7 +70,7 @@ test "each motion moves every cell of every shape as turning and flipping its pi
 test "a quarter turn completes a 3 by 3 table with turns, and not with mirror images" {
   // A lone cell moves clockwise around the middle.
   entries: List<Entry> = [("#../.../...", ".#./.../..."), (".#./.../...", "..#/.../...")]
-  rule = BlockRule.new(States.new(".#"), Shape { width: 3, height: 3 }, entries, [turn], :keep)
+  rule = BlockRule.new(dots(), Shape { width: 3, height: 3 }, entries, [turn], :keep)
   ring = [
     "#../.../...", ".#./.../...", "..#/.../...", ".../..#/...",
     ".../.../..#", ".../.../.#.", ".../.../#..", ".../#../...",
@@ -85,9 +85,7 @@ test "relabeling lists what each state becomes" {
 }
 
 test "two entries and a quarter turn give the billiard ball machine" {
-  entries: List<Entry> = [("#./..", "../.#"), ("#./.#", ".#/#.")]
-  rule = BlockRule.new(States.new(".#"), square, entries, [turn], :keep)
-  expect rule.entries().filter(entry => entry.0 != entry.1) == [
+  expect billiards().entries().filter(entry => entry.0 != entry.1) == [
     ("../.#", "#./.."),
     ("../#.", ".#/.."),
     (".#/..", "../#."),
@@ -103,7 +101,7 @@ test "symmetries are combined with each other" {
     Symmetry { motion: :mirror_top_bottom },
     Symmetry { relabel: "#." },
   ]
-  rule = BlockRule.new(States.new(".#"), square, [("#./..", ".#/..")], mirrors, :keep)
+  rule = BlockRule.new(dots(), square, [("#./..", ".#/..")], mirrors, :keep)
   expect rule.result_of("##/#.") == "##/.#"
   expect rule.entries().count(entry => entry.0 != entry.1) == 8
 }
@@ -111,7 +109,7 @@ test "symmetries are combined with each other" {
 test "a mirror can turn arrows around" {
   mirror = Symmetry { motion: :mirror_left_right, relabel: ".><" }
   entries: List<Entry> = [(">.", ".>"), (".>", ">.")]
-  rule = BlockRule.new(States.new(".<>"), Shape { width: 2, height: 1 }, entries, [mirror], :keep)
+  rule = BlockRule.new(States.new(".<>"), pair, entries, [mirror], :keep)
   expect rule.result_of(".<") == "<." and rule.result_of("<.") == ".<"
 }
 
@@ -125,7 +123,7 @@ test "a relabeling may cycle all 256 states" {
 }
 
 test "an entry that contradicts a symmetry is refused" {
-  states = States.new(".#")
+  states = dots()
 
   // The empty block is its own image, so its result has to be too.
   expect BlockRule.new(states, square, [("../..", "#./..")], [turn]) fails :contradiction(
@@ -143,7 +141,7 @@ test "an entry that contradicts a symmetry is refused" {
 
 test "information that's lost only in the completed table is noticed" {
   expect BlockRule.new(
-    States.new(".#"),
+    dots(),
     square,
     [("#./..", "##/##")],
     [turn],
@@ -152,14 +150,9 @@ test "information that's lost only in the completed table is noticed" {
 }
 
 test "a symmetry that doesn't fit the block or the states is refused" {
-  states = States.new(".#")
+  states = dots()
   motion = each(Motion.quarter_turn, :mirror_falling_diagonal, :mirror_rising_diagonal)
-  expect BlockRule.new(
-    states,
-    Shape { width: 2, height: 1 },
-    [],
-    [Symmetry { motion }],
-  ) fails RuleError.not_square(motion)
+  expect BlockRule.new(states, pair, [], [Symmetry { motion }]) fails RuleError.not_square(motion)
   relabel = each("", "#", "##", "#x", "#..")
   expect BlockRule.new(states, square, [], [Symmetry { relabel }]) fails RuleError.bad_relabel(
     "{relabel}"

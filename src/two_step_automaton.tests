@@ -1,9 +1,10 @@
 import random { Rng }
+import ./examples { dots }
 import ./states { States }
 import ./two_step_rule { Neighborhood }
 
 test "rule 90R grows from one cell, and shrinks back" {
-  states = States.new(".#")
+  states = dots()
   rule = TwoStepRule.subtracting(states, :left_right, (_, neighbors) => neighbors.sum())
   var run = TwoStepAutomaton.new(rule, Grid.blank(states, 7, 1), Grid.parse(states, "...#..."))
   for row in ["..#.#..", ".#.#.#.", "#.#.#.#"] {
@@ -18,7 +19,7 @@ test "rule 90R grows from one cell, and shrinks back" {
 }
 
 test "a neighbor beyond an edge wraps around, unless the caller asks for walls" {
-  states = States.new(".#")
+  states = dots()
   rule = TwoStepRule.subtracting(states, :left_right, (_, neighbors) => neighbors.sum())
   (previous, grid) = (Grid.blank(states, 4, 1), Grid.parse(states, "#..."))
   var wrapped = TwoStepAutomaton.new(rule, previous, grid)
@@ -29,7 +30,7 @@ test "a neighbor beyond an edge wraps around, unless the caller asks for walls" 
 }
 
 test "the caller's function gets custom neighbors in the order that they were listed" {
-  states = States.new(".#")
+  states = dots()
   right_then_above: Neighborhood = :custom([Offset { x: 1, y: 0 }, Offset { x: 0, y: -1 }])
   (which, expected) = each((0, "...\n#..\n..."), (1, "...\n...\n.#."))
   rule = TwoStepRule.subtracting(states, right_then_above, (_, neighbors) => neighbors[which])
@@ -40,7 +41,7 @@ test "the caller's function gets custom neighbors in the order that they were li
 }
 
 test "grids that don't match the rule or each other are refused" {
-  states = States.new(".#")
+  states = dots()
   rule = TwoStepRule.subtracting(states, :left_right, (cell, _) => cell)
   grid = Grid.blank(states, 3, 2)
   other = Grid.blank(States.new("ab"), 3, 2)

@@ -1,5 +1,5 @@
 import random
-import ./examples { refusal }
+import ./examples { dots, refusal }
 
 test "subtracting makes a reversible rule out of one that forgets everything" {
   rule = TwoStepRule.subtracting(States.new("abc"), :left_right, (_, _) => Int.min_value())
@@ -9,7 +9,7 @@ test "subtracting makes a reversible rule out of one that forgets everything" {
 
 test "subtracting makes a reversible rule out of one that's drawn at random" {
   var rng = random.new(1)
-  expect TwoStepRule.subtracting(States.new(".#"), :moore, (_, _) => rng.below(2)) succeeds
+  expect TwoStepRule.subtracting(dots(), :moore, (_, _) => rng.below(2)) succeeds
 }
 
 test "subtracting passes on the cell and its neighbors, and takes away the previous state" {
@@ -25,14 +25,13 @@ test "subtracting passes on the cell and its neighbors, and takes away the previ
 
 test "a custom neighborhood keeps its order, its repeats and the cell itself" {
   offsets = [(2, 0), (-1, 3), (0, 0), (2, 0), (-4, -1)].map(((x, y)) => Offset { x, y })
-  expect TwoStepRule.subtracting(States.new(".#"), :custom(offsets), (cell, _) => cell).neighbors
-    == offsets
+  expect TwoStepRule.subtracting(dots(), :custom(offsets), (cell, _) => cell).neighbors == offsets
 }
 
 fn whole_row() -> Neighborhood { :custom([-1, 0, 1].map(x => Offset { x, y: 0 })) }
 
 test "a cell that's in its own neighborhood has one state, so a reversible rule isn't refused" {
-  expect TwoStepRule.new(States.new(".#"), whole_row(), (previous, cell, row) => {
+  expect TwoStepRule.new(dots(), whole_row(), (previous, cell, row) => {
     match row.sum() - cell {
       0 | 2 => previous
       1 => 1 - previous
@@ -146,11 +145,7 @@ test "a table that loses information is refused with two previous states that ha
 
 test "a result that isn't a state is refused" {
   state = each(-1, 2, 256)
-  expect TwoStepRule.new(
-    States.new(".#"),
-    :moore,
-    (_, _, _) => state,
-  ) fails TwoStepError.unknown_state(state)
+  expect TwoStepRule.new(dots(), :moore, (_, _, _) => state) fails TwoStepError.unknown_state(state)
 }
 
 test "a table that's too large is refused before it's built" {
@@ -162,7 +157,7 @@ test "a table that's too large is refused before it's built" {
 }
 
 test "the caller's limit on a table is exact" {
-  states = States.new(".#")
+  states = dots()
   expect TwoStepRule.subtracting(states, :left_right, (cell, _) => cell, max_blocks: 16) succeeds
   expect TwoStepRule.subtracting(
     states,
@@ -173,7 +168,7 @@ test "the caller's limit on a table is exact" {
 }
 
 test "there's no entry for numbers that aren't states, or for another neighborhood" {
-  rule = TwoStepRule.subtracting(States.new(".#"), :left_right, (cell, _) => cell)
+  rule = TwoStepRule.subtracting(dots(), :left_right, (cell, _) => cell)
   expect rule.next(2, 0, [0, 0]) is none
     and rule.next(0, -1, [0, 0]) is none
     and rule.next(0, 0, [0]) is none
