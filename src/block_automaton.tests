@@ -1,6 +1,7 @@
 import random { Rng }
-import ./block_rule { Entry, Shape }
-import ./examples { billiards, pair, picture, random_obstacles }
+import ./block_rule { Shape }
+import ./examples { all_blocks, billiards, pair, picture }
+import ./random_inputs { Room, Start, random_start }
 import ./states { States }
 
 test "a ball flies along a diagonal, and around the edges" {
@@ -44,67 +45,46 @@ test "a run that can't be cut into blocks is refused" {
 }
 
 // What a caller passes in. The plain step reads only this, so a run can't make it agree.
-data Setup {
-  shape: Shape,
-  table: Map<Text, Text>,
-  grid: Grid,
-  edges: Edges,
-  shifts: Shifts,
-  time: Int,
-  obstacles: List<Offset>,
-}
+data Setup { shape: Shape, table: Map<Text, Text>, start: Start }
 
 // Any shuffled table, on any grid that it's allowed on.
 fn random_setup(edit rng: Rng) -> Setup {
   shape = Shape { width: rng.between(1, 3), height: rng.between(1, 3) }
   states = States.numbered(rng.between(1, if shape.width * shape.height > 4 { 2 } else { 4 }))
-  blocks = BlockRule.new(states, shape, [], unlisted: :keep).entries().map(entry => entry.0)
+  blocks = all_blocks(states, shape)
   var results = copy blocks
   rng.shuffle(edit results)
 
-  edges: Edges = if rng.chance(0.5) { :wrap } else { :walls }
-  (width, height) = match edges {
-    :wrap => (shape.width * rng.between(1, 3), shape.height * rng.between(1, 3))
-    :walls => (rng.between(1, 8), rng.between(1, 8))
-  }
-
-  cells = List.filled_by(width * height, _ => u8(rng.below(states.count())))
-  offsets =
-    List.filled_by(rng.below(4), _ => Offset { x: rng.between(-5, 5), y: rng.between(-5, 5) })
   Setup {
     shape,
     table: Map.of_pairs(List.filled_by(blocks.size, at => (blocks[at], results[at]))),
-    grid: Grid.new(states, width, height, cells),
-    edges,
-    shifts: if offsets.is_empty() { :diagonal } else { :cycle(offsets) },
-    time: rng.between(-9, 9),
-    obstacles: random_obstacles(edit rng, width, height),
+    start: random_start(edit rng, states, shape, Room { blocks: 3, width: 8, height: 8 }),
   }
 }
 
-fn Setup.start(self) -> BlockAutomaton {
-  rule = BlockRule.new(@grid.states, @shape, @table.map((block, becomes) => (block, becomes)))
-  BlockAutomaton.new(rule, @grid, @edges, @shifts, @time, @obstacles)
+fn Setup.run(self) -> BlockAutomaton {
+  entries = @table.map((block, becomes) => (block, becomes))
+  @start.run(BlockRule.new(@start.grid.states, @shape, entries))
 }
 
-fn random_automaton(edit rng: Rng) -> BlockAutomaton { random_setup(edit rng).start() }
+fn random_automaton(edit rng: Rng) -> BlockAutomaton { random_setup(edit rng).run() }
 
 fn Setup.corner_at(self, time: Int) -> Offset {
-  match @shifts {
+  match @start.shifts {
     :diagonal => Offset { x: time, y: time }
     :cycle(offsets) => offsets[time.floor_mod(offsets.size)]
   }
 }
 
-// Takes a step by the table as text, trying each cell as a block's corner.
+// Moves the start on a step by the table as text, trying each cell as a block's corner.
 fn Setup.plain_step(edit self) {
-  grid = @grid
-  corner = @corner_at(@time)
+  grid = @start.grid
+  corner = @corner_at(@start.time)
   for top in 0..grid.height {
     for left in 0..grid.width {
       if (left - corner.x) % @shape.width != 0 or (top - corner.y) % @shape.height != 0 { continue }
       crosses_edge = left + @shape.width > grid.width or top + @shape.height > grid.height
-      if crosses_edge and @edges is :walls { continue }
+      if crosses_edge and @start.edges is :walls { continue }
 
       var block = "", spots = List<(Int, Int)>()
       for y in top..top + @shape.height {
@@ -117,24 +97,24 @@ fn Setup.plain_step(edit self) {
         }
       }
 
-      if @obstacles.any(cell => spots.has((cell.x, cell.y))) { continue }
+      if @start.obstacles.any(cell => spots.has((cell.x, cell.y))) { continue }
       for at, symbol in @table[block].replace("/", "").char_list() {
-        @grid.set(spots[at].0, spots[at].1, grid.states.find(symbol) else panic("a state"))
+        @start.grid.set(spots[at].0, spots[at].1, grid.states.find(symbol) else panic("a state"))
       }
     }
   }
 
-  @time += 1
+  @start.time += 1
 }
 
 test "each step does what the caller's table, edges, shifts and obstacles say" (seed: u32) {
   var rng = random.new(seed)
   var plain = random_setup(edit rng)
-  var run = plain.start(), at_once = plain.start()
+  var run = plain.run(), at_once = plain.run()
   for _ in 0..4 {
     plain.plain_step()
     run.forward()
-    expect run.grid == plain.grid and run.time == plain.time
+    expect run.grid == plain.start.grid and run.time == plain.start.time
   }
 
   at_once.forward(4)
@@ -187,12 +167,18 @@ test "the inverse rule retraces any run, given its shifts in reverse order" (see
   var rng = random.new(seed)
   setup = random_setup(edit rng)
   steps = rng.between(1, 7)
-  var run = setup.start()
+  var run = setup.run()
   run.forward(steps)
 
   reversed: Shifts = :cycle(List.filled_by(steps, step => setup.corner_at(run.time - 1 - step)))
-  var back =
-    BlockAutomaton.new(run.rule.inverse(), run.grid, setup.edges, reversed, 0, setup.obstacles)
+  var back = BlockAutomaton.new(
+    run.rule.inverse(),
+    run.grid,
+    setup.start.edges,
+    reversed,
+    0,
+    setup.start.obstacles,
+  )
   back.forward(steps)
-  expect back.grid == setup.grid
+  expect back.grid == setup.start.grid
 }

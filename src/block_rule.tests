@@ -1,5 +1,5 @@
 import random
-import ./examples { dots, pair, square }
+import ./examples { all_blocks, dots, pair, square }
 
 test "a table is kept as it was written, and its inverse is derived" {
   entries: List<Entry> = [("..", ".#"), (".#", "#."), ("#.", ".."), ("##", "##")]
@@ -23,7 +23,7 @@ test "a table that loses information is refused with two blocks that have the sa
 test "a shuffled table is accepted, and refused once any result is repeated" (seed: u32) {
   var rng = random.new(seed)
   states = States.new("abc")
-  blocks = BlockRule.new(states, square, [], unlisted: :keep).entries().map(entry => entry.0)
+  blocks = all_blocks(states, square)
   var results = copy blocks
   rng.shuffle(edit results)
   var entries = List.filled_by(81, at => (blocks[at], results[at]))

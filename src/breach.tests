@@ -3,10 +3,11 @@ import ./block_automaton { BlockAutomaton }
 import ./block_rule { Shape }
 import ./examples {
   alternating, billiards, conveyor, critters, cycle_of, dots, gas, momentum, moving_column, picture,
-  random_run, scattered, small_weights, spots, square, top_difference, tron,
+  scattered, small_weights, spots, square, top_difference, tron,
 }
 import ./grid { Grid }
 import ./plain_blocks { plain_blocks, repeat_time }
+import ./random_inputs { random_run }
 import ./states { States }
 
 fn verdict(run: BlockAutomaton, count: PatternedCount) -> Text {

@@ -1,8 +1,9 @@
 import random { Rng }
 import ./block_automaton { BlockAutomaton }
 import ./block_rule { BlockRule, Entry, Shape }
-import ./examples { billiards, pair, small_weights }
+import ./examples { all_blocks, billiards, pair, small_weights }
 import ./matrix { rank }
+import ./random_inputs { random_edges, random_grid }
 
 fn count_texts(rule: BlockRule) -> List<Text> { rule.conserved_counts().map(count => "{count}") }
 
@@ -32,11 +33,11 @@ test "a total is the sum of the cells' weights" {
 }
 
 // A rule that shuffles some blocks among others of the same weight, so that it conserves something.
-fn random_rule(edit rng: Rng) -> BlockRule {
+fn random_conserving_rule(edit rng: Rng) -> BlockRule {
   states = States.numbered(rng.between(2, 6))
   shape = Shape { width: rng.between(1, 3), height: 1 }
   planted = List.filled_by(states.count(), _ => rng.between(-3, 3))
-  blocks = BlockRule.new(states, shape, [], unlisted: :keep).entries().map(entry => entry.0)
+  blocks = all_blocks(states, shape)
   share = rng.float()
   chosen = blocks.filter(_ => rng.chance(share))
   var entries = List<Entry>()
@@ -55,7 +56,7 @@ fn plain_weight(states: States, weights: [Int], block: Str) -> Int {
 
 test "the counts are preserved by every entry, are independent, and miss nothing" (seed: u32) {
   var rng = random.new(seed)
-  rule = random_rule(edit rng)
+  rule = random_conserving_rule(edit rng)
   states = rule.states
   found = rule.conserved_counts().map(count => small_weights(count.weights))
   for (block, becomes) in rule.entries() {
@@ -75,7 +76,7 @@ test "the counts are preserved by every entry, are independent, and miss nothing
 
 test "each count is in lowest terms, and its text gives its weights" (seed: u32) {
   var rng = random.new(seed)
-  rule = random_rule(edit rng)
+  rule = random_conserving_rule(edit rng)
   for count in rule.conserved_counts() {
     var weights = List.filled(rule.states.count(), 0), common = 0
     for term in "{count}".replace("+ ", "").replace("- ", "-").words() {
@@ -96,9 +97,9 @@ test "each count is in lowest terms, and its text gives its weights" (seed: u32)
 
 test "a total stays the same as a grid runs in either direction" (seed: u32, time: i8) {
   var rng = random.new(seed)
-  rule = random_rule(edit rng)
-  start = Grid.new(rule.states, 12, 2, List.filled_by(24, _ => u8(rng.below(rule.states.count()))))
-  var run = BlockAutomaton.new(rule, start, if rng.chance(0.5) { :wrap } else { :walls })
+  rule = random_conserving_rule(edit rng)
+  start = random_grid(edit rng, rule.states, 12, 2)
+  var run = BlockAutomaton.new(rule, start, random_edges(edit rng))
   run.go_to(time)
   expect rule.conserved_counts().all(count => count.total(run.grid) == count.total(start))
 }

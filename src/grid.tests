@@ -1,5 +1,6 @@
 import random
-import ./examples { Jumble, dots, jumbled_text }
+import ./examples { dots }
+import ./random_inputs { Jumble, jumbled_text, random_grid }
 
 test "a grid is read and written a line to a row" {
   grid = Grid.parse(States.new(".é"), "é..\r\n.éé\n")
@@ -31,12 +32,7 @@ test "any grid is read back from its text" (seed: u32) {
   var rng = random.new(seed)
   states = States.numbered(rng.between(1, 256))
   (width, height) = (rng.between(1, 9), rng.between(1, 9))
-  grid = Grid.new(
-    states,
-    width,
-    height,
-    List.filled_by(width * height, _ => u8(rng.below(states.count()))),
-  )
+  grid = random_grid(edit rng, states, width, height)
   expect Grid.parse(states, "{grid}") == grid
 }
 
@@ -66,7 +62,6 @@ test "a grid is read back from its text, even if its symbols join" (jumble: Jumb
   states = States.new(jumbled_text(jumble)) catch _ { return }
   var rng = random.new(seed)
   (width, height) = (rng.between(1, 5), rng.between(1, 5))
-  cells = List.filled_by(width * height, _ => u8(rng.below(states.count())))
-  grid = Grid.new(states, width, height, cells)
+  grid = random_grid(edit rng, states, width, height)
   expect Grid.parse(states, "{grid}") == grid
 }

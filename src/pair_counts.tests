@@ -1,5 +1,6 @@
 import random { Rng }
 import ./examples { dots }
+import ./random_inputs { random_edges, random_grid }
 import ./two_step_automaton { TwoStepAutomaton }
 import ./two_step_rule { TwoStepRule }
 
@@ -40,7 +41,7 @@ test "the Q2R magnet has no count, and still conserves its energy" (seed: u32, t
   rule = TwoStepRule.subtracting(dots(), :von_neumann, (_, neighbors) => Int(neighbors.sum() == 2))
   expect count_texts(rule) == []
 
-  grid = Grid.new(rule.states, 6, 5, List.filled_by(30, _ => u8(rng.below(2))))
+  grid = random_grid(edit rng, rule.states, 6, 5)
   var run = TwoStepAutomaton.new(rule, grid, grid)
   before = energy(run)
   run.go_to(time)
@@ -61,7 +62,7 @@ test "all 256 states can be counted" {
 }
 
 // Most cells just return to their previous state, so that something is left to conserve.
-fn random_rule(edit rng: Rng) -> TwoStepRule {
+fn random_quiet_rule(edit rng: Rng) -> TwoStepRule {
   base = rng.between(1, 4)
   swaps = List.filled_by(rng.below(5), _ => List.filled_by(5, _ => rng.below(base)))
   TwoStepRule.new(States.numbered(base), :left_right, (previous, cell, neighbors) => {
@@ -89,7 +90,7 @@ fn reachable(rule: TwoStepRule, start: Pair) -> Set<Pair> {
 
 test "the counts are just the sets of pairs that a cell can move among" (seed: u32) {
   var rng = random.new(seed)
-  rule = random_rule(edit rng)
+  rule = random_quiet_rule(edit rng)
   var pairs = reachable(rule, (0, 0)).keys()
   for count in rule.conserved_counts() {
     expect Set.of(count.pairs) == reachable(rule, count.pairs[0])
@@ -101,13 +102,9 @@ test "the counts are just the sets of pairs that a cell can move among" (seed: u
 
 test "a total stays the same as a grid runs in either direction" (seed: u32, time: i8) {
   var rng = random.new(seed)
-  rule = random_rule(edit rng)
-  grids = List.filled_by(
-    2,
-    _ => Grid.new(rule.states, 20, 1, List.filled_by(20, _ => u8(rng.below(rule.states.count())))),
-  )
-  var run =
-    TwoStepAutomaton.new(rule, grids[0], grids[1], if rng.chance(0.5) { :wrap } else { :walls })
+  rule = random_quiet_rule(edit rng)
+  grids = List.filled_by(2, _ => random_grid(edit rng, rule.states, 20, 1))
+  var run = TwoStepAutomaton.new(rule, grids[0], grids[1], random_edges(edit rng))
   run.go_to(time)
   for count in rule.conserved_counts() {
     expect count.total(run.previous, run.grid) == count.total(grids[0], grids[1])

@@ -4,6 +4,7 @@ import ./examples {
   alternating, conveyor, critters, dots, gas, momentum, moving_column, picture, refusal, scattered,
   square, top_difference, triple,
 }
+import ./random_inputs { random_grid }
 
 fn totals(count: PatternedCount, take run: BlockAutomaton, times: [Int]) -> List<Int> {
   times.map(time => {
@@ -38,8 +39,7 @@ test "a total is the sum of the cells' weights, on any grid at any time" (seed: 
   states = States.numbered(rng.between(1, 4))
   shape = Shape { width: rng.between(1, 3), height: rng.between(1, 3) }
   (period, width, height) = (rng.between(1, 4), rng.between(1, 7), rng.between(1, 7))
-  cells = List.filled_by(width * height, _ => u8(rng.below(states.count())))
-  grid = Grid.new(states, width, height, cells)
+  grid = random_grid(edit rng, states, width, height)
 
   var weights = List<Int>(), expected = 0
   for phase in 0..period {
@@ -49,7 +49,7 @@ test "a total is the sum of the cells' weights, on any grid at any time" (seed: 
         weights.extend(by_state)
         if phase != time.floor_mod(period) { continue }
         for y in row..height by shape.height {
-          for x in column..width by shape.width { expected += by_state[cells[y * width + x]] }
+          for x in column..width by shape.width { expected += by_state[grid.cells[y * width + x]] }
         }
       }
     }

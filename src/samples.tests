@@ -1,6 +1,6 @@
 import random
-import ./examples { random_rule }
 import ./matrix { rank }
+import ./random_inputs { random_moving_rule }
 
 // A 1 for each cell of an entry, at its state.
 fn row_of(permutation: Permutation, number: u32) -> List<Int> {
@@ -11,7 +11,7 @@ fn row_of(permutation: Permutation, number: u32) -> List<Int> {
 
 test "the samples are few, and every entry is a combination of them" (seed: u32) {
   var rng = random.new(seed)
-  permutation = random_rule(edit rng).permutation
+  permutation = random_moving_rule(edit rng).permutation
   rows = List.filled_by(permutation.results.size, number => row_of(permutation, u32(number)))
   samples = sample_entries(permutation)
   expect samples.size <= rows[0].size

@@ -1,14 +1,15 @@
 import big { Integer }
 import random
 import ./block_automaton { BlockAutomaton }
-import ./block_rule { Entry, Shape }
+import ./block_rule { Entry }
 import ./examples {
-  alternating, billiards, conveyor, critters, cycle_of, dots, gas, pair, picture, random_run,
-  refusal, scattered, small_weights, spots, tron,
+  alternating, billiards, conveyor, critters, cycle_of, dots, gas, pair, picture, refusal,
+  scattered, small_weights, spots, tron,
 }
 import ./grid { Grid }
 import ./matrix { rank }
 import ./plain_blocks { plain_blocks, repeat_time }
+import ./random_inputs { random_run }
 import ./states { States }
 
 fn texts(run: BlockAutomaton, period: Int) -> List<Text> {

@@ -1,5 +1,6 @@
 import unicode
-import ./examples { Jumble, jumbled_text, refusal }
+import ./examples { refusal }
+import ./random_inputs { Jumble, jumbled_text }
 
 test "states are numbered in the order of their symbols" {
   states = States.new(".#é")

@@ -1,5 +1,6 @@
 import random { Rng }
 import ./examples { dots }
+import ./random_inputs { random_edges, random_grid }
 import ./states { States }
 import ./two_step_rule { Neighborhood }
 
@@ -79,12 +80,8 @@ fn random_setup(edit rng: Rng) -> Setup {
   }
 
   (width, height) = (rng.between(1, 6), rng.between(1, 4))
-  grids = List.filled_by(2, _ => {
-    cells = List.filled_by(width * height, _ => u8(rng.below(base)))
-    Grid.new(States.numbered(base), width, height, cells)
-  })
-
-  edges: Edges = if rng.chance(0.5) { :wrap } else { :walls }
+  grids = List.filled_by(2, _ => random_grid(edit rng, States.numbered(base), width, height))
+  edges = random_edges(edit rng)
   Setup { neighborhood, offsets, shuffles, previous: grids[0], grid: grids[1], edges }
 }
 
