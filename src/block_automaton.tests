@@ -16,6 +16,16 @@ test "a ball flies along a diagonal, and around the edges" {
   expect run.grid == picture("..../.#../..../....") and run.time == -3
 }
 
+test "a run may start at the furthest time, and step beyond it" {
+  time = each(1 << 62, -(1 << 62))
+  start = BlockAutomaton.new(billiards(), picture("#.../..../..../...."), time: time)
+  var later = copy start, earlier = copy start
+  later.forward(3)
+  expect later.grid == picture("..../..../..../...#") and later.time == time + 3
+  earlier.backward(3)
+  expect earlier.grid == picture("..../.#../..../....") and earlier.time == time - 3
+}
+
 test "a ball bounces off walls, in a grid of any size" {
   var run = BlockAutomaton.new(billiards(), picture("#../.../..."), edges: :walls)
   run.forward(3)

@@ -86,6 +86,20 @@ test "a block that wraps around to its obstacle is shown at its top left cell" {
     == "at time 0, ../.. at (3, 3) stays as it is, and weighs 0 before and 4 after"
 }
 
+test "a check tries states that an obstacle's cell never has" {
+  (states, single) = (States.new(".ab"), Shape { width: 1, height: 1 })
+  rule = BlockRule.new(states, single, [("a", "b"), ("b", "a")], unlisted: :keep)
+  var run = BlockAutomaton.new(rule, Grid.parse(states, ".aab"), obstacles: spots([(0, 0)]))
+  count = PatternedCount.new(states, single, 2, [0, 1, 0, 0, 0, 1])
+  for time, line in [".aab", ".bba", ".aab", ".bba"] {
+    run.go_to(time)
+    expect "{run.grid}" == line and count.total(run.grid, time) == Integer.from_int(2)
+  }
+
+  expect verdict(run, count)
+    == "at time 0, a at (0, 0) stays as it is, and weighs 1 before and 0 after"
+}
+
 test "a count with other states or another shape is refused" {
   run = BlockAutomaton.new(gas(), scattered())
   zeros = List.filled(8, 0)

@@ -107,3 +107,15 @@ test "no ball gets past a divider" {
 
   expect grid_at(run, 100) == picture("......../..##..../.##...../.#......")
 }
+
+test "no ball gets through a hole of two cells" {
+  start = picture("#.#.#..../....#..../#......../..#....../....#..../..#.#..../....#....")
+  divider = spots([(4, 0), (4, 1), (4, 4), (4, 5), (4, 6)])
+  run = BlockAutomaton.new(billiards(), start, :walls, obstacles: divider)
+  for time in -100..=100 {
+    for row in grid_at(run, time).cells.chunks(9) { expect not row[5..].has(1) }
+  }
+
+  expect grid_at(run, 100)
+    == picture("..#.#..../....#..../..#....../........./..#.#..../#.#.#..../....#....")
+}
