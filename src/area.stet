@@ -89,13 +89,13 @@ fn clear_block(stepper: Stepper, time: Int) -> Area? {
   )
   for row in 0..tiling.rows() {
     invariant every area: Area {
-      if has_whole(stepper, time, area) and area.down.index() < row { area.has_obstacle }
+      if has_whole(stepper, time, area) and area.down.ordinal() < row { area.has_obstacle }
     }
 
     down = whole_span(row, shape.height, corner.y)
     for column in 0..tiling.columns() {
       invariant every area: Area {
-        if has_whole(stepper, time, area) and area.down == down and area.across.index() < column {
+        if has_whole(stepper, time, area) and area.down == down and area.across.ordinal() < column {
           area.has_obstacle
         }
       }
@@ -130,13 +130,13 @@ fn obstructed_block(stepper: Stepper, time: Int) -> Area? {
 }
 
 // One of the whole blocks along a side of the grid, counting from 0.
-fn whole_span(index: Size, block_length: Side, shift: Int) -> Span {
-  claim result.is_aligned(block_length, shift) and result.index() == index
+fn whole_span(ordinal: Size, block_length: Side, shift: Int) -> Span {
+  claim result.is_aligned(block_length, shift) and result.ordinal() == ordinal
   claim every span: Span {
-    if span.is_aligned(block_length, shift) and span.index() == index { span == result }
+    if span.is_aligned(block_length, shift) and span.ordinal() == ordinal { span == result }
   }
 
-  Span { start: shift.floor_mod(block_length) + index * block_length, length: block_length }
+  Span { start: shift.floor_mod(block_length) + ordinal * block_length, length: block_length }
 }
 
 // The block that has this position along a side of the grid, unless a wall cuts it off.

@@ -30,42 +30,42 @@ pub fn Lookup.new(numbering: Numbering, results: [u32]) -> Lookup {
   Lookup { numbering, spelled }
 }
 
-// Replaces the block whose cells are at these places.
-pub inline fn Lookup.replace_block(self, edit cells: [State], places: [Int]) {
-  spec block = cells_at(old cells, places)
+// Replaces the block whose cells are at these indexes.
+pub inline fn Lookup.replace_block(self, edit cells: [State], indexes: [Int]) {
+  spec block = cells_at(old cells, indexes)
 
-  proved require every place in places { 0 <= place < cells.size }
-  proved require every j in 0..places.size {
-    every i in 0..j { places[i] != places[j] }
+  proved require every index in indexes { 0 <= index < cells.size }
+  proved require every j in 0..indexes.size {
+    every i in 0..j { indexes[i] != indexes[j] }
   }
 
   proved require @numbering.is_block(block)
-  claim every slot in 0..places.size { cells[places[slot]] == @result_of(block)[slot] }
-  claim every place in 0..cells.size { places.has(place) or cells[place] == (old cells)[place] }
+  claim every slot in 0..indexes.size { cells[indexes[slot]] == @result_of(block)[slot] }
+  claim every index in 0..cells.size { indexes.has(index) or cells[index] == (old cells)[index] }
 
   var number = 0
-  for slot, place in places {
+  for slot, index in indexes {
     invariant number == number_of(block[..slot], @numbering.state_count)
 
-    number = number * @numbering.state_count + cells[place]
+    number = number * @numbering.state_count + cells[index]
   }
 
-  becomes = @spelled.chunk(number, places.size)
+  becomes = @spelled.chunk(number, indexes.size)
   prove becomes == @result_of(block) by {
     number_is_undone(block, @numbering.state_count)
     unfold @result_of(block)
   }
 
-  for slot, place in places { cells[place] = becomes[slot] }
+  for slot, index in indexes { cells[index] = becomes[slot] }
 }
 
-pub spec fn cells_at(cells: [State], places: [Int]) -> [State] {
-  claim result.size == places.size
-  claim every slot in 0..places.size {
-    if 0 <= places[slot] < cells.size { result[slot] == cells[places[slot]] }
+pub spec fn cells_at(cells: [State], indexes: [Int]) -> [State] {
+  claim result.size == indexes.size
+  claim every slot in 0..indexes.size {
+    if 0 <= indexes[slot] < cells.size { result[slot] == cells[indexes[slot]] }
   }
 
-  places.map(place => cells.get(place) else 0)
+  indexes.map(index => cells.get(index) else 0)
 }
 
 // Whether this is the table that has these results.

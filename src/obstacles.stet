@@ -25,31 +25,31 @@ pub fn Obstacles.new(width: Side, height: Side, listed: [Offset]) -> Obstacles {
 
   var mask = List.filled(if listed.is_empty() { 0 } else { width * height }, false)
   for done, cell in listed {
-    invariant every place in 0..mask.size {
-      mask[place] == listed[..done].has(cell_at(place, width))
+    invariant every index in 0..mask.size {
+      mask[index] == listed[..done].has(cell_at(index, width))
     }
 
     mask[cell.y * width + cell.x] = true
   }
 
   var cells = List<Offset>()
-  for place, is_obstacle in mask {
-    invariant every cell in cells { listed.has(cell) and cell.y * width + cell.x < place }
-    invariant every cell in listed { cells.has(cell) or cell.y * width + cell.x >= place }
+  for index, is_obstacle in mask {
+    invariant every cell in cells { listed.has(cell) and cell.y * width + cell.x < index }
+    invariant every cell in listed { cells.has(cell) or cell.y * width + cell.x >= index }
 
-    if is_obstacle { cells.push(cell_at(place, width)) }
+    if is_obstacle { cells.push(cell_at(index, width)) }
   }
 
   Obstacles { width, height, cells, mask }
 }
 
-fn cell_at(place: Size, width: Side) -> Offset { Offset { x: place % width, y: place / width } }
+fn cell_at(index: Size, width: Side) -> Offset { Offset { x: index % width, y: index / width } }
 
 // Whether there's an obstacle at any of these indexes in the grid's list of cells.
-pub inline fn Obstacles.has_any(self, places: [Int]) -> Bool {
-  claim result == @obstruct(places)
+pub inline fn Obstacles.has_any(self, indexes: [Int]) -> Bool {
+  claim result == @obstruct(indexes)
 
-  not @mask.is_empty() and places.any(place => @mask[place])
+  not @mask.is_empty() and indexes.any(index => @mask[index])
 }
 
 // The same for a rectangle, which may wrap around the edges.
@@ -86,16 +86,16 @@ pub spec fn is_in_reading_order(cells: [Offset]) -> Bool {
   }
 }
 
-pub spec fn Obstacles.obstruct(self, places: [Int]) -> Bool {
-  any place in places { @cover(place) }
+pub spec fn Obstacles.obstruct(self, indexes: [Int]) -> Bool {
+  any index in indexes { @cover(index) }
 }
 
-pub spec fn Obstacles.cover(self, place: Int) -> Bool { @mask.get(place) else false }
+pub spec fn Obstacles.cover(self, index: Int) -> Bool { @mask.get(index) else false }
 
 pub proof fn obstacle_is_covered(obstacles: Obstacles, cell: Offset) {
-  spec place = cell.y * obstacles.width + cell.x
+  spec index = cell.y * obstacles.width + cell.x
 
   require obstacles.cells.has(cell)
 
-  claim 0 <= place < obstacles.width * obstacles.height and obstacles.cover(place)
+  claim 0 <= index < obstacles.width * obstacles.height and obstacles.cover(index)
 }

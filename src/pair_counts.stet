@@ -37,7 +37,7 @@ pub fn PairCount.total(self, previous: Grid, grid: Grid) -> Int fails TotalError
   if previous.width != grid.width or previous.height != grid.height { fail :different_sizes }
   counted = Set.of(@pairs)
   var total = 0
-  for place, cell in grid.cells { total += Int(counted.has((previous.cells[place], cell))) }
+  for index, cell in grid.cells { total += Int(counted.has((previous.cells[index], cell))) }
   total
 }
 
@@ -153,7 +153,7 @@ fn pair_after(becomes: u32, base: StateCount) -> Pair {
 // How many cells have one of these pairs.
 pub spec fn pair_total(pairs: [Pair], previous: [State], current: [State]) -> Int {
   range_list(0, current.size)
-    .count(place => pairs.has((previous.get(place) else 0, current.get(place) else 0)))
+    .count(index => pairs.has((previous.get(index) else 0, current.get(index) else 0)))
 }
 
 // No entry moves a cell into or out of these pairs.

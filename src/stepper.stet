@@ -172,13 +172,13 @@ pub proof fn moving_keeps_obstacle(
   to: Int,
   cell: Offset,
 ) {
-  spec place = cell.y * stepper.width + cell.x
+  spec index = cell.y * stepper.width + cell.x
 
   require stepper.can_step(cells), is_time(from), is_time(to)
   require stepper.obstacles.cells.has(cell)
   decreases (to - from).abs()
 
-  claim 0 <= place < cells.size and stepper.moved(cells, from, to)[place] == cells[place]
+  claim 0 <= index < cells.size and stepper.moved(cells, from, to)[index] == cells[index]
 
   obstacle_is_covered(stepper.obstacles, cell)
 
@@ -186,12 +186,12 @@ pub proof fn moving_keeps_obstacle(
   if to > from {
     moving_keeps_obstacle(stepper, cells, from, to - 1, cell)
     before = stepper.moved(cells, from, to - 1)
-    obstacle_is_left(before, stepper.tiling(to - 1), stepper.obstacles, stepper.ahead, place)
+    obstacle_is_left(before, stepper.tiling(to - 1), stepper.obstacles, stepper.ahead, index)
   }
 
   if to < from {
     moving_keeps_obstacle(stepper, cells, from, to + 1, cell)
     after = stepper.moved(cells, from, to + 1)
-    obstacle_is_left(after, stepper.tiling(to), stepper.obstacles, stepper.back, place)
+    obstacle_is_left(after, stepper.tiling(to), stepper.obstacles, stepper.back, index)
   }
 }

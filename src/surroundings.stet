@@ -16,7 +16,7 @@ pub fn Surroundings.keys(self, cells: [State]) -> List<u32> {
   require cells.size == @width * @height, every cell in cells { cell < @base }
   proved require @can_read(cells)
   claim result.size == cells.size
-  claim every place in 0..cells.size { result[place] == @key(cells, place) }
+  claim every index in 0..cells.size { result[index] == @key(cells, index) }
 
   var keys = List<u32>()
   keys.reserve(cells.size)
@@ -82,10 +82,10 @@ pub spec fn Surroundings.can_read(self, cells: [State]) -> Bool {
   cells.size == @width * @height and every cell in cells { cell < @base }
 }
 
-pub spec fn Surroundings.key(self, cells: [State], place: Int) -> Int {
+pub spec fn Surroundings.key(self, cells: [State], index: Int) -> Int {
   claim result >= 0 and if @can_read(cells) { result < @base.power(@offsets.size) } else { true }
 
-  @partial_key(cells, place % @width, place / @width, @offsets.size)
+  @partial_key(cells, index % @width, index / @width, @offsets.size)
 }
 
 // The number whose digits are the cells at the first `count` offsets from (x, y).
@@ -121,11 +121,11 @@ proof fn wraps(position: Int, offset: Int, length: Int) {
 }
 
 // If the last offset is the cell itself, so is the last digit of its key.
-pub proof fn key_ends_with_cell(around: Surroundings, cells: [State], place: Int) {
+pub proof fn key_ends_with_cell(around: Surroundings, cells: [State], index: Int) {
   require around.can_read(cells),
-    0 <= place < cells.size,
+    0 <= index < cells.size,
     around.offsets.last() == Offset { x: 0, y: 0 }
-  claim around.key(cells, place) % around.base == cells[place]
+  claim around.key(cells, index) % around.base == cells[index]
 }
 
 pub proof fn key_has_digits(around: Surroundings, cells: [State], x: Int, y: Int, seen: [State]) {

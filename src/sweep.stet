@@ -11,7 +11,7 @@ pub fn sweep(edit cells: [State], tiling: Tiling, obstacles: Obstacles, lookup: 
   proved require fits(cells, tiling, lookup)
   claim cells == swept(old cells, tiling, obstacles, lookup)
 
-  var places = List.filled(lookup.numbering.cell_count, 0)
+  var indexes = List.filled(lookup.numbering.cell_count, 0)
   for row in 0..tiling.rows() {
     for column in 0..tiling.columns() {
       invariant cells
@@ -20,11 +20,11 @@ pub fn sweep(edit cells: [State], tiling: Tiling, obstacles: Obstacles, lookup: 
       spec block = row * tiling.columns() + column
       proof next_block_is_untouched(old cells, tiling, obstacles, lookup, block)
       if tiling.is_two_by_two() {
-        four = tiling.four_places(row, column)
+        four = tiling.four_indexes(row, column)
         if not obstacles.has_any(four) { lookup.replace_block(edit cells, four) }
       } else {
-        tiling.find_places(row, column, edit places)
-        if not obstacles.has_any(places) { lookup.replace_block(edit cells, places) }
+        tiling.find_indexes(row, column, edit indexes)
+        if not obstacles.has_any(indexes) { lookup.replace_block(edit cells, indexes) }
       }
 
       proof next_block_is_replaced(old cells, tiling, obstacles, lookup, block, cells)
@@ -54,13 +54,13 @@ pub spec fn partly_swept(
   opaque
 
   claim result.size == cells.size
-  claim every place in 0..cells.size {
-    result[place] == swept_cell(cells, tiling, obstacles, lookup, done, place)
+  claim every index in 0..cells.size {
+    result[index] == swept_cell(cells, tiling, obstacles, lookup, done, index)
   }
 
   claim if fits(cells, tiling, lookup) { fits(result, tiling, lookup) }
 
-  range_list(0, cells.size).map(place => swept_cell(cells, tiling, obstacles, lookup, done, place))
+  range_list(0, cells.size).map(index => swept_cell(cells, tiling, obstacles, lookup, done, index))
 }
 
 spec fn swept_cell(
@@ -69,20 +69,20 @@ spec fn swept_cell(
   obstacles: Obstacles,
   lookup: Lookup,
   done: Int,
-  place: Int,
+  index: Int,
 ) -> State {
-  if tiling.owner(place) >= done { return cells.get(place) else 0 }
-  places = tiling.places(tiling.owner(place))
-  swept_block(cells, places, obstacles, lookup).get(tiling.slot(place)) else 0
+  if tiling.owner(index) >= done { return cells.get(index) else 0 }
+  indexes = tiling.indexes_of(tiling.owner(index))
+  swept_block(cells, indexes, obstacles, lookup).get(tiling.slot(index)) else 0
 }
 
-// What a step makes of the block at these places.
+// What a step makes of the block at these indexes.
 pub spec fn swept_block(
   cells: [State],
-  places: [Int],
+  indexes: [Int],
   obstacles: Obstacles,
   lookup: Lookup,
 ) -> [State] {
-  block = cells_at(cells, places)
-  if obstacles.obstruct(places) { block } else { lookup.result_of(block) }
+  block = cells_at(cells, indexes)
+  if obstacles.obstruct(indexes) { block } else { lookup.result_of(block) }
 }

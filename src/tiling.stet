@@ -42,17 +42,17 @@ pub fn Tiling.new(width: Side, height: Side, shape: Shape, shift: Offset, edges:
 pub fn Tiling.rows(self) -> Int { @down.count }
 pub fn Tiling.columns(self) -> Int { @across.count }
 
-// Sets `places` to where a block's cells are in the grid's list of cells.
-pub inline fn Tiling.find_places(self, row: Int, column: Int, edit places: [Int]) {
-  proved require 0 <= row < @rows() and 0 <= column < @columns() and places.size == @block_size()
-  claim places == @places(row * @columns() + column)
+// Sets `indexes` to where a block's cells are in the grid's list of cells.
+pub inline fn Tiling.find_indexes(self, row: Int, column: Int, edit indexes: [Int]) {
+  proved require 0 <= row < @rows() and 0 <= column < @columns() and indexes.size == @block_size()
+  claim indexes == @indexes_of(row * @columns() + column)
 
   spec block = row * @columns() + column
   for y in 0..@down.block_length {
-    invariant every slot in 0..y * @across.block_length { places[slot] == @place(block, slot) }
+    invariant every slot in 0..y * @across.block_length { indexes[slot] == @index_of(block, slot) }
 
     for x in 0..@across.block_length {
-      places[y * @across.block_length + x] = @index(row, column, y, x)
+      indexes[y * @across.block_length + x] = @index(row, column, y, x)
     }
   }
 }
@@ -60,9 +60,9 @@ pub inline fn Tiling.find_places(self, row: Int, column: Int, edit places: [Int]
 pub fn Tiling.is_two_by_two(self) -> Bool { @across.block_length == 2 and @down.block_length == 2 }
 
 // The same for 2 by 2 blocks, as an array whose loops the compiler can unroll.
-pub inline fn Tiling.four_places(self, row: Int, column: Int) -> [Int; 4] {
+pub inline fn Tiling.four_indexes(self, row: Int, column: Int) -> [Int; 4] {
   proved require 0 <= row < @rows() and 0 <= column < @columns() and @is_two_by_two()
-  claim result[..] == @places(row * @columns() + column)
+  claim result[..] == @indexes_of(row * @columns() + column)
 
   [
     @index(row, column, 0, 0),
@@ -74,19 +74,19 @@ pub inline fn Tiling.four_places(self, row: Int, column: Int) -> [Int; 4] {
 
 inline fn Tiling.index(self, row: Int, column: Int, y: Int, x: Int) -> Int {
   proved require 0 <= row and 0 <= column < @columns() and 0 <= y and 0 <= x < @across.block_length
-  claim result == @place(row * @columns() + column, y * @across.block_length + x)
+  claim result == @index_of(row * @columns() + column, y * @across.block_length + x)
 
   @down.position(row, y) * @across.length + @across.position(column, x)
 }
 
-// In proofs, a *place* is an index in the grid's list of cells. Blocks are numbered row by row, and
-// so are the *slots* in a block.
+// An *index* is where a cell is in the grid's list of cells. Blocks are numbered row by row, and so
+// are the *slots* in a block.
 
 pub spec fn Tiling.grid_size(self) -> Int { @across.length * @down.length }
 pub spec fn Tiling.block_size(self) -> Int { @across.block_length * @down.block_length }
 pub spec fn Tiling.block_count(self) -> Int { @down.count * @across.count }
 
-pub spec fn Tiling.place(self, block: Int, slot: Int) -> Int {
+pub spec fn Tiling.index_of(self, block: Int, slot: Int) -> Int {
   opaque
   columns = max(@across.count, 1)
   y = @down.position_of(block / columns, slot / @across.block_length)
@@ -94,27 +94,27 @@ pub spec fn Tiling.place(self, block: Int, slot: Int) -> Int {
   y * @across.length + x
 }
 
-pub spec fn Tiling.places(self, block: Int) -> [Int] {
+pub spec fn Tiling.indexes_of(self, block: Int) -> [Int] {
   claim result.size == @block_size()
-  claim every slot in 0..result.size { result[slot] == @place(block, slot) }
+  claim every slot in 0..result.size { result[slot] == @index_of(block, slot) }
 
-  range_list(0, @block_size()).map(slot => @place(block, slot))
+  range_list(0, @block_size()).map(slot => @index_of(block, slot))
 }
 
-// The block that covers a place, or `block_count()` if none does.
-pub spec fn Tiling.owner(self, place: Int) -> Int {
+// The block that covers an index, or `block_count()` if none does.
+pub spec fn Tiling.owner(self, index: Int) -> Int {
   opaque
-  row = @down.block_at(place / @across.length)
-  column = @across.block_at(place % @across.length)
+  row = @down.block_at(index / @across.length)
+  column = @across.block_at(index % @across.length)
   is_covered = 0 <= row < @down.count and 0 <= column < @across.count
   if is_covered { row * @across.count + column } else { @block_count() }
 }
 
-// Where a place is in the block that covers it.
-pub spec fn Tiling.slot(self, place: Int) -> Int {
+// The slot that an index has in the block that covers it.
+pub spec fn Tiling.slot(self, index: Int) -> Int {
   opaque
-  y = @down.cell_at(place / @across.length)
-  y * @across.block_length + @across.cell_at(place % @across.length)
+  y = @down.cell_at(index / @across.length)
+  y * @across.block_length + @across.cell_at(index % @across.length)
 }
 
 pub spec fn Tiling.is_cut_for(

@@ -120,13 +120,13 @@ fn overwrite(edit cells: [State], middle: [State], around: Surroundings, results
   claim cells == overwritten(old cells, middle, around, results)
 
   keys = around.keys(middle)
-  for place, key in keys {
-    invariant every done in 0..place {
+  for index, key in keys {
+    invariant every done in 0..index {
       cells[done] == next_state(results, around.base, keys[done], (old cells)[done])
     }
 
     first_entry = Int(key) * around.base
-    cells[place] = u8(Int(results[first_entry + cells[place]]) - first_entry)
+    cells[index] = u8(Int(results[first_entry + cells[index]]) - first_entry)
   }
 }
 
@@ -147,13 +147,13 @@ spec fn TwoStepAutomaton.frames(self) -> Frames {
 }
 
 spec fn Frames.counts_same_cells(self, other: Frames, pairs: [Pair]) -> Bool {
-  every place in 0..@current.size {
-    pairs.has(@pair_at(place)) == pairs.has(other.pair_at(place))
+  every index in 0..@current.size {
+    pairs.has(@pair_at(index)) == pairs.has(other.pair_at(index))
   }
 }
 
-spec fn Frames.pair_at(self, place: Int) -> Pair {
-  (@previous.get(place) else 0, @current.get(place) else 0)
+spec fn Frames.pair_at(self, index: Int) -> Pair {
+  (@previous.get(index) else 0, @current.get(index) else 0)
 }
 
 spec fn moved(
@@ -194,12 +194,12 @@ spec fn overwritten(
   opaque
 
   claim result.size == cells.size and every cell in result { cell < around.base }
-  claim every place in 0..cells.size {
-    result[place] == next_state(results, around.base, around.key(middle, place), cells[place])
+  claim every index in 0..cells.size {
+    result[index] == next_state(results, around.base, around.key(middle, index), cells[index])
   }
 
   range_list(0, cells.size)
-    .map(place => next_state(results, around.base, around.key(middle, place), cells[place]))
+    .map(index => next_state(results, around.base, around.key(middle, index), cells[index]))
 }
 
 spec fn can_step(rule: TwoStepRule, around: Surroundings, frames: Frames) -> Bool {

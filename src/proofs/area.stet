@@ -19,7 +19,7 @@ spec fn Span.is_aligned(self, block_length: Side, shift: Int) -> Bool {
   @length == block_length and @start.floor_mod(block_length) == shift.floor_mod(block_length)
 }
 
-spec fn Span.index(self) -> Int {
+spec fn Span.ordinal(self) -> Int {
   opaque
   @start / @length
 }
@@ -37,7 +37,7 @@ proof fn whole_spans_are_numbered(
 
   claim every span: Span {
     (is_span(span, length, block_length, shift, edges) and span.length == block_length)
-      == (span.is_aligned(block_length, shift) and 0 <= span.index() < count)
+      == (span.is_aligned(block_length, shift) and 0 <= span.ordinal() < count)
   }
 }
 

@@ -24,15 +24,16 @@ pub proof fn block_is_stepped(before: BlockAutomaton, after: Grid, left: Int, to
     top,
   )
   block_is_swept(grid.cells, tiling, before.stepper.obstacles, before.stepper.ahead, block)
-  prove cells_at(grid.cells, tiling.places(block))
+  prove cells_at(grid.cells, tiling.indexes_of(block))
     == grid.block_at(left, top, shape.width, shape.height)
-  prove cells_at(after.cells, tiling.places(block))
+  prove cells_at(after.cells, tiling.indexes_of(block))
     == after.block_at(left, top, shape.width, shape.height)
-  prove before.stepper.obstacles.obstruct(tiling.places(block)) == before.is_obstructed(left, top)
+  prove before.stepper.obstacles.obstruct(tiling.indexes_of(block))
+    == before.is_obstructed(left, top)
   lookup_is_table(
     before.stepper.ahead,
     before.rule.permutation,
-    cells_at(grid.cells, tiling.places(block)),
+    cells_at(grid.cells, tiling.indexes_of(block)),
   )
 }
 

@@ -82,13 +82,13 @@ proof fn sweep_keeps_total(
     prove after == cells
   } else {
     before = partly_swept(cells, tiling, obstacles, lookup, done - 1)
-    places = tiling.places(done - 1)
+    indexes = tiling.indexes_of(done - 1)
     sweep_keeps_total(lookup, rule, weights, cells, tiling, obstacles, done - 1)
     next_block_is_untouched(cells, tiling, obstacles, lookup, done - 1)
-    prove cells_at(after, places) == swept_block(cells, places, obstacles, lookup)
+    prove cells_at(after, indexes) == swept_block(cells, indexes, obstacles, lookup)
 
-    block_keeps_weight(lookup, rule, weights, cells_at(cells, places))
-    only_places_matter(weights, before, after, places)
+    block_keeps_weight(lookup, rule, weights, cells_at(cells, indexes))
+    only_indexes_matter(weights, before, after, indexes)
   }
 }
 
@@ -100,23 +100,23 @@ proof fn block_keeps_weight(lookup: Lookup, rule: BlockRule, weights: [Integer],
   number_is_undone(block, lookup.numbering.state_count)
 }
 
-// If two grids differ only at some places, their totals differ by as much as those cells do.
-proof fn only_places_matter(weights: [Integer], before: [State], after: [State], places: [Int]) {
-  require before.size == after.size, every place in places { 0 <= place < before.size }
-  require every j in 0..places.size {
-    every i in 0..j { places[i] != places[j] }
+// If two grids differ only at some indexes, their totals differ by as much as those cells do.
+proof fn only_indexes_matter(weights: [Integer], before: [State], after: [State], indexes: [Int]) {
+  require before.size == after.size, every index in indexes { 0 <= index < before.size }
+  require every j in 0..indexes.size {
+    every i in 0..j { indexes[i] != indexes[j] }
   }
 
-  require every place in 0..before.size { places.has(place) or after[place] == before[place] }
-  decreases places.size
+  require every index in 0..before.size { indexes.has(index) or after[index] == before[index] }
+  decreases indexes.size
   claim weight_of(weights, after) - weight_of(weights, before)
-    == weight_of(weights, cells_at(after, places)) - weight_of(weights, cells_at(before, places))
+    == weight_of(weights, cells_at(after, indexes)) - weight_of(weights, cells_at(before, indexes))
 
-  if places.size > 0 {
-    last = places[places.size - 1]
-    rest = places[..places.size - 1]
+  if indexes.size > 0 {
+    last = indexes[indexes.size - 1]
+    rest = indexes[..indexes.size - 1]
     middle = after.with_item_at(last, before[last])
-    only_places_matter(weights, before, middle, rest)
-    prove cells_at(after, places) == cells_at(middle, rest) + [after[last]]
+    only_indexes_matter(weights, before, middle, rest)
+    prove cells_at(after, indexes) == cells_at(middle, rest) + [after[last]]
   }
 }

@@ -240,9 +240,9 @@ proof fn whole_block_is_stepped(step: Step, area: Area) {
   )
   block = top / shape.height * tiling.columns() + left / shape.width
   block_is_swept(step.before, tiling, stepper.obstacles, stepper.ahead, block)
-  prove cells_at(step.before, tiling.places(block)) == cells_in(stepper, step.before, area)
-  prove cells_at(step.after, tiling.places(block)) == cells_in(stepper, step.after, area)
-  prove stepper.obstacles.obstruct(tiling.places(block)) == area.has_obstacle
+  prove cells_at(step.before, tiling.indexes_of(block)) == cells_in(stepper, step.before, area)
+  prove cells_at(step.after, tiling.indexes_of(block)) == cells_in(stepper, step.after, area)
+  prove stepper.obstacles.obstruct(tiling.indexes_of(block)) == area.has_obstacle
   lookup_is_table(stepper.ahead, step.rule.permutation, cells_in(stepper, step.before, area))
 }
 

@@ -10,15 +10,15 @@ pub proof fn next_block_is_untouched(
 ) {
   require fits(cells, tiling, lookup), 0 <= block < tiling.block_count()
 
-  spec places = tiling.places(block)
-  claim every place in places { 0 <= place < cells.size }
-  claim every j in 0..places.size {
-    every i in 0..j { places[i] != places[j] }
+  spec indexes = tiling.indexes_of(block)
+  claim every index in indexes { 0 <= index < cells.size }
+  claim every j in 0..indexes.size {
+    every i in 0..j { indexes[i] != indexes[j] }
   }
 
-  claim lookup.numbering.is_block(cells_at(cells, places))
-  claim cells_at(partly_swept(cells, tiling, obstacles, lookup, block), places)
-    == cells_at(cells, places)
+  claim lookup.numbering.is_block(cells_at(cells, indexes))
+  claim cells_at(partly_swept(cells, tiling, obstacles, lookup, block), indexes)
+    == cells_at(cells, indexes)
 }
 
 proof fn next_block_is_replaced(
@@ -29,12 +29,12 @@ proof fn next_block_is_replaced(
   block: Int,
   after: [State],
 ) {
-  spec places = tiling.places(block)
+  spec indexes = tiling.indexes_of(block)
   spec before = partly_swept(cells, tiling, obstacles, lookup, block)
 
   require fits(cells, tiling, lookup), 0 <= block < tiling.block_count(), after.size == cells.size
-  require cells_at(after, places) == swept_block(cells, places, obstacles, lookup)
-  require every place in 0..cells.size { places.has(place) or after[place] == before[place] }
+  require cells_at(after, indexes) == swept_block(cells, indexes, obstacles, lookup)
+  require every index in 0..cells.size { indexes.has(index) or after[index] == before[index] }
 
   claim after == partly_swept(cells, tiling, obstacles, lookup, block + 1)
 }
@@ -51,13 +51,13 @@ pub proof fn sweep_is_undone(
   claim swept(swept(cells, tiling, obstacles, first), tiling, obstacles, second) == cells
 
   after = swept(cells, tiling, obstacles, first)
-  prove every place in 0..cells.size {
-    swept_cell(after, tiling, obstacles, second, tiling.block_count(), place) == cells[place]
+  prove every index in 0..cells.size {
+    swept_cell(after, tiling, obstacles, second, tiling.block_count(), index) == cells[index]
   } by {
-    if tiling.owner(place) < tiling.block_count() {
-      places = tiling.places(tiling.owner(place))
-      block_is_swept(cells, tiling, obstacles, first, tiling.owner(place))
-      result_is_undone(first, second, cells_at(cells, places))
+    if tiling.owner(index) < tiling.block_count() {
+      indexes = tiling.indexes_of(tiling.owner(index))
+      block_is_swept(cells, tiling, obstacles, first, tiling.owner(index))
+      result_is_undone(first, second, cells_at(cells, indexes))
     }
   }
 }
@@ -71,9 +71,9 @@ pub proof fn block_is_swept(
 ) {
   require fits(cells, tiling, lookup), 0 <= block < tiling.block_count()
 
-  spec places = tiling.places(block)
-  claim cells_at(swept(cells, tiling, obstacles, lookup), places)
-    == swept_block(cells, places, obstacles, lookup)
+  spec indexes = tiling.indexes_of(block)
+  claim cells_at(swept(cells, tiling, obstacles, lookup), indexes)
+    == swept_block(cells, indexes, obstacles, lookup)
 }
 
 pub proof fn obstacle_is_left(
@@ -81,8 +81,8 @@ pub proof fn obstacle_is_left(
   tiling: Tiling,
   obstacles: Obstacles,
   lookup: Lookup,
-  place: Int,
+  index: Int,
 ) {
-  require fits(cells, tiling, lookup), 0 <= place < cells.size, obstacles.cover(place)
-  claim swept(cells, tiling, obstacles, lookup)[place] == cells[place]
+  require fits(cells, tiling, lookup), 0 <= index < cells.size, obstacles.cover(index)
+  claim swept(cells, tiling, obstacles, lookup)[index] == cells[index]
 }

@@ -1,13 +1,13 @@
 // The blocks of a tiling lie inside the grid, don't overlap, and are where the shift puts them.
 part of tiling
 
-pub proof fn place_is_owned(tiling: Tiling, block: Int, slot: Int) {
+pub proof fn index_is_owned(tiling: Tiling, block: Int, slot: Int) {
   require 0 <= block < tiling.block_count(), 0 <= slot < tiling.block_size()
 
-  about tiling.place(block, slot)
-  claim 0 <= tiling.place(block, slot) < tiling.grid_size()
-  claim tiling.owner(tiling.place(block, slot)) == block
-  claim tiling.slot(tiling.place(block, slot)) == slot
+  about tiling.index_of(block, slot)
+  claim 0 <= tiling.index_of(block, slot) < tiling.grid_size()
+  claim tiling.owner(tiling.index_of(block, slot)) == block
+  claim tiling.slot(tiling.index_of(block, slot)) == slot
 
   across = tiling.across
   down = tiling.down
@@ -18,23 +18,23 @@ pub proof fn place_is_owned(tiling: Tiling, block: Int, slot: Int) {
   splits(y, x, across.length)
 }
 
-pub proof fn owner_has_place(tiling: Tiling, place: Int) {
-  require 0 <= place < tiling.grid_size()
+pub proof fn owner_has_index(tiling: Tiling, index: Int) {
+  require 0 <= index < tiling.grid_size()
 
-  about tiling.owner(place)
-  claim 0 <= tiling.owner(place) <= tiling.block_count()
-  claim if tiling.owner(place) < tiling.block_count() {
-    0 <= tiling.slot(place) < tiling.block_size()
-      and tiling.place(tiling.owner(place), tiling.slot(place)) == place
+  about tiling.owner(index)
+  claim 0 <= tiling.owner(index) <= tiling.block_count()
+  claim if tiling.owner(index) < tiling.block_count() {
+    0 <= tiling.slot(index) < tiling.block_size()
+      and tiling.index_of(tiling.owner(index), tiling.slot(index)) == index
   }
 
   across = tiling.across
   down = tiling.down
-  y = place / across.length
-  x = place % across.length
-  unfold tiling.slot(place)
+  y = index / across.length
+  x = index % across.length
+  unfold tiling.slot(index)
   if 0 <= down.block_at(y) < down.count and 0 <= across.block_at(x) < across.count {
-    joins(place, down.length, across.length)
+    joins(index, down.length, across.length)
     cell_is_found(down, y)
     cell_is_found(across, x)
   }
@@ -59,7 +59,7 @@ pub proof fn corner_starts_block(
 
   claim 0 <= block < tiling.block_count()
   claim every slot in 0..tiling.block_size() {
-    tiling.place(block, slot)
+    tiling.index_of(block, slot)
       == (top + slot / shape.width).floor_mod(height) * width
         + (left + slot % shape.width).floor_mod(width)
   }
@@ -68,7 +68,7 @@ pub proof fn corner_starts_block(
   position_starts_block(tiling.down, shift.y, edges, top)
   splits(top / shape.height, left / shape.width, tiling.columns())
   prove every slot in 0..tiling.block_size() {
-    tiling.place(block, slot)
+    tiling.index_of(block, slot)
       == (top + slot / shape.width).floor_mod(height) * width
         + (left + slot % shape.width).floor_mod(width)
   } by {

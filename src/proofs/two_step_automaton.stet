@@ -14,8 +14,8 @@ proof fn overwrite_is_undone(
   claim overwritten(overwritten(cells, middle, around, first), middle, around, second) == cells
 
   after = overwritten(cells, middle, around, first)
-  prove every place in 0..cells.size {
-    next_state(second, around.base, around.key(middle, place), after[place]) == cells[place]
+  prove every index in 0..cells.size {
+    next_state(second, around.base, around.key(middle, index), after[index]) == cells[index]
   }
 }
 
@@ -97,15 +97,15 @@ proof fn step_keeps_pairs(rule: TwoStepRule, around: Surroundings, pairs: [Pair]
 
   claim after.counts_same_cells(frames, pairs)
 
-  prove every place in 0..frames.current.size {
-    pairs.has(after.pair_at(place)) == pairs.has(frames.pair_at(place))
+  prove every index in 0..frames.current.size {
+    pairs.has(after.pair_at(index)) == pairs.has(frames.pair_at(index))
   } by {
-    key_ends_with_cell(around, frames.current, place)
+    key_ends_with_cell(around, frames.current, index)
     entry_keeps_pairs(
       rule.permutation,
       pairs,
-      around.key(frames.current, place),
-      frames.previous[place],
+      around.key(frames.current, index),
+      frames.previous[index],
     )
   }
 }
