@@ -7,26 +7,27 @@ import ./src/patterned_count { PatternedCount }
 import ./src/two_step_automaton { TwoStepAutomaton, cell_follows_rule, return_restores }
 
 // A step replaces each block by the table, with boundaries where the shifts put them at that time.
-// Only a block that has an obstacle or would cross a wall sits out.
 pub fn step_follows_the_table(edit run: BlockAutomaton) {
   spec before = old run
   spec shape = before.rule.shape
 
+  // A block that crosses no wall follows the table, unless it has an obstacle.
   claim every top in 0..before.grid.height {
     every left in 0..before.grid.width {
       if before.has_block_at(left, top) {
         block = before.grid.block_at(left, top, shape.width, shape.height)
         run.grid.block_at(left, top, shape.width, shape.height)
-          == if before.is_obstructed(left, top) { block } else { before.rule.becomes(block) }
+          == if before.block_has_obstacle(left, top) { block } else { before.rule.becomes(block) }
       }
     }
   } by {
     block_is_stepped(before, run.grid, left, top)
   }
 
+  // The cells of a block that would cross a wall stay as they are.
   claim every y in 0..before.grid.height {
     every x in 0..before.grid.width {
-      if before.sits_out(x, y) { run.grid.cell(x, y) == before.grid.cell(x, y) }
+      if before.block_crosses_wall(x, y) { run.grid.cell(x, y) == before.grid.cell(x, y) }
     }
   } by {
     cell_is_left(before, run.grid, x, y)

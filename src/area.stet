@@ -17,7 +17,8 @@ pub data Area { across: Span, down: Span, has_obstacle: Bool = false }
 fn Area.new(across: Span, down: Span, obstacles: Obstacles) -> Area {
   claim result == area_over(across, down, obstacles)
 
-  has_obstacle = obstacles.has_any_in(across.start, down.start, across.length, down.length)
+  has_obstacle =
+    obstacles.has_any_in_rectangle(across.start, down.start, across.length, down.length)
   Area { across, down, has_obstacle }
 }
 
@@ -203,7 +204,7 @@ pub spec fn has_area(stepper: Stepper, time: Int, area: Area) -> Bool {
 }
 
 pub spec fn area_over(across: Span, down: Span, obstacles: Obstacles) -> Area {
-  has_obstacle = obstacles.lie_in(across.start, down.start, across.length, down.length)
+  has_obstacle = obstacles.lie_in_rectangle(across.start, down.start, across.length, down.length)
   Area { across, down, has_obstacle }
 }
 

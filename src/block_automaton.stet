@@ -229,12 +229,12 @@ pub spec fn BlockAutomaton.has_block_at(self, left: Int, top: Int) -> Bool {
 }
 
 // Whether the block whose top left corner is here has an obstacle among its cells.
-pub spec fn BlockAutomaton.is_obstructed(self, left: Int, top: Int) -> Bool {
-  @stepper.obstacles.lie_in(left, top, @rule.shape.width, @rule.shape.height)
+pub spec fn BlockAutomaton.block_has_obstacle(self, left: Int, top: Int) -> Bool {
+  @stepper.obstacles.lie_in_rectangle(left, top, @rule.shape.width, @rule.shape.height)
 }
 
 // Whether this cell's block would cross a wall in the next step.
-pub spec fn BlockAutomaton.sits_out(self, x: Int, y: Int) -> Bool {
+pub spec fn BlockAutomaton.block_crosses_wall(self, x: Int, y: Int) -> Bool {
   corner = @stepper.shifts.corner(@time)
   @stepper.edges is :walls
     and (is_cut_off(x, @grid.width, @rule.shape.width, corner.x)

@@ -1,4 +1,5 @@
-// The cells of a grid that make their blocks sit out.
+// The cells of a grid that make their blocks sit out. Each function named `has_any_*` runs, and the
+// spec function `lie_*` with the same ending says what it means.
 import ./grid { Offset, Side }
 
 pub type Obstacles {
@@ -12,7 +13,7 @@ pub type Obstacles {
   claim is_in_reading_order(@cells)
   claim every cell in @cells { cell.is_within(@width, @height) }
   claim every y in 0..@height {
-    every x in 0..@width { @cover(y * @width + x) == @cells.has(Offset { x, y }) }
+    every x in 0..@width { @lie_at_index(y * @width + x) == @cells.has(Offset { x, y }) }
   }
 
 pub Obstacles is Equal
@@ -46,15 +47,21 @@ pub fn Obstacles.new(width: Side, height: Side, listed: [Offset]) -> Obstacles {
 fn cell_at(index: Size, width: Side) -> Offset { Offset { x: index % width, y: index / width } }
 
 // Whether there's an obstacle at any of these indexes in the grid's list of cells.
-pub inline fn Obstacles.has_any(self, indexes: [Int]) -> Bool {
-  claim result == @obstruct(indexes)
+pub inline fn Obstacles.has_any_at_indexes(self, indexes: [Int]) -> Bool {
+  claim result == @lie_at_indexes(indexes)
 
   not @mask.is_empty() and indexes.any(index => @mask[index])
 }
 
-// The same for a rectangle, which may wrap around the edges.
-pub fn Obstacles.has_any_in(self, left: Size, top: Size, width: Side, height: Side) -> Bool {
-  claim result == @lie_in(left, top, width, height)
+// Whether there's one in a rectangle, which is given by coordinates and may wrap around the edges.
+pub fn Obstacles.has_any_in_rectangle(
+  self,
+  left: Size,
+  top: Size,
+  width: Side,
+  height: Side,
+) -> Bool {
+  claim result == @lie_in_rectangle(left, top, width, height)
 
   if @mask.is_empty() { return false }
   for slot in 0..width * height {
@@ -65,15 +72,27 @@ pub fn Obstacles.has_any_in(self, left: Size, top: Size, width: Side, height: Si
   false
 }
 
-// Whether a rectangle, which may wrap around the edges, has an obstacle among its cells.
-pub spec fn Obstacles.lie_in(self, left: Int, top: Int, width: Side, height: Side) -> Bool {
-  any slot in 0..width * height { @lie_at(left + slot % width, top + slot / width) }
+pub spec fn Obstacles.lie_at_indexes(self, indexes: [Int]) -> Bool {
+  any index in indexes { @lie_at_index(index) }
 }
 
-pub spec fn Obstacles.lie_at(self, x: Int, y: Int) -> Bool {
+pub spec fn Obstacles.lie_at_index(self, index: Int) -> Bool { @mask.get(index) else false }
+
+pub spec fn Obstacles.lie_in_rectangle(
+  self,
+  left: Int,
+  top: Int,
+  width: Side,
+  height: Side,
+) -> Bool {
+  any slot in 0..width * height { @lie_at_coordinates(left + slot % width, top + slot / width) }
+}
+
+// The coordinates wrap around the edges.
+pub spec fn Obstacles.lie_at_coordinates(self, x: Int, y: Int) -> Bool {
   opaque
 
-  claim result == @cover(y.floor_mod(@height) * @width + x.floor_mod(@width))
+  claim result == @lie_at_index(y.floor_mod(@height) * @width + x.floor_mod(@width))
 
   @cells.has(Offset { x: x.floor_mod(@width), y: y.floor_mod(@height) })
 }
@@ -86,16 +105,10 @@ pub spec fn is_in_reading_order(cells: [Offset]) -> Bool {
   }
 }
 
-pub spec fn Obstacles.obstruct(self, indexes: [Int]) -> Bool {
-  any index in indexes { @cover(index) }
-}
-
-pub spec fn Obstacles.cover(self, index: Int) -> Bool { @mask.get(index) else false }
-
-pub proof fn obstacle_is_covered(obstacles: Obstacles, cell: Offset) {
+pub proof fn obstacle_has_index(obstacles: Obstacles, cell: Offset) {
   spec index = cell.y * obstacles.width + cell.x
 
   require obstacles.cells.has(cell)
 
-  claim 0 <= index < obstacles.width * obstacles.height and obstacles.cover(index)
+  claim 0 <= index < obstacles.width * obstacles.height and obstacles.lie_at_index(index)
 }

@@ -2,7 +2,7 @@
 import ./block_rule { BlockRule, Shape }
 import ./grid { Edges, Grid, Offset, Side }
 import ./lookup { Lookup, inverse_lookup_undoes }
-import ./obstacles { Obstacles, obstacle_is_covered }
+import ./obstacles { Obstacles, obstacle_has_index }
 import ./states { State }
 import ./sweep { obstacle_is_left, sweep, sweep_is_undone, swept }
 import ./tiling { Tiling }
@@ -180,7 +180,7 @@ pub proof fn moving_keeps_obstacle(
 
   claim 0 <= index < cells.size and stepper.moved(cells, from, to)[index] == cells[index]
 
-  obstacle_is_covered(stepper.obstacles, cell)
+  obstacle_has_index(stepper.obstacles, cell)
 
   // In either direction, the last step leaves the cell as the earlier ones did.
   if to > from {

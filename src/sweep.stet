@@ -21,10 +21,10 @@ pub fn sweep(edit cells: [State], tiling: Tiling, obstacles: Obstacles, lookup: 
       proof next_block_is_untouched(old cells, tiling, obstacles, lookup, block)
       if tiling.is_two_by_two() {
         four = tiling.four_indexes(row, column)
-        if not obstacles.has_any(four) { lookup.replace_block(edit cells, four) }
+        if not obstacles.has_any_at_indexes(four) { lookup.replace_block(edit cells, four) }
       } else {
         tiling.find_indexes(row, column, edit indexes)
-        if not obstacles.has_any(indexes) { lookup.replace_block(edit cells, indexes) }
+        if not obstacles.has_any_at_indexes(indexes) { lookup.replace_block(edit cells, indexes) }
       }
 
       proof next_block_is_replaced(old cells, tiling, obstacles, lookup, block, cells)
@@ -84,5 +84,5 @@ pub spec fn swept_block(
   lookup: Lookup,
 ) -> [State] {
   block = cells_at(cells, indexes)
-  if obstacles.obstruct(indexes) { block } else { lookup.result_of(block) }
+  if obstacles.lie_at_indexes(indexes) { block } else { lookup.result_of(block) }
 }

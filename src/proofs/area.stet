@@ -76,7 +76,7 @@ proof fn obstacle_is_in_area(obstacles: Obstacles, cell: Offset, across: Span, d
 
   prove every y in 0..down.length {
     every x in 0..across.length {
-      if obstacles.lie_at(across.start + x, down.start + y) {
+      if obstacles.lie_at_coordinates(across.start + x, down.start + y) {
         area_over(across, down, obstacles).has_obstacle
       }
     }
@@ -101,7 +101,7 @@ proof fn cut_off_obstacles_miss(stepper: Stepper, time: Int, area: Area) {
   claim not area.has_obstacle
 
   prove every slot in 0..area.size() {
-    not stepper.obstacles.lie_at(
+    not stepper.obstacles.lie_at_coordinates(
       area.across.start + slot % shape.width,
       area.down.start + slot / shape.width,
     )

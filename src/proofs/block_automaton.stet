@@ -8,7 +8,7 @@ pub proof fn block_is_stepped(before: BlockAutomaton, after: Grid, left: Int, to
   require before.steps_to(after), before.has_block_at(left, top)
 
   claim after.block_at(left, top, shape.width, shape.height)
-    == if before.is_obstructed(left, top) { cells } else { before.rule.becomes(cells) }
+    == if before.block_has_obstacle(left, top) { cells } else { before.rule.becomes(cells) }
 
   grid = before.grid
   tiling = before.stepper.tiling(before.time)
@@ -28,8 +28,8 @@ pub proof fn block_is_stepped(before: BlockAutomaton, after: Grid, left: Int, to
     == grid.block_at(left, top, shape.width, shape.height)
   prove cells_at(after.cells, tiling.indexes_of(block))
     == after.block_at(left, top, shape.width, shape.height)
-  prove before.stepper.obstacles.obstruct(tiling.indexes_of(block))
-    == before.is_obstructed(left, top)
+  prove before.stepper.obstacles.lie_at_indexes(tiling.indexes_of(block))
+    == before.block_has_obstacle(left, top)
   lookup_is_table(
     before.stepper.ahead,
     before.rule.permutation,
@@ -38,7 +38,10 @@ pub proof fn block_is_stepped(before: BlockAutomaton, after: Grid, left: Int, to
 }
 
 pub proof fn cell_is_left(before: BlockAutomaton, after: Grid, x: Int, y: Int) {
-  require before.steps_to(after), 0 <= x < after.width, 0 <= y < after.height, before.sits_out(x, y)
+  require before.steps_to(after),
+    0 <= x < after.width,
+    0 <= y < after.height,
+    before.block_crosses_wall(x, y)
   claim after.cell(x, y) == before.grid.cell(x, y)
 
   grid = before.grid

@@ -242,7 +242,7 @@ proof fn whole_block_is_stepped(step: Step, area: Area) {
   block_is_swept(step.before, tiling, stepper.obstacles, stepper.ahead, block)
   prove cells_at(step.before, tiling.indexes_of(block)) == cells_in(stepper, step.before, area)
   prove cells_at(step.after, tiling.indexes_of(block)) == cells_in(stepper, step.after, area)
-  prove stepper.obstacles.obstruct(tiling.indexes_of(block)) == area.has_obstacle
+  prove stepper.obstacles.lie_at_indexes(tiling.indexes_of(block)) == area.has_obstacle
   lookup_is_table(stepper.ahead, step.rule.permutation, cells_in(stepper, step.before, area))
 }
 

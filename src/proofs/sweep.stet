@@ -83,6 +83,6 @@ pub proof fn obstacle_is_left(
   lookup: Lookup,
   index: Int,
 ) {
-  require fits(cells, tiling, lookup), 0 <= index < cells.size, obstacles.cover(index)
+  require fits(cells, tiling, lookup), 0 <= index < cells.size, obstacles.lie_at_index(index)
   claim swept(cells, tiling, obstacles, lookup)[index] == cells[index]
 }
