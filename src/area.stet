@@ -12,7 +12,7 @@ part proofs/area
 pub data Span { start: Size, length: Side }
 
 // The cells of a block that are in the grid.
-pub data Area { across: Span, down: Span, has_obstacle: Bool = false }
+pub data Area { across: Span, down: Span, has_obstacle: Bool }
 
 fn Area.new(across: Span, down: Span, obstacles: Obstacles) -> Area {
   claim result == area_over(across, down, obstacles)

@@ -2,7 +2,7 @@ import ./examples { dots, gas }
 import ./grid { Grid }
 
 fn gas_areas(width: Side, height: Side, edges: Edges, time: Int) -> List<Text> {
-  stepper = Stepper.new(gas(), Grid.blank(dots(), width, height), edges, :diagonal)
+  stepper = Stepper.new(gas(), Grid.blank(dots(), width, height), edges, :diagonal, [])
   areas_at(stepper, time).map(area => {
     "{area.across.length}x{area.down.length} at {area.across.start},{area.down.start}"
   })

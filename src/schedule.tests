@@ -3,7 +3,7 @@ import ./examples { conveyor, gas, picture, scattered }
 import ./grid { Offset }
 
 test "the period and the diagonal shifts combine" {
-  stepper = Stepper.new(gas(), scattered(), :wrap, :diagonal)
+  stepper = Stepper.new(gas(), scattered(), :wrap, :diagonal, [])
   expect first_times(stepper, each(1, 2)) == [0, 1]
   expect first_times(stepper, 3) == [0, 1, 2, 3, 4, 5]
 }
@@ -20,13 +20,13 @@ test "the times are those that a walk through every step finds" (seed: u32) {
     }
   }
 
-  expect first_times(Stepper.new(conveyor(), picture("..."), :wrap, :cycle(offsets)), period)
+  expect first_times(Stepper.new(conveyor(), picture("..."), :wrap, :cycle(offsets), []), period)
     == expected
 }
 
 test "a long period and a long cycle aren't walked through together" {
   var offsets = List.filled(10_001, Offset { x: 0, y: 0 })
   offsets[10_000] = Offset { x: 1, y: 1 }
-  times = first_times(Stepper.new(gas(), scattered(), :wrap, :cycle(offsets)), 10_000)
+  times = first_times(Stepper.new(gas(), scattered(), :wrap, :cycle(offsets), []), 10_000)
   expect times.size == 20_000 and times.last() == 10_000 * 10_001 - 1
 }

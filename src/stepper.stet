@@ -37,7 +37,7 @@ pub fn Stepper.new(
   grid: Grid,
   edges: Edges,
   take shifts: Shifts,
-  obstacles: [Offset] = [],
+  obstacles: [Offset],
 ) -> Stepper {
   proved require if shifts is :cycle(offsets) { offsets.size > 0 }
   proved require every cell in obstacles { cell.is_within(grid.width, grid.height) }

@@ -68,24 +68,47 @@ spec fn Step.conserves(self) -> Bool {
     and is_conserved_at(@rule, @stepper, @weighting, @time)
 }
 
+// Some columns and rows of the grid. Unlike an Area, they needn't be a block.
+spec data Rectangle { across: Span, down: Span }
+
+spec fn rectangle_of(area: Area) -> Rectangle { Rectangle { across: area.across, down: area.down } }
+
+spec fn Rectangle.size(self) -> Int { @across.length * @down.length }
+
 // The cell at (x, y), wrapping around the edges.
 spec fn cell_at(stepper: Stepper, cells: [State], x: Int, y: Int) -> State {
   opaque
   cells.get(y.floor_mod(stepper.height) * stepper.width + x.floor_mod(stepper.width)) else 0
 }
 
-spec fn cells_in(stepper: Stepper, cells: [State], area: Area) -> [State] {
+// Picks the rectangle's cells out of the grid's, row by row.
+spec fn Rectangle.cells(self, stepper: Stepper, cells: [State]) -> [State] {
   opaque
 
-  claim result.size == area.size()
-  claim every slot, cell in result { cell == cell_in(stepper, cells, area, slot) }
+  claim result.size == @size()
+  claim every slot, cell in result { cell == @cell(stepper, cells, slot) }
 
-  range_list(0, area.size()).map(slot => cell_in(stepper, cells, area, slot))
+  range_list(0, @size()).map(slot => @cell(stepper, cells, slot))
 }
 
-spec fn cell_in(stepper: Stepper, cells: [State], area: Area, slot: Int) -> State {
-  width = area.across.length
-  cell_at(stepper, cells, area.across.start + slot % width, area.down.start + slot / width)
+spec fn Rectangle.cell(self, stepper: Stepper, cells: [State], slot: Int) -> State {
+  cell_at(
+    stepper,
+    cells,
+    @across.start + slot % @across.length,
+    @down.start + slot / @across.length,
+  )
+}
+
+spec fn Step.rectangle_weight(self, time: Int, cells: [State], rectangle: Rectangle) -> Int {
+  (across, down) = (rectangle.across, rectangle.down)
+  @weighting.of_cells(
+    time,
+    across.start,
+    down.start,
+    across.length,
+    rectangle.cells(@stepper, cells),
+  )
 }
 
 spec fn Step.gain(self, x: Int, y: Int) -> Int {
@@ -102,10 +125,9 @@ spec fn Step.column_gain(self, x: Int, down: Span) -> Int {
   range_list(down.start, down.start + down.length).sum(y => @gain(x, y))
 }
 
-spec fn Step.area_gain(self, area: Area) -> Int {
+spec fn Step.rectangle_gain(self, rectangle: Rectangle) -> Int {
   opaque
-  @weighting.of_block(@time + 1, area, cells_in(@stepper, @after, area))
-    - @weighting.of_block(@time, area, cells_in(@stepper, @before, area))
+  @rectangle_weight(@time + 1, @after, rectangle) - @rectangle_weight(@time, @before, rectangle)
 }
 
 // No block gains weight, so no row of blocks does, and so the grid doesn't.
@@ -125,7 +147,7 @@ proof fn step_keeps_total(step: Step) {
     }
   } by {
     band_keeps_weight(step, down)
-    gains_add_up(step, Area { across, down })
+    gains_add_up(step, Rectangle { across, down })
   }
 
   if stepper.edges is :wrap {
@@ -145,17 +167,17 @@ proof fn step_keeps_total(step: Step) {
     stepper.edges,
     y => step.row_gain(across, y),
   )
-  whole = Area { across, down: Span { start: 0, length: stepper.height } }
+  whole = Rectangle { across, down: Span { start: 0, length: stepper.height } }
   gains_add_up(step, whole)
-  whole_area_is_grid(stepper, step.before, whole)
-  whole_area_is_grid(stepper, step.after, whole)
+  whole_rectangle_is_grid(stepper, step.before, whole)
+  whole_rectangle_is_grid(stepper, step.after, whole)
 }
 
-proof fn whole_area_is_grid(stepper: Stepper, cells: [State], area: Area) {
-  require area.across == Span { start: 0, length: stepper.width }
-  require area.down == Span { start: 0, length: stepper.height }
+proof fn whole_rectangle_is_grid(stepper: Stepper, cells: [State], rectangle: Rectangle) {
+  require rectangle.across == Span { start: 0, length: stepper.width }
+  require rectangle.down == Span { start: 0, length: stepper.height }
   require cells.size == stepper.grid_size()
-  claim cells_in(stepper, cells, area) == cells
+  claim rectangle.cells(stepper, cells) == cells
 }
 
 proof fn band_keeps_weight(step: Step, down: Span) {
@@ -179,9 +201,8 @@ proof fn band_keeps_weight(step: Step, down: Span) {
         == 0
     }
   } by {
-    area = area_over(across, down, stepper.obstacles)
-    block_keeps_weight(step, area)
-    gains_add_up(step, area)
+    block_keeps_weight(step, area_over(across, down, stepper.obstacles))
+    gains_add_up(step, Rectangle { across, down })
   }
 
   if stepper.edges is :wrap {
@@ -207,9 +228,9 @@ proof fn band_keeps_weight(step: Step, down: Span) {
 
 proof fn block_keeps_weight(step: Step, area: Area) {
   require step.conserves(), has_area(step.stepper, step.time, area)
-  claim step.area_gain(area) == 0
+  claim step.rectangle_gain(rectangle_of(area)) == 0
 
-  block = cells_in(step.stepper, step.before, area)
+  block = rectangle_of(area).cells(step.stepper, step.before)
   prove is_conserved_in(step.rule, step.weighting, step.time, area)
   prove area.across.length <= step.stepper.width and area.down.length <= step.stepper.height
   prove block.size <= step.before.size
@@ -226,11 +247,12 @@ proof fn block_keeps_weight(step: Step, area: Area) {
 
 proof fn whole_block_is_stepped(step: Step, area: Area) {
   spec stepper = step.stepper
+  spec before = rectangle_of(area).cells(stepper, step.before)
+  spec after = rectangle_of(area).cells(stepper, step.after)
 
   require step.is_taken(), has_area(stepper, step.time, area), area.is_whole(stepper.shape)
 
-  claim cells_in(stepper, step.after, area)
-    == outcome(step.rule, area, cells_in(stepper, step.before, area))
+  claim after == outcome(step.rule, area, before)
 
   (shape, tiling, corner) =
     (stepper.shape, stepper.tiling(step.time), stepper.shifts.corner(step.time))
@@ -240,24 +262,24 @@ proof fn whole_block_is_stepped(step: Step, area: Area) {
   )
   block = top / shape.height * tiling.columns() + left / shape.width
   block_is_swept(step.before, tiling, stepper.obstacles, stepper.ahead, block)
-  prove cells_at(step.before, tiling.indexes_of(block)) == cells_in(stepper, step.before, area)
-  prove cells_at(step.after, tiling.indexes_of(block)) == cells_in(stepper, step.after, area)
+  prove cells_at(step.before, tiling.indexes_of(block)) == before
+  prove cells_at(step.after, tiling.indexes_of(block)) == after
   prove stepper.obstacles.lie_at_indexes(tiling.indexes_of(block)) == area.has_obstacle
-  lookup_is_table(stepper.ahead, step.rule.permutation, cells_in(stepper, step.before, area))
+  lookup_is_table(stepper.ahead, step.rule.permutation, before)
 }
 
 proof fn cut_block_is_left(step: Step, area: Area) {
   spec stepper = step.stepper
+  spec before = rectangle_of(area).cells(stepper, step.before)
+  spec after = rectangle_of(area).cells(stepper, step.after)
 
   require step.is_taken(), has_area(stepper, step.time, area), not area.is_whole(stepper.shape)
 
-  claim cells_in(stepper, step.after, area) == cells_in(stepper, step.before, area)
+  claim after == before
 
   (shape, tiling, corner) =
     (stepper.shape, stepper.tiling(step.time), stepper.shifts.corner(step.time))
-  prove every slot in 0..area.size() {
-    cells_in(stepper, step.after, area)[slot] == cells_in(stepper, step.before, area)[slot]
-  } by {
+  prove every slot in 0..area.size() { after[slot] == before[slot] } by {
     joins(slot, area.down.length, area.across.length)
     x = area.across.start + slot % area.across.length
     y = area.down.start + slot / area.across.length
@@ -281,67 +303,73 @@ proof fn short_span_is_cut_off(span: Span, length: Side, block_length: Side, shi
   }
 }
 
-// What an area gains is the sum over its rows, and also over its columns.
-proof fn gains_add_up(step: Step, area: Area) {
-  spec rows = range_list(area.down.start, area.down.start + area.down.length)
-  spec columns = range_list(area.across.start, area.across.start + area.across.length)
+// What a rectangle gains is the sum over its rows, and also over its columns.
+proof fn gains_add_up(step: Step, rectangle: Rectangle) {
+  spec rows = range_list(rectangle.down.start, rectangle.down.start + rectangle.down.length)
+  spec columns =
+    range_list(rectangle.across.start, rectangle.across.start + rectangle.across.length)
 
-  claim step.area_gain(area) == rows.sum(y => step.row_gain(area.across, y))
-  claim step.area_gain(area) == columns.sum(x => step.column_gain(x, area.down))
+  claim step.rectangle_gain(rectangle) == rows.sum(y => step.row_gain(rectangle.across, y))
+  claim step.rectangle_gain(rectangle) == columns.sum(x => step.column_gain(x, rectangle.down))
 
-  area_weighs_its_cells(step, step.time, step.before, area)
-  area_weighs_its_cells(step, step.time + 1, step.after, area)
-  prove every slot in 0..area.size() {
-    step.slot_gain(area, slot)
-      == step.slot_weight(step.time + 1, step.after, area, slot)
-        - step.slot_weight(step.time, step.before, area, slot)
+  rectangle_weighs_its_cells(step, step.time, step.before, rectangle)
+  rectangle_weighs_its_cells(step, step.time + 1, step.after, rectangle)
+  prove every slot in 0..rectangle.size() {
+    step.slot_gain(rectangle, slot)
+      == step.slot_weight(step.time + 1, step.after, rectangle, slot)
+        - step.slot_weight(step.time, step.before, rectangle, slot)
   }
 
-  prove step.area_gain(area) == range_list(0, area.size()).sum(slot => step.slot_gain(area, slot))
-  rows_add_up(step, area, area.down.length)
+  prove step.rectangle_gain(rectangle)
+    == range_list(0, rectangle.size()).sum(slot => step.slot_gain(rectangle, slot))
+  rows_add_up(step, rectangle, rectangle.down.length)
   sum_by_rows_or_columns(
     rows,
     columns,
     (y, x) => step.gain(x, y),
-    y => step.row_gain(area.across, y),
-    x => step.column_gain(x, area.down),
+    y => step.row_gain(rectangle.across, y),
+    x => step.column_gain(x, rectangle.down),
   )
 }
 
-proof fn area_weighs_its_cells(step: Step, time: Int, cells: [State], area: Area) {
-  claim step.weighting.of_block(time, area, cells_in(step.stepper, cells, area))
-    == range_list(0, area.size()).sum(slot => step.slot_weight(time, cells, area, slot))
+proof fn rectangle_weighs_its_cells(step: Step, time: Int, cells: [State], rectangle: Rectangle) {
+  claim step.rectangle_weight(time, cells, rectangle)
+    == range_list(0, rectangle.size()).sum(slot => step.slot_weight(time, cells, rectangle, slot))
 }
 
-spec fn Step.slot_weight(self, time: Int, cells: [State], area: Area, slot: Int) -> Int {
-  x = area.across.start + slot % area.across.length
-  y = area.down.start + slot / area.across.length
+spec fn Step.slot_weight(self, time: Int, cells: [State], rectangle: Rectangle, slot: Int) -> Int {
+  x = rectangle.across.start + slot % rectangle.across.length
+  y = rectangle.down.start + slot / rectangle.across.length
   @weighting.of_cell(time, x, y, cell_at(@stepper, cells, x, y))
 }
 
-spec fn Step.slot_gain(self, area: Area, slot: Int) -> Int {
-  @gain(area.across.start + slot % area.across.length, area.down.start + slot / area.across.length)
+spec fn Step.slot_gain(self, rectangle: Rectangle, slot: Int) -> Int {
+  @gain(
+    rectangle.across.start + slot % rectangle.across.length,
+    rectangle.down.start + slot / rectangle.across.length,
+  )
 }
 
-proof fn rows_add_up(step: Step, area: Area, rows: Int) {
-  spec width = area.across.length
+proof fn rows_add_up(step: Step, rectangle: Rectangle, rows: Int) {
+  spec width = rectangle.across.length
 
   require rows >= 0
   decreases rows
 
-  claim range_list(0, rows * width).sum(slot => step.slot_gain(area, slot))
-    == range_list(area.down.start, area.down.start + rows).sum(y => step.row_gain(area.across, y))
+  claim range_list(0, rows * width).sum(slot => step.slot_gain(rectangle, slot))
+    == range_list(rectangle.down.start, rectangle.down.start + rows)
+      .sum(y => step.row_gain(rectangle.across, y))
 
   if rows > 0 {
     row = rows - 1
-    rows_add_up(step, area, row)
+    rows_add_up(step, rectangle, row)
 
     shifted_sums_agree(
       row * width,
-      area.across.start,
+      rectangle.across.start,
       width,
-      slot => step.slot_gain(area, slot),
-      x => step.gain(x, area.down.start + row),
+      slot => step.slot_gain(rectangle, slot),
+      x => step.gain(x, rectangle.down.start + row),
     )
   }
 }
