@@ -42,8 +42,8 @@ pub fn areas_at(stepper: Stepper, time: Int) -> List<Area> {
   }
 
   corner = stepper.corner(time)
-  columns = spans(stepper.width, stepper.shape.width, corner.x, stepper.edges)
-  rows = spans(stepper.height, stepper.shape.height, corner.y, stepper.edges)
+  columns = span_kinds(stepper.width, stepper.shape.width, corner.x, stepper.edges)
+  rows = span_kinds(stepper.height, stepper.shape.height, corner.y, stepper.edges)
   var areas =
     rows.flat_map(down => columns.map(across => Area.new(across, down, stepper.obstacles)))
   prove every down in rows {
@@ -165,7 +165,7 @@ fn whole_span_over(
 }
 
 // The first whole block along one side of the grid, and what's cut off by each wall.
-fn spans(length: Side, block_length: Side, shift: Int, edges: Edges) -> List<Span> {
+fn span_kinds(length: Side, block_length: Side, shift: Int, edges: Edges) -> List<Span> {
   proved require edges is :walls or length % block_length == 0
   claim every span in result { is_span(span, length, block_length, shift, edges) }
   claim every span: Span {

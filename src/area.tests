@@ -20,6 +20,6 @@ test "each wall and corner cuts its own kind of block" {
 }
 
 test "a grid may be too small for any whole block" {
-  expect spans(2, 5, each(0, 2, 3), :walls) == [Span { start: 0, length: 2 }]
-  expect spans(3, 5, 1, :walls) == [Span { start: 0, length: 1 }, Span { start: 1, length: 2 }]
+  expect span_kinds(2, 5, each(0, 2, 3), :walls) == [Span { start: 0, length: 2 }]
+  expect span_kinds(3, 5, 1, :walls) == [Span { start: 0, length: 1 }, Span { start: 1, length: 2 }]
 }

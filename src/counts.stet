@@ -1,11 +1,10 @@
 // Finds the weighted counts of states that a block rule never changes.
 import big { Integer }
 import ./grid { Grid }
-import ./numbering { block_of }
 import ./permutation { Permutation }
 import ./states { State, States }
 import ./weights {
-  Solutions, Term, is_echelon, spans, sum_of, tests_all, vector_of, weigh, weight_at, weight_of,
+  Solutions, Term, is_echelon, generates, sum_of, tests_all, vector_of, weigh, weight_at, weight_of,
 }
 
 // A weight for each state, in the states' order. A grid's total is the sum of its cells' weights.
@@ -90,10 +89,7 @@ pub fn conserved_by(permutation: Permutation, states: States) -> List<Count> {
   for number, becomes in permutation.results {
     invariant tests_all(packed, solutions.basis, numbering.cell_count)
     invariant every done in 0..number {
-      solutions.balance(
-        terms_of(block_at(permutation, done)),
-        terms_of(result_at(permutation, done)),
-      )
+      solutions.balance(terms_of(numbering.cells_of(done)), terms_of(result_at(permutation, done)))
     }
 
     invariant every weights: [Integer] {
@@ -147,28 +143,25 @@ fn Reaction.new(block: [State], after: [State]) -> Reaction {
 // Every block of the table weighs the same as its result.
 pub spec fn preserves(permutation: Permutation, weights: [Integer]) -> Bool {
   every number in 0..permutation.results.size {
-    weight_of(weights, block_at(permutation, number))
+    weight_of(weights, permutation.numbering.cells_of(number))
       == weight_of(weights, result_at(permutation, number))
   }
 }
 
 // The weights are a sum of multiples, maybe fractional, of these counts and the number of cells.
 pub spec fn is_combination_of(counts: [Count], weights: [Integer], states: States) -> Bool {
-  spans(counts.map(count => count.weights), vector_of(weights), states.count())
+  generates(counts.map(count => count.weights), vector_of(weights), states.count())
 }
 
 pub spec fn are_independent(counts: [Count]) -> Bool {
   is_echelon(counts.map(count => count.weights))
 }
 
-pub spec fn block_at(permutation: Permutation, number: Int) -> [State] {
-  block_of(number, permutation.numbering.state_count, permutation.numbering.cell_count)
-}
-
-pub spec fn result_at(permutation: Permutation, number: Int) -> [State] {
+// What the block with this number becomes.
+spec fn result_at(permutation: Permutation, number: Int) -> [State] {
   require 0 <= number < permutation.results.size
 
-  block_at(permutation, permutation.results[number])
+  permutation.numbering.cells_of(permutation.results[number])
 }
 
 spec fn terms_of(cells: [State]) -> [Term] {

@@ -27,7 +27,7 @@ pub fn Obstacles.new(width: Side, height: Side, listed: [Offset]) -> Obstacles {
   var mask = List.filled(if listed.is_empty() { 0 } else { width * height }, false)
   for done, cell in listed {
     invariant every index in 0..mask.size {
-      mask[index] == listed[..done].has(cell_at(index, width))
+      mask[index] == listed[..done].has(coordinates_of(index, width))
     }
 
     mask[cell.y * width + cell.x] = true
@@ -38,13 +38,15 @@ pub fn Obstacles.new(width: Side, height: Side, listed: [Offset]) -> Obstacles {
     invariant every cell in cells { listed.has(cell) and cell.y * width + cell.x < index }
     invariant every cell in listed { cells.has(cell) or cell.y * width + cell.x >= index }
 
-    if is_obstacle { cells.push(cell_at(index, width)) }
+    if is_obstacle { cells.push(coordinates_of(index, width)) }
   }
 
   Obstacles { width, height, cells, mask }
 }
 
-fn cell_at(index: Size, width: Side) -> Offset { Offset { x: index % width, y: index / width } }
+fn coordinates_of(index: Size, width: Side) -> Offset {
+  Offset { x: index % width, y: index / width }
+}
 
 // Whether there's an obstacle at any of these indexes in the grid's list of cells.
 pub inline fn Obstacles.has_any_at_indexes(self, indexes: [Int]) -> Bool {

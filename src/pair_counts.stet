@@ -2,7 +2,7 @@
 // know about a cell is its pair of states (previous, current), so those pairs are what's counted.
 import big { Integer }
 import graph { UnionFind }
-import ./counts { TotalError, block_at }
+import ./counts { TotalError }
 import ./grid { Grid }
 import ./numbering { block_of }
 import ./permutation { Permutation }
@@ -204,7 +204,7 @@ spec fn pair_weight(weights: [Integer], pair: Pair) -> Int {
 
 spec fn last_two(permutation: Permutation, number: Int) -> (State, State) {
   opaque
-  block = block_at(permutation, number)
+  block = permutation.numbering.cells_of(number)
   if block.size < 2 { (0, 0) } else { (block[block.size - 2], block[block.size - 1]) }
 }
 

@@ -54,7 +54,9 @@ fn add_digits(edit keys: [u32], digits: [State], base: u32) {
 fn Surroundings.shifted_row(self, cells: [State], y: Int, offset: Offset) -> List<State> {
   proved require @can_read(cells) and 0 <= y < @height
   claim result.size == @width
-  claim every x in 0..@width { result[x] == @cell_at(cells, x + offset.x, y + offset.y) }
+  claim every x in 0..@width {
+    result[x] == @state_seen_at(cells, x + offset.x, y + offset.y)
+  }
 
   match @edges {
     :wrap => {
@@ -96,10 +98,10 @@ spec fn Surroundings.partial_key(self, cells: [State], x: Int, y: Int, count: In
 
   if count == 0 { return 0 }
   offset = @offsets[count - 1]
-  @partial_key(cells, x, y, count - 1) * @base + @cell_at(cells, x + offset.x, y + offset.y)
+  @partial_key(cells, x, y, count - 1) * @base + @state_seen_at(cells, x + offset.x, y + offset.y)
 }
 
-pub spec fn Surroundings.cell_at(self, cells: [State], x: Int, y: Int) -> State {
+pub spec fn Surroundings.state_seen_at(self, cells: [State], x: Int, y: Int) -> State {
   claim if @can_read(cells) { result < @base }
 
   match @edges {
@@ -131,7 +133,7 @@ pub proof fn key_ends_with_cell(around: Surroundings, cells: [State], index: Int
 pub proof fn key_has_digits(around: Surroundings, cells: [State], x: Int, y: Int, seen: [State]) {
   require 0 <= x < around.width, 0 <= y, seen.size == around.offsets.size
   require every at, offset in around.offsets {
-    seen[at] == around.cell_at(cells, x + offset.x, y + offset.y)
+    seen[at] == around.state_seen_at(cells, x + offset.x, y + offset.y)
   }
 
   claim around.key(cells, y * around.width + x) == number_of(seen, around.base)

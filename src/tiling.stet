@@ -104,8 +104,8 @@ pub spec fn Tiling.indexes_of(self, block: Int) -> [Int] {
 // The block that covers an index, or `block_count()` if none does.
 pub spec fn Tiling.owner(self, index: Int) -> Int {
   opaque
-  row = @down.block_at(index / @across.length)
-  column = @across.block_at(index % @across.length)
+  row = @down.block_over(index / @across.length)
+  column = @across.block_over(index % @across.length)
   is_covered = 0 <= row < @down.count and 0 <= column < @across.count
   if is_covered { row * @across.count + column } else { @block_count() }
 }
@@ -113,8 +113,8 @@ pub spec fn Tiling.owner(self, index: Int) -> Int {
 // The slot that an index has in the block that covers it.
 pub spec fn Tiling.slot(self, index: Int) -> Int {
   opaque
-  y = @down.cell_at(index / @across.length)
-  y * @across.block_length + @across.cell_at(index % @across.length)
+  y = @down.offset_in_block(index / @across.length)
+  y * @across.block_length + @across.offset_in_block(index % @across.length)
 }
 
 pub spec fn Tiling.is_cut_for(
@@ -165,5 +165,10 @@ spec fn Cuts.distance_from_start(self, position: Int) -> Int {
   if position >= @start { position - @start } else { position - @start + @length }
 }
 
-spec fn Cuts.block_at(self, position: Int) -> Int { @distance_from_start(position) / @block_length }
-spec fn Cuts.cell_at(self, position: Int) -> Int { @distance_from_start(position) % @block_length }
+spec fn Cuts.block_over(self, position: Int) -> Int {
+  @distance_from_start(position) / @block_length
+}
+
+spec fn Cuts.offset_in_block(self, position: Int) -> Int {
+  @distance_from_start(position) % @block_length
+}

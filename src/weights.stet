@@ -26,8 +26,8 @@ pub fn Solutions.new(term_count: TermCount) -> Solutions {
     List.filled_by(term_count, term => Integer.from_int(Int(term == at + 1)))
   })
 
-  prove every weights: Vector { spans(basis, weights, term_count) } by {
-    units_span(basis, weights, term_count)
+  prove every weights: Vector { generates(basis, weights, term_count) } by {
+    units_generate(basis, weights, term_count)
   }
 
   prove every at in 0..basis.size { leads(basis, at, at + 1) }
@@ -102,10 +102,10 @@ pub fn Solutions.restrict(edit self, before: [Term], after: [Term]) {
     if (old self).includes(weights)
         and before.size == after.size
         and weights.sum(before) == weights.sum(after) {
-      spans(basis, weights, @term_count)
+      generates(basis, weights, @term_count)
     }
   } by {
-    elimination_keeps_span(step, before, after, weights, @term_count)
+    elimination_keeps_solution(step, before, after, weights, @term_count)
   }
 
   proof elimination_keeps_echelon(step)
@@ -303,12 +303,12 @@ pub spec fn Solutions.allows(self, weights: Vector) -> Bool {
 }
 
 pub spec fn Solutions.includes(self, weights: Vector) -> Bool {
-  spans(@basis, weights, @term_count)
+  generates(@basis, weights, @term_count)
 }
 
 // Whether the weights are a sum of multiples, maybe fractional, of the basis and the number of
 // cells.
-pub spec fn spans(basis: [Weights], weights: Vector, term_count: Int) -> Bool {
+pub spec fn generates(basis: [Weights], weights: Vector, term_count: Int) -> Bool {
   any combination: Combination { combination.makes(weights, basis, term_count) }
 }
 

@@ -1,7 +1,7 @@
 // A count that every entry preserves has the same total over a grid at every time.
 import big { Integer }
 import ../block_rule { BlockRule }
-import ../counts { block_at, preserves, result_at }
+import ../counts { preserves }
 import ../lookup { Lookup, cells_at }
 import ../numbering { number_is_undone, number_of }
 import ../obstacles { Obstacles }

@@ -76,7 +76,7 @@ spec fn rectangle_of(area: Area) -> Rectangle { Rectangle { across: area.across,
 spec fn Rectangle.size(self) -> Int { @across.length * @down.length }
 
 // The cell at (x, y), wrapping around the edges.
-spec fn cell_at(stepper: Stepper, cells: [State], x: Int, y: Int) -> State {
+spec fn wrapped_cell(stepper: Stepper, cells: [State], x: Int, y: Int) -> State {
   opaque
   cells.get(y.floor_mod(stepper.height) * stepper.width + x.floor_mod(stepper.width)) else 0
 }
@@ -92,7 +92,7 @@ spec fn Rectangle.cells(self, stepper: Stepper, cells: [State]) -> [State] {
 }
 
 spec fn Rectangle.cell(self, stepper: Stepper, cells: [State], slot: Int) -> State {
-  cell_at(
+  wrapped_cell(
     stepper,
     cells,
     @across.start + slot % @across.length,
@@ -113,8 +113,8 @@ spec fn Step.rectangle_weight(self, time: Int, cells: [State], rectangle: Rectan
 
 spec fn Step.gain(self, x: Int, y: Int) -> Int {
   opaque
-  @weighting.of_cell(@time + 1, x, y, cell_at(@stepper, @after, x, y))
-    - @weighting.of_cell(@time, x, y, cell_at(@stepper, @before, x, y))
+  @weighting.of_cell(@time + 1, x, y, wrapped_cell(@stepper, @after, x, y))
+    - @weighting.of_cell(@time, x, y, wrapped_cell(@stepper, @before, x, y))
 }
 
 spec fn Step.row_gain(self, across: Span, y: Int) -> Int {
@@ -340,7 +340,7 @@ proof fn rectangle_weighs_its_cells(step: Step, time: Int, cells: [State], recta
 spec fn Step.slot_weight(self, time: Int, cells: [State], rectangle: Rectangle, slot: Int) -> Int {
   x = rectangle.across.start + slot % rectangle.across.length
   y = rectangle.down.start + slot / rectangle.across.length
-  @weighting.of_cell(time, x, y, cell_at(@stepper, cells, x, y))
+  @weighting.of_cell(time, x, y, wrapped_cell(@stepper, cells, x, y))
 }
 
 spec fn Step.slot_gain(self, rectangle: Rectangle, slot: Int) -> Int {

@@ -33,7 +33,7 @@ pub proof fn owner_has_index(tiling: Tiling, index: Int) {
   y = index / across.length
   x = index % across.length
   unfold tiling.slot(index)
-  if 0 <= down.block_at(y) < down.count and 0 <= across.block_at(x) < across.count {
+  if 0 <= down.block_over(y) < down.count and 0 <= across.block_over(x) < across.count {
     joins(index, down.length, across.length)
     cell_is_found(down, y)
     cell_is_found(across, x)
@@ -112,7 +112,7 @@ proof fn position_starts_block(cuts: Cuts, shift: Int, edges: Edges, position: I
 proof fn position_is_cut_off(cuts: Cuts, shift: Int, position: Int) {
   require cuts.are_for(cuts.length, cuts.block_length, shift, :walls), 0 <= position < cuts.length
   claim if is_cut_off(position, cuts.length, cuts.block_length, shift) {
-    cuts.block_at(position) >= cuts.count
+    cuts.block_over(position) >= cuts.count
   }
 
   prove (position - shift).floor_mod(cuts.block_length)
@@ -122,14 +122,14 @@ proof fn position_is_cut_off(cuts: Cuts, shift: Int, position: Int) {
 proof fn position_is_found(cuts: Cuts, block: Int, cell: Int) {
   require 0 <= block < cuts.count, 0 <= cell < cuts.block_length
   claim 0 <= cuts.position_of(block, cell) < cuts.length
-  claim cuts.block_at(cuts.position_of(block, cell)) == block
-  claim cuts.cell_at(cuts.position_of(block, cell)) == cell
+  claim cuts.block_over(cuts.position_of(block, cell)) == block
+  claim cuts.offset_in_block(cuts.position_of(block, cell)) == cell
 }
 
 proof fn cell_is_found(cuts: Cuts, position: Int) {
   require 0 <= position < cuts.length, cuts.count > 0
-  claim 0 <= cuts.cell_at(position) < cuts.block_length
-  claim cuts.position_of(cuts.block_at(position), cuts.cell_at(position)) == position
+  claim 0 <= cuts.offset_in_block(position) < cuts.block_length
+  claim cuts.position_of(cuts.block_over(position), cuts.offset_in_block(position)) == position
 }
 
 // Two facts about the index `row * width + column`.

@@ -1,13 +1,13 @@
-// A basis spans all weights at first, and loses only those that an equation rules out.
+// A basis generates all weights at first, and loses only those that an equation rules out.
 part of weights
 
-proof fn units_span(basis: [Weights], weights: Vector, term_count: Int) {
+proof fn units_generate(basis: [Weights], weights: Vector, term_count: Int) {
   require basis.size == term_count - 1
   require every at, unit in basis {
     every term in 0..term_count { weight_at(unit, term) == Int(term == at + 1) }
   }
 
-  claim spans(basis, weights, term_count)
+  claim generates(basis, weights, term_count)
 
   first = weights.at(0)
   factors = range_list(0, basis.size).map(at => weights.at(at + 1) - first)
@@ -18,7 +18,7 @@ proof fn units_span(basis: [Weights], weights: Vector, term_count: Int) {
     if term < term_count { units_pick(basis, factors, term, basis.size) }
   }
 
-  // This is the combination that `spans` asks for.
+  // This is the combination that `generates` asks for.
   prove combination.makes(weights, basis, term_count)
 }
 
@@ -86,7 +86,7 @@ proof fn elimination_keeps_echelon(step: Elimination) {
   }
 }
 
-proof fn elimination_keeps_span(
+proof fn elimination_keeps_solution(
   step: Elimination,
   before: [Term],
   after: [Term],
@@ -98,12 +98,12 @@ proof fn elimination_keeps_span(
   require before.size == after.size,
     every term in before { term < term_count },
     every term in after { term < term_count }
-  require spans(step.basis, weights, term_count), weights.sum(before) == weights.sum(after)
-  claim spans(step.reduced, weights, term_count)
+  require generates(step.basis, weights, term_count), weights.sum(before) == weights.sum(after)
+  claim generates(step.reduced, weights, term_count)
 
   prove every combination: Combination {
     if combination.makes(weights, step.basis, term_count) {
-      spans(step.reduced, weights, term_count)
+      generates(step.reduced, weights, term_count)
     }
   } by {
     if combination.makes(weights, step.basis, term_count) {
@@ -127,7 +127,7 @@ proof fn combination_survives(
     every term in after { term < term_count }
   require combination.makes(weights, step.basis, term_count),
     weights.sum(before) == weights.sum(after)
-  claim spans(step.reduced, weights, term_count)
+  claim generates(step.reduced, weights, term_count)
 
   // The weights gain nothing, so the pivot's share of the combination cancels out.
   size = step.basis.size
@@ -151,7 +151,7 @@ proof fn combination_survives(
     }
   }
 
-  // This is the combination that `spans` asks for.
+  // This is the combination that `generates` asks for.
   prove next.makes(weights, step.reduced, term_count)
 }
 
