@@ -2,7 +2,7 @@
 import big { Integer }
 import ./block_rule { BlockRule }
 import ./breach { Breach, first_breach }
-import ./conserving { are_independent, is_combination_of, is_conserved }
+import ./conserving { are_independent_patterned, is_patterned_combination, is_conserved }
 import ./counts { preserves }
 import ./grid { Edges, Grid, Offset }
 import ./lookup { cells_at, lookup_is_table }
@@ -178,7 +178,7 @@ pub fn BlockAutomaton.patterned_counts(self, period: Int) -> List<PatternedCount
   }
 
   claim if succeeds {
-    are_independent(result.map(each => each.weights), Pattern {
+    are_independent_patterned(result.map(each => each.weights), Pattern {
       state_count: @rule.states.count(),
       shape: @rule.shape,
       period,
@@ -188,7 +188,11 @@ pub fn BlockAutomaton.patterned_counts(self, period: Int) -> List<PatternedCount
   // No count is missed.
   claim every count: PatternedCount {
     if succeeds and count.period == period and @conserves(count) {
-      is_combination_of(result.map(each => each.weights), vector_of(count.weights), count.pattern())
+      is_patterned_combination(
+        result.map(each => each.weights),
+        vector_of(count.weights),
+        count.pattern(),
+      )
     }
   }
 

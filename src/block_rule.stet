@@ -1,7 +1,7 @@
 // A reversible table that replaces each small block of cells with another.
 import big { Integer }
 import ./completion
-import ./counts { Count, are_independent, conserved_by, is_combination_of, preserves }
+import ./counts { Count, are_independent_plain, conserved_by, is_plain_combination, preserves }
 import ./grid { Side }
 import ./numbering { BlockCount, Numbering, default_max_blocks, number_is_undone, number_of }
 import ./permutation { Collision, Permutation, is_one_to_one }
@@ -209,11 +209,11 @@ pub fn BlockRule.conserved_counts(self) -> List<Count> {
     count.states == @states and preserves(@permutation, count.weights)
   }
 
-  claim are_independent(result)
+  claim are_independent_plain(result)
 
   // No count is missed.
   claim every weights: [Integer] {
-    if preserves(@permutation, weights) { is_combination_of(result, weights, @states) }
+    if preserves(@permutation, weights) { is_plain_combination(result, weights, @states) }
   }
 
   conserved_by(@permutation, @states)

@@ -82,7 +82,7 @@ pub spec fn excess(weights: Vector, term: Int, pattern: Pattern) -> Int {
 
 // The weights are a sum of multiples, maybe fractional, of these counts and of weights that ignore
 // the state.
-pub spec fn is_combination_of(counts: [Weights], weights: Vector, pattern: Pattern) -> Bool {
+pub spec fn is_patterned_combination(counts: [Weights], weights: Vector, pattern: Pattern) -> Bool {
   any blend: Blend { blend.makes(weights, counts, pattern) }
 }
 
@@ -103,7 +103,7 @@ pub spec fn blended_excess(counts: [Weights], factors: [Int], term: Int, pattern
 
 // Each count has an excess at its mark, where those after it have none. So none is a combination of
 // the others and of weights that ignore the state.
-pub spec fn are_independent(counts: [Weights], pattern: Pattern) -> Bool {
+pub spec fn are_independent_patterned(counts: [Weights], pattern: Pattern) -> Bool {
   every at, count in counts {
     mark = mark_of(count, pattern)
     mark < count.size and every later in at + 1..counts.size {

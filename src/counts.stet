@@ -78,9 +78,9 @@ pub fn conserved_by(permutation: Permutation, states: States) -> List<Count> {
     count.states == states and preserves(permutation, count.weights)
   }
 
-  claim are_independent(result)
+  claim are_independent_plain(result)
   claim every weights: [Integer] {
-    if preserves(permutation, weights) { is_combination_of(result, weights, states) }
+    if preserves(permutation, weights) { is_plain_combination(result, weights, states) }
   }
 
   numbering = permutation.numbering
@@ -149,11 +149,11 @@ pub spec fn preserves(permutation: Permutation, weights: [Integer]) -> Bool {
 }
 
 // The weights are a sum of multiples, maybe fractional, of these counts and the number of cells.
-pub spec fn is_combination_of(counts: [Count], weights: [Integer], states: States) -> Bool {
+pub spec fn is_plain_combination(counts: [Count], weights: [Integer], states: States) -> Bool {
   generates(counts.map(count => count.weights), vector_of(weights), states.count())
 }
 
-pub spec fn are_independent(counts: [Count]) -> Bool {
+pub spec fn are_independent_plain(counts: [Count]) -> Bool {
   is_echelon(counts.map(count => count.weights))
 }
 

@@ -2,8 +2,8 @@
 import ./area { Area, has_area }
 import ./block_rule { BlockRule }
 import ./conserving {
-  Blend, Weighting, are_independent, can_hold, excess, is_combination_of, is_conserved,
-  is_conserved_at, is_unmarked, mark_of, outcome,
+  Blend, Weighting, are_independent_patterned, can_hold, excess, is_patterned_combination,
+  is_conserved, is_conserved_at, is_unmarked, mark_of, outcome,
 }
 import ./counts { preserves }
 import ./numbering { number_is_undone }
@@ -32,10 +32,10 @@ pub fn find_counts(rule: BlockRule, stepper: Stepper, pattern: Pattern) -> List<
       and is_conserved(rule, stepper, Weighting { pattern, weights: vector_of(weights) })
   }
 
-  claim are_independent(result, pattern)
+  claim are_independent_patterned(result, pattern)
   claim every weights: Vector {
     if is_conserved(rule, stepper, Weighting { pattern, weights }) {
-      is_combination_of(result, weights, pattern)
+      is_patterned_combination(result, weights, pattern)
     }
   }
 
@@ -69,7 +69,7 @@ pub fn find_counts(rule: BlockRule, stepper: Stepper, pattern: Pattern) -> List<
   }
 
   prove every weights: Vector {
-    if goal.conserves(weights) { is_combination_of(search.found, weights, pattern) }
+    if goal.conserves(weights) { is_patterned_combination(search.found, weights, pattern) }
   } by {
     rest_are_enough(goal, search, weights, 0)
   }

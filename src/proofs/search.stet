@@ -18,7 +18,7 @@ spec fn Search.is_valid(self, goal: Goal) -> Bool {
     and (every count in @found {
       count.size == @pattern.term_count() and goal.conserves(vector_of(count))
     })
-    and are_independent(@found, @pattern)
+    and are_independent_patterned(@found, @pattern)
     and @can_draw_from(@left, goal)
     and every weights: Vector {
       if goal.wants(weights) and is_unmarked(@found, weights, @pattern) { @left.includes(weights) }
@@ -163,7 +163,7 @@ proof fn plain_count_is_unmarked(
   pattern: Pattern,
 ) {
   require is_echelon(plain), found.size < plain.size, is_spread(weights, plain[found.size], pattern)
-  require are_independent(found, pattern),
+  require are_independent_patterned(found, pattern),
     every at, count in found { is_spread(count, plain[at], pattern) }
   claim is_unmarked(found, vector_of(weights), pattern)
 
@@ -196,12 +196,12 @@ proof fn rest_are_enough(goal: Goal, search: Search, weights: Vector, first: Int
 
   decreases search.found.size - first
 
-  claim is_combination_of(search.found[first..], weights, pattern)
+  claim is_patterned_combination(search.found[first..], weights, pattern)
 
   if first == search.found.size {
     nothing_is_left(goal, search, weights)
 
-    // This is the blend that `is_combination_of` asks for.
+    // This is the blend that `is_patterned_combination` asks for.
     prove Blend { scale: 1, factors: [] }.makes(weights, search.found[first..], pattern)
   } else {
     count = vector_of(search.found[first])
@@ -223,16 +223,18 @@ proof fn rest_are_enough(goal: Goal, search: Search, weights: Vector, first: Int
 proof fn blend_grows(pattern: Pattern, counts: [Weights], scale: Int, weights: Vector, share: Int) {
   spec rest = difference(pattern, scale, weights, share, vector_of(counts[0]))
 
-  require counts.size > 0, scale != 0, is_combination_of(counts[1..], rest, pattern)
+  require counts.size > 0, scale != 0, is_patterned_combination(counts[1..], rest, pattern)
 
-  claim is_combination_of(counts, weights, pattern)
+  claim is_patterned_combination(counts, weights, pattern)
 
   prove every blend: Blend {
-    if blend.makes(rest, counts[1..], pattern) { is_combination_of(counts, weights, pattern) }
+    if blend.makes(rest, counts[1..], pattern) {
+      is_patterned_combination(counts, weights, pattern)
+    }
   } by {
     longer = Blend { scale: blend.scale * scale, factors: [blend.scale * share] + blend.factors }
 
-    // This is the blend that `is_combination_of` asks for.
+    // This is the blend that `is_patterned_combination` asks for.
     prove longer.makes(weights, counts, pattern)
   }
 }
