@@ -7,7 +7,7 @@ import ./counts { preserves }
 import ./grid { Edges, Grid, Offset }
 import ./lookup { cells_at, lookup_is_table }
 import ./obstacles { is_in_reading_order }
-import ./patterned_count { Pattern, PatternError, PatternedCount, max_weights, weights_needed }
+import ./patterned_count { Pattern, PatternError, PatternedCount, max_weights, weight_count_for }
 import ./proofs/conservation { moving_keeps_total }
 import ./proofs/patterned_total { moving_keeps_patterned_total }
 import ./search { find_counts }
@@ -172,7 +172,7 @@ pub fn BlockAutomaton.go_to(edit self, time: Int) {
 pub fn BlockAutomaton.patterned_counts(self, period: Int) -> List<PatternedCount>
     fails PatternError {
   claim succeeds
-    == (period >= 1 and weights_needed(@rule.states.count(), @rule.shape, period) <= 1024)
+    == (period >= 1 and weight_count_for(@rule.states.count(), @rule.shape, period) <= 1024)
   claim if succeeds {
     every count in result { count.period == period and @conserves(count) }
   }
@@ -197,7 +197,7 @@ pub fn BlockAutomaton.patterned_counts(self, period: Int) -> List<PatternedCount
   }
 
   pattern = Pattern.new(@rule.states, @rule.shape, period)
-  needed = pattern.weight_count()
+  needed = pattern.big_weight_count()
   if needed.compare(Integer.from_int(max_weights)) > 0 { fail :too_many_weights(needed) }
   find_counts(@rule, @stepper, pattern)
     .map(weights => PatternedCount.from_integers(@rule.states, @rule.shape, period, weights))

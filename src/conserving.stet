@@ -90,7 +90,7 @@ pub spec fn is_patterned_combination(counts: [Weights], weights: Vector, pattern
 pub spec data Blend { scale: Int, factors: List<Int> }
 
 pub spec fn Blend.makes(self, weights: Vector, counts: [Weights], pattern: Pattern) -> Bool {
-  @scale != 0 and every term in 0..pattern.term_count() {
+  @scale != 0 and every term in 0..pattern.weight_count() {
     @scale * excess(weights, term, pattern) == blended_excess(counts, @factors, term, pattern)
   }
 }
@@ -116,7 +116,7 @@ pub spec fn is_unmarked(counts: [Weights], weights: Vector, pattern: Pattern) ->
   every count in counts { excess(weights, mark_of(count, pattern), pattern) == 0 }
 }
 
-// The first term that has an excess, or the number of terms if none has.
+// The first term that has an excess, or the weight count if none has.
 pub spec fn mark_of(count: Weights, pattern: Pattern) -> Int {
   opaque
 

@@ -40,7 +40,7 @@ pub type PatternedCount {
   pub readonly period: Period,
   pub readonly weights: List<Integer>,
 }
-  claim @weights.size == weights_needed(@states.count(), @shape, @period)
+  claim @weights.size == weight_count_for(@states.count(), @shape, @period)
 
 pub PatternedCount is Equal
 
@@ -50,7 +50,8 @@ pub fn PatternedCount.new(
   period: Int,
   weights: [Int],
 ) -> PatternedCount fails PatternError {
-  claim succeeds == (period >= 1 and weights.size == weights_needed(states.count(), shape, period))
+  claim succeeds
+    == (period >= 1 and weights.size == weight_count_for(states.count(), shape, period))
   claim if succeeds {
     result.has_layout(states, shape, period)
       and result.weights.map(weight => weight.value()) == weights
@@ -71,12 +72,13 @@ pub fn PatternedCount.from_integers(
   period: Int,
   take weights: List<Integer>,
 ) -> PatternedCount fails PatternError {
-  claim succeeds == (period >= 1 and weights.size == weights_needed(states.count(), shape, period))
+  claim succeeds
+    == (period >= 1 and weights.size == weight_count_for(states.count(), shape, period))
   claim if succeeds {
     result.has_layout(states, shape, period) and result.weights == weights
   }
 
-  expected = Pattern.new(states, shape, period).weight_count()
+  expected = Pattern.new(states, shape, period).big_weight_count()
   if expected.to_int() != weights.size { fail :wrong_weight_count(expected, weights.size) }
   PatternedCount { states, shape, period, weights }
 }
@@ -144,12 +146,15 @@ pub fn Pattern.new(states: States, shape: Shape, period: Int) -> Pattern fails P
   Pattern { state_count: states.count(), shape, period }
 }
 
-// A caller's period may be so long that this doesn't fit in an Int.
-pub fn Pattern.weight_count(self) -> Integer {
-  claim result.value() == @term_count()
+// How many weights a count has. A caller's period may be so long that this doesn't fit in an Int.
+pub fn Pattern.big_weight_count(self) -> Integer {
+  claim result.value() == @weight_count()
 
   Integer.from_int(@shape.width * @shape.height).mul_int(@state_count).mul_int(@period)
 }
+
+// The same for a pattern whose size has been checked.
+pub fn Pattern.small_weight_count(self) -> Int { @period * @phase_size() }
 
 // Which weight a cell at (x, y) in the grid has.
 pub fn Pattern.term(self, time: Int, x: Int, y: Int, state: State) -> Term {
@@ -166,7 +171,6 @@ pub fn Pattern.at_first_place(self, term: Term) -> Term {
   term - term % @phase_size() + term % @state_count
 }
 
-pub fn Pattern.size(self) -> Int { @period * @phase_size() }
 pub fn Pattern.place_count(self) -> Int { @shape.width * @shape.height }
 
 fn Pattern.phase_size(self) -> Int { @place_count() * @state_count }
@@ -182,9 +186,10 @@ pub spec fn Pattern.term_of(self, time: Int, x: Int, y: Int, state: Int) -> Int 
   (row * @shape.width + x.floor_mod(@shape.width)) * @state_count + state
 }
 
-pub spec fn Pattern.term_count(self) -> Int { weights_needed(@state_count, @shape, @period) }
+pub spec fn Pattern.weight_count(self) -> Int { weight_count_for(@state_count, @shape, @period) }
 
-pub spec fn weights_needed(state_count: Int, shape: Shape, period: Int) -> Int {
+// The same for a period that hasn't been checked, and so may not make a Pattern.
+pub spec fn weight_count_for(state_count: Int, shape: Shape, period: Int) -> Int {
   period * shape.width * shape.height * state_count
 }
 

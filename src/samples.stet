@@ -12,8 +12,8 @@ pub fn sample_entries(permutation: Permutation) -> List<u32> {
   claim stand_for(result, permutation)
 
   numbering = permutation.numbering
-  term_count = 2 * numbering.cell_count * numbering.state_count
-  if numbering.block_count <= term_count {
+  weight_count = 2 * numbering.cell_count * numbering.state_count
+  if numbering.block_count <= weight_count {
     return List.filled_by(numbering.block_count, number => u32(number))
   }
 
@@ -21,7 +21,7 @@ pub fn sample_entries(permutation: Permutation) -> List<u32> {
   // would cost a new packing.
   var samples = nearly_blank_blocks(numbering.cell_count, numbering.state_count)
     .map(block => numbering.number(block))
-  var solutions = Solutions.new(term_count)
+  var solutions = Solutions.new(weight_count)
   for number in samples {
     (before, after) = entry_terms(permutation, number)
     solutions.restrict(before, after)
@@ -49,7 +49,7 @@ pub fn sample_entries(permutation: Permutation) -> List<u32> {
       // An old packing only lets through more entries than it needs to. It's replaced once they
       // have cost about as much as a new one does.
       wasted += 1
-      if wasted % term_count == 0 { packed = solutions.packed(numbering.cell_count) }
+      if wasted % weight_count == 0 { packed = solutions.packed(numbering.cell_count) }
     }
   }
 

@@ -28,7 +28,7 @@ part proofs/search
 pub fn find_counts(rule: BlockRule, stepper: Stepper, pattern: Pattern) -> List<Weights> {
   proved require stepper.follows(rule) and stepper.blocks_fit() and pattern.is_for(rule)
   claim every weights in result {
-    weights.size == pattern.size()
+    weights.size == pattern.small_weight_count()
       and is_conserved(rule, stepper, Weighting { pattern, weights: vector_of(weights) })
   }
 
@@ -53,7 +53,9 @@ pub fn find_counts(rule: BlockRule, stepper: Stepper, pattern: Pattern) -> List<
 
   // Next come the counts that are the same at every place.
   var uniform = copy search.left
-  for term in 0..pattern.size() { uniform.restrict([term], [pattern.at_first_place(term)]) }
+  for term in 0..pattern.small_weight_count() {
+    uniform.restrict([term], [pattern.at_first_place(term)])
+  }
 
   while pick(uniform, pattern) is some(weights) {
     invariant search.is_valid(goal) and search.can_draw_from(uniform, goal)
@@ -82,7 +84,7 @@ fn solve(rule: BlockRule, stepper: Stepper, pattern: Pattern) -> Solutions {
   spec goal = Goal { rule, stepper, pattern }
 
   proved require stepper.follows(rule) and stepper.blocks_fit() and pattern.is_for(rule)
-  claim result.term_count == pattern.term_count()
+  claim result.weight_count == pattern.weight_count()
   claim every weights: Vector {
     if result.allows(weights) { goal.conserves(weights) }
   }
@@ -91,7 +93,7 @@ fn solve(rule: BlockRule, stepper: Stepper, pattern: Pattern) -> Solutions {
     if goal.wants(weights) { result.includes(weights) }
   }
 
-  var solutions = Solutions.new(pattern.size())
+  var solutions = Solutions.new(pattern.small_weight_count())
   for place in 0..pattern.place_count() { solutions.restrict([place * pattern.state_count], [0]) }
 
   samples = sample_entries(rule.permutation)
@@ -130,7 +132,7 @@ fn solve(rule: BlockRule, stepper: Stepper, pattern: Pattern) -> Solutions {
 
 fn restrict_to_passing(edit solutions: Solutions, pattern: Pattern, trials: [Trial], time: Int) {
   proved require every trial in trials { trial.becomes.size == trial.block.size }
-  claim solutions.term_count == old solutions.term_count
+  claim solutions.weight_count == old solutions.weight_count
   claim every weights: Vector {
     narrows(
       old solutions,
@@ -152,7 +154,7 @@ fn restrict_to_passing(edit solutions: Solutions, pattern: Pattern, trials: [Tri
 fn spread(by_state: Weights, pattern: Pattern) -> Weights {
   claim is_spread(result, by_state, pattern)
 
-  List.filled_by(pattern.size(), term => by_state[term % pattern.state_count])
+  List.filled_by(pattern.small_weight_count(), term => by_state[term % pattern.state_count])
 }
 
 // Each count that's found has a *mark*, which is a term that doesn't weigh the same as it would in
@@ -170,7 +172,7 @@ fn Search.report(edit self, take weights: Weights) -> Term {
 
   claim every goal: Goal {
     if (old self).is_valid(goal)
-        and weights.size == @pattern.term_count()
+        and weights.size == @pattern.weight_count()
         and (old self).can_report(vector_of(weights), goal) {
       @is_valid(goal)
     }
@@ -185,7 +187,7 @@ fn Search.report(edit self, take weights: Weights) -> Term {
 // Returns a solution that depends on the state, if there is one.
 fn pick(solutions: Solutions, pattern: Pattern) -> Weights? {
   claim if result is some(weights) {
-    weights.size == solutions.term_count and solutions.allows(vector_of(weights))
+    weights.size == solutions.weight_count and solutions.allows(vector_of(weights))
   } else {
     every weights in solutions.basis { ignores_state(weights, pattern) }
   }

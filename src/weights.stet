@@ -8,36 +8,37 @@ part proofs/weights
 // Which weight a cell has. In a plain count that's its state. In a patterned one, it also depends
 // on the cell's place and the time.
 pub type Term = Size
-pub type TermCount = Size where it >= 1
+pub type WeightCount = Size where it >= 1
 
 // A weight for each term.
 pub type Weights = List<Integer>
 
 // The solutions so far, as a basis.
-pub type Solutions { pub readonly term_count: TermCount, pub readonly basis: List<Weights> }
+pub type Solutions { pub readonly weight_count: WeightCount, pub readonly basis: List<Weights> }
   claim is_echelon(@basis)
-  claim every weights in @basis { weights.size == @term_count }
+  claim every weights in @basis { weights.size == @weight_count }
 
 // Adding a constant to every weight only counts the cells, so term 0 is fixed at weight 0.
-pub fn Solutions.new(term_count: TermCount) -> Solutions {
-  claim result.term_count == term_count and every weights: Vector { result.includes(weights) }
+pub fn Solutions.new(weight_count: WeightCount) -> Solutions {
+  claim result.weight_count == weight_count and every weights: Vector { result.includes(weights) }
 
-  basis = List.filled_by(term_count - 1, at => {
-    List.filled_by(term_count, term => Integer.from_int(Int(term == at + 1)))
+  basis = List.filled_by(weight_count - 1, at => {
+    List.filled_by(weight_count, term => Integer.from_int(Int(term == at + 1)))
   })
 
-  prove every weights: Vector { generates(basis, weights, term_count) } by {
-    units_generate(basis, weights, term_count)
+  prove every weights: Vector { generates(basis, weights, weight_count) } by {
+    units_generate(basis, weights, weight_count)
   }
 
   prove every at in 0..basis.size { leads(basis, at, at + 1) }
 
-  Solutions { term_count, basis }
+  Solutions { weight_count, basis }
 }
 
 // Keeps just the solutions under which `before` and `after` weigh the same.
 pub fn Solutions.restrict(edit self, before: [Term], after: [Term]) {
-  require every term in before { term < @term_count }, every term in after { term < @term_count }
+  require every term in before { term < @weight_count },
+    every term in after { term < @weight_count }
   claim @balance(before, after)
   claim every left: [Term] {
     every right: [Term] {
@@ -77,7 +78,7 @@ pub fn Solutions.restrict(edit self, before: [Term], after: [Term]) {
   var unreduced = replace(edit @basis, [])
   pivot_weights = replace(edit unreduced[pivot], [])
   for at, weights in take unreduced {
-    invariant every kept in basis { kept.size == @term_count }
+    invariant every kept in basis { kept.size == @weight_count }
     invariant basis.size == at - Int(at > pivot)
     invariant Elimination { ..start, reduced: basis, divisors }.is_valid()
 
@@ -102,10 +103,10 @@ pub fn Solutions.restrict(edit self, before: [Term], after: [Term]) {
     if (old self).includes(weights)
         and before.size == after.size
         and weights.sum(before) == weights.sum(after) {
-      generates(basis, weights, @term_count)
+      generates(basis, weights, @weight_count)
     }
   } by {
-    elimination_keeps_solution(step, before, after, weights, @term_count)
+    elimination_keeps_solution(step, before, after, weights, @weight_count)
   }
 
   proof elimination_keeps_echelon(step)
@@ -171,7 +172,7 @@ fn divide_exactly(number: Integer, divisor: Integer) -> Integer {
 pub fn Solutions.packed(self, block_size: Size) -> Weights {
   claim tests_all(result, @basis, block_size)
 
-  var packed = List.filled(@term_count, Integer.from_int(0))
+  var packed = List.filled(@weight_count, Integer.from_int(0))
   for weights in @basis { packed = with_digit(packed, weights, block_size) }
 
   packed
@@ -303,21 +304,21 @@ pub spec fn Solutions.allows(self, weights: Vector) -> Bool {
 }
 
 pub spec fn Solutions.includes(self, weights: Vector) -> Bool {
-  generates(@basis, weights, @term_count)
+  generates(@basis, weights, @weight_count)
 }
 
 // Whether the weights are a sum of multiples, maybe fractional, of the basis and the number of
 // cells.
-pub spec fn generates(basis: [Weights], weights: Vector, term_count: Int) -> Bool {
-  any combination: Combination { combination.makes(weights, basis, term_count) }
+pub spec fn generates(basis: [Weights], weights: Vector, weight_count: Int) -> Bool {
+  any combination: Combination { combination.makes(weights, basis, weight_count) }
 }
 
 // The multiples are `per_cell / scale`, and `factor / scale` for each vector. None has a limit.
 spec data Combination { scale: Int, per_cell: Int, factors: List<Int> }
 
-spec fn Combination.makes(self, weights: Vector, basis: [Weights], term_count: Int) -> Bool {
+spec fn Combination.makes(self, weights: Vector, basis: [Weights], weight_count: Int) -> Bool {
   @scale != 0 and @factors.size == basis.size and every term: Term {
-    if term < term_count { @total(basis, [term]) == @scale * weights.at(term) }
+    if term < weight_count { @total(basis, [term]) == @scale * weights.at(term) }
   }
 }
 

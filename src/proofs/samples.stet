@@ -5,7 +5,7 @@ proof fn samples_are_enough(permutation: Permutation, samples: [u32], solutions:
   spec numbering = permutation.numbering
 
   require numbering.cell_count <= 1 << 32
-  require solutions.term_count == 2 * numbering.cell_count * numbering.state_count
+  require solutions.weight_count == 2 * numbering.cell_count * numbering.state_count
   require every sample in samples { sample < numbering.block_count }
   require every number in 0..numbering.block_count {
     solutions.balance(terms_before(permutation, number), terms_after(permutation, number))

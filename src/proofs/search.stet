@@ -16,7 +16,7 @@ spec fn Goal.wants(self, weights: Vector) -> Bool {
 spec fn Search.is_valid(self, goal: Goal) -> Bool {
   @pattern == goal.pattern
     and (every count in @found {
-      count.size == @pattern.term_count() and goal.conserves(vector_of(count))
+      count.size == @pattern.weight_count() and goal.conserves(vector_of(count))
     })
     and are_independent_patterned(@found, @pattern)
     and @can_draw_from(@left, goal)
@@ -26,7 +26,7 @@ spec fn Search.is_valid(self, goal: Goal) -> Bool {
 }
 
 spec fn Search.can_draw_from(self, solutions: Solutions, goal: Goal) -> Bool {
-  solutions.term_count == @pattern.term_count() and every weights: Vector {
+  solutions.weight_count == @pattern.weight_count() and every weights: Vector {
     if solutions.allows(weights) { @can_report(weights, goal) }
   }
 }
@@ -47,7 +47,7 @@ spec fn ignores_state(weights: Weights, pattern: Pattern) -> Bool {
 
 spec fn is_spread(weights: Weights, by_state: Weights, pattern: Pattern) -> Bool {
   opaque
-  weights.size == pattern.term_count() and every term in 0..weights.size {
+  weights.size == pattern.weight_count() and every term in 0..weights.size {
     vector_of(weights).at(term) == weight_at(by_state, term % pattern.state_count)
   }
 }
@@ -68,7 +68,7 @@ proof fn conserved_count_passes(goal: Goal, weights: Vector, trials: [Trial], ti
 proof fn plain_count_is_conserved(goal: Goal, weights: Weights, by_state: Weights) {
   require goal.pattern.is_for(goal.rule), is_spread(weights, by_state, goal.pattern)
   require preserves(goal.rule.permutation, by_state)
-  claim weights.size == goal.pattern.term_count() and goal.conserves(vector_of(weights))
+  claim weights.size == goal.pattern.weight_count() and goal.conserves(vector_of(weights))
 
   prove every time: Int {
     every area: Area {
@@ -147,7 +147,7 @@ proof fn term_has_parts(pattern: Pattern, time: Int, x: Int, y: Int, state: Int)
 
   require 0 <= state < pattern.state_count
 
-  claim 0 <= term < pattern.term_count() and term % pattern.state_count == state
+  claim 0 <= term < pattern.weight_count() and term % pattern.state_count == state
   claim term / pattern.state_count % pattern.place_count() == place
 
   phase = time.floor_mod(pattern.period)
@@ -179,7 +179,7 @@ proof fn plain_count_is_unmarked(
 }
 
 proof fn spread_excess(weights: Weights, by_state: Weights, pattern: Pattern, term: Int) {
-  require is_spread(weights, by_state, pattern), 0 <= term < pattern.term_count()
+  require is_spread(weights, by_state, pattern), 0 <= term < pattern.weight_count()
   claim excess(vector_of(weights), term, pattern)
     == weight_at(by_state, term % pattern.state_count) - weight_at(by_state, 0)
 }
@@ -251,7 +251,7 @@ proof fn nothing_is_left(goal: Goal, search: Search, weights: Vector) {
 
   require search.is_done(goal), goal.conserves(weights), is_unmarked(search.found, weights, pattern)
 
-  claim every term in 0..pattern.term_count() { excess(weights, term, pattern) == 0 }
+  claim every term in 0..pattern.weight_count() { excess(weights, term, pattern) == 0 }
 
   base = base_of(pattern, weights)
   rest = difference(pattern, 1, weights, 1, base)
@@ -262,7 +262,7 @@ proof fn nothing_is_left(goal: Goal, search: Search, weights: Vector) {
   }
 
   prove rest.at(0) == 0
-  prove every term in 0..pattern.term_count() {
+  prove every term in 0..pattern.weight_count() {
     excess(rest, term, pattern) == excess(weights, term, pattern)
   } by {
     splits(term / pattern.state_count, 0, pattern.state_count)
@@ -271,7 +271,7 @@ proof fn nothing_is_left(goal: Goal, search: Search, weights: Vector) {
 
   prove is_unmarked(search.found, rest, pattern)
   prove search.left.includes(rest)
-  prove every term in 0..pattern.term_count() { excess(rest, term, pattern) == 0 } by {
+  prove every term in 0..pattern.weight_count() { excess(rest, term, pattern) == 0 } by {
     included_balances(search.left, rest, [term], [term - term % pattern.state_count])
   }
 }
@@ -280,12 +280,12 @@ proof fn nothing_is_left(goal: Goal, search: Search, weights: Vector) {
 spec fn base_of(pattern: Pattern, weights: Vector) -> Vector {
   opaque
 
-  claim every term in 0..pattern.term_count() {
+  claim every term in 0..pattern.weight_count() {
     result.at(term) == weights.at(base_term(pattern, term))
   }
 
   Vector {
-    values: range_list(0, pattern.term_count()).map(term => weights.at(base_term(pattern, term))),
+    values: range_list(0, pattern.weight_count()).map(term => weights.at(base_term(pattern, term))),
   }
 }
 
@@ -328,13 +328,16 @@ proof fn base_is_conserved(goal: Goal, weights: Vector) {
 spec fn difference(pattern: Pattern, x: Int, a: Vector, y: Int, b: Vector) -> Vector {
   opaque
 
-  claim every term in 0..pattern.term_count() { result.at(term) == x * a.at(term) - y * b.at(term) }
-  claim every term in 0..pattern.term_count() {
+  claim every term in 0..pattern.weight_count() {
+    result.at(term) == x * a.at(term) - y * b.at(term)
+  }
+
+  claim every term in 0..pattern.weight_count() {
     excess(result, term, pattern) == x * excess(a, term, pattern) - y * excess(b, term, pattern)
   }
 
   Vector {
-    values: range_list(0, pattern.term_count()).map(term => x * a.at(term) - y * b.at(term)),
+    values: range_list(0, pattern.weight_count()).map(term => x * a.at(term) - y * b.at(term)),
   }
 }
 

@@ -1,25 +1,25 @@
 // A basis generates all weights at first, and loses only those that an equation rules out.
 part of weights
 
-proof fn units_generate(basis: [Weights], weights: Vector, term_count: Int) {
-  require basis.size == term_count - 1
+proof fn units_generate(basis: [Weights], weights: Vector, weight_count: Int) {
+  require basis.size == weight_count - 1
   require every at, unit in basis {
-    every term in 0..term_count { weight_at(unit, term) == Int(term == at + 1) }
+    every term in 0..weight_count { weight_at(unit, term) == Int(term == at + 1) }
   }
 
-  claim generates(basis, weights, term_count)
+  claim generates(basis, weights, weight_count)
 
   first = weights.at(0)
   factors = range_list(0, basis.size).map(at => weights.at(at + 1) - first)
   combination = Combination { scale: 1, per_cell: first, factors }
   prove every term: Term {
-    if term < term_count { combination.total(basis, [term]) == weights.at(term) }
+    if term < weight_count { combination.total(basis, [term]) == weights.at(term) }
   } by {
-    if term < term_count { units_pick(basis, factors, term, basis.size) }
+    if term < weight_count { units_pick(basis, factors, term, basis.size) }
   }
 
   // This is the combination that `generates` asks for.
-  prove combination.makes(weights, basis, term_count)
+  prove combination.makes(weights, basis, weight_count)
 }
 
 proof fn units_pick(basis: [Weights], factors: [Int], term: Term, count: Int) {
@@ -91,23 +91,23 @@ proof fn elimination_keeps_solution(
   before: [Term],
   after: [Term],
   weights: Vector,
-  term_count: Int,
+  weight_count: Int,
 ) {
   require step.is_valid(), step.reduced.size == step.basis.size - 1, step.gains[step.pivot] != 0
   require every at, vector in step.basis { step.gains[at] == gain_of(vector, before, after) }
   require before.size == after.size,
-    every term in before { term < term_count },
-    every term in after { term < term_count }
-  require generates(step.basis, weights, term_count), weights.sum(before) == weights.sum(after)
-  claim generates(step.reduced, weights, term_count)
+    every term in before { term < weight_count },
+    every term in after { term < weight_count }
+  require generates(step.basis, weights, weight_count), weights.sum(before) == weights.sum(after)
+  claim generates(step.reduced, weights, weight_count)
 
   prove every combination: Combination {
-    if combination.makes(weights, step.basis, term_count) {
-      generates(step.reduced, weights, term_count)
+    if combination.makes(weights, step.basis, weight_count) {
+      generates(step.reduced, weights, weight_count)
     }
   } by {
-    if combination.makes(weights, step.basis, term_count) {
-      combination_survives(step, before, after, weights, term_count, combination)
+    if combination.makes(weights, step.basis, weight_count) {
+      combination_survives(step, before, after, weights, weight_count, combination)
     }
   }
 }
@@ -117,22 +117,22 @@ proof fn combination_survives(
   before: [Term],
   after: [Term],
   weights: Vector,
-  term_count: Int,
+  weight_count: Int,
   combination: Combination,
 ) {
   require step.is_valid(), step.reduced.size == step.basis.size - 1, step.gains[step.pivot] != 0
   require every at, vector in step.basis { step.gains[at] == gain_of(vector, before, after) }
   require before.size == after.size,
-    every term in before { term < term_count },
-    every term in after { term < term_count }
-  require combination.makes(weights, step.basis, term_count),
+    every term in before { term < weight_count },
+    every term in after { term < weight_count }
+  require combination.makes(weights, step.basis, weight_count),
     weights.sum(before) == weights.sum(after)
-  claim generates(step.reduced, weights, term_count)
+  claim generates(step.reduced, weights, weight_count)
 
   // The weights gain nothing, so the pivot's share of the combination cancels out.
   size = step.basis.size
-  totals_agree(combination, weights, step.basis, term_count, before)
-  totals_agree(combination, weights, step.basis, term_count, after)
+  totals_agree(combination, weights, step.basis, weight_count, before)
+  totals_agree(combination, weights, step.basis, weight_count, after)
 
   gain = step.gains[step.pivot]
   next = Combination {
@@ -142,17 +142,17 @@ proof fn combination_survives(
   }
 
   prove every term: Term {
-    if term < term_count {
+    if term < weight_count {
       next.total(step.reduced, [term]) == next.scale * weights.at(term)
     }
   } by {
-    if term < term_count {
+    if term < weight_count {
       reduced_total(step, before, after, combination.factors, term, size)
     }
   }
 
   // This is the combination that `generates` asks for.
-  prove next.makes(weights, step.reduced, term_count)
+  prove next.makes(weights, step.reduced, weight_count)
 }
 
 proof fn reduced_total(
@@ -200,18 +200,18 @@ pub proof fn included_balances(
   after: [Term],
 ) {
   require solutions.includes(weights), solutions.balance(before, after), before.size == after.size
-  require every term in before { term < solutions.term_count }
-  require every term in after { term < solutions.term_count }
+  require every term in before { term < solutions.weight_count }
+  require every term in after { term < solutions.weight_count }
   claim weights.sum(before) == weights.sum(after)
 
   basis = solutions.basis
   prove every combination: Combination {
-    if combination.makes(weights, basis, solutions.term_count) {
+    if combination.makes(weights, basis, solutions.weight_count) {
       weights.sum(before) == weights.sum(after)
     }
   } by {
-    totals_agree(combination, weights, basis, solutions.term_count, before)
-    totals_agree(combination, weights, basis, solutions.term_count, after)
+    totals_agree(combination, weights, basis, solutions.weight_count, before)
+    totals_agree(combination, weights, basis, solutions.weight_count, after)
     totals_balance(basis, combination.factors, before, after, basis.size)
   }
 }
@@ -236,16 +236,17 @@ proof fn totals_agree(
   combination: Combination,
   weights: Vector,
   basis: [Weights],
-  term_count: Int,
+  weight_count: Int,
   terms: [Term],
 ) {
-  require combination.makes(weights, basis, term_count), every term in terms { term < term_count }
+  require combination.makes(weights, basis, weight_count),
+    every term in terms { term < weight_count }
   decreases terms.size
   claim combination.total(basis, terms) == combination.scale * weights.sum(terms)
 
   if terms.last() is some(last) {
     rest = terms[..terms.size - 1]
-    totals_agree(combination, weights, basis, term_count, rest)
+    totals_agree(combination, weights, basis, weight_count, rest)
     totals_add(basis, combination.factors, rest, [last], basis.size)
   }
 }
