@@ -10,6 +10,7 @@ import ./src/grid
 import ./src/numbering
 import ./src/pair_counts
 import ./src/patterned_count
+import ./src/shape
 import ./src/states
 import ./src/stepper
 import ./src/symmetry
@@ -27,7 +28,7 @@ pub type Edges = grid.Edges
 pub type Grid = grid.Grid
 pub type GridError = grid.GridError
 
-pub type Shape = block_rule.Shape
+pub type Shape = shape.Shape
 pub type Entry = block_rule.Entry
 pub type Motion = symmetry.Motion
 pub type Symmetry = symmetry.Symmetry

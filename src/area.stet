@@ -1,8 +1,8 @@
 // Where a step's blocks are in the grid. However large the grid is, there are only ten kinds.
-import ./block_rule { Shape }
 import ./grid { Edges, Offset, Side }
 import ./obstacles { Obstacles }
 import ./proofs/remainders { multiple_is_ignored }
+import ./shape { Shape }
 import ./stepper { Stepper, is_time }
 import ./tiling { is_cut_off, splits }
 

@@ -1,7 +1,7 @@
 import random { Rng }
-import ./block_rule { Shape }
 import ./examples { all_blocks, billiards, pair, picture }
 import ./random_inputs { Room, Start, random_start }
+import ./shape { Shape }
 import ./states { States }
 
 test "a ball flies along a diagonal, and around the edges" {

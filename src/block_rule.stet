@@ -2,15 +2,12 @@
 import big { Integer }
 import ./completion
 import ./counts { Count, are_independent_plain, conserved_by, is_plain_combination, preserves }
-import ./grid { Side }
 import ./numbering { BlockCount, Numbering, default_max_blocks, number_is_undone, number_of }
 import ./permutation { Collision, Permutation, is_one_to_one }
+import ./shape { Shape }
 import ./states { State, States }
 import ./symmetry { Motion, Symmetry, is_map_of_blocks }
 import ./written { Written, fitting_is_completing, gaps_are_kept, obeying_table_obeys }
-
-// The size of a block. On a line of cells, its height is 1.
-pub data Shape { width: Side, height: Side }
 
 // A block and its result. Each is written row by row, with a slash between rows, as in "#./..".
 pub type Entry = (Text, Text)
@@ -84,8 +81,8 @@ pub fn BlockRule.new(
   claim every chosen in symmetries {
     every block: [State] {
       if succeeds and result.is_block(block) {
-        result.becomes(chosen.image(block, states, shape.width, shape.height))
-          == chosen.image(result.becomes(block), states, shape.width, shape.height)
+        result.becomes(chosen.image(block, states, shape))
+          == chosen.image(result.becomes(block), states, shape)
       }
     }
   } by {
@@ -303,15 +300,14 @@ fn Notation.images(self, chosen: Symmetry) -> List<u32> fails RuleError {
 
   claim if succeeds {
     every number, image in result {
-      @numbering.cells_of(image)
-        == chosen.image(@numbering.cells_of(number), @states, @shape.width, @shape.height)
+      @numbering.cells_of(image) == chosen.image(@numbering.cells_of(number), @states, @shape)
     }
   }
 
-  claim succeeds == chosen.is_well_formed(@states, @shape.width, @shape.height)
+  claim succeeds == chosen.is_well_formed(@states, @shape)
   claim if fails error { error is :not_square(_) | :bad_relabel(_) }
 
-  chosen.images(@states, @shape.width, @shape.height, @numbering) catch error {
+  chosen.images(@states, @shape, @numbering) catch error {
     match error {
       :not_square(motion) => fail :not_square(motion)
       :bad_relabel(symbols) => fail :bad_relabel(symbols)

@@ -1,6 +1,5 @@
 import random { Rng }
 import ./block_automaton { BlockAutomaton }
-import ./block_rule { Shape }
 import ./examples {
   alternating, billiards, conveyor, critters, cycle_of, dots, gas, momentum, moving_column, picture,
   scattered, small_weights, spots, square, top_difference, tron,
@@ -8,6 +7,7 @@ import ./examples {
 import ./grid { Grid }
 import ./plain_blocks { plain_blocks, repeat_time }
 import ./random_inputs { random_run }
+import ./shape { Shape }
 import ./states { States }
 
 fn verdict(run: BlockAutomaton, count: PatternedCount) -> Text {

@@ -1,9 +1,10 @@
 import random { Rng }
 import ./block_automaton { BlockAutomaton }
-import ./block_rule { BlockRule, Entry, Shape }
+import ./block_rule { BlockRule, Entry }
 import ./examples { all_blocks, billiards, pair, small_weights }
 import ./matrix { rank }
 import ./random_inputs { random_edges, random_grid }
+import ./shape { Shape }
 
 fn count_texts(rule: BlockRule) -> List<Text> { rule.conserved_counts().map(count => "{count}") }
 

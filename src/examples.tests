@@ -1,8 +1,9 @@
 // The fixed rules, grids and counts that several modules' tests share, and helpers to read answers.
 import big { Integer }
-import ./block_rule { BlockRule, Entry, Shape }
+import ./block_rule { BlockRule, Entry }
 import ./grid { Grid, Offset }
 import ./patterned_count { PatternedCount }
+import ./shape { Shape }
 import ./states { States }
 import ./stepper { Shifts }
 import ./symmetry { Symmetry }

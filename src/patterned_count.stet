@@ -1,9 +1,10 @@
 // A count whose weights change with a cell's place in a block, and with the time.
 import big { Integer }
-import ./block_rule { BlockRule, Shape }
+import ./block_rule { BlockRule }
 import ./conserving { Weighting }
 import ./counts { TotalError, sum_text }
 import ./grid { Grid }
+import ./shape { Shape }
 import ./states { State, StateCount, States }
 import ./weights { Term, Vector, vector_of }
 

@@ -1,8 +1,9 @@
 // The random grids, runs and texts that several modules' tests share.
 import random { Rng }
 import ./block_automaton { BlockAutomaton }
-import ./block_rule { BlockRule, Shape }
+import ./block_rule { BlockRule }
 import ./grid { Edges, Grid, Offset, Side }
+import ./shape { Shape }
 import ./states { States }
 import ./stepper { Shifts }
 

@@ -1,8 +1,9 @@
 // The part of a block automaton that stays the same as it runs.
-import ./block_rule { BlockRule, Shape }
+import ./block_rule { BlockRule }
 import ./grid { Edges, Grid, Offset, Side }
 import ./lookup { Lookup, inverse_lookup_undoes }
 import ./obstacles { Obstacles, obstacle_has_index }
+import ./shape { Shape }
 import ./states { State }
 import ./sweep { obstacle_is_left, sweep, sweep_is_undone, swept }
 import ./tiling { Tiling }

@@ -1,7 +1,7 @@
 // The symmetries under which a table can be completed.
-import ./grid { Side }
 import ./numbering { Numbering, number_of }
 import ./permutation { is_one_to_one }
+import ./shape { Shape }
 import ./states { State, States }
 
 part proofs/symmetry
@@ -24,28 +24,24 @@ pub data Symmetry { motion: Motion = :still, relabel: Text? = none }
 pub type SymmetryError = not_square(Motion) | bad_relabel(Text)
 
 // Returns the number that each block number becomes under the symmetry.
-internal fn Symmetry.images(
-  self,
-  states: States,
-  width: Side,
-  height: Side,
-  numbering: Numbering,
-) -> List<u32> fails SymmetryError {
-  require numbering.state_count == states.count(), numbering.cell_count == width * height
-  claim succeeds == @is_well_formed(states, width, height)
+internal fn Symmetry.images(self, states: States, shape: Shape, numbering: Numbering) -> List<u32>
+    fails SymmetryError {
+  require numbering.state_count == states.count(),
+    numbering.cell_count == shape.width * shape.height
+  claim succeeds == @is_well_formed(states, shape)
   claim if succeeds {
     is_map_of_blocks(result, numbering.block_count) and is_one_to_one(result)
   }
 
   claim if succeeds {
     every number in 0..result.size {
-      numbering.cells_of(result[number])
-        == @image(numbering.cells_of(number), states, width, height)
+      numbering.cells_of(result[number]) == @image(numbering.cells_of(number), states, shape)
     }
   }
 
-  if width != height and @motion.needs_square() { fail :not_square(@motion) }
+  if shape.width != shape.height and @motion.needs_square() { fail :not_square(@motion) }
   labels = @labels(states)
+  Shape { width, height } = shape
   sources = List.filled_by(width * height, at => {
     (x, y) = @motion.source(at % width, at / width, width - 1, height - 1)
     y * width + x
@@ -55,7 +51,7 @@ internal fn Symmetry.images(
   for number in 0..numbering.block_count {
     invariant images.size == number
     invariant every done in 0..number {
-      numbering.cells_of(images[done]) == @image(numbering.cells_of(done), states, width, height)
+      numbering.cells_of(images[done]) == @image(numbering.cells_of(done), states, shape)
     }
 
     block = numbering.block(u32(number))
@@ -67,7 +63,7 @@ internal fn Symmetry.images(
     every i in 0..j { images[i] != images[j] }
   } by {
     if images[i] == images[j] {
-      image_is_undone(self, numbering.cells_of(i), numbering.cells_of(j), states, width, height)
+      image_is_undone(self, numbering.cells_of(i), numbering.cells_of(j), states, shape)
       prove number_of(numbering.cells_of(i), states.count()) == i
         and number_of(numbering.cells_of(j), states.count()) == j
     }
@@ -122,9 +118,9 @@ fn Motion.source(self, x: Int, y: Int, right: Int, bottom: Int) -> (Int, Int) {
   }
 }
 
-internal spec fn Symmetry.is_well_formed(self, states: States, width: Side, height: Side) -> Bool {
+internal spec fn Symmetry.is_well_formed(self, states: States, shape: Shape) -> Bool {
   swaps_axes = @motion is :quarter_turn | :mirror_falling_diagonal | :mirror_rising_diagonal
-  (width == height or not swaps_axes) and @lists_each_state_once(states)
+  (shape.width == shape.height or not swaps_axes) and @lists_each_state_once(states)
 }
 
 spec fn Symmetry.lists_each_state_once(self, states: States) -> Bool {
@@ -136,22 +132,16 @@ spec fn Symmetry.lists_each_state_once(self, states: States) -> Bool {
 }
 
 // What the symmetry makes of a block.
-pub spec fn Symmetry.image(
-  self,
-  block: [State],
-  states: States,
-  width: Side,
-  height: Side,
-) -> [State] {
+pub spec fn Symmetry.image(self, block: [State], states: States, shape: Shape) -> [State] {
   opaque
 
-  claim result.size == width * height
-  claim every at in 0..width * height {
-    result[at] == @label(block.get(@motion.origin(at, width, height)) else 0, states)
+  claim result.size == shape.width * shape.height
+  claim every at in 0..shape.width * shape.height {
+    result[at] == @label(block.get(@motion.origin(at, shape)) else 0, states)
   }
 
-  range_list(0, width * height)
-    .map(at => @label(block.get(@motion.origin(at, width, height)) else 0, states))
+  range_list(0, shape.width * shape.height)
+    .map(at => @label(block.get(@motion.origin(at, shape)) else 0, states))
 }
 
 spec fn Symmetry.label(self, state: State, states: States) -> State {
@@ -161,7 +151,8 @@ spec fn Symmetry.label(self, state: State, states: States) -> State {
 
 // Which of a block's cells moves to this one. It's worked out around the block's middle, in half
 // cells, with y growing downward.
-spec fn Motion.origin(self, at: Int, width: Side, height: Side) -> Int {
+spec fn Motion.origin(self, at: Int, shape: Shape) -> Int {
+  Shape { width, height } = shape
   x = 2 * (at % width) - (width - 1)
   y = 2 * (at / width) - (height - 1)
   (from_x, from_y) = match self {

@@ -1,4 +1,4 @@
-import ./block_rule { BlockRule, Entry, RuleError, Shape }
+import ./block_rule { BlockRule, Entry, RuleError }
 import ./examples { billiards, dots, pair, square }
 
 const turn = Symmetry { motion: :quarter_turn }
@@ -8,7 +8,7 @@ fn image_of(block: Str, chosen: Symmetry) -> Text {
   rows = block.split('/').list()
   cells = rows.join("").char_list().map(symbol => states.find(symbol) else panic("a known symbol"))
   numbering = Numbering.new(6, cells.size, 1 << 16) else panic("six cells fit")
-  images = chosen.images(states, rows[0].size, rows.size, numbering)
+  images = chosen.images(states, Shape { width: rows[0].size, height: rows.size }, numbering)
   number = numbering.checked_number(cells) else panic("a block")
   states.draw(numbering.block(images[number]), rows[0].size, "/")
 }
@@ -54,7 +54,8 @@ fn plain_image(rows: Rows, motion: Motion) -> Rows {
 test "each motion moves every cell of every shape as turning and flipping its picture does" {
   (motion, width, height) = (each(Motion.all), each(1..=4), each(1..=4))
   numbering = Numbering.new(2, width * height, 1 << 16) else panic("sixteen cells fit")
-  images = Symmetry { motion }.images(States.numbered(2), width, height, numbering) catch error {
+  shape = Shape { width, height }
+  images = Symmetry { motion }.images(States.numbered(2), shape, numbering) catch error {
     expect error == :not_square(motion)
     expect plain_image(List.filled(height, List.filled(width, u8(0))), motion).size != height
     return

@@ -1,6 +1,6 @@
 // How one step cuts a grid into blocks.
-import ./block_rule { Shape }
 import ./grid { Edges, Offset, Side }
+import ./shape { Shape }
 
 part proofs/tiling
 

@@ -1,8 +1,9 @@
 // What a caller's entries and symmetries say, for the claims on BlockRule.new. None of it runs.
-import ./block_rule { Entry, Shape, Unlisted }
+import ./block_rule { Entry, Unlisted }
 import ./completion { gap_stays_a_gap, is_completion, is_in_range, is_part_of, obeys }
 import ./numbering { Numbering, block_of, number_is_undone, number_of }
 import ./permutation { Permutation, is_one_to_one }
+import ./shape { Shape }
 import ./states { State, States }
 import ./symmetry { Symmetry, is_map_of_blocks }
 
@@ -19,7 +20,7 @@ pub spec fn Written.is_well_formed(self) -> Bool {
   (every entry in @entries {
     @states.is_block_text(entry.0, @shape.width, @shape.height)
       and @states.is_block_text(entry.1, @shape.width, @shape.height)
-  }) and every chosen in @symmetries { chosen.is_well_formed(@states, @shape.width, @shape.height) }
+  }) and every chosen in @symmetries { chosen.is_well_formed(@states, @shape) }
 }
 
 // The block has this result in every table that fits, or it needn't have any and is to be kept.
@@ -79,7 +80,7 @@ spec fn has_entry(table: [u32?], block: Int, becomes: Int) -> Bool {
 
 pub spec fn Written.image(self, chosen: Symmetry, number: Int) -> Int {
   opaque
-  @number(chosen.image(@cells(number), @states, @shape.width, @shape.height))
+  @number(chosen.image(@cells(number), @states, @shape))
 }
 
 spec fn Written.cell_count(self) -> Int { @shape.width * @shape.height }

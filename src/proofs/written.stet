@@ -36,8 +36,7 @@ pub proof fn fitting_is_completing(
 pub spec fn Written.has_images(self, chosen: Symmetry) -> Bool {
   every number in 0..@states.count().power(@cell_count()) {
     0 <= @image(chosen, number) < @states.count().power(@cell_count())
-      and @cells(@image(chosen, number))
-        == chosen.image(@cells(number), @states, @shape.width, @shape.height)
+      and @cells(@image(chosen, number)) == chosen.image(@cells(number), @states, @shape)
   }
 }
 
@@ -83,8 +82,8 @@ pub proof fn obeying_table_obeys(
     written.is_obeyed_by(chosen, table.results),
     table.numbering.is_block(block)
 
-  claim table.becomes(chosen.image(block, states, shape.width, shape.height))
-    == chosen.image(table.becomes(block), states, shape.width, shape.height)
+  claim table.becomes(chosen.image(block, states, shape))
+    == chosen.image(table.becomes(block), states, shape)
 
   number_is_undone(block, states.count())
   number = written.number(block)
