@@ -11,9 +11,11 @@ import ./src/numbering
 import ./src/pair_counts
 import ./src/patterned_count
 import ./src/shape
+import ./src/start_error
 import ./src/states
 import ./src/stepper
 import ./src/symmetry
+import ./src/total_error
 import ./src/two_step_automaton
 import ./src/two_step_rule
 
@@ -37,12 +39,12 @@ pub type BlockCount = numbering.BlockCount
 pub type BlockRule = block_rule.BlockRule
 pub type RuleError = block_rule.RuleError
 pub type Count = counts.Count
-pub type TotalError = counts.TotalError
+pub type TotalError = total_error.TotalError
 
 pub type Shifts = stepper.Shifts
 pub type StartTime = block_automaton.StartTime
 pub type BlockAutomaton = block_automaton.BlockAutomaton
-pub type StartError = block_automaton.StartError
+pub type StartError = start_error.StartError
 
 pub type Period = patterned_count.Period
 pub type PatternedCount = patterned_count.PatternedCount

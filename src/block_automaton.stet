@@ -11,6 +11,7 @@ import ./patterned_count { Pattern, PatternError, PatternedCount, max_weights, w
 import ./proofs/conservation { moving_keeps_total }
 import ./proofs/patterned_total { moving_keeps_patterned_total }
 import ./search { find_counts }
+import ./start_error { StartError }
 import ./stepper { Shifts, Stepper, moving_keeps_obstacle }
 import ./sweep { block_is_swept, swept }
 import ./tiling { corner_starts_block, cut_block_has_no_owner, is_cut_off, starts_block }
@@ -43,25 +44,6 @@ pub type BlockAutomaton {
   }
 
 pub BlockAutomaton is Equal
-
-pub type StartError =
-  | different_states
-  | different_sizes
-  | blocks_dont_fit
-  | no_shifts
-  | obstacle_outside(x: Int, y: Int)
-
-pub StartError is Shown {
-  fn text(self) -> Text {
-    match self {
-      :different_states => "the grid's states aren't the rule's"
-      :different_sizes => "the previous grid isn't the size of the current one"
-      :blocks_dont_fit => "a grid whose edges wrap has to be a whole number of blocks wide and high"
-      :no_shifts => "a cycle of shifts needs at least one offset"
-      :obstacle_outside(x, y) => "the obstacle at ({x}, {y}) is outside the grid"
-    }
-  }
-}
 
 // To resume a run, pass its grid, its obstacles and its time, since the time says where the block
 // boundaries are.

@@ -3,6 +3,8 @@ import big { Integer }
 import ./grid { Grid }
 import ./permutation { Permutation }
 import ./states { State, States }
+import ./sum_text { sum_text }
+import ./total_error { TotalError }
 import ./weights {
   Solutions, Term, is_echelon, generates, sum_of, tests_all, vector_of, weigh, weight_at, weight_of,
 }
@@ -15,36 +17,6 @@ pub Count is Equal
 
 pub Count is Shown {
   fn text(self) -> Text { sum_text(@states, @weights) }
-}
-
-// Writes a sum such as "[a] + 2[b] - [c]", where [a] is the number of cells in state a.
-pub fn sum_text(states: States, weights: [Integer]) -> Text {
-  var text = ""
-  for state, weight in weights {
-    if weight.is_zero() { continue }
-    if not text.is_empty() {
-      text.add(if weight.negative { " - " } else { " + " })
-    } else if weight.negative {
-      text.add("-")
-    }
-
-    if weight.abs() != Integer.from_int(1) { text.add(weight.abs().decimal()) }
-    text.add("[{states.symbol(u8(state))}]")
-  }
-
-  if text.is_empty() { "0" } else { text }
-}
-
-// Why a count of any kind has no total over the grids that it was given.
-pub type TotalError = different_states | different_sizes
-
-pub TotalError is Shown {
-  fn text(self) -> Text {
-    match self {
-      :different_states => "the grid's states aren't the count's"
-      :different_sizes => "the previous grid isn't the size of the current one"
-    }
-  }
 }
 
 pub fn Count.total(self, grid: Grid) -> Integer fails TotalError {

@@ -2,11 +2,11 @@
 // know about a cell is its pair of states (previous, current), so those pairs are what's counted.
 import big { Integer }
 import graph { UnionFind }
-import ./counts { TotalError }
 import ./grid { Grid }
 import ./numbering { block_of }
 import ./permutation { Permutation }
 import ./states { State, StateCount, States }
+import ./total_error { TotalError }
 import ./two_step_rule { changes_only_last, next_state }
 import ./weights { weight_at }
 

@@ -2,10 +2,11 @@
 import big { Integer }
 import ./block_rule { BlockRule }
 import ./conserving { Weighting }
-import ./counts { TotalError, sum_text }
 import ./grid { Grid }
 import ./shape { Shape }
 import ./states { State, StateCount, States }
+import ./sum_text { sum_text }
+import ./total_error { TotalError }
 import ./weights { Term, Vector, vector_of }
 
 // The most weights that a count in a search may have.
