@@ -6,10 +6,12 @@ import ./src/block_automaton
 import ./src/block_rule
 import ./src/breach
 import ./src/counts
+import ./src/entries
 import ./src/grid
 import ./src/numbering
 import ./src/pair_counts
 import ./src/patterned_count
+import ./src/rule_error
 import ./src/shape
 import ./src/start_error
 import ./src/states
@@ -31,13 +33,13 @@ pub type Grid = grid.Grid
 pub type GridError = grid.GridError
 
 pub type Shape = shape.Shape
-pub type Entry = block_rule.Entry
+pub type Entry = entries.Entry
 pub type Motion = symmetry.Motion
 pub type Symmetry = symmetry.Symmetry
 pub type Unlisted = block_rule.Unlisted
 pub type BlockCount = numbering.BlockCount
 pub type BlockRule = block_rule.BlockRule
-pub type RuleError = block_rule.RuleError
+pub type RuleError = rule_error.RuleError
 pub type Count = counts.Count
 pub type TotalError = total_error.TotalError
 

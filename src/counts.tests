@@ -1,6 +1,7 @@
 import random { Rng }
 import ./block_automaton { BlockAutomaton }
-import ./block_rule { BlockRule, Entry }
+import ./block_rule { BlockRule }
+import ./entries { Entry }
 import ./examples { all_blocks, billiards, pair, small_weights }
 import ./matrix { rank }
 import ./random_inputs { random_edges, random_grid }

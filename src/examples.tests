@@ -1,6 +1,7 @@
 // The fixed rules, grids and counts that several modules' tests share, and helpers to read answers.
 import big { Integer }
-import ./block_rule { BlockRule, Entry }
+import ./block_rule { BlockRule }
+import ./entries { Entry }
 import ./grid { Grid, Offset }
 import ./patterned_count { PatternedCount }
 import ./shape { Shape }

@@ -1,7 +1,7 @@
 import big { Integer }
 import random
 import ./block_automaton { BlockAutomaton }
-import ./block_rule { Entry }
+import ./entries { Entry }
 import ./examples {
   alternating, billiards, conveyor, critters, cycle_of, dots, gas, pair, picture, refusal,
   scattered, small_weights, spots, tron,

@@ -106,13 +106,6 @@ internal fn States.draw(self, cells: [State], width: Int, separator: Str) -> Tex
   text
 }
 
-// The text has the right number of known symbols, in rows of `width` with slashes between them.
-internal spec fn States.is_block_text(self, text: [u8], width: Int, height: Int) -> Bool {
-  (every row in text.parts('/') { utf8_chars(row).size == width })
-    and (every code in utf8_chars(text) { code == '/' or @has_symbol(code) })
-    and @cells_in(text).size == width * height
-}
-
 internal spec fn States.has_symbol(self, code: Int) -> Bool {
   any symbol in @symbols { Int(symbol) == code }
 }

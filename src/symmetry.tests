@@ -1,5 +1,7 @@
-import ./block_rule { BlockRule, Entry, RuleError }
+import ./block_rule { BlockRule }
+import ./entries { Entry }
 import ./examples { billiards, dots, pair, square }
+import ./rule_error { RuleError }
 
 const turn = Symmetry { motion: :quarter_turn }
 

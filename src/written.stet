@@ -1,6 +1,8 @@
 // What a caller's entries and symmetries say, for the claims on BlockRule.new. None of it runs.
-import ./block_rule { Entry, Unlisted }
+import ./block_rule { Unlisted }
 import ./completion { gap_stays_a_gap, is_completion, is_in_range, is_part_of, obeys }
+import ./entries { Entry }
+import ./notation { is_block_text }
 import ./numbering { Numbering, block_of, number_is_undone, number_of }
 import ./permutation { Permutation, is_one_to_one }
 import ./shape { Shape }
@@ -18,8 +20,7 @@ pub spec data Written {
 
 pub spec fn Written.is_well_formed(self) -> Bool {
   (every entry in @entries {
-    @states.is_block_text(entry.0, @shape.width, @shape.height)
-      and @states.is_block_text(entry.1, @shape.width, @shape.height)
+    is_block_text(entry.0, @states, @shape) and is_block_text(entry.1, @states, @shape)
   }) and every chosen in @symmetries { chosen.is_well_formed(@states, @shape) }
 }
 
