@@ -32,7 +32,6 @@ pub fn Numbering.new(
 }
 
 pub fn Numbering.number(self, block: [State]) -> u32 {
-  require block.size == @cell_count, every cell in block { cell < @state_count }
   proved require @is_block(block)
   claim result == number_of(block, @state_count) and result < @block_count
 
