@@ -2,7 +2,7 @@
 import big { Integer }
 import ./block_rule { BlockRule }
 import ./breach { Breach, first_breach }
-import ./conserving { are_independent_patterned, is_patterned_combination, is_conserved }
+import ./conserving { are_independent_patterned, is_conserved, is_patterned_combination }
 import ./counts { preserves }
 import ./grid { Edges, Grid, Offset }
 import ./lookup { cells_at, lookup_is_table }

@@ -2,11 +2,11 @@
 import big { Integer }
 import ./grid { Grid }
 import ./permutation { Permutation }
-import ./states { State, States }
+import ./states { State, States, max_states }
 import ./sum_text { sum_text }
 import ./total_error { TotalError }
 import ./weights {
-  Solutions, Term, is_echelon, generates, sum_of, tests_all, vector_of, weigh, weight_at, weight_of,
+  Solutions, Term, generates, is_echelon, sum_of, tests_all, vector_of, weigh, weight_at, weight_of,
 }
 
 // A weight for each state, in the states' order. A grid's total is the sum of its cells' weights.
@@ -24,9 +24,9 @@ pub fn Count.total(self, grid: Grid) -> Integer fails TotalError {
   claim if succeeds { result.value() == weight_of(@weights, grid.cells) }
 
   if grid.states != @states { fail :different_states }
-  var tally = List.filled(256, 0)
+  var tally = List.filled(max_states, 0)
   for at, cell in grid.cells {
-    invariant every state in 0..256 {
+    invariant every state in 0..max_states {
       tally[state] == grid.cells[..at].count(each => each == state)
     }
 

@@ -1,5 +1,5 @@
 // A table in the form that's quickest to run, with each result spelled out as cells.
-import ./numbering { Numbering, block_of, block_is_undone, number_of, number_is_undone }
+import ./numbering { Numbering, block_of, number_is_undone, number_of }
 import ./permutation { Permutation, undoes }
 import ./states { State }
 

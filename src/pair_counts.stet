@@ -3,9 +3,8 @@
 import big { Integer }
 import graph { UnionFind }
 import ./grid { Grid }
-import ./numbering { block_of }
 import ./permutation { Permutation }
-import ./states { State, StateCount, States }
+import ./states { State, StateCount, States, max_states }
 import ./total_error { TotalError }
 import ./two_step_rule { changes_only_last, next_state }
 import ./weights { weight_at }
@@ -67,7 +66,7 @@ pub fn pairs_conserved_by(permutation: Permutation, states: States) -> List<Pair
 
     invariant every weights: [Integer] {
       if keeps_weights(permutation, weights) {
-        every index in 0..256 * base {
+        every index in 0..max_states * base {
           weight_at(weights, index) == weight_at(weights, joined.smallest_in_set(index))
         }
       }
@@ -79,8 +78,9 @@ pub fn pairs_conserved_by(permutation: Permutation, states: States) -> List<Pair
     )
   }
 
-  labels = joined.labels(256 * base)
-  all_pairs = List.filled_by(256 * base, index => (u8(index / 256), u8(index % 256)))
+  labels = joined.labels(max_states * base)
+  all_pairs =
+    List.filled_by(max_states * base, index => (u8(index / max_states), u8(index % max_states)))
   pairs = all_pairs.filter(pair => pair.1 < base)
   prove every pair: Pair {
     if pair.0 < base and pair.1 < base { pairs.has(pair) }
@@ -138,7 +138,9 @@ spec fn is_group(members: [Pair], pairs: [Pair], labels: [Size]) -> Bool {
   }
 }
 
-fn pair_index(pair: Pair) -> Size { Int(pair.0) * 256 + pair.1 }
+// Pairs are numbered as if there were the most states that there can be. So no two have the same
+// number, whatever they hold, and neither this nor the claims need to know the number of states.
+fn pair_index(pair: Pair) -> Size { Int(pair.0) * max_states + pair.1 }
 
 // An entry's block ends with the cell and its previous state, and its result with the cell and its
 // next state.
@@ -165,7 +167,7 @@ pub spec fn keeps_pairs(permutation: Permutation, pairs: [Pair]) -> Bool {
   }
 }
 
-// No entry changes a cell's weight. The pair (a, b) has its weight at 256 * a + b.
+// No entry changes a cell's weight.
 pub spec fn keeps_weights(permutation: Permutation, weights: [Integer]) -> Bool {
   every number, becomes in permutation.results {
     (cell, previous) = last_two(permutation, number)
@@ -198,6 +200,7 @@ pub spec fn are_enough_for(counts: [PairCount], weights: [Integer], base: StateC
     }
 }
 
+// Weights are listed with room for every pair of bytes, so that no two pairs share one.
 spec fn pair_weight(weights: [Integer], pair: Pair) -> Int {
   weight_at(weights, Int(pair.0) * 256 + pair.1)
 }

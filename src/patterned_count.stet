@@ -155,7 +155,7 @@ pub fn Pattern.big_weight_count(self) -> Integer {
   Integer.from_int(@shape.width * @shape.height).mul_int(@state_count).mul_int(@period)
 }
 
-// The same for a pattern whose size has been checked.
+// The same for a pattern that's within a search's limit.
 pub fn Pattern.small_weight_count(self) -> Int { @period * @phase_size() }
 
 // Which weight a cell at (x, y) in the grid has.

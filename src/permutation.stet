@@ -1,8 +1,6 @@
 // A table of block numbers that's known to lose no information, together with its inverse.
-import ./numbering { Numbering, block_is_undone, number_is_undone, number_of }
+import ./numbering { Numbering, number_is_undone, number_of }
 import ./states { State }
-
-pub type Direction = forward | backward
 
 pub type Permutation {
   pub readonly numbering: Numbering,

@@ -2,8 +2,8 @@
 import ./area { Area, has_area }
 import ./block_rule { BlockRule }
 import ./conserving {
-  Blend, Weighting, are_independent_patterned, can_hold, excess, is_patterned_combination,
-  is_conserved, is_conserved_at, is_unmarked, mark_of, outcome,
+  Blend, Weighting, are_independent_patterned, can_hold, excess, is_conserved, is_conserved_at,
+  is_patterned_combination, is_unmarked, mark_of, outcome,
 }
 import ./counts { preserves }
 import ./numbering { number_is_undone }

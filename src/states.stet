@@ -5,7 +5,7 @@ import unicode
 pub type State = u8
 
 // A cell is stored in one byte.
-const max_states = 256
+pub const max_states = 256
 
 pub type StateCount = Int where 1 <= it <= max_states
 

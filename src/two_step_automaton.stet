@@ -1,9 +1,9 @@
 // Runs a two-step rule on a grid, in either direction.
 import ./grid { Edges, Grid, Offset }
-import ./pair_counts { Pair, entry_keeps_pairs, keeps_pairs, pair_total }
+import ./pair_counts { Pair, entry_keeps_pairs, keeps_pairs }
 import ./permutation { undoes }
 import ./start_error { StartError }
-import ./states { State, StateCount }
+import ./states { State }
 import ./surroundings { Surroundings, key_ends_with_cell, key_has_digits }
 import ./two_step_rule { TwoStepRule, changes_only_last, next_state }
 

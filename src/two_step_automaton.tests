@@ -19,6 +19,15 @@ test "rule 90R grows from one cell, and shrinks back" {
   expect "{run.previous} {run.grid}" == "...#... ......." and run.time == -1
 }
 
+test "rule 90R grows the same way with emoji of one code point" {
+  states = States.new("⬜\u{2764}")
+  rule = TwoStepRule.subtracting(states, :left_right, (_, neighbors) => neighbors.sum())
+  start = Grid.parse(states, "⬜⬜⬜\u{2764}⬜⬜⬜")
+  var run = TwoStepAutomaton.new(rule, Grid.blank(states, 7, 1), start)
+  run.forward(3)
+  expect "{run.grid}" == "\u{2764}⬜\u{2764}⬜\u{2764}⬜\u{2764}"
+}
+
 test "a neighbor beyond an edge wraps around, unless the caller asks for walls" {
   states = dots()
   rule = TwoStepRule.subtracting(states, :left_right, (_, neighbors) => neighbors.sum())

@@ -326,7 +326,7 @@ spec fn Combination.total(self, basis: [Weights], terms: [Term]) -> Int {
   @per_cell * terms.size + partial_total(basis, @factors, terms, basis.size)
 }
 
-// What the cells weigh under each of the first `count` vectors, times its factor.
+// What the terms weigh under each of the first `count` vectors, times its factor.
 spec fn partial_total(basis: [Weights], factors: [Int], terms: [Term], count: Int) -> Int {
   require count <= basis.size
   decreases count

@@ -28,7 +28,7 @@ test "weights are in lowest terms, and the first is positive" {
 
 test "weights may outgrow an Int" {
   var solutions = Solutions.new(80)
-  for state in 1..79 { solutions.restrict([state, state], [state + 1, 0]) }
+  for term in 1..79 { solutions.restrict([term, term], [term + 1, 0]) }
 
   expect solutions.basis.size == 1 and solutions.basis[0][79] == Integer.from_int(2).pow(78)
 }

@@ -3,7 +3,7 @@ import ./block_rule { Unlisted }
 import ./completion { gap_stays_a_gap, is_completion, is_in_range, is_part_of, obeys }
 import ./entries { Entry }
 import ./notation { is_block_text }
-import ./numbering { Numbering, block_of, number_is_undone, number_of }
+import ./numbering { block_of, number_is_undone, number_of }
 import ./permutation { Permutation, is_one_to_one }
 import ./shape { Shape }
 import ./states { State, States }

@@ -83,12 +83,3 @@ test "a line grows from one cell and shrinks back" {
   run.backward(3)
   expect "{run.grid}" == "...#..."
 }
-
-test "that line grows the same way with emoji of one code point" {
-  states = States.new("⬜\u{2764}")
-  rule = TwoStepRule.subtracting(states, :left_right, (_, neighbors) => neighbors.sum())
-  start = Grid.parse(states, "⬜⬜⬜\u{2764}⬜⬜⬜")
-  var run = TwoStepAutomaton.new(rule, Grid.blank(states, 7, 1), start)
-  run.forward(3)
-  expect "{run.grid}" == "\u{2764}⬜\u{2764}⬜\u{2764}⬜\u{2764}"
-}

@@ -3,13 +3,13 @@ import big { Integer }
 import ../block_rule { BlockRule }
 import ../counts { preserves }
 import ../lookup { Lookup, cells_at }
-import ../numbering { number_is_undone, number_of }
+import ../numbering { number_is_undone }
 import ../obstacles { Obstacles }
 import ../states { State }
 import ../stepper { Stepper, is_time }
-import ../sweep { fits, next_block_is_untouched, partly_swept, sweep_is_undone, swept, swept_block }
+import ../sweep { fits, next_block_is_untouched, partly_swept, sweep_is_undone, swept_block }
 import ../tiling { Tiling }
-import ../weights { weight_at, weight_of }
+import ../weights { weight_of }
 
 pub proof fn moving_keeps_total(
   stepper: Stepper,

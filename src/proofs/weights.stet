@@ -78,7 +78,7 @@ proof fn elimination_keeps_echelon(step: Elimination) {
 
   claim is_echelon(step.reduced)
 
-  // Each vector that's kept has the leading state that it had.
+  // Each vector that's kept has the leading term that it had.
   prove every kept in 0..step.reduced.size {
     every term: Term {
       if leads(step.basis, step.source_of(kept), term) { leads(step.reduced, kept, term) }
