@@ -264,6 +264,11 @@ proof fn whole_block_is_stepped(step: Step, area: Area) {
   block_is_swept(step.before, tiling, stepper.obstacles, stepper.ahead, block)
   prove cells_at(step.before, tiling.indexes_of(block)) == before
   prove cells_at(step.after, tiling.indexes_of(block)) == after
+  prove every slot in 0..area.size() {
+    stepper.obstacles.lie_at_index(tiling.indexes_of(block)[slot])
+      == stepper.obstacles.lie_at_coordinates(left + slot % shape.width, top + slot / shape.width)
+  }
+
   prove stepper.obstacles.lie_at_indexes(tiling.indexes_of(block)) == area.has_obstacle
   lookup_is_table(stepper.ahead, step.rule.permutation, before)
 }
