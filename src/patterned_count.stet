@@ -120,6 +120,8 @@ pub fn PatternedCount.total(self, grid: Grid, time: Int) -> Integer fails TotalE
       .sum(done => weighting.of_cell(time, done % grid.width, done / grid.width, grid.cells[done]))
 
     index = pattern.index_in_phase(at % grid.width, at / grid.width, cell)
+
+    // So each item of the tally counts the cells that have one of this phase's weights.
     prove first + index == pattern.term_of(time, at % grid.width, at / grid.width, cell)
     spec before = tally
     tally[index] += 1

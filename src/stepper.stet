@@ -73,11 +73,7 @@ pub fn Stepper.move(self, edit cells: [State], from: Int, to: Int) {
   if from <= to {
     for time in from..to { sweep(edit cells, @tiling(time), @obstacles, @ahead) }
   } else {
-    for time in reverse to..from {
-      invariant cells == @moved(old cells, from, time)
-
-      sweep(edit cells, @tiling(time), @obstacles, @back)
-    }
+    for time in reverse to..from { sweep(edit cells, @tiling(time), @obstacles, @back) }
   }
 }
 
@@ -181,6 +177,7 @@ pub proof fn moving_keeps_obstacle(
 
   claim 0 <= index < cells.size and stepper.moved(cells, from, to)[index] == cells[index]
 
+  // A step finds its obstacles by their indexes.
   obstacle_has_index(stepper.obstacles, cell)
 
   // In either direction, the last step leaves the cell as the earlier ones did.

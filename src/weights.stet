@@ -80,6 +80,8 @@ pub fn Solutions.restrict(edit self, before: [Term], after: [Term]) {
   for at, weights in take unreduced {
     invariant every kept in basis { kept.size == @weight_count }
     invariant basis.size == at - Int(at > pivot)
+
+    // Each vector so far is an old one with its gain canceled.
     invariant Elimination { ..start, reduced: basis, divisors }.is_valid()
 
     // Each divisor has the sign of the pivot's gain, so each first weight stays positive.

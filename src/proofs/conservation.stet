@@ -79,6 +79,7 @@ proof fn sweep_keeps_total(
 
   after = partly_swept(cells, tiling, obstacles, lookup, done)
   if done == 0 {
+    // No block has been replaced yet.
     prove after == cells
   } else {
     before = partly_swept(cells, tiling, obstacles, lookup, done - 1)

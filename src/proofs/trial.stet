@@ -114,6 +114,8 @@ proof fn lone_cells_decide(rule: BlockRule, weighting: Weighting, time: Int, are
 
   slots = range_list(0, area.size())
   blank = lone_cell(area.size(), 0, 0)
+
+  // The blank block gains nothing, and every other one gains as much as it does.
   prove gain(weighting, time, area, blank) == 0
   prove every block: [State] {
     if can_hold(rule, area, block) {
