@@ -4,19 +4,35 @@ import reversible {
   TwoStepAutomaton, TwoStepRule,
 }
 
-test "three billiard balls come back after a thousand steps" {
+test "a picture dissolves, keeps its number of balls and comes back" {
   states = States.new(".#")
   entries: List<Entry> = [("#./..", "../.#"), ("#./.#", ".#/#.")]
   turns = [Symmetry { motion: :quarter_turn }]
   rule = BlockRule.new(states, Shape { width: 2, height: 2 }, entries, turns, unlisted: :keep)
 
-  start = Grid.parse(states, "#.....\n......\n...#..\n.....#")
-  var run = BlockAutomaton.new(rule, start)
+  picture = Grid.parse(states, """
+    ................
+    ..#...#..#####..
+    ..#...#....#....
+    ..#####....#....
+    ..#...#....#....
+    ..#...#..#####..
+    """)
+  var run = BlockAutomaton.new(rule, picture)
   run.forward(1000)
-  expect run.grid != start
-  expect rule.conserved_counts().map(count => "{count} = {count.total(run.grid)}") == ["[#] = 3"]
+  expect "{run.grid}" == """
+    ....#..#......#.
+    ..#..##..##..#.#
+    ....##..###..#..
+    .........#...#..
+    #....#..#.#..#.#
+    #............#..
+    """
+  totals = rule.conserved_counts()
+    .map(count => "{count} was {count.total(picture)}, and is {count.total(run.grid)}")
+  expect totals == ["[#] was 26, and is 26"]
   run.backward(1000)
-  expect run.grid == start
+  expect run.grid == picture
 }
 
 test "a ball gets through the hole in a divider" {
