@@ -32,6 +32,9 @@ pub fn Numbering.new(
 }
 
 pub fn Numbering.number(self, block: [State]) -> u32 {
+  // The condition is here twice. The second makes every caller prove it, but never runs, so the
+  // first is what rules out the bad blocks that `stet test --thorough` makes up.
+  require block.size == @cell_count, every cell in block { cell < @state_count }
   proved require @is_block(block)
   claim result == number_of(block, @state_count) and result < @block_count
 

@@ -13,6 +13,9 @@ pub data Surroundings {
 
 // Returns a key for each cell, whose digits are the states at its offsets.
 pub fn Surroundings.keys(self, cells: [State]) -> List<u32> {
+  // The condition is here twice. The second makes every caller prove it, but never runs, so the
+  // first is what rules out the bad cells that `stet test --thorough` makes up.
+  require cells.size == @width * @height, every cell in cells { cell < @base }
   proved require @can_read(cells)
   claim result.size == cells.size
   claim every index in 0..cells.size { result[index] == @key(cells, index) }
