@@ -289,12 +289,13 @@ These things aren't proved, but they're checked on every call. A failed check pa
 - Each count that a search is about to report depends on the state.
 
 ## What's only tested
-- **Making a table from your function** is only tested, in `from_function`, `TwoStepRule.new` and `subtracting`. The tests check which arguments it gets and how often, the subtraction and the `max_blocks` limit. They also check that the rule you get back has your function's answers, your states, and your shape or neighbors.
-- **The offsets of the three named neighborhoods** are only tested.
-- **Which texts `States.new` refuses** is only tested, and so it's only tested that each state is one character as a person sees it. Stet's `unicode` library says where a character ends.
-- **The reason that a refusal gives** is only tested for a run, a total, a patterned count, a search and a check. So is which of several faults is reported, which obstacle, block or symmetry is named as being at fault, and what a contradiction shows.
-- **Reading and writing text** is only tested for grids, counts and refusals. So is where the slashes go when a block is written.
-- **The form of a count** is partly only tested. Tests check that a block rule's counts are in lowest terms. For a search, they check the order of its counts, and that those which are the same at every place cover all such. They also check that each has 0 for the first state in phase 0, is in lowest terms and has a positive first weight.
-- **Speed** is only tested. Scripts time finding a rule's counts, a search, a check, and a step with obstacles.
+No proof covers the following, so they rest on tests.
+- **Making a table from your function.** For `from_function`, `TwoStepRule.new` and `subtracting`, tests check which arguments your function gets and how often, the subtraction and the `max_blocks` limit. They also check that the rule you get back has your function's answers, your states, and your shape or neighbors.
+- **Neighborhoods.** Tests check the offsets of the three named ones.
+- **States.** Tests check which texts `States.new` refuses, and so that each state is one character as a person sees it. Stet's `unicode` library says where a character ends.
+- **The details of a refusal.** Tests check which reason is given when a run, a total, a patterned count, a search or a check is refused. They also check which of several faults is reported, which obstacle, block or symmetry is named as being at fault, and what a contradiction shows.
+- **Text.** Tests check how grids are read and written, how counts and refusals print, and where the slashes go when a block is written.
+- **The form of a count.** Tests check that a block rule's counts are in lowest terms. For a search, they check the order of its counts, and that those which are the same at every place cover all such. They also check that each has 0 for the first state in phase 0, is in lowest terms and has a positive first weight.
+- **Speed.** Scripts time finding a rule's counts, a search, a check, and a step with obstacles.
 
 The tests also check what the proofs take as definitions. Each motion is compared with turning and flipping a picture, on every shape up to 4 by 4. Both kinds of step are compared with plain versions that read only what the caller passed, on random rules, grids and obstacles. Searches and checks are compared with a plain version that tries everything in every block of the grid at every time.
